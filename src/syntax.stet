@@ -1,0 +1,102 @@
+// A program as a tree. The author's procedures and the translated ones have the same form.
+import ./arithmetic { Binary, Unary, Word }
+
+// A position in `Program.variables`. Every local has its own, even if another has the same name.
+pub type VariableId = Size
+
+// One integer in memory. A variable that isn't an array is held as an array of one.
+pub data Place { variable: VariableId, index: Expr }
+
+pub type Expr =
+  | number(Word, spelling: Text)  // The spelling keeps hex digits and the names of constants.
+  | read(Place)
+  | unary(Unary, Expr)
+  | binary(Binary, Expr, Expr)
+
+// The two sizes of entry on the history stack.
+pub table Width | push_keyword: Str | pop_keyword: Str {
+  word          | "push"            | "pop"
+  bit           | "push_bit"        | "pop_bit"
+}
+
+// Where a statement gets a value. Popping isn't an Expr, so that an Expr never changes anything.
+pub type Operand = computed(Expr) | popped(Width)
+
+// The counter takes each value in `from..to`, which leaves out `to`.
+pub data Range { counter: VariableId, from: Operand, to: Operand, is_reversed: Bool }
+
+// The counter holds the number of turns that are done. A counted loop pushes it when it ends.
+pub data While { counter: VariableId, condition: Expr, is_counted: Bool }
+
+pub type Action =
+  | nothing
+  | sequence(Statement, Statement)
+  | assign(Place, Operand)
+  | swap(Place, Place)
+  | branch(condition: Operand, yes: Statement, no: Statement)
+  | for_loop(Range, body: Statement)
+  | while_loop(While, body: Statement)
+  | local(VariableId, initial: Operand, scope: Statement)
+  | call(procedure: Size)  // Its arguments are locals around it, one for each parameter.
+  | push(Width, Expr)
+
+// `at` is the byte offset in the source of the statement that this one is, or was made from.
+pub data Statement { at: Size, action: Action }
+
+pub type Kind =
+  | global(initial: Word)
+  | array(size: Size, initial: List<Word>)  // `initial` is empty if the array starts as zeros.
+  | local
+  | parameter
+  | counter
+  | bound  // A hidden local that holds one end of a `for` loop's range.
+
+pub data Variable { name: Text, kind: Kind }
+pub data Constant { name: Text, value: Word }
+
+// A sample is a procedure that has no parameters, and that only the command can call.
+pub data Heading { name: Text, parameters: List<VariableId>, is_sample: Bool, at: Size, end: Size }
+
+// `headings` and `bodies` have an entry for each procedure. One can only call those before it.
+pub data Program {
+  constants: List<Constant> = [],
+  variables: List<Variable> = [],
+  headings: List<Heading> = [],
+  bodies: List<Statement> = [],
+}
+
+pub fn number(value: Word) -> Expr { :number(value, "{value}") }
+
+pub fn scalar(variable: VariableId) -> Place { Place { variable, index: :number(0, "0") } }
+
+pub fn Kind.is_state(self) -> Bool { self is :global(_) | :array(_, _) }
+
+// Returns none if the expression reads a variable, or has no value.
+pub fn Expr.constant(self) -> Word? {
+  match self {
+    :number(value, _) => value
+    :read(_) => none
+    :unary(operator, operand) => operator.apply(try operand.constant())
+    :binary(operator, left, right) => operator.apply(try left.constant(), try right.constant())
+  }
+}
+
+pub fn Expr.reads(self, variable: VariableId) -> Bool {
+  match self {
+    :number(_, _) => false
+    :read(place) => place.variable == variable or place.index.reads(variable)
+    :unary(_, operand) => operand.reads(variable)
+    :binary(_, left, right) => left.reads(variable) or right.reads(variable)
+  }
+}
+
+test "an expression is constant unless it reads a variable" {
+  expect Expr.binary(:multiply, number(6), :unary(:negate, number(7))).constant() == -42
+  expect Expr.binary(:multiply, number(0), :read(scalar(0))).constant() is none
+  expect Expr.binary(:divide, number(1), number(0)).constant() is none
+}
+
+test "an item reads its array, and whatever its index reads" {
+  item = Expr.read(Place { variable: 0, index: :read(scalar(1)) })
+  expect item.reads(0) and item.reads(1) and not item.reads(2)
+}
