@@ -1,0 +1,119 @@
+// Reads a program's text, and resolves its names.
+import scan
+import ./arithmetic { Binary, Unary, Word }
+import ./syntax { Constant, Expr, Kind, Place, Program, Variable, VariableId }
+
+part parser/expressions
+
+// Every later pass recurses over the tree, so this keeps all of them within the stack.
+const max_nesting = 1000
+
+const name_bytes = ascii_set_where(c => c is 'a'..='z' | 'A'..='Z' | '0'..='9' | '_')
+
+const keywords: List<Text> = [
+  "const", "var", "proc", "sample", "if", "else", "while", "for", "in", "reverse", "swap",
+  "push", "push_bit", "pop", "pop_bit",
+]
+
+type Meaning = constant(Word) | variable(VariableId)
+
+// A name in the source, and its byte offset.
+type Name { text: Text, at: Size }
+
+type Parser {
+  input: scan.Scanner,
+  program: Program = Program {},
+  names: Map<Text, Meaning> = Map(),  // Only those that are in scope.
+  expression_parts: Size = 0,
+}
+
+pub fn parse(source: Str) -> Program {
+  var parser = Parser { input: scan.new(source, scan.Comments { line: "//" }) }
+  while parser.input.skip_to_token() is not none { parser.declaration() }
+  take parser.program
+}
+
+fn Parser.declaration(edit self) {
+  if @eat_keyword("const") {
+    name = @unused_name()
+    @input.expect_token("=")
+    value = @constant()
+    @names[name.text] = :constant(value)
+    @program.constants.push(Constant { name: name.text, value })
+  } else if @eat_keyword("var") {
+    name = @unused_name()
+    kind = @global_kind()
+    _ = @declare(name.text, kind)
+  } else {
+    fail @input.error("expected const or var")
+  }
+
+  _ = @input.eat_token(";")
+}
+
+// Reads what follows a global's name: nothing, `= 5`, `[8]` or `= [3, 1, 2]`.
+fn Parser.global_kind(edit self) -> Kind {
+  if @input.eat_token("[") {
+    at = @next_offset()
+    size = @constant()
+    if not 1 <= size <= 1 << 40 { fail @input.error_at(at, "an array can't have {size} items") }
+    @input.expect_token("]")
+    return :array(size, [])
+  }
+
+  if not @input.eat_token("=") { return :global(0) }
+  if not @input.eat_token("[") { return :global(@constant()) }
+
+  var items: List<Word> = [@constant()]
+  while @has_another_item("]") { items.push(@constant()) }
+  :array(items.size, items)
+}
+
+// Reads the comma or the closing bracket after an item. A list may end with a comma.
+fn Parser.has_another_item(edit self, close: Str) -> Bool {
+  if @input.eat_token(",") { return not @input.eat_token(close) }
+  @input.expect_token(close)
+  false
+}
+
+fn Parser.next_offset(edit self) -> Size {
+  _ = @input.skip_to_token()
+  @input.offset()
+}
+
+fn Parser.eat_keyword(edit self, keyword: Str) -> Bool { @input.eat_keyword(keyword, name_bytes) }
+
+fn Parser.name(edit self, expected: Str = "a name") -> Name {
+  at = @next_offset()
+  text: Text = @input.eat_word(name_bytes)
+  if text.is_empty() or text[0].is_digit() or keywords.has(text) {
+    fail @input.error_at(at, "expected {expected}")
+  }
+
+  Name { text, at }
+}
+
+fn Parser.unused_name(edit self) -> Name {
+  name = @name()
+  if @names.has(name.text) {
+    fail @input.error_at(name.at, "{name.text} is already declared")
+  }
+
+  name
+}
+
+fn Parser.meaning(self, name: Name) -> Meaning {
+  @names.get(name.text) else fail @input.error_at(name.at, "{name.text} isn't declared")
+}
+
+fn Parser.add_variable(edit self, name: Str, kind: Kind) -> VariableId {
+  @program.variables.push(Variable { name, kind })
+  @program.variables.size - 1
+}
+
+// Adds a variable, and puts it in scope.
+fn Parser.declare(edit self, name: Str, kind: Kind) -> VariableId {
+  variable = @add_variable(name, kind)
+  @names[name] = :variable(variable)
+  variable
+}

@@ -1,0 +1,45 @@
+fn value_of(expression: Str) -> Word { parse("const c = {expression}").constants[0].value }
+
+fn problem(source: Str) -> Text {
+  _ = parse(source) catch e { return "{e.line}:{e.column}: {e.message}" }
+  "none"
+}
+
+test "operators have their usual precedence, and bits bind before comparisons" {
+  expect value_of("2 + 3 * 4") == 14 and value_of("(2 + 3) * 4") == 20
+  expect value_of("10 - 3 - 2") == 5 and value_of("1 << 2 + 1") == 8
+  expect value_of("6 & 3 == 2") == 1 and value_of("1 | 2 ^ 3 & 4") == 3
+  expect value_of("1 || 1 && 0") == 1 and value_of("1 < 2 && 2 <= 2") == 1
+  expect value_of("-~5") == 6 and value_of("!7") == 0 and value_of("3 -1") == 2
+}
+
+test "every 64-bit number can be written" (value: Word) {
+  expect value_of("{value}") == value and value_of("0x{u64.wrap(value).to_radix(16)}") == value
+}
+
+expect value_of("1_000") == 1000 and value_of("-0x10") == -16
+
+test "globals are numbers or arrays" {
+  program = parse("const n = 2 // size\nvar a; var b = n + 1 var c[n] var d = [4, 5,]")
+  expect program.variables.map(variable => variable.kind)
+    == [Kind.global(0), :global(3), :array(2, []), :array(2, [4, 5])]
+}
+
+test "a mistake in a declaration is reported where it is" {
+  expect problem("var a\nconst a = 1") == "2:7: a is already declared"
+  expect problem("var if") == "1:5: expected a name"
+  expect problem("var a = b") == "1:9: b isn't declared"
+  expect problem("var a var b = a") == "1:15: expected a constant that has a value"
+  expect problem("var a[0]") == "1:7: an array can't have 0 items"
+  expect problem("var a var b = a[0]") == "1:15: a isn't an array"
+  expect problem("var a[1] var b = a") == "1:18: a is an array, so it needs an index"
+  expect problem("var a = 1 < 2 < 3") == "1:15: comparisons don't chain, so join them with &&"
+  expect problem("var a = 12x") == "1:9: 12x isn't a 64-bit integer"
+  expect problem("var a = 9223372036854775808") == "1:9: 9223372036854775808 isn't a 64-bit integer"
+}
+
+test "an expression that's too deep is refused" {
+  expect value_of("1" + " + 1".repeat(999)) == 1000
+  expect problem("var a = 1" + " + 1".repeat(1000)).ends_with("more than 1000 parts")
+  expect problem("var a = " + "(".repeat(5000)).ends_with("more than 1000 parts")
+}
