@@ -1,9 +1,12 @@
 // Reads a program's text, and resolves its names.
 import scan
 import ./arithmetic { Binary, Unary, Word }
-import ./syntax { Constant, Expr, Kind, Place, Program, Variable, VariableId }
+import ./syntax {
+  Action, Constant, Expr, Heading, Kind, Operand, Place, Program, Range, Statement, Variable,
+  VariableId, While, Width,
+}
 
-part parser/expressions
+part parser/expressions, parser/statements
 
 // Every later pass recurses over the tree, so this keeps all of them within the stack.
 const max_nesting = 1000
@@ -23,7 +26,8 @@ type Name { text: Text, at: Size }
 type Parser {
   input: scan.Scanner,
   program: Program = Program {},
-  names: Map<Text, Meaning> = Map(),  // Only those that are in scope.
+  names: Map<Text, Meaning> = Map(),    // Only those that are in scope.
+  procedures: Map<Text, Size> = Map(),  // Only those that have been read to their end.
   expression_parts: Size = 0,
 }
 
@@ -44,11 +48,49 @@ fn Parser.declaration(edit self) {
     name = @unused_name()
     kind = @global_kind()
     _ = @declare(name.text, kind)
+  } else if @eat_keyword("proc") {
+    @procedure(is_sample: false)
+  } else if @eat_keyword("sample") {
+    @procedure(is_sample: true)
   } else {
-    fail @input.error("expected const or var")
+    fail @input.error("expected const, var, proc or sample")
   }
 
   _ = @input.eat_token(";")
+}
+
+fn Parser.procedure(edit self, is_sample: Bool) {
+  name = @name()
+  if @procedures.has(name.text) {
+    fail @input.error_at(name.at, "{name.text} is already declared")
+  }
+
+  parameters = if is_sample { List<VariableId>() } else { @parameters() }
+  body = @block(0)
+  for parameter in parameters { @forget(parameter) }
+
+  @procedures[name.text] = @program.bodies.size
+  @program.bodies.push(body)
+  @program.headings.push(Heading {
+    name: name.text,
+    parameters,
+    is_sample,
+    at: name.at,
+    end: @input.offset(),
+  })
+}
+
+fn Parser.parameters(edit self) -> List<VariableId> {
+  var parameters = List<VariableId>()
+  @input.expect_token("(")
+  var has_more = not @input.eat_token(")")
+  while has_more {
+    name = @unused_name()
+    parameters.push(@declare(name.text, :parameter))
+    has_more = @has_another_item(")")
+  }
+
+  parameters
 }
 
 // Reads what follows a global's name: nothing, `= 5`, `[8]` or `= [3, 1, 2]`.
@@ -116,4 +158,8 @@ fn Parser.declare(edit self, name: Str, kind: Kind) -> VariableId {
   variable = @add_variable(name, kind)
   @names[name] = :variable(variable)
   variable
+}
+
+fn Parser.forget(edit self, variable: VariableId) {
+  _ = @names.swap_remove(@program.variables[variable].name)
 }

@@ -43,3 +43,36 @@ test "an expression that's too deep is refused" {
   expect problem("var a = 1" + " + 1".repeat(1000)).ends_with("more than 1000 parts")
   expect problem("var a = " + "(".repeat(5000)).ends_with("more than 1000 parts")
 }
+
+test "a mistake in a procedure is reported where it is" {
+  expect problem("proc p() \{ x = 1 }") == "1:12: x isn't declared"
+  expect problem("proc p(x) \{ x = 1 }") == "1:13: x is a parameter, which can't be changed"
+  expect problem("const x = 1 proc p() \{ x = 1 }")
+    == "1:24: x is a constant, which can't be changed"
+  expect problem("var x proc p() \{ for i in 0..2 \{ swap x, i } }")
+    == "1:42: i is a loop's counter, which can't be changed"
+  expect problem("var x proc p(x) \{}") == "1:14: x is already declared"
+  expect problem("var x proc p() \{ x + 1 }") == "1:20: expected = or an update such as +="
+  expect problem("proc p() \{} proc p() \{}") == "1:18: p is already declared"
+  expect problem("proc p() \{ p() }") == "1:12: there's no procedure p above this one"
+  expect problem("proc p(a) \{} sample s \{ p() }") == "1:25: p takes 1 argument"
+  expect problem("sample s \{} proc p() \{ s() }") == "1:24: s is a sample, which can't be called"
+  expect problem("proc p() \{") == "1:11: expected a statement"
+}
+
+test "a local lasts from its declaration to the end of its block" {
+  expect problem("proc p(a) \{ if a \{ var t } var t } proc q(a) \{ var t }") == "none"
+  expect problem("proc p() \{ if 1 \{ var t } t = 1 }") == "1:27: t isn't declared"
+  expect problem("proc p() \{ var t = t }") == "1:20: t isn't declared"
+}
+
+test "an index that its own statement could change is worked out first" {
+  expect parse("var a[2] var i proc p() \{ a[i] = 1 }").bodies[0].action is :assign(_, _)
+  expect parse("var a[2] proc p() \{ a[a[0]] = 1 }").bodies[0].action is :local(_, _, _)
+  expect parse("var a[2] var i proc p() \{ swap a[i], i }").bodies[0].action is :local(_, _, _)
+}
+
+test "blocks that are too deep are refused" {
+  nested = each("if 1 \{", "if 1 \{} else ", "while 1 \{")
+  expect problem("proc p() \{" + nested.repeat(5000)).ends_with("more than 1000 deep")
+}

@@ -69,6 +69,16 @@ pub fn number(value: Word) -> Expr { :number(value, "{value}") }
 
 pub fn scalar(variable: VariableId) -> Place { Place { variable, index: :number(0, "0") } }
 
+// Joins statements into a balanced tree, so that a long block isn't a deep one.
+pub fn in_order(statements: [Statement], at: Size) -> Statement {
+  if statements.is_empty() { return Statement { at, action: :nothing } }
+  if statements.size == 1 { return statements[0] }
+
+  half = statements.size / 2
+  first = in_order(statements[..half], at)
+  Statement { at, action: :sequence(first, in_order(statements[half..], at)) }
+}
+
 pub fn Kind.is_state(self) -> Bool { self is :global(_) | :array(_, _) }
 
 // Returns none if the expression reads a variable, or has no value.

@@ -1,0 +1,214 @@
+part of parser
+
+// A value that a statement works out once, before it changes anything. It's kept in a local, so the
+// translator decides whether to record it in the same way as for any other.
+type Binding { variable: VariableId, value: Operand }
+
+fn with_bindings(bindings: [Binding], at: Size, take action: Action) -> Statement {
+  var statement = Statement { at, action }
+  for binding in reverse bindings {
+    statement = Statement { at, action: :local(binding.variable, binding.value, statement) }
+  }
+
+  statement
+}
+
+fn Parser.block(edit self, depth: Int) -> Statement {
+  @input.expect_token("\{")
+  @rest_of_block(depth + 1)
+}
+
+// Reads up to and including the closing brace.
+fn Parser.rest_of_block(edit self, depth: Int) -> Statement {
+  start = @next_offset()
+  @check_depth(depth)
+
+  var statements = List<Statement>()
+  while not @input.eat_token("}") {
+    at = @next_offset()
+    if @input.eat(";") { continue }
+    if @eat_keyword("var") {
+      statements.push(@local(at, depth))
+      break
+    }
+
+    statements.push(@statement(at, depth))
+  }
+
+  syntax.in_order(statements, start)
+}
+
+fn Parser.check_depth(self, depth: Int) {
+  if depth > max_nesting {
+    fail @input.error("blocks, locals and arguments can't nest more than {max_nesting} deep")
+  }
+}
+
+// The local's scope is the rest of the block.
+fn Parser.local(edit self, at: Size, depth: Int) -> Statement {
+  name = @unused_name()
+  initial: Operand = if @input.eat_token("=") { @operand() } else { :computed(syntax.number(0)) }
+  variable = @declare(name.text, :local)
+  scope = @rest_of_block(depth + 1)
+  @forget(variable)
+  Statement { at, action: :local(variable, initial, scope) }
+}
+
+fn Parser.statement(edit self, at: Size, depth: Int) -> Statement {
+  if @eat_keyword("if") { return @branch(at, depth) }
+  if @eat_keyword("for") { return @for_loop(at, depth) }
+  if @eat_keyword("while") { return @while_loop(at, depth) }
+  if @eat_keyword("swap") { return @swap(at) }
+  for width in Width.all {
+    if @eat_keyword(width.push_keyword) {
+      return Statement { at, action: :push(width, @expression()) }
+    }
+  }
+
+  name = @name("a statement")
+  if @input.eat_token("(") { @call(name, depth) } else { @assignment(name) }
+}
+
+fn Parser.operand(edit self) -> Operand {
+  for width in Width.all {
+    if @eat_keyword(width.pop_keyword) {
+      @input.expect_token("(")
+      @input.expect_token(")")
+      return :popped(width)
+    }
+  }
+
+  :computed(@expression())
+}
+
+fn Parser.branch(edit self, at: Size, depth: Int) -> Statement {
+  condition = @operand()
+  yes = @block(depth)
+  no = if not @eat_keyword("else") {
+    Statement { at, action: :nothing }
+  } else {
+    next = @next_offset()
+    if @eat_keyword("if") { @branch(next, depth + 1) } else { @block(depth) }
+  }
+
+  Statement { at, action: :branch(condition, yes, no) }
+}
+
+fn Parser.for_loop(edit self, at: Size, depth: Int) -> Statement {
+  name = @unused_name()
+  if not @eat_keyword("in") { fail @input.error("expected in") }
+  is_reversed = @eat_keyword("reverse")
+
+  var bindings = List<Binding>()
+  from = @bound("start", edit bindings)
+  @input.expect_token("..")
+  to = @bound("end", edit bindings)
+
+  counter = @declare(name.text, :counter)
+  body = @block(depth + bindings.size)
+  @forget(counter)
+  with_bindings(bindings, at, :for_loop(Range { counter, from, to, is_reversed }, body))
+}
+
+fn Parser.bound(edit self, name: Str, edit bindings: List<Binding>) -> Operand {
+  value = @operand()
+  if value is :computed(:number(_, _)) { return value }
+
+  variable = @add_variable(name, :bound)
+  bindings.push(Binding { variable, value })
+  :computed(:read(syntax.scalar(variable)))
+}
+
+fn Parser.while_loop(edit self, at: Size, depth: Int) -> Statement {
+  header = While {
+    counter: @add_variable("turn", :counter),
+    condition: @expression(),
+    is_counted: false,
+  }
+
+  Statement { at, action: :while_loop(header, @block(depth)) }
+}
+
+fn Parser.call(edit self, name: Name, depth: Int) -> Statement {
+  procedure = @procedures.get(name.text)
+    else fail @input.error_at(name.at, "there's no procedure {name.text} above this one")
+
+  Heading { parameters, is_sample, .. } = copy @program.headings[procedure]
+  if is_sample {
+    fail @input.error_at(name.at, "{name.text} is a sample, which can't be called")
+  }
+
+  var arguments = List<Operand>(), has_more = not @input.eat_token(")")
+  while has_more {
+    arguments.push(@operand())
+    has_more = @has_another_item(")")
+  }
+
+  if arguments.size != parameters.size {
+    fail @input.error_at(name.at, "{name.text} takes {parameters.size.with_noun("argument")}")
+  }
+
+  @check_depth(depth + parameters.size)
+  bindings =
+    List.filled_by(parameters.size, i => Binding { variable: parameters[i], value: arguments[i] })
+  with_bindings(bindings, name.at, :call(procedure))
+}
+
+fn Parser.assignment(edit self, name: Name) -> Statement {
+  var bindings = List<Binding>()
+  target = @target(name)
+  place = @pinned(target, [target.variable], edit bindings)
+  if @input.eat_token("=") {
+    return with_bindings(bindings, name.at, :assign(place, @operand()))
+  }
+
+  for operator in Binary.all {
+    if operator.can_update() and @input.eat("{operator.symbol}=") {
+      value = Expr.binary(operator, :read(place), @expression())
+      return with_bindings(bindings, name.at, :assign(place, :computed(value)))
+    }
+  }
+
+  fail @input.error("expected = or an update such as +=")
+}
+
+fn Parser.swap(edit self, at: Size) -> Statement {
+  first = @target(@name())
+  @input.expect_token(",")
+  second = @target(@name())
+
+  var bindings = List<Binding>()
+  changed = [first.variable, second.variable]
+  action =
+    Action.swap(@pinned(first, changed, edit bindings), @pinned(second, changed, edit bindings))
+  with_bindings(bindings, at, action)
+}
+
+// Reads a place that's about to be changed.
+fn Parser.target(edit self, name: Name) -> Place {
+  :variable(variable) = @meaning(name)
+    else fail @input.error_at(name.at, "{name.text} is a constant, which can't be changed")
+
+  kind = @program.variables[variable].kind
+  if kind is :parameter | :counter {
+    role = if kind is :parameter { "a parameter" } else { "a loop's counter" }
+    fail @input.error_at(name.at, "{name.text} is {role}, which can't be changed")
+  }
+
+  @expression_parts = 0
+  @place_in(variable, name.at)
+}
+
+// In `a[a[0]] = 5`, the index may name another item afterward, so it's moved into a local.
+fn Parser.pinned(
+  edit self,
+  place: Place,
+  changed: [VariableId],
+  edit bindings: List<Binding>,
+) -> Place {
+  if not changed.any(variable => place.index.reads(variable)) { return place }
+
+  variable = @add_variable("index", :local)
+  bindings.push(Binding { variable, value: :computed(place.index) })
+  Place { variable: place.variable, index: :read(syntax.scalar(variable)) }
+}
