@@ -1,0 +1,141 @@
+// Runs statements, on a memory and a history stack.
+import ./arithmetic { Binary, Word, truth }
+import ./syntax { Expr, Operand, Place, Program, Range, Statement, VariableId, While, Width }
+
+// The items of each variable.
+pub type Memory = List<List<Word>>
+
+pub data Entry { width: Width, value: Word }
+
+pub type Problem =
+  | no_result(Binary, right: Word)
+  | out_of_range(VariableId, index: Word)
+  | nothing_to_pop(Width)
+  | too_many_turns
+
+// What stopped a run, and at which statement.
+pub data Fault { at: Size, problem: Problem }
+
+// `max_turns` is the most that one run of a `while` loop may take.
+pub data Machine { memory: Memory, history: List<Entry> = [], max_turns: Word }
+
+pub fn Machine.new(program: Program, max_turns: Word) -> Machine {
+  memory: Memory = program.variables.map(variable => match variable.kind {
+    :global(initial) => [initial]
+    :array(size, initial) => if initial.is_empty() { List.filled(size, 0) } else { initial }
+    :local | :parameter | :counter | :bound => [0]
+  })
+
+  Machine { memory, max_turns }
+}
+
+fn evaluate(expression: Expr, memory: Memory, at: Size) -> Word {
+  match expression {
+    :number(value, _) => value
+    :read(place) => memory[place.variable][locate(place, memory, at)]
+    :unary(operator, operand) => operator.apply(evaluate(operand, memory, at))
+    :binary(operator, left_side, right_side) => {
+      left = evaluate(left_side, memory, at)
+      if operator.shortcut(left) is some(value) { return value }
+
+      right = evaluate(right_side, memory, at)
+      operator.apply(left, right) else fail Fault { at, problem: :no_result(operator, right) }
+    }
+  }
+}
+
+fn locate(place: Place, memory: Memory, at: Size) -> Word {
+  index = evaluate(place.index, memory, at)
+  if not 0 <= index < memory[place.variable].size {
+    fail Fault { at, problem: :out_of_range(place.variable, index) }
+  }
+
+  index
+}
+
+fn Machine.fetch(edit self, operand: Operand, at: Size) -> Word {
+  match operand {
+    :computed(expression) => evaluate(expression, @memory, at)
+    :popped(width) => {
+      if @history.pop() is some(entry) and entry.width == width { return entry.value }
+      fail Fault { at, problem: :nothing_to_pop(width) }
+    }
+  }
+}
+
+// `procedures` has the body of each procedure that the statement may call.
+pub fn Machine.run(edit self, procedures: [Statement], statement: Statement) {
+  at = statement.at
+  match statement.action {
+    :nothing => {}
+    :sequence(first, second) => {
+      @run(procedures, first)
+      @run(procedures, second)
+    }
+    :assign(place, operand) => {
+      index = locate(place, @memory, at)
+      value = @fetch(operand, at)
+      @memory[place.variable][index] = value
+    }
+    :swap(first, second) => @swap(first, second, at)
+    :branch(condition, yes, no) => {
+      if @fetch(condition, at) != 0 { @run(procedures, yes) } else { @run(procedures, no) }
+    }
+    :for_loop(range, body) => @run_for(procedures, range, body, at)
+    :while_loop(header, body) => @run_while(procedures, header, body, at)
+    :local(variable, initial, scope) => {
+      value = @fetch(initial, at)
+      @run_with(procedures, variable, value, scope)
+    }
+    :call(procedure) => @run(procedures[..procedure], procedures[procedure])
+    :push(width, expression) => {
+      value = evaluate(expression, @memory, at)
+      @history.push(Entry { width, value: if width == :bit { truth(value != 0) } else { value } })
+    }
+  }
+}
+
+fn Machine.swap(edit self, first: Place, second: Place, at: Size) {
+  first_index = locate(first, @memory, at)
+  second_index = locate(second, @memory, at)
+  first_value = @memory[first.variable][first_index]
+  @memory[first.variable][first_index] = @memory[second.variable][second_index]
+  @memory[second.variable][second_index] = first_value
+}
+
+// Gives the variable a value for as long as `scope` runs.
+fn Machine.run_with(
+  edit self,
+  procedures: [Statement],
+  variable: VariableId,
+  value: Word,
+  scope: Statement,
+) {
+  outer = replace(edit @memory[variable], [value])
+  @run(procedures, scope)
+  @memory[variable] = outer
+}
+
+fn Machine.run_for(edit self, procedures: [Statement], range: Range, body: Statement, at: Size) {
+  var from = @fetch(range.from, at), to = @fetch(range.to, at)
+  while from < to {
+    if range.is_reversed {
+      to -= 1
+      @run_with(procedures, range.counter, to, body)
+    } else {
+      @run_with(procedures, range.counter, from, body)
+      from += 1
+    }
+  }
+}
+
+fn Machine.run_while(edit self, procedures: [Statement], header: While, body: Statement, at: Size) {
+  var turns: Word = 0
+  while evaluate(header.condition, @memory, at) != 0 {
+    if turns >= @max_turns { fail Fault { at, problem: :too_many_turns } }
+    @run_with(procedures, header.counter, turns, body)
+    turns += 1
+  }
+
+  if header.is_counted { @history.push(Entry { width: :word, value: turns }) }
+}

@@ -1,0 +1,46 @@
+import ./parser
+
+// Runs the statements, and returns the items of x, y and a, in that order.
+fn after(statements: Str, procedures: Str = "") -> List<Word> {
+  program = parser.parse("var x var y var a = [2, 0, 1] {procedures} sample s \{ {statements} }")
+  var machine = Machine(program, 100)
+  machine.run(program.bodies, program.bodies[program.bodies.size - 1])
+  machine.memory[0] + machine.memory[1] + machine.memory[2]
+}
+
+test "assignments and swaps" {
+  expect after("x = 5 y = x * 2 x -= y a[1] ^= 7") == [-5, 10, 2, 7, 1]
+  expect after("x = 3 swap x, a[2] swap a[0], a[0]") == [1, 0, 2, 0, 3]
+  expect after("swap a[a[0]], a[0]") == [0, 0, 1, 0, 2]
+}
+
+test "one side of a branch runs" {
+  expect after("if x \{ y = 1 } else if a[0] \{ y = 2 } else \{ y = 3 }")[1] == 2
+  expect after("if x != 0 && 1 / x \{ y = 1 } if x == 0 || a[9] \{ y += 2 }")[1] == 2
+}
+
+test "loops run in order, and a range is worked out once" {
+  expect after("for i in 1..4 \{ x = x * 10 + i }")[0] == 123
+  expect after("for i in reverse 1..4 \{ x = x * 10 + i }")[0] == 321
+  expect after("for i in 4..1 \{ x += 1 }")[0] == 0
+  expect after("x = 3 for i in 0..x \{ x += 1 }")[0] == 6
+  expect after("x = 100 while x \{ x /= 2 y += 1 }")[1] == 7
+}
+
+test "arguments are passed by value" {
+  expect after("x = 4 p(x, 1)", "proc p(m, n) \{ x = 0 var t = m t -= n y = t }") == [0, 3, 2, 0, 1]
+}
+
+test "the history is a stack of words and bits" {
+  expect after("push 7 push_bit 9 x = pop_bit() y = pop()") == [1, 7, 2, 0, 1]
+  expect after("x = pop()") fails Fault { problem: :nothing_to_pop(:word), .. }
+  expect after("push 1 x = pop_bit()") fails Fault { problem: :nothing_to_pop(:bit), .. }
+}
+
+test "a run stops at a fault" {
+  expect after("x = 1 / y") fails Fault { problem: :no_result(:divide, 0), .. }
+  expect after("a[3] = 1") fails Fault { problem: :out_of_range(2, 3), .. }
+  expect after("x = a[-1]") fails Fault { problem: :out_of_range(2, -1), .. }
+  expect after("while x < 100 \{ x += 1 }")[0] == 100
+  expect after("while x < 101 \{ x += 1 }") fails Fault { problem: :too_many_turns, .. }
+}
