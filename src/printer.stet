@@ -1,0 +1,207 @@
+// Writes trees back out, as text that the parser accepts.
+import ./arithmetic { Binary }
+import ./syntax { Expr, Heading, Operand, Place, Program, Range, Statement, VariableId, While }
+
+pub type Printer {
+  program: read Program,
+  text: Text = "",
+  depth: Size = 0,
+  suffix: Text = "",  // This goes on the name of each procedure.
+  spellings: Map<VariableId, Text> = Map(),
+  // The names that are in scope in the printed text, oldest first. There a local lasts until the
+  // next closing brace, which may be longer than it does in the tree.
+  taken: Set<Text> = Set(),
+  last_numbers: Map<Text, Int> = Map(),  // For each name that this procedure has had to number.
+}
+
+// Begins with the constants and the global variables.
+pub fn Printer.new(program: Program) -> Printer {
+  var printer = Printer { program }
+  for constant in program.constants {
+    printer.line("const {printer.fresh_name(constant.name)} = {constant.value}")
+  }
+
+  for id, variable in program.variables {
+    rest = match variable.kind {
+      :global(initial) => if initial == 0 { "" } else { " = {initial}" }
+      :array(size, initial) => if initial.is_empty() { "[{size}]" } else { " = {initial}" }
+      :local | :parameter | :counter | :bound => continue
+    }
+
+    printer.line("var {printer.declare(id)}{rest}")
+  }
+
+  printer
+}
+
+pub fn Printer.finish(take self) -> Text { take @text }
+
+pub fn Printer.procedure(edit self, heading: Heading, suffix: Str, body: Statement) {
+  @suffix = suffix
+  @last_numbers.clear()
+  outer = @taken.size
+  var parameters = List<Text>()
+  for parameter in heading.parameters { parameters.push(@declare(parameter)) }
+
+  if not @text.is_empty() { @text.add("\n") }
+  @line("proc {heading.name}{suffix}({parameters.join(", ")}) \{")
+  @block(body)
+  @line("}")
+  @leave_scope(outer)
+  for parameter in heading.parameters { _ = @spellings.swap_remove(parameter) }
+}
+
+fn Printer.line(edit self, code: Str) { @text.add("{"  ".repeat(@depth)}{code}\n") }
+
+fn Printer.fresh_name(edit self, wanted: Str) -> Text {
+  var name: Text = wanted
+  while @taken.has(name) {
+    edit number = @last_numbers.get_or_insert(wanted, 1)
+    number += 1
+    name = "{wanted}_{number}"
+  }
+
+  @taken.add(name)
+  name
+}
+
+fn Printer.declare(edit self, variable: VariableId) -> Text {
+  name = @fresh_name(@program.variables[variable].name)
+  @spellings[variable] = name
+  name
+}
+
+fn Printer.leave_scope(edit self, outer: Size) {
+  while @taken.size > outer {
+    newest: Text = @taken.key_at(@taken.size - 1)
+    _ = @taken.swap_remove(newest)
+  }
+}
+
+// Writes what goes between a pair of braces.
+fn Printer.block(edit self, body: Statement) {
+  outer = @taken.size
+  @depth += 1
+  @statement(body)
+  @depth -= 1
+  @leave_scope(outer)
+}
+
+fn Printer.statement(edit self, statement: Statement) {
+  match statement.action {
+    :nothing => {}
+    :sequence(first, second) => {
+      @statement(first)
+      @statement(second)
+    }
+    :assign(place, value) => @line(@assignment(place, value))
+    :swap(first, second) => @line("swap {@place(first)}, {@place(second)}")
+    :branch(_, _, _) => @branch("", statement)
+    :for_loop(range, body) => @for_loop(range, body)
+    :while_loop(header, body) => @while_loop(header, body)
+    :local(variable, initial, scope) => @local(variable, initial, scope)
+    :call(procedure) => @call(@program.headings[procedure])
+    :push(width, value) => @line("{width.push_keyword} {@expression(value)}")
+  }
+}
+
+fn Printer.assignment(self, place: Place, value: Operand) -> Text {
+  if value is :computed(:binary(operator, :read(left), right))
+      and left == place
+      and operator.can_update() {
+    return "{@place(place)} {operator.symbol}= {@expression(right)}"
+  }
+
+  "{@place(place)} = {@operand(value)}"
+}
+
+fn Printer.branch(edit self, prefix: Str, statement: Statement) {
+  :branch(condition, yes, no) = statement.action else panic("only a branch is passed")
+  @line("{prefix}if {@operand(condition)} \{")
+  @block(yes)
+  if no.action is :branch(_, _, _) { return @branch("} else ", no) }
+  if no.action is not :nothing {
+    @line("} else \{")
+    @block(no)
+  }
+
+  @line("}")
+}
+
+fn Printer.for_loop(edit self, range: Range, body: Statement) {
+  outer = @taken.size
+  order = if range.is_reversed { "reverse " } else { "" }
+  @line("for {@declare(range.counter)} in {order}{@operand(range.from)}..{@operand(range.to)} \{")
+  @block(body)
+  @line("}")
+  @leave_scope(outer)
+}
+
+fn Printer.while_loop(edit self, header: While, body: Statement) {
+  turns: Text? = if header.is_counted { @fresh_name("turns") } else { none }
+  if turns is some(name) { @line("var {name} = 0") }
+  @line("while {@expression(header.condition)} \{")
+  @block(body)
+  if turns is some(name) { @line("  {name} += 1") }
+  @line("}")
+  if turns is some(name) { @line("push {name}") }
+}
+
+// An argument or a loop's bound is used just once, so it's written there, unless it's also pushed.
+fn Printer.local(edit self, variable: VariableId, initial: Operand, scope: Statement) {
+  value = @operand(initial)
+  is_pushed = scope.action is :sequence(_, Statement { action: :push(_, _), .. })
+  if @program.variables[variable].kind is :parameter | :bound and not is_pushed {
+    @spellings[variable] = value
+  } else {
+    @line("var {@declare(variable)} = {value}")
+  }
+
+  @statement(scope)
+  _ = @spellings.swap_remove(variable)
+}
+
+fn Printer.call(edit self, heading: Heading) {
+  arguments = heading.parameters.map(parameter => @spellings[parameter])
+  @line("{heading.name}{@suffix}({arguments.join(", ")})")
+}
+
+fn Printer.operand(self, operand: Operand) -> Text {
+  match operand {
+    :computed(expression) => @expression(expression)
+    :popped(width) => "{width.pop_keyword}()"
+  }
+}
+
+fn Printer.place(self, place: Place) -> Text {
+  name = @spellings[place.variable]
+  is_array = @program.variables[place.variable].kind is :array(_, _)
+  if is_array { "{name}[{@expression(place.index)}]" } else { name }
+}
+
+fn Printer.expression(self, expression: Expr) -> Text {
+  match expression {
+    :number(_, spelling) => spelling
+    :read(place) => @place(place)
+    :unary(operator, operand) => operator.symbol + @grouped(operand, operand is :binary(_, _, _))
+    :binary(operator, left, right) => {
+      left_text = @grouped(left, needs_parentheses(left, operator, is_left: true))
+      right_text = @grouped(right, needs_parentheses(right, operator, is_left: false))
+      "{left_text} {operator.symbol} {right_text}"
+    }
+  }
+}
+
+fn Printer.grouped(self, expression: Expr, has_parentheses: Bool) -> Text {
+  if has_parentheses { "({@expression(expression)})" } else { @expression(expression) }
+}
+
+fn needs_parentheses(operand: Expr, outer: Binary, is_left: Bool) -> Bool {
+  :binary(inner, _, _) = operand else return false
+
+  // Few readers know where these rank, so they get more parentheses than the parser needs.
+  is_on_bits = outer is :bit_or | :bit_xor | :bit_and | :shift_left | :shift_right
+  if is_on_bits and inner != outer { return true }
+  if inner.precedence != outer.precedence { return inner.precedence < outer.precedence }
+  not is_left or outer.is_comparison()
+}
