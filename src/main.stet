@@ -4,13 +4,16 @@ import io
 import scan
 import system
 import ./parser
+import ./printer
 import ./samples
 import ./syntax { Program }
+import ./translator
 
 // Writes an undo routine for each procedure, and measures the history that it needs.
 data Options { command: Command }
 
 type Command =
+  | translate(file: cli.FileOrDash)  // print the forward and backward procedures
   | run(file: cli.FileOrDash, Runs)  // run the samples as written, and print the variables
 
 data Runs {
@@ -28,7 +31,7 @@ type NoSample { name: Text? }
 
 fn Command.file(self) -> read cli.FileOrDash {
   match self {
-    :run(file, _) => file
+    :translate(file) | :run(file, _) => file
   }
 }
 
@@ -47,6 +50,7 @@ fn Runs.report_each<E>(self, program: Program, report: fn(Size, Int) -> Text fai
 fn output_of(command: Command, source: Str) -> Text {
   program = parser.parse(source)
   match command {
+    :translate(_) => printer.listing(program, translator.translate(program.bodies))
     :run(_, runs) =>
       runs.report_each(program, (sample, turns) => samples.results(program, sample, turns))
   }
@@ -74,6 +78,8 @@ fn main() -> u8 {
     return match failure {
       scan.ParseError(e) => report_mistake(name, source, e.offset, e.message)
       samples.Stopped(e) => report_mistake(name, source, e.at, e.message)
+      translator.UsesHistory(e) =>
+        report_mistake(name, source, e.at, "can't translate a push or a pop")
       NoSample { name: some(sample) } => report_error(2, "{name} has no sample named {sample}")
       NoSample { name: none } => report_error(1, "{name} has no sample to run")
     }

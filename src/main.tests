@@ -33,6 +33,32 @@ test "run prints the variables after each sample, which all start afresh" with s
   })
 }
 
+test "translate prints both versions of each procedure" with scenarios {
+  expected = `
+    var total
+    var last[2]
+
+    proc add_forward(amount) {
+      push total  // about to be overwritten
+      total += amount
+      push last[amount % 2]  // about to be overwritten
+      last[amount % 2] = amount
+    }
+
+    proc add_backward(amount) {
+      last[amount % 2] = pop()
+      total = pop()
+    }
+    `
+    + "\n"
+
+  with_tool(() => {
+    expect run_command("translate in") == CommandResult { stdout: expected }
+    expect run_command("translate -", input: expected)
+      == refusal(1, "-:5:3: can't translate a push or a pop")
+  })
+}
+
 test "a fault names its line and its sample" with scenarios {
   with_tool(() => {
     expect run_command("run -", input: "var a[2]\nproc p(i) \{ a[i] = 1 }\nsample s \{ p(2) }")

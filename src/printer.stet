@@ -1,8 +1,11 @@
 // Writes trees back out, as text that the parser accepts.
 import ./arithmetic { Binary }
-import ./syntax { Expr, Heading, Operand, Place, Program, Range, Statement, VariableId, While }
+import ./translator { Translated }
+import ./syntax {
+  Expr, Heading, Operand, Place, Program, Range, Remark, Statement, VariableId, While,
+}
 
-pub type Printer {
+type Printer {
   program: read Program,
   text: Text = "",
   depth: Size = 0,
@@ -14,8 +17,20 @@ pub type Printer {
   last_numbers: Map<Text, Int> = Map(),  // For each name that this procedure has had to number.
 }
 
+// Writes the globals, and then both versions of each procedure. Samples are left out.
+pub fn listing(program: Program, translated: Translated) -> Text {
+  var printer = Printer(program)
+  for index, heading in program.headings {
+    if heading.is_sample { continue }
+    printer.procedure(heading, "_forward", translated.forwards[index])
+    printer.procedure(heading, "_backward", translated.backwards[index])
+  }
+
+  take printer.text
+}
+
 // Begins with the constants and the global variables.
-pub fn Printer.new(program: Program) -> Printer {
+fn Printer.new(program: Program) -> Printer {
   var printer = Printer { program }
   for constant in program.constants {
     printer.line("const {printer.fresh_name(constant.name)} = {constant.value}")
@@ -34,9 +49,7 @@ pub fn Printer.new(program: Program) -> Printer {
   printer
 }
 
-pub fn Printer.finish(take self) -> Text { take @text }
-
-pub fn Printer.procedure(edit self, heading: Heading, suffix: Str, body: Statement) {
+fn Printer.procedure(edit self, heading: Heading, suffix: Str, body: Statement) {
   @suffix = suffix
   @last_numbers.clear()
   outer = @taken.size
@@ -51,7 +64,26 @@ pub fn Printer.procedure(edit self, heading: Heading, suffix: Str, body: Stateme
   for parameter in heading.parameters { _ = @spellings.swap_remove(parameter) }
 }
 
-fn Printer.line(edit self, code: Str) { @text.add("{"  ".repeat(@depth)}{code}\n") }
+fn Printer.line(edit self, code: Str, remark: Remark? = none) {
+  comment = if remark is some(reason) { "  // {@comment(reason)}" } else { "" }
+  @text.add("{"  ".repeat(@depth)}{code}{comment}\n")
+}
+
+fn Printer.comment(self, remark: Remark) -> Text {
+  match remark {
+    :overwritten => "about to be overwritten"
+    :needed_later => "can't be worked out again"
+    :retested => "the branch can't have changed this"
+    :disturbs(variable) => "the branch can change {@name(variable)}, so the choice is recorded"
+    :chose(condition) => "was: if {@expression(condition)}"
+    :looped(condition) => "was: while {@expression(condition)}"
+  }
+}
+
+// A comment may name a local that isn't declared where it's printed.
+fn Printer.name(self, variable: VariableId) -> Text {
+  @spellings.get(variable) else @program.variables[variable].name
+}
 
 fn Printer.fresh_name(edit self, wanted: Str) -> Text {
   var name: Text = wanted
@@ -97,11 +129,11 @@ fn Printer.statement(edit self, statement: Statement) {
     :assign(place, value) => @line(@assignment(place, value))
     :swap(first, second) => @line("swap {@place(first)}, {@place(second)}")
     :branch(_, _, _) => @branch("", statement)
-    :for_loop(range, body) => @for_loop(range, body)
+    :for_loop(range, body) => @for_loop(range, body, statement.remark)
     :while_loop(header, body) => @while_loop(header, body)
     :local(variable, initial, scope) => @local(variable, initial, scope)
     :call(procedure) => @call(@program.headings[procedure])
-    :push(width, value) => @line("{width.push_keyword} {@expression(value)}")
+    :push(width, value) => @line("{width.push_keyword} {@expression(value)}", statement.remark)
   }
 }
 
@@ -117,7 +149,7 @@ fn Printer.assignment(self, place: Place, value: Operand) -> Text {
 
 fn Printer.branch(edit self, prefix: Str, statement: Statement) {
   :branch(condition, yes, no) = statement.action else panic("only a branch is passed")
-  @line("{prefix}if {@operand(condition)} \{")
+  @line("{prefix}if {@operand(condition)} \{", statement.remark)
   @block(yes)
   if no.action is :branch(_, _, _) { return @branch("} else ", no) }
   if no.action is not :nothing {
@@ -128,10 +160,11 @@ fn Printer.branch(edit self, prefix: Str, statement: Statement) {
   @line("}")
 }
 
-fn Printer.for_loop(edit self, range: Range, body: Statement) {
+fn Printer.for_loop(edit self, range: Range, body: Statement, remark: Remark?) {
   outer = @taken.size
   order = if range.is_reversed { "reverse " } else { "" }
-  @line("for {@declare(range.counter)} in {order}{@operand(range.from)}..{@operand(range.to)} \{")
+  bounds = "{@operand(range.from)}..{@operand(range.to)}"
+  @line("for {@declare(range.counter)} in {order}{bounds} \{", remark)
   @block(body)
   @line("}")
   @leave_scope(outer)
@@ -174,7 +207,7 @@ fn Printer.operand(self, operand: Operand) -> Text {
 }
 
 fn Printer.place(self, place: Place) -> Text {
-  name = @spellings[place.variable]
+  name = @name(place.variable)
   is_array = @program.variables[place.variable].kind is :array(_, _)
   if is_array { "{name}[{@expression(place.index)}]" } else { name }
 }

@@ -4,7 +4,7 @@ fn reprinted(source: Str) -> Text {
   program = parser.parse(source)
   var printer = Printer(program)
   for index, heading in program.headings { printer.procedure(heading, "", program.bodies[index]) }
-  printer.finish()
+  take printer.text
 }
 
 test "a tidy program is printed as it was written" {

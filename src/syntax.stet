@@ -40,8 +40,17 @@ pub type Action =
   | call(procedure: Size)  // Its arguments are locals around it, one for each parameter.
   | push(Width, Expr)
 
+// Why the translator wrote a statement. It's printed as a comment.
+pub type Remark =
+  | overwritten
+  | needed_later
+  | retested
+  | disturbs(VariableId)
+  | chose(condition: Expr)
+  | looped(condition: Expr)
+
 // `at` is the byte offset in the source of the statement that this one is, or was made from.
-pub data Statement { at: Size, action: Action }
+pub data Statement { at: Size, action: Action, remark: Remark? = none }
 
 pub type Kind =
   | global(initial: Word)
