@@ -39,7 +39,6 @@ test "translate prints both versions of each procedure" with scenarios {
     var last[2]
 
     proc add_forward(amount) {
-      push total  // about to be overwritten
       total += amount
       push last[amount % 2]  // about to be overwritten
       last[amount % 2] = amount
@@ -47,7 +46,7 @@ test "translate prints both versions of each procedure" with scenarios {
 
     proc add_backward(amount) {
       last[amount % 2] = pop()
-      total = pop()
+      total -= amount
     }
     `
     + "\n"
@@ -55,7 +54,7 @@ test "translate prints both versions of each procedure" with scenarios {
   with_tool(() => {
     expect run_command("translate in") == CommandResult { stdout: expected }
     expect run_command("translate -", input: expected)
-      == refusal(1, "-:5:3: can't translate a push or a pop")
+      == refusal(1, "-:6:3: can't translate a push or a pop")
   })
 }
 

@@ -1,5 +1,6 @@
 // Makes a forward and a backward version of each procedure.
 import ./effects { Variables, changed_by, first_read, reads_any }
+import ./inverse
 import ./syntax { Action, Expr, Operand, Place, Range, Remark, Statement, VariableId, While, Width }
 
 // Both lists match the original bodies. A call in one of them goes to a body in the same list.
@@ -69,6 +70,10 @@ fn assignment(at: Size, place: Place, value: Expr) -> Versions {
   if place.index.reads(place.variable) { panic("the parser moves such an index into a local") }
 
   original = made(at, :assign(place, :computed(value)))
+  if inverse.old_value(place, value) is some(before) {
+    return Versions { forward: original, backward: made(at, :assign(place, :computed(before))) }
+  }
+
   Versions {
     forward: then(made(at, :push(:word, :read(place)), :overwritten), original),
     backward: made(at, :assign(place, :popped(:word))),

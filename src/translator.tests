@@ -19,6 +19,54 @@ test "a value that's overwritten is recorded, and steps are undone last first" {
   expect versions("x = 0 a[n] = x") == ("push x x = 0 push a[n] a[n] = x", "a[n] = pop() x = pop()")
 }
 
+table Inverted | update: Str            | undo: Str {
+  add          | "x += y * z"           | "x -= y * z"
+  subtract     | "a[x] -= n"            | "a[x] += n"
+  xor          | "x ^= a[y]"            | "x ^= a[y]"
+  negate       | "x = -x"               | "x = -x"
+  complement   | "x = ~x"               | "x = ~x"
+  on_the_right | "x = y + x"            | "x -= y"
+  reflect      | "x = n - x"            | "x = n - x"
+  odd_factor   | "x *= 3"               | "x *= -6148914691236517205"
+  chain        | "x = (-1 * x + y) ^ n" | "x = ((x ^ n) - y) * -1"
+  neighbor     | "a[n] += a[n - 1]"     | "a[n] -= a[n - 1]"
+  neighbors    | "a[n + 1] += a[n - 1]" | "a[n + 1] -= a[n - 1]"
+  fixed_items  | "a[0] += a[1]"         | "a[0] -= a[1]"
+}
+
+test "an update that arithmetic can undo records nothing" {
+  case = each(Inverted.all)
+  expect versions(case.update) == (case.update, case.undo)
+}
+
+test "an update that may lose something is recorded" {
+  update = each(
+    "x *= 2",
+    "x *= y",
+    "x /= 3",
+    "x %= 5",
+    "x &= y",
+    "x |= 1",
+    "x <<= 1",
+    "x >>= 1",
+    "x = !x",
+    "x += x",
+    "x -= x",
+    "x ^= x",
+    "x += a[x]",
+    "x = x < y",
+    "x = y",
+  )
+
+  expect versions(update) == ("push x {update}", "x = pop()")
+}
+
+test "an update is recorded if its other operand may be the same item" {
+  update =
+    each("a[n] -= a[y]", "a[n] -= a[0]", "a[n] -= a[n + 0]", "a[n] -= a[a[n]]", "a[n] = a[y] + 1")
+  expect versions(update) == ("push a[n] {update}", "a[n] = pop()")
+}
+
 expect versions("swap x, a[n]") == ("swap x, a[n]", "swap x, a[n]")
 
 test "an index that its statement can change is recorded" {
