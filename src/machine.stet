@@ -16,8 +16,23 @@ pub type Problem =
 // What stopped a run, and at which statement.
 pub data Fault { at: Size, problem: Problem }
 
-// `max_turns` is the most that one run of a `while` loop may take.
-pub data Machine { memory: Memory, history: List<Entry> = [], max_turns: Word }
+// How many entries were pushed, and how many calls were made.
+pub data Usage { words: Int = 0, bits: Int = 0, calls: Int = 0 }
+
+pub data Machine {
+  memory: Memory,
+  history: List<Entry> = [],
+  max_turns: Word,                  // The most that one run of a `while` loop may take.
+  usage: Map<Size, Usage> = Map(),  // By the statement's offset in the source.
+}
+
+pub fn Usage.add(edit self, more: Usage) {
+  @words += more.words
+  @bits += more.bits
+  @calls += more.calls
+}
+
+pub fn Usage.has_history(self) -> Bool { @words > 0 or @bits > 0 }
 
 pub fn Machine.new(program: Program, max_turns: Word) -> Machine {
   memory: Memory = program.variables.map(variable => match variable.kind {
@@ -63,6 +78,15 @@ fn Machine.fetch(edit self, operand: Operand, at: Size) -> Word {
   }
 }
 
+fn Machine.push(edit self, width: Width, value: Word, at: Size) {
+  @history.push(Entry { width, value })
+  edit usage = @usage.get_or_insert(at, Usage {})
+  match width {
+    :word => usage.words += 1
+    :bit => usage.bits += 1
+  }
+}
+
 // `procedures` has the body of each procedure that the statement may call.
 pub fn Machine.run(edit self, procedures: [Statement], statement: Statement) {
   at = statement.at
@@ -87,10 +111,13 @@ pub fn Machine.run(edit self, procedures: [Statement], statement: Statement) {
       value = @fetch(initial, at)
       @run_with(procedures, variable, value, scope)
     }
-    :call(procedure) => @run(procedures[..procedure], procedures[procedure])
+    :call(procedure) => {
+      @usage.get_or_insert(at, Usage {}).calls += 1
+      @run(procedures[..procedure], procedures[procedure])
+    }
     :push(width, expression) => {
       value = evaluate(expression, @memory, at)
-      @history.push(Entry { width, value: if width == :bit { truth(value != 0) } else { value } })
+      @push(width, if width == :bit { truth(value != 0) } else { value }, at)
     }
   }
 }
@@ -137,5 +164,5 @@ fn Machine.run_while(edit self, procedures: [Statement], header: While, body: St
     turns += 1
   }
 
-  if header.is_counted { @history.push(Entry { width: :word, value: turns }) }
+  if header.is_counted { @push(:word, turns, at) }
 }

@@ -3,6 +3,7 @@ import cli
 import io
 import scan
 import system
+import ./measure
 import ./parser
 import ./printer
 import ./samples
@@ -13,8 +14,9 @@ import ./translator
 data Options { command: Command }
 
 type Command =
-  | translate(file: cli.FileOrDash)  // print the forward and backward procedures
-  | run(file: cli.FileOrDash, Runs)  // run the samples as written, and print the variables
+  | translate(file: cli.FileOrDash)      // print the forward and backward procedures
+  | measure(file: cli.FileOrDash, Runs)  // run the samples both ways, and report the history used
+  | run(file: cli.FileOrDash, Runs)      // run the samples as written, and print the variables
 
 data Runs {
   sample: Text?,      // run only this sample
@@ -31,7 +33,7 @@ type NoSample { name: Text? }
 
 fn Command.file(self) -> read cli.FileOrDash {
   match self {
-    :translate(file) | :run(file, _) => file
+    :translate(file) | :measure(file, _) | :run(file, _) => file
   }
 }
 
@@ -51,6 +53,13 @@ fn output_of(command: Command, source: Str) -> Text {
   program = parser.parse(source)
   match command {
     :translate(_) => printer.listing(program, translator.translate(program.bodies))
+    :measure(_, runs) => {
+      translated = translator.translate(program.bodies)
+      runs.report_each(
+        program,
+        (sample, turns) => measure.report(source, program, translated, sample, turns),
+      )
+    }
     :run(_, runs) =>
       runs.report_each(program, (sample, turns) => samples.results(program, sample, turns))
   }

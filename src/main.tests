@@ -58,6 +58,47 @@ test "translate prints both versions of each procedure" with scenarios {
   })
 }
 
+const checked = "  checked:  forward matches the original, and backward restores everything\n"
+
+test "measure reports the history, and the lines that it came from" with scenarios {
+  source = `
+    var x var unused[99]
+    proc halve() {
+      if x % 2 { x += 1 }  // one bit
+      x /= 2
+    }
+    proc twice() { halve() halve() }
+    sample s { x = 77 for i in 0..501 { twice() } }
+    `
+
+  expected = """
+    sample s
+      calls:    501
+      history:  8,142 bytes, 16.3 per call (1,002 words and 1,002 bits)
+      copying:  400,800 bytes, 800 per call
+      left out: 1 word and 0 bits, to undo the sample's own statements
+    {checked}
+      line  words   bits  statement
+         4  1,002      0  x /= 2
+         3      0  1,002  if x % 2 \{ x += 1 }
+
+    """
+
+  with_tool(() => {
+    expect run_command("measure -", input: source) == CommandResult { stdout: expected }
+  })
+}
+
+test "measure copes with a sample that does nothing, and stops at a fault" with scenarios {
+  zeros = "  history:  0 bytes (0 words and 0 bits)\n  copying:  0 bytes, 0 per call\n"
+  with_tool(() => {
+    expect run_command("measure -", input: `sample s {}`)
+      == CommandResult { stdout: "sample s\n  calls:    0\n{zeros}{checked}" }
+    expect run_command("measure -", input: `var x sample s { x /= 0 }`)
+      == refusal(1, "-:1:18: division by zero, in sample s")
+  })
+}
+
 test "a fault names its line and its sample" with scenarios {
   with_tool(() => {
     expect run_command("run -", input: "var a[2]\nproc p(i) \{ a[i] = 1 }\nsample s \{ p(2) }")
