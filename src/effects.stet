@@ -1,5 +1,5 @@
 // Works out which variables a statement can touch. An array counts as one variable.
-import ./syntax { Expr, Statement, VariableId }
+import ./syntax { Expr, Operand, Place, Statement, VariableId }
 
 pub type Variables = Set<VariableId>
 
@@ -15,6 +15,63 @@ pub fn changed_by(statement: Statement, procedures: [Variables]) -> Variables {
     :while_loop(header, body) => without(changed_by(body, procedures), header.counter)
     :local(variable, _, scope) => without(changed_by(scope, procedures), variable)
     :call(procedure) => procedures[procedure]
+  }
+}
+
+// The variables that the statement may read or change. `procedures` has this set for each
+// procedure.
+pub fn used_by(statement: Statement, procedures: [Variables]) -> Variables {
+  match statement.action {
+    :nothing => Set()
+    :sequence(first, second) => merged(used_by(first, procedures), used_by(second, procedures))
+    :assign(place, value) => merged(in_place(place), in_operand(value))
+    :swap(first, second) => merged(in_place(first), in_place(second))
+    :branch(condition, yes, no) =>
+      merged(in_operand(condition), merged(used_by(yes, procedures), used_by(no, procedures)))
+    :for_loop(range, body) => {
+      bounds = merged(in_operand(range.from), in_operand(range.to))
+      merged(bounds, without(used_by(body, procedures), range.counter))
+    }
+    :while_loop(header, body) =>
+      merged(in_expression(header.condition), without(used_by(body, procedures), header.counter))
+    :local(variable, initial, scope) =>
+      merged(in_operand(initial), without(used_by(scope, procedures), variable))
+    :call(procedure) => procedures[procedure]
+    :push(_, value) => in_expression(value)
+  }
+}
+
+fn in_expression(expression: Expr) -> Variables {
+  match expression {
+    :number(_, _) => Set()
+    :read(place) => merged(Set.of([place.variable]), in_expression(place.index))
+    :unary(_, operand) => in_expression(operand)
+    :binary(_, left, right) => merged(in_expression(left), in_expression(right))
+  }
+}
+
+fn in_place(place: Place) -> Variables {
+  merged(Set.of([place.variable]), in_expression(place.index))
+}
+
+fn in_operand(operand: Operand) -> Variables {
+  if operand is :computed(expression) { in_expression(expression) } else { Set() }
+}
+
+// Whether all that the statement does is to compute `locals` and locals of its own, with no call
+// and no use of the history.
+pub fn only_computes(statement: Statement, locals: [VariableId]) -> Bool {
+  match statement.action {
+    :nothing => true
+    :sequence(first, second) | :branch(:computed(_), first, second) =>
+      only_computes(first, locals) and only_computes(second, locals)
+    :assign(place, :computed(_)) => locals.has(place.variable)
+    :swap(first, second) => locals.has(first.variable) and locals.has(second.variable)
+    :for_loop(range, body) =>
+      range.from is :computed(_) and range.to is :computed(_) and only_computes(body, locals)
+    :while_loop(header, body) => not header.is_counted and only_computes(body, locals)
+    :local(variable, :computed(_), scope) => only_computes(scope, locals + [variable])
+    :assign(_, _) | :branch(_, _, _) | :local(_, _, _) | :call(_) | :push(_, _) => false
   }
 }
 

@@ -73,6 +73,7 @@ fn Printer.comment(self, remark: Remark) -> Text {
   match remark {
     :overwritten => "about to be overwritten"
     :needed_later => "can't be worked out again"
+    :ignores(parameters) => "it doesn't use {parameters.map(id => @name(id)).join(" or ")}"
     :retested => "the branch can't have changed this"
     :disturbs(variable) => "the branch can change {@name(variable)}, so the choice is recorded"
     :chose(condition) => "was: if {@expression(condition)}"
@@ -194,9 +195,12 @@ fn Printer.local(edit self, variable: VariableId, initial: Operand, scope: State
   _ = @spellings.swap_remove(variable)
 }
 
+// Both versions have the same parameters, but a backward call only binds those that are used.
 fn Printer.call(edit self, heading: Heading) {
-  arguments = heading.parameters.map(parameter => @spellings[parameter])
-  @line("{heading.name}{@suffix}({arguments.join(", ")})")
+  arguments = heading.parameters.map(parameter => @spellings.get(parameter) else "0")
+  unused = heading.parameters.filter(parameter => not @spellings.has(parameter))
+  remark: Remark? = if unused.is_empty() { none } else { :ignores(unused) }
+  @line("{heading.name}{@suffix}({arguments.join(", ")})", remark)
 }
 
 fn Printer.operand(self, operand: Operand) -> Text {

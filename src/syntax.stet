@@ -44,6 +44,7 @@ pub type Action =
 pub type Remark =
   | overwritten
   | needed_later
+  | ignores(parameters: List<VariableId>)
   | retested
   | disturbs(VariableId)
   | chose(condition: Expr)

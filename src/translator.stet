@@ -1,5 +1,5 @@
 // Makes a forward and a backward version of each procedure.
-import ./effects { Variables, changed_by, first_read, reads_any }
+import ./effects { Variables, changed_by, first_read, only_computes, reads_any, used_by }
 import ./inverse
 import ./syntax { Action, Expr, Operand, Place, Range, Remark, Statement, VariableId, While, Width }
 
@@ -12,7 +12,11 @@ pub data UsesHistory { at: Size }
 data Versions { forward: Statement, backward: Statement }
 
 // What's known about the procedures that have been translated so far.
-type Translator { done: Translated = Translated {}, changes: List<Variables> = [] }
+type Translator {
+  done: Translated = Translated {},
+  changes: List<Variables> = [],  // What each original can change.
+  needs: List<Variables> = [],    // What each backward version uses.
+}
 
 pub fn translate(bodies: [Statement]) -> Translated {
   var translator = Translator {}
@@ -21,23 +25,30 @@ pub fn translate(bodies: [Statement]) -> Translated {
 }
 
 fn Translator.add(edit self, body: Statement) {
-  Versions { forward, backward } = @statement(body)
+  Versions { forward, backward } = @statement(body, [])
   @changes.push(changed_by(body, @changes))
+  @needs.push(used_by(backward, @needs))
   @done.forwards.push(forward)
   @done.backwards.push(backward)
 }
 
-fn Translator.statement(self, original: Statement) -> Versions {
+// `discarded` has the locals that nothing uses once this statement has been undone, so the backward
+// version doesn't have to restore them.
+fn Translator.statement(self, original: Statement, discarded: [VariableId]) -> Versions {
   at = original.at
+  if only_computes(original, discarded) {
+    return Versions { forward: original, backward: made(at, :nothing) }
+  }
+
   match original.action {
     :nothing | :call(_) => Versions { forward: original, backward: original }
-    :sequence(first, second) => @sequence(first, second)
+    :sequence(first, second) => @sequence(first, second, discarded)
     :assign(place, value) => assignment(at, place, plain(value, at))
     :swap(first, second) => exchange(at, first, second)
-    :branch(condition, yes, no) => @branch(at, plain(condition, at), yes, no)
+    :branch(condition, yes, no) => @branch(at, plain(condition, at), yes, no, discarded)
     :for_loop(range, body) => @for_loop(at, range, body)
     :while_loop(header, body) => @while_loop(at, header, body)
-    :local(variable, initial, scope) => @local(at, variable, plain(initial, at), scope)
+    :local(variable, initial, scope) => @local(at, variable, plain(initial, at), scope, discarded)
     :push(_, _) => fail UsesHistory { at }
   }
 }
@@ -57,9 +68,15 @@ fn then(take first: Statement, take second: Statement) -> Statement {
   made(first.at, :sequence(first, second))
 }
 
-fn Translator.sequence(self, first: Statement, second: Statement) -> Versions {
-  earlier = @statement(first)
-  later = @statement(second)
+fn Translator.sequence(
+  self,
+  first: Statement,
+  second: Statement,
+  discarded: [VariableId],
+) -> Versions {
+  earlier = @statement(first, discarded)
+  needed = used_by(earlier.backward, @needs)
+  later = @statement(second, discarded.filter(variable => not needed.has(variable)))
   Versions {
     forward: then(earlier.forward, later.forward),
     backward: then(later.backward, earlier.backward),
@@ -90,9 +107,16 @@ fn exchange(at: Size, first: Place, second: Place) -> Versions {
   Versions { forward: original, backward: original }
 }
 
-fn Translator.branch(self, at: Size, condition: Expr, yes: Statement, no: Statement) -> Versions {
-  taken = @statement(yes)
-  other = @statement(no)
+fn Translator.branch(
+  self,
+  at: Size,
+  condition: Expr,
+  yes: Statement,
+  no: Statement,
+  discarded: [VariableId],
+) -> Versions {
+  taken = @statement(yes, discarded)
+  other = @statement(no, discarded)
   disturbed = first_read(condition, changed_by(yes, @changes))
     else first_read(condition, changed_by(no, @changes))
 
@@ -116,7 +140,7 @@ fn Translator.for_loop(self, at: Size, range: Range, body: Statement) -> Version
     panic("the parser moves a bound into a local")
   }
 
-  turn = @statement(body)
+  turn = @statement(body, [])
   opposite = Range { ..range, is_reversed: not range.is_reversed }
   Versions {
     forward: made(at, :for_loop(range, turn.forward)),
@@ -129,7 +153,7 @@ fn Translator.while_loop(self, at: Size, header: While, body: Statement) -> Vers
   if header.is_counted { fail UsesHistory { at } }
   if changed_by(body, @changes).has(header.counter) { panic("nothing can name this counter") }
 
-  turn = @statement(body)
+  turn = @statement(body, [])
   from = Operand.computed(syntax.number(0))
   countdown = Range { counter: header.counter, from, to: :popped(:word), is_reversed: true }
   Versions {
@@ -145,8 +169,14 @@ fn Translator.local(
   variable: VariableId,
   initial: Expr,
   scope: Statement,
+  discarded: [VariableId],
 ) -> Versions {
-  inner = @statement(scope)
+  inner = @statement(scope, discarded + [variable])
+  if not used_by(inner.backward, @needs).has(variable) {
+    forward = made(at, :local(variable, :computed(initial), inner.forward))
+    return Versions { forward, backward: inner.backward }
+  }
+
   changed = changed_by(scope, @changes)
   if not changed.has(variable) and not reads_any(initial, changed) {
     return Versions {

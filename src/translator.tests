@@ -115,6 +115,26 @@ test "an argument is recorded only if the call can change it" {
     == ("var j = y q_forward(x + 1, j) push j", "q_backward(x + 1, pop())")
 }
 
+test "a local is worked out again if it can be, and recorded if it can't" {
+  expect versions("var t = x + n y += t") == ("var t = x + n y += t", "var t = x + n y -= t")
+  expect versions("var t = x / 2 x -= t") == ("var t = x / 2 x -= t push t", "var t = pop() x += t")
+}
+
+test "a local or an argument that the backward version doesn't use isn't recorded" {
+  expect versions("var t = x / 2 x = t / 2") == ("var t = x / 2 push x x = t / 2", "x = pop()")
+  expect versions("q(x / 2)", `proc q(i) { x = i }`) == ("q_forward(x / 2)", "q_backward(0)")
+}
+
+test "a search records its answer, and not its steps" {
+  search = `var t = 0 y += 1 for i in 1..4 { if a[i] < a[t] { t = i } } a[t] += 1`
+  expect versions(search) == ("{search} push t", "var t = pop() a[t] -= 1 y -= 1")
+}
+
+test "a local is restored if undoing an earlier step uses it" {
+  expect versions("var t = x / 2 x -= t t = 0")
+    == ("var t = x / 2 x -= t push t t = 0 push t", "var t = pop() t = pop() x += t")
+}
+
 test "a procedure can't use the history itself" {
   body = each("push 1", "x = pop()", `if pop_bit() {}`, `for i in 0..pop() {}`, "var t = pop()")
   expect versions(body) fails UsesHistory { .. }
