@@ -93,7 +93,7 @@ pub fn reads_any(expression: Expr, variables: Variables) -> Bool {
   first_read(expression, variables) is not none
 }
 
-fn merged(take first: Variables, take second: Variables) -> Variables {
+pub fn merged(take first: Variables, take second: Variables) -> Variables {
   if first.size < second.size { swap(edit first, edit second) }
   first.add_all(second)
   first

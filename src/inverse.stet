@@ -7,7 +7,7 @@ import ./syntax { Expr, Place }
 pub fn old_value(place: Place, value: Expr) -> Expr? { solve(value, place, :read(place)) }
 
 // Solves `expression == known` for the place, by moving one operation at a time to the other side.
-fn solve(expression: Expr, place: Place, take known: Expr) -> Expr? {
+pub fn solve(expression: Expr, place: Place, take known: Expr) -> Expr? {
   match expression {
     :number(_, _) | :unary(:logical_not, _) => none
     :read(found) => if found == place { known } else { none }

@@ -74,6 +74,7 @@ fn Printer.comment(self, remark: Remark) -> Text {
     :overwritten => "about to be overwritten"
     :needed_later => "can't be worked out again"
     :ignores(parameters) => "it doesn't use {parameters.map(id => @name(id)).join(" or ")}"
+    :recalled => "what it was known to hold"
     :retested => "the branch can't have changed this"
     :disturbs(variable) => "the branch can change {@name(variable)}, so the choice is recorded"
     :chose(condition) => "was: if {@expression(condition)}"
@@ -127,7 +128,7 @@ fn Printer.statement(edit self, statement: Statement) {
       @statement(first)
       @statement(second)
     }
-    :assign(place, value) => @line(@assignment(place, value))
+    :assign(place, value) => @line(@assignment(place, value), statement.remark)
     :swap(first, second) => @line("swap {@place(first)}, {@place(second)}")
     :branch(_, _, _) => @branch("", statement)
     :for_loop(range, body) => @for_loop(range, body, statement.remark)

@@ -45,6 +45,7 @@ pub type Remark =
   | overwritten
   | needed_later
   | ignores(parameters: List<VariableId>)
+  | recalled
   | retested
   | disturbs(VariableId)
   | chose(condition: Expr)

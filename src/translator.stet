@@ -1,5 +1,6 @@
 // Makes a forward and a backward version of each procedure.
 import ./effects { Variables, changed_by, first_read, only_computes, reads_any, used_by }
+import ./equations { Equation }
 import ./inverse
 import ./syntax { Action, Expr, Operand, Place, Range, Remark, Statement, VariableId, While, Width }
 
@@ -9,7 +10,15 @@ pub data Translated { forwards: List<Statement> = [], backwards: List<Statement>
 // The original has a push or a pop of its own, which would be mixed up with the translator's.
 pub data UsesHistory { at: Size }
 
-data Versions { forward: Statement, backward: Statement }
+// What a statement's translation can rely on.
+data Context {
+  known: List<Equation> = [],  // These hold before the statement.
+  // Nothing uses these locals once the statement has been undone, so they needn't be restored.
+  discarded: List<VariableId> = [],
+}
+
+// `known` holds after the statement.
+data Versions { forward: Statement, backward: Statement, known: List<Equation> }
 
 // What's known about the procedures that have been translated so far.
 type Translator {
@@ -25,32 +34,42 @@ pub fn translate(bodies: [Statement]) -> Translated {
 }
 
 fn Translator.add(edit self, body: Statement) {
-  Versions { forward, backward } = @statement(body, [])
+  Versions { forward, backward, .. } = @statement(body, Context {})
   @changes.push(changed_by(body, @changes))
   @needs.push(used_by(backward, @needs))
   @done.forwards.push(forward)
   @done.backwards.push(backward)
 }
 
-// `discarded` has the locals that nothing uses once this statement has been undone, so the backward
-// version doesn't have to restore them.
-fn Translator.statement(self, original: Statement, discarded: [VariableId]) -> Versions {
+fn Translator.statement(self, original: Statement, context: Context) -> Versions {
   at = original.at
-  if only_computes(original, discarded) {
-    return Versions { forward: original, backward: made(at, :nothing) }
+  if only_computes(original, context.discarded) {
+    return Versions {
+      forward: original,
+      backward: made(at, :nothing),
+      known: @outlasting(original, context),
+    }
   }
 
   match original.action {
-    :nothing | :call(_) => Versions { forward: original, backward: original }
-    :sequence(first, second) => @sequence(first, second, discarded)
-    :assign(place, value) => assignment(at, place, plain(value, at))
-    :swap(first, second) => exchange(at, first, second)
-    :branch(condition, yes, no) => @branch(at, plain(condition, at), yes, no, discarded)
-    :for_loop(range, body) => @for_loop(at, range, body)
-    :while_loop(header, body) => @while_loop(at, header, body)
-    :local(variable, initial, scope) => @local(at, variable, plain(initial, at), scope, discarded)
+    :nothing | :call(_) => Versions {
+      forward: original,
+      backward: original,
+      known: @outlasting(original, context),
+    }
+    :sequence(first, second) => @sequence(first, second, context)
+    :assign(place, value) => assignment(at, place, plain(value, at), context)
+    :swap(first, second) => exchange(at, first, second, context)
+    :branch(condition, yes, no) => @branch(at, plain(condition, at), yes, no, context)
+    :for_loop(range, body) => @for_loop(at, range, body, context)
+    :while_loop(header, body) => @while_loop(at, header, body, context)
+    :local(variable, initial, scope) => @local(at, variable, plain(initial, at), scope, context)
     :push(_, _) => fail UsesHistory { at }
   }
+}
+
+fn Translator.outlasting(self, original: Statement, context: Context) -> List<Equation> {
+  equations.unaffected(context.known, changed_by(original, @changes))
 }
 
 fn plain(operand: Operand, at: Size) -> Expr {
@@ -68,43 +87,56 @@ fn then(take first: Statement, take second: Statement) -> Statement {
   made(first.at, :sequence(first, second))
 }
 
-fn Translator.sequence(
-  self,
-  first: Statement,
-  second: Statement,
-  discarded: [VariableId],
-) -> Versions {
-  earlier = @statement(first, discarded)
+fn Translator.sequence(self, first: Statement, second: Statement, context: Context) -> Versions {
+  earlier = @statement(first, context)
   needed = used_by(earlier.backward, @needs)
-  later = @statement(second, discarded.filter(variable => not needed.has(variable)))
+  discarded = context.discarded.filter(variable => not needed.has(variable))
+  later = @statement(second, Context { known: earlier.known, discarded })
   Versions {
     forward: then(earlier.forward, later.forward),
     backward: then(later.backward, earlier.backward),
+    known: later.known,
   }
 }
 
-fn assignment(at: Size, place: Place, value: Expr) -> Versions {
+fn assignment(at: Size, place: Place, value: Expr, context: Context) -> Versions {
   if place.index.reads(place.variable) { panic("the parser moves such an index into a local") }
 
   original = made(at, :assign(place, :computed(value)))
+  known = equations.after_assignment(context.known, place, value)
   if inverse.old_value(place, value) is some(before) {
-    return Versions { forward: original, backward: made(at, :assign(place, :computed(before))) }
+    return Versions {
+      forward: original,
+      backward: made(at, :assign(place, :computed(before))),
+      known,
+    }
+  }
+
+  // Relying on a discarded local would mean restoring it, which may cost far more than this word.
+  if equations.recall(context.known, place, Set.of(context.discarded)) is some(before) {
+    backward = made(at, :assign(place, :computed(before)), :recalled)
+    return Versions { forward: original, backward, known }
   }
 
   Versions {
     forward: then(made(at, :push(:word, :read(place)), :overwritten), original),
     backward: made(at, :assign(place, :popped(:word))),
+    known,
   }
 }
 
-fn exchange(at: Size, first: Place, second: Place) -> Versions {
+fn exchange(at: Size, first: Place, second: Place, context: Context) -> Versions {
   changed = Set.of([first.variable, second.variable])
   if reads_any(first.index, changed) or reads_any(second.index, changed) {
     panic("the parser moves such an index into a local")
   }
 
   original = made(at, :swap(first, second))
-  Versions { forward: original, backward: original }
+  Versions {
+    forward: original,
+    backward: original,
+    known: equations.unaffected(context.known, changed),
+  }
 }
 
 fn Translator.branch(
@@ -113,16 +145,17 @@ fn Translator.branch(
   condition: Expr,
   yes: Statement,
   no: Statement,
-  discarded: [VariableId],
+  context: Context,
 ) -> Versions {
-  taken = @statement(yes, discarded)
-  other = @statement(no, discarded)
-  disturbed = first_read(condition, changed_by(yes, @changes))
-    else first_read(condition, changed_by(no, @changes))
+  taken = @statement(yes, context.assuming(condition, true))
+  other = @statement(no, context.assuming(condition, false))
+  changed = effects.merged(changed_by(yes, @changes), changed_by(no, @changes))
+  known = equations.unaffected(context.known, changed)
 
-  variable = disturbed else return Versions {
+  variable = first_read(condition, changed) else return Versions {
     forward: made(at, :branch(:computed(condition), taken.forward, other.forward)),
     backward: made(at, :branch(:computed(condition), taken.backward, other.backward), :retested),
+    known,
   }
 
   marked_yes = then(taken.forward, made(at, :push(:bit, syntax.number(1))))
@@ -130,35 +163,63 @@ fn Translator.branch(
   Versions {
     forward: made(at, :branch(:computed(condition), marked_yes, marked_no), :disturbs(variable)),
     backward: made(at, :branch(:popped(:bit), taken.backward, other.backward), :chose(condition)),
+    known,
   }
 }
 
-fn Translator.for_loop(self, at: Size, range: Range, body: Statement) -> Versions {
+fn Context.assuming(self, condition: Expr, is_true: Bool) -> Context {
+  Context { ..self, known: equations.joined(@known, equations.implied_by(condition, is_true)) }
+}
+
+// Each turn starts where the last one ended, so no local is discarded, and only what no turn can
+// affect is known.
+fn Translator.turn(self, counter: VariableId, body: Statement, context: Context) -> Versions {
+  var changed = changed_by(body, @changes)
+  if changed.has(counter) { panic("the parser refuses a change to a counter") }
+
+  changed.add(counter)
+  known = equations.unaffected(context.known, changed)
+  Versions { ..@statement(body, Context { known }), known }
+}
+
+fn Translator.for_loop(
+  self,
+  at: Size,
+  range: Range,
+  body: Statement,
+  context: Context,
+) -> Versions {
   changed = changed_by(body, @changes)
-  if changed.has(range.counter) { panic("the parser refuses a change to a counter") }
   if reads_any(plain(range.from, at), changed) or reads_any(plain(range.to, at), changed) {
     panic("the parser moves a bound into a local")
   }
 
-  turn = @statement(body, [])
+  turn = @turn(range.counter, body, context)
   opposite = Range { ..range, is_reversed: not range.is_reversed }
   Versions {
     forward: made(at, :for_loop(range, turn.forward)),
     backward: made(at, :for_loop(opposite, turn.backward)),
+    known: turn.known,
   }
 }
 
 // One count of the turns costs far less than a bit for each test of the condition.
-fn Translator.while_loop(self, at: Size, header: While, body: Statement) -> Versions {
+fn Translator.while_loop(
+  self,
+  at: Size,
+  header: While,
+  body: Statement,
+  context: Context,
+) -> Versions {
   if header.is_counted { fail UsesHistory { at } }
-  if changed_by(body, @changes).has(header.counter) { panic("nothing can name this counter") }
 
-  turn = @statement(body, [])
+  turn = @turn(header.counter, body, context)
   from = Operand.computed(syntax.number(0))
   countdown = Range { counter: header.counter, from, to: :popped(:word), is_reversed: true }
   Versions {
     forward: made(at, :while_loop(While { ..header, is_counted: true }, turn.forward)),
     backward: made(at, :for_loop(countdown, turn.backward), :looped(header.condition)),
+    known: turn.known,
   }
 }
 
@@ -169,25 +230,39 @@ fn Translator.local(
   variable: VariableId,
   initial: Expr,
   scope: Statement,
-  discarded: [VariableId],
+  context: Context,
 ) -> Versions {
-  inner = @statement(scope, discarded + [variable])
-  if not used_by(inner.backward, @needs).has(variable) {
-    forward = made(at, :local(variable, :computed(initial), inner.forward))
-    return Versions { forward, backward: inner.backward }
-  }
-
   changed = changed_by(scope, @changes)
-  if not changed.has(variable) and not reads_any(initial, changed) {
-    return Versions {
-      forward: made(at, :local(variable, :computed(initial), inner.forward)),
-      backward: made(at, :local(variable, :computed(initial), inner.backward)),
-    }
+  is_fixed = not changed.has(variable)
+  inner = @statement(scope, Context {
+    known: equations.after_declaration(context.known, variable, initial),
+    discarded: if is_fixed { context.discarded } else { context.discarded + [variable] },
+  })
+
+  itself = Set.of([variable])
+  known = equations.unaffected(inner.known, itself)
+  unrecorded = made(at, :local(variable, :computed(initial), inner.forward))
+  if not used_by(inner.backward, @needs).has(variable) {
+    return Versions { forward: unrecorded, backward: inner.backward, known }
   }
 
-  record = made(at, :push(:word, :read(syntax.scalar(variable))), :needed_later)
+  place = syntax.scalar(variable)
+  is_repeatable = is_fixed and not reads_any(initial, changed)
+  last_value: Expr? = if is_repeatable {
+    copy initial
+  } else {
+    equations.recall(inner.known, place, itself)
+  }
+
+  if last_value is some(value) {
+    backward = made(at, :local(variable, :computed(value), inner.backward))
+    return Versions { forward: unrecorded, backward, known }
+  }
+
+  record = made(at, :push(:word, :read(place)), :needed_later)
   Versions {
     forward: made(at, :local(variable, :computed(initial), then(inner.forward, record))),
     backward: made(at, :local(variable, :popped(:word), inner.backward)),
+    known,
   }
 }

@@ -132,7 +132,34 @@ test "a search records its answer, and not its steps" {
 
 test "a local is restored if undoing an earlier step uses it" {
   expect versions("var t = x / 2 x -= t t = 0")
-    == ("var t = x / 2 x -= t push t t = 0 push t", "var t = pop() t = pop() x += t")
+    == ("var t = x / 2 x -= t push t t = 0", "var t = 0 t = pop() x += t")
+  expect versions("var t = x / 2 x -= t t /= 2")
+    == ("var t = x / 2 x -= t push t t /= 2 push t", "var t = pop() t = pop() x += t")
+}
+
+test "a value that a condition has just given isn't recorded" {
+  expect versions(`if x == n { x = 1 }`).1 == `if pop_bit() { x = n }`
+  expect versions(`if !a[n] && y { a[n] = 1 }`).1 == `if pop_bit() { a[n] = 0 }`
+  expect versions(`if x != 2 || y { } else { x = 1 }`).1 == `if pop_bit() { } else { x = 2 }`
+  expect versions(`if x == 2 || y { x = 1 }`).1 == `if pop_bit() { x = pop() }`
+}
+
+test "a value that has a copy isn't recorded" {
+  expect versions("y = x x = n") == ("push y y = x x = n", "x = y y = pop()")
+  expect versions("y = x + 1 x = n").1 == "x = y - 1 y = pop()"
+  expect versions("var t = x x = y y = t") == ("var t = x x = y y = t", "var t = y y = x x = t")
+}
+
+test "a copy doesn't count once it may have changed" {
+  expect versions("y = x swap y, z x = 0").1 == "x = pop() swap y, z y = pop()"
+  expect versions("a[n] = x a[y] = 0 x = 0").1 == "x = pop() a[y] = pop() a[n] = pop()"
+  expect versions(`x = 0 for i in 0..n { x = i }`).1
+    == `for i in reverse 0..n { x = pop() } x = pop()`
+}
+
+test "a copy in a local isn't used if the local would then have to be restored" {
+  expect versions(`var t = x x = 0 while t > 9 { t /= 10 } y += t`).1
+    == "var t = pop() y -= t x = pop()"
 }
 
 test "a procedure can't use the history itself" {
