@@ -9,6 +9,9 @@ pub data Equation { left: Expr, right: Expr }
 // Older equations are forgotten, or a long procedure would take quadratic time to translate.
 const max_remembered = 32
 
+// An equation grows with each update, until it's quicker to record a value than to work it out.
+const max_parts = 32
+
 pub fn joined(known: [Equation], more: [Equation]) -> List<Equation> {
   all = known + more
   copy all.last_items(max_remembered)
@@ -37,6 +40,41 @@ pub fn after_assignment(known: [Equation], place: Place, value: Expr) -> List<Eq
   kept = known.filter(each => avoids(each.left, place) and avoids(each.right, place))
   if not avoids(value, place) { return kept }
   joined(kept, [Equation { left: :read(place), right: value }])
+}
+
+// After an update that `before` undoes, each equation still holds with that in the place's stead.
+pub fn after_update(known: [Equation], place: Place, before: Expr) -> List<Equation> {
+  known.filter_map(each => {
+    left = try substituted(each.left, place, before)
+    right = try substituted(each.right, place, before)
+    if parts(left) + parts(right) <= max_parts { Equation { left, right } } else { none }
+  })
+}
+
+// Returns none if the expression reads an item that may or may not be the place.
+fn substituted(expression: Expr, place: Place, replacement: Expr) -> Expr? {
+  match expression {
+    :number(_, _) => expression
+    :read(found) if found == place => copy replacement
+    :read(found) if inverse.may_overlap(found, place) => none
+    :read(found) =>
+      :read(Place { ..found, index: try substituted(found.index, place, replacement) })
+    :unary(operator, operand) => :unary(operator, try substituted(operand, place, replacement))
+    :binary(operator, left, right) => :binary(
+      operator,
+      try substituted(left, place, replacement),
+      try substituted(right, place, replacement),
+    )
+  }
+}
+
+fn parts(expression: Expr) -> Int {
+  match expression {
+    :number(_, _) => 1
+    :read(place) => 1 + parts(place.index)
+    :unary(_, operand) => 1 + parts(operand)
+    :binary(_, left, right) => 1 + parts(left) + parts(right)
+  }
 }
 
 pub fn after_declaration(known: [Equation], variable: VariableId, initial: Expr) -> List<Equation> {

@@ -54,11 +54,14 @@ fn reciprocal(factor: Word) -> Word? {
 pub fn avoids(expression: Expr, place: Place) -> Bool {
   match expression {
     :number(_, _) => true
-    :read(other) => (other.variable != place.variable or always_differ(other.index, place.index))
-      and avoids(other.index, place)
+    :read(other) => not may_overlap(other, place) and avoids(other.index, place)
     :unary(_, operand) => avoids(operand, place)
     :binary(_, left, right) => avoids(left, place) and avoids(right, place)
   }
+}
+
+pub fn may_overlap(first: Place, second: Place) -> Bool {
+  first.variable == second.variable and not always_differ(first.index, second.index)
 }
 
 // Recognizes pairs such as `0` and `1`, or `i` and `i - 1`.

@@ -103,14 +103,15 @@ fn assignment(at: Size, place: Place, value: Expr, context: Context) -> Versions
   if place.index.reads(place.variable) { panic("the parser moves such an index into a local") }
 
   original = made(at, :assign(place, :computed(value)))
-  known = equations.after_assignment(context.known, place, value)
   if inverse.old_value(place, value) is some(before) {
     return Versions {
       forward: original,
       backward: made(at, :assign(place, :computed(before))),
-      known,
+      known: equations.after_update(context.known, place, before),
     }
   }
+
+  known = equations.after_assignment(context.known, place, value)
 
   // Relying on a discarded local would mean restoring it, which may cost far more than this word.
   if equations.recall(context.known, place, Set.of(context.discarded)) is some(before) {

@@ -150,6 +150,13 @@ test "a value that has a copy isn't recorded" {
   expect versions("var t = x x = y y = t") == ("var t = x x = y y = t", "var t = y y = x x = t")
 }
 
+test "an equation is carried through an update that can be undone" {
+  expect versions("var t = x % 4 x += 1 a[t] += n").1 == "var t = (x - 1) % 4 a[t] -= n x -= 1"
+  expect versions("y = x x += n y *= -1 x = 0").1 == "x = y * -1 + n y *= -1 x -= n y = pop()"
+  expect versions("var t = a[n] a[y] += 1 z += t").1 == "var t = pop() z -= t a[y] -= 1"
+  expect versions("var t = x {"x += 1 ".repeat(40)} y += t").1.starts_with("var t = pop()")
+}
+
 test "a copy doesn't count once it may have changed" {
   expect versions("y = x swap y, z x = 0").1 == "x = pop() swap y, z y = pop()"
   expect versions("a[n] = x a[y] = 0 x = 0").1 == "x = pop() a[y] = pop() a[n] = pop()"
