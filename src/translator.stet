@@ -242,9 +242,9 @@ fn Translator.local(
 
   itself = Set.of([variable])
   known = equations.unaffected(inner.known, itself)
-  unrecorded = made(at, :local(variable, :computed(initial), inner.forward))
   if not used_by(inner.backward, @needs).has(variable) {
-    return Versions { forward: unrecorded, backward: inner.backward, known }
+    forward = made(at, :local(variable, :computed(initial), inner.forward))
+    return Versions { forward, backward: inner.backward, known }
   }
 
   place = syntax.scalar(variable)
@@ -256,8 +256,11 @@ fn Translator.local(
   }
 
   if last_value is some(value) {
-    backward = made(at, :local(variable, :computed(value), inner.backward))
-    return Versions { forward: unrecorded, backward, known }
+    return Versions {
+      forward: made(at, :local(variable, :computed(initial), inner.forward)),
+      backward: made(at, :local(variable, :computed(value), inner.backward)),
+      known,
+    }
   }
 
   record = made(at, :push(:word, :read(place)), :needed_later)
