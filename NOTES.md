@@ -7,6 +7,9 @@
   can always be undone by subtracting.
 - "Only what would otherwise be lost" can't be decided for every program. Where the translator
   can't tell that a value can be worked out again, it records the value.
+- In a search such as `if a[i] < a[best] { best = i }`, where `best` is a local, undoing doesn't need
+  the choices at all. But the branch can change what its condition reads, so each is recorded, as
+  SPEC.md says. Leaving them out would save a bit for each test. Is that wanted?
 
 ## Rules that must always hold
 1. Running forward and then backward gives me back every variable exactly.

@@ -58,23 +58,6 @@ fn in_operand(operand: Operand) -> Variables {
   if operand is :computed(expression) { in_expression(expression) } else { Set() }
 }
 
-// Whether all that the statement does is to compute `locals` and locals of its own, with no call
-// and no use of the history.
-pub fn only_computes(statement: Statement, locals: [VariableId]) -> Bool {
-  match statement.action {
-    :nothing => true
-    :sequence(first, second) | :branch(:computed(_), first, second) =>
-      only_computes(first, locals) and only_computes(second, locals)
-    :assign(place, :computed(_)) => locals.has(place.variable)
-    :swap(first, second) => locals.has(first.variable) and locals.has(second.variable)
-    :for_loop(range, body) =>
-      range.from is :computed(_) and range.to is :computed(_) and only_computes(body, locals)
-    :while_loop(header, body) => not header.is_counted and only_computes(body, locals)
-    :local(variable, :computed(_), scope) => only_computes(scope, locals + [variable])
-    :assign(_, _) | :branch(_, _, _) | :local(_, _, _) | :call(_) | :push(_, _) => false
-  }
-}
-
 // Returns one of `variables` that the expression reads, if there is one.
 pub fn first_read(expression: Expr, variables: Variables) -> VariableId? {
   match expression {

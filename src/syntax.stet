@@ -90,7 +90,18 @@ pub fn in_order(statements: [Statement], at: Size) -> Statement {
   Statement { at, action: :sequence(first, in_order(statements[half..], at)) }
 }
 
-pub fn Kind.is_state(self) -> Bool { self is :global(_) | :array(_, _) }
+pub fn Statement.is_empty(self) -> Bool { @action is :nothing }
+
+// The most loops that are inside one another, leaving out those in the procedures that it calls.
+pub fn Statement.loop_depth(self) -> Int {
+  match @action {
+    :sequence(first, second) | :branch(_, first, second) =>
+      max(first.loop_depth(), second.loop_depth())
+    :for_loop(_, body) | :while_loop(_, body) => 1 + body.loop_depth()
+    :local(_, _, scope) => scope.loop_depth()
+    :nothing | :assign(_, _) | :swap(_, _) | :call(_) | :push(_, _) => 0
+  }
+}
 
 // Returns none if the expression reads a variable, or has no value.
 pub fn Expr.constant(self) -> Word? {

@@ -1,8 +1,12 @@
 // Makes a forward and a backward version of each procedure.
-import ./effects { Variables, changed_by, first_read, only_computes, reads_any, used_by }
+import ./effects { Variables, changed_by, first_read, reads_any, used_by }
 import ./equations { Equation }
 import ./inverse
 import ./syntax { Action, Expr, Operand, Place, Range, Remark, Statement, VariableId, While, Width }
+
+// A loop's body may be translated again with fewer locals discarded. That multiplies when loops are
+// nested, so only this many of the innermost try it.
+const max_retried_loops = 3
 
 // Both lists match the original bodies. A call in one of them goes to a body in the same list.
 pub data Translated { forwards: List<Statement> = [], backwards: List<Statement> = [] }
@@ -43,19 +47,10 @@ fn Translator.add(edit self, body: Statement) {
 
 fn Translator.statement(self, original: Statement, context: Context) -> Versions {
   at = original.at
-  if only_computes(original, context.discarded) {
-    return Versions {
-      forward: original,
-      backward: made(at, :nothing),
-      known: @outlasting(original, context),
-    }
-  }
-
   match original.action {
-    :nothing | :call(_) => Versions {
-      forward: original,
-      backward: original,
-      known: @outlasting(original, context),
+    :nothing | :call(_) => {
+      known = equations.unaffected(context.known, changed_by(original, @changes))
+      Versions { forward: original, backward: original, known }
     }
     :sequence(first, second) => @sequence(first, second, context)
     :assign(place, value) => assignment(at, place, plain(value, at), context)
@@ -68,10 +63,6 @@ fn Translator.statement(self, original: Statement, context: Context) -> Versions
   }
 }
 
-fn Translator.outlasting(self, original: Statement, context: Context) -> List<Equation> {
-  equations.unaffected(context.known, changed_by(original, @changes))
-}
-
 fn plain(operand: Operand, at: Size) -> Expr {
   :computed(expression) = operand else fail UsesHistory { at }
   expression
@@ -82,15 +73,14 @@ fn made(at: Size, take action: Action, take remark: Remark? = none) -> Statement
 }
 
 fn then(take first: Statement, take second: Statement) -> Statement {
-  if first.action is :nothing { return second }
-  if second.action is :nothing { return first }
+  if first.is_empty() { return second }
+  if second.is_empty() { return first }
   made(first.at, :sequence(first, second))
 }
 
 fn Translator.sequence(self, first: Statement, second: Statement, context: Context) -> Versions {
   earlier = @statement(first, context)
-  needed = used_by(earlier.backward, @needs)
-  discarded = context.discarded.filter(variable => not needed.has(variable))
+  discarded = @unused_by(earlier.backward, context.discarded)
   later = @statement(second, Context { known: earlier.known, discarded })
   Versions {
     forward: then(earlier.forward, later.forward),
@@ -103,15 +93,23 @@ fn assignment(at: Size, place: Place, value: Expr, context: Context) -> Versions
   if place.index.reads(place.variable) { panic("the parser moves such an index into a local") }
 
   original = made(at, :assign(place, :computed(value)))
-  if inverse.old_value(place, value) is some(before) {
+  inverted = inverse.old_value(place, value)
+  known = match inverted {
+    some(before) => equations.after_update(context.known, place, before)
+    none => equations.after_assignment(context.known, place, value)
+  }
+
+  if context.discarded.has(place.variable) {
+    return Versions { forward: original, backward: made(at, :nothing), known }
+  }
+
+  if inverted is some(before) {
     return Versions {
       forward: original,
       backward: made(at, :assign(place, :computed(before))),
-      known: equations.after_update(context.known, place, before),
+      known,
     }
   }
-
-  known = equations.after_assignment(context.known, place, value)
 
   // Relying on a discarded local would mean restoring it, which may cost far more than this word.
   if equations.recall(context.known, place, Set.of(context.discarded)) is some(before) {
@@ -133,9 +131,10 @@ fn exchange(at: Size, first: Place, second: Place, context: Context) -> Versions
   }
 
   original = made(at, :swap(first, second))
+  is_discarded = context.discarded.has(first.variable) and context.discarded.has(second.variable)
   Versions {
     forward: original,
-    backward: original,
+    backward: if is_discarded { made(at, :nothing) } else { original },
     known: equations.unaffected(context.known, changed),
   }
 }
@@ -153,34 +152,51 @@ fn Translator.branch(
   changed = effects.merged(changed_by(yes, @changes), changed_by(no, @changes))
   known = equations.unaffected(context.known, changed)
 
-  variable = first_read(condition, changed) else return Versions {
-    forward: made(at, :branch(:computed(condition), taken.forward, other.forward)),
-    backward: made(at, :branch(:computed(condition), taken.backward, other.backward), :retested),
-    known,
+  // SPEC.md wants such a choice recorded even if there's nothing to undo on either side.
+  if first_read(condition, changed) is some(variable) {
+    marked_yes = then(taken.forward, made(at, :push(:bit, syntax.number(1))))
+    marked_no = then(other.forward, made(at, :push(:bit, syntax.number(0))))
+    return Versions {
+      forward: made(at, :branch(:computed(condition), marked_yes, marked_no), :disturbs(variable)),
+      backward: made(at, :branch(:popped(:bit), taken.backward, other.backward), :chose(condition)),
+      known,
+    }
   }
 
-  marked_yes = then(taken.forward, made(at, :push(:bit, syntax.number(1))))
-  marked_no = then(other.forward, made(at, :push(:bit, syntax.number(0))))
-  Versions {
-    forward: made(at, :branch(:computed(condition), marked_yes, marked_no), :disturbs(variable)),
-    backward: made(at, :branch(:popped(:bit), taken.backward, other.backward), :chose(condition)),
-    known,
+  forward = made(at, :branch(:computed(condition), taken.forward, other.forward))
+  if taken.backward.is_empty() and other.backward.is_empty() {
+    return Versions { forward, backward: made(at, :nothing), known }
   }
+
+  backward = made(at, :branch(:computed(condition), taken.backward, other.backward), :retested)
+  Versions { forward, backward, known }
 }
 
 fn Context.assuming(self, condition: Expr, is_true: Bool) -> Context {
   Context { ..self, known: equations.joined(@known, equations.implied_by(condition, is_true)) }
 }
 
-// Each turn starts where the last one ended, so no local is discarded, and only what no turn can
-// affect is known.
+// Each turn starts where the last one ended. So only what no turn can affect is known, and a local
+// stays discarded only if undoing a turn doesn't use it.
 fn Translator.turn(self, counter: VariableId, body: Statement, context: Context) -> Versions {
   var changed = changed_by(body, @changes)
   if changed.has(counter) { panic("the parser refuses a change to a counter") }
 
   changed.add(counter)
-  known = equations.unaffected(context.known, changed)
-  Versions { ..@statement(body, Context { known }), known }
+  var inside = Context { known: equations.unaffected(context.known, changed) }
+  if body.loop_depth() < max_retried_loops { inside.discarded = context.discarded }
+  loop {
+    turn = @statement(body, inside)
+    unused = @unused_by(turn.backward, inside.discarded)
+    if unused == inside.discarded { return Versions { ..take turn, known: take inside.known } }
+    inside.discarded = unused
+  }
+}
+
+fn Translator.unused_by(self, backward: Statement, locals: [VariableId]) -> List<VariableId> {
+  if locals.is_empty() { return [] }
+  needed = used_by(backward, @needs)
+  locals.filter(variable => not needed.has(variable))
 }
 
 fn Translator.for_loop(
@@ -196,12 +212,13 @@ fn Translator.for_loop(
   }
 
   turn = @turn(range.counter, body, context)
-  opposite = Range { ..range, is_reversed: not range.is_reversed }
-  Versions {
-    forward: made(at, :for_loop(range, turn.forward)),
-    backward: made(at, :for_loop(opposite, turn.backward)),
-    known: turn.known,
+  forward = made(at, :for_loop(range, turn.forward))
+  if turn.backward.is_empty() {
+    return Versions { forward, backward: turn.backward, known: turn.known }
   }
+
+  opposite = Range { ..range, is_reversed: not range.is_reversed }
+  Versions { forward, backward: made(at, :for_loop(opposite, turn.backward)), known: turn.known }
 }
 
 // One count of the turns costs far less than a bit for each test of the condition.
@@ -215,6 +232,11 @@ fn Translator.while_loop(
   if header.is_counted { fail UsesHistory { at } }
 
   turn = @turn(header.counter, body, context)
+  if turn.backward.is_empty() {
+    forward = made(at, :while_loop(header, turn.forward))
+    return Versions { forward, backward: turn.backward, known: turn.known }
+  }
+
   from = Operand.computed(syntax.number(0))
   countdown = Range { counter: header.counter, from, to: :popped(:word), is_reversed: true }
   Versions {

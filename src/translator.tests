@@ -125,9 +125,26 @@ test "a local or an argument that the backward version doesn't use isn't recorde
   expect versions("q(x / 2)", `proc q(i) { x = i }`) == ("q_forward(x / 2)", "q_backward(0)")
 }
 
-test "a search records its answer, and not its steps" {
-  search = `var t = 0 y += 1 for i in 1..4 { if a[i] < a[t] { t = i } } a[t] += 1`
-  expect versions(search) == ("{search} push t", "var t = pop() a[t] -= 1 y -= 1")
+test "a search records its choices and its answer, but not the answers along the way" {
+  (forward, backward) =
+    versions(`var t = 0 y += 1 for i in 1..4 { if a[i] < a[t] { t = i } } a[t] += 1`)
+  expect forward.ends_with(`{ t = i push_bit 1 } else { push_bit 0 } } a[t] += 1 push t`)
+  expect backward == `var t = pop() a[t] -= 1 for i in reverse 1..4 { if pop_bit() { } } y -= 1`
+}
+
+test "a choice is recorded even if all that the branch changes is a local that it tests" {
+  expect versions(`var t = x if t { t = 0 }`)
+    == (`var t = x if t { t = 0 push_bit 1 } else { push_bit 0 }`, `if pop_bit() { }`)
+}
+
+test "steps that only work out a local aren't undone" {
+  steps = `var t = 0 var u = x for i in 0..n { if a[i] { t /= 2 swap t, u } } y += t`
+  expect versions(steps) == ("{steps} push t", "var t = pop() y -= t")
+}
+
+test "a loop restores only the locals that undoing a turn uses" {
+  expect versions(`var t = x var u = y for i in 0..n { a[i] += t t /= 2 u /= 2 }`).1
+    == `var t = pop() for i in reverse 0..n { t = pop() a[i] -= t }`
 }
 
 test "a local is restored if undoing an earlier step uses it" {
