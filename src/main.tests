@@ -1,5 +1,5 @@
 // These tests run the real main on a simulated machine.
-import server/scenarios { CommandResult, run_command, start_command }
+import server/scenarios { CommandResult, run_command, start_command, write_file }
 
 const counter = `
   var total
@@ -96,6 +96,21 @@ test "measure copes with a sample that does nothing, and stops at a fault" with 
       == CommandResult { stdout: "sample s\n  calls:    0\n{zeros}{checked}" }
     expect run_command("measure -", input: `var x sample s { x /= 0 }`)
       == refusal(1, "-:1:18: division by zero, in sample s")
+  })
+}
+
+const bank: [u8] = embed "../examples/bank.rt"
+const heap: [u8] = embed "../examples/heap.rt"
+
+test "the examples roll back" with scenarios {
+  with_tool(() => {
+    write_file("bank", bank)
+    write_file("heap", heap)
+    expect run_command("measure bank --sample quiet_morning").stdout
+      .contains("1,715 bytes, 8.6 per call (205 words and 597 bits)")
+    expect run_command("measure heap").stdout.contains(checked)
+    expect run_command("translate bank").stdout
+      .contains("seed = (seed - 1442695040888963407) * -4568919932995229531")
   })
 }
 
