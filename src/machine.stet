@@ -1,5 +1,6 @@
 // Runs statements, on a memory and a history stack.
 import ./arithmetic { Binary, Word, truth }
+import ./semantics { State }
 import ./syntax { Expr, Operand, Place, Program, Range, Statement, VariableId, While, Width }
 
 // The items of each variable.
@@ -44,7 +45,14 @@ pub fn Machine.new(program: Program, max_turns: Word) -> Machine {
   Machine { memory, max_turns }
 }
 
+pub spec fn Machine.state(self) -> State {
+  State { memory: @memory, history: @history, max_turns: @max_turns }
+}
+
 fn evaluate(expression: Expr, memory: Memory, at: Size) -> Word {
+  spec expected = semantics.value_of(expression, memory)
+  claim if succeeds { expected == result } else { expected is none }
+
   match expression {
     :number(value, _) => value
     :read(place) => memory[place.variable][locate(place, memory, at)]
@@ -60,6 +68,9 @@ fn evaluate(expression: Expr, memory: Memory, at: Size) -> Word {
 }
 
 fn locate(place: Place, memory: Memory, at: Size) -> Word {
+  spec expected = semantics.index_of(place, memory)
+  claim if succeeds { expected == result } else { expected is none }
+
   index = evaluate(place.index, memory, at)
   if not 0 <= index < memory[place.variable].size {
     fail Fault { at, problem: :out_of_range(place.variable, index) }
@@ -69,6 +80,12 @@ fn locate(place: Place, memory: Memory, at: Size) -> Word {
 }
 
 fn Machine.fetch(edit self, operand: Operand, at: Size) -> Word {
+  spec expected = semantics.operand_value(operand, (old self).state())
+  claim if succeeds { expected == result } else { expected is none }
+  claim if succeeds {
+    @state() == semantics.after_operand(operand, (old self).state())
+  }
+
   match operand {
     :computed(expression) => evaluate(expression, @memory, at)
     :popped(width) => {
@@ -89,6 +106,9 @@ fn Machine.push(edit self, width: Width, value: Word, at: Size) {
 
 // `procedures` has the body of each procedure that the statement may call.
 pub fn Machine.run(edit self, procedures: [Statement], statement: Statement) {
+  spec expected = semantics.outcome(procedures, statement, (old self).state())
+  claim if succeeds { expected == @state() } else { expected is none }
+
   at = statement.at
   match statement.action {
     :nothing => {}
@@ -105,7 +125,11 @@ pub fn Machine.run(edit self, procedures: [Statement], statement: Statement) {
     :branch(condition, yes, no) => {
       if @fetch(condition, at) != 0 { @run(procedures, yes) } else { @run(procedures, no) }
     }
-    :for_loop(range, body) => @run_for(procedures, range, body, at)
+    :for_loop(range, body) => {
+      from = @fetch(range.from, at)
+      to = @fetch(range.to, at)
+      @run_for(procedures, range, from, to, body)
+    }
     :while_loop(header, body) => @run_while(procedures, header, body, at)
     :local(variable, initial, scope) => {
       value = @fetch(initial, at)
@@ -138,14 +162,45 @@ fn Machine.run_with(
   value: Word,
   scope: Statement,
 ) {
+  spec expected = semantics.outcome_with(procedures, variable, value, scope, (old self).state())
+  claim if succeeds { expected == @state() } else { expected is none }
+
   outer = replace(edit @memory[variable], [value])
   @run(procedures, scope)
   @memory[variable] = outer
 }
 
-fn Machine.run_for(edit self, procedures: [Statement], range: Range, body: Statement, at: Size) {
-  var from = @fetch(range.from, at), to = @fetch(range.to, at)
+fn Machine.run_for(
+  edit self,
+  procedures: [Statement],
+  range: Range,
+  start: Word,
+  end: Word,
+  body: Statement,
+) {
+  spec expected = semantics.for_outcome(
+    procedures,
+    range.counter,
+    start,
+    end,
+    range.is_reversed,
+    body,
+    (old self).state(),
+  )
+  claim if succeeds { expected == @state() } else { expected is none }
+
+  var from = start, to = end
   while from < to {
+    invariant expected == semantics.for_outcome(
+      procedures,
+      range.counter,
+      from,
+      to,
+      range.is_reversed,
+      body,
+      @state(),
+    )
+
     if range.is_reversed {
       to -= 1
       @run_with(procedures, range.counter, to, body)
@@ -157,8 +212,13 @@ fn Machine.run_for(edit self, procedures: [Statement], range: Range, body: State
 }
 
 fn Machine.run_while(edit self, procedures: [Statement], header: While, body: Statement, at: Size) {
+  spec expected = semantics.while_outcome(procedures, header, 0, body, (old self).state())
+  claim if succeeds { expected == @state() } else { expected is none }
+
   var turns: Word = 0
   while evaluate(header.condition, @memory, at) != 0 {
+    invariant expected == semantics.while_outcome(procedures, header, turns, body, @state())
+
     if turns >= @max_turns { fail Fault { at, problem: :too_many_turns } }
     @run_with(procedures, header.counter, turns, body)
     turns += 1

@@ -1,0 +1,200 @@
+// What each statement means, for claims to use. An outcome is none if the run stops at a fault.
+import ./arithmetic { Word, truth }
+import ./machine { Entry, Memory }
+import ./syntax { Expr, Operand, Place, Statement, VariableId, While }
+
+pub spec data State { memory: Memory, history: List<Entry>, max_turns: Word }
+
+pub spec fn has_item(memory: Memory, variable: VariableId, index: Word) -> Bool {
+  variable < memory.size and 0 <= index < memory[variable].size
+}
+
+pub spec fn value_of(expression: Expr, memory: Memory) -> Word? {
+  match expression {
+    :number(value, _) => value
+    :read(place) => {
+      index = try value_of(place.index, memory)
+      if has_item(memory, place.variable, index) { memory[place.variable][index] } else { none }
+    }
+    :unary(operator, operand) => operator.apply(try value_of(operand, memory))
+    :binary(operator, left_side, right_side) => {
+      left = try value_of(left_side, memory)
+      if operator.shortcut(left) is some(value) { return value }
+      operator.apply(left, try value_of(right_side, memory))
+    }
+  }
+}
+
+pub spec fn index_of(place: Place, memory: Memory) -> Word? {
+  index = try value_of(place.index, memory)
+  if has_item(memory, place.variable, index) { index } else { none }
+}
+
+pub spec fn with_item(memory: Memory, variable: VariableId, index: Word, value: Word) -> Memory {
+  if not has_item(memory, variable, index) { return memory }
+  memory.with_item_at(variable, memory[variable].with_item_at(index, value))
+}
+
+pub spec fn with_items(memory: Memory, variable: VariableId, items: [Word]) -> Memory {
+  if variable < memory.size { memory.with_item_at(variable, items) } else { memory }
+}
+
+pub spec fn operand_value(operand: Operand, state: State) -> Word? {
+  match operand {
+    :computed(expression) => value_of(expression, state.memory)
+    :popped(width) => {
+      top = try state.history.last()
+      if top.width == width { top.value } else { none }
+    }
+  }
+}
+
+pub spec fn after_operand(operand: Operand, state: State) -> State {
+  if operand is :computed(_) or state.history.size == 0 { return state }
+  State { ..state, history: state.history[..state.history.size - 1] }
+}
+
+pub spec fn pushed(state: State, entry: Entry) -> State {
+  State { ..state, history: state.history + [entry] }
+}
+
+pub spec fn assigned(place: Place, operand: Operand, state: State) -> State? {
+  index = try index_of(place, state.memory)
+  value = try operand_value(operand, state)
+  State {
+    ..after_operand(operand, state),
+    memory: with_item(state.memory, place.variable, index, value),
+  }
+}
+
+pub spec fn swapped(first: Place, second: Place, memory: Memory) -> Memory? {
+  first_index = try index_of(first, memory)
+  second_index = try index_of(second, memory)
+  half_done = with_item(memory, first.variable, first_index, memory[second.variable][second_index])
+  with_item(half_done, second.variable, second_index, memory[first.variable][first_index])
+}
+
+// `procedures` has the body of each procedure that the statement may call.
+pub spec fn outcome(procedures: [Statement], statement: Statement, state: State) -> State? {
+  decreases (procedures.size, weight(statement), 0)
+  claim if result is some(after) { is_alike(after, state) }
+
+  match statement.action {
+    :nothing => state
+    :sequence(first, second) => outcome(procedures, second, try outcome(procedures, first, state))
+    :assign(place, operand) => assigned(place, operand, state)
+    :swap(first, second) => State { ..state, memory: try swapped(first, second, state.memory) }
+    :branch(condition, yes, no) => if (try operand_value(condition, state)) != 0 {
+      outcome(procedures, yes, after_operand(condition, state))
+    } else {
+      outcome(procedures, no, after_operand(condition, state))
+    }
+    :for_loop(range, body) => {
+      from = try operand_value(range.from, state)
+      next = after_operand(range.from, state)
+      to = try operand_value(range.to, next)
+      start = after_operand(range.to, next)
+      for_outcome(procedures, range.counter, from, to, range.is_reversed, body, start)
+    }
+    :while_loop(header, body) => while_outcome(procedures, header, 0, body, state)
+    :local(variable, initial, scope) => {
+      value = try operand_value(initial, state)
+      outcome_with(procedures, variable, value, scope, after_operand(initial, state))
+    }
+    :call(index) => if index < procedures.size {
+      outcome(procedures[..index], procedures[index], state)
+    } else {
+      none
+    }
+    :push(width, expression) => {
+      value = try value_of(expression, state.memory)
+      pushed(state, Entry { width, value: if width == :bit { truth(value != 0) } else { value } })
+    }
+  }
+}
+
+// The variable has the value for as long as `scope` runs.
+pub spec fn outcome_with(
+  procedures: [Statement],
+  variable: VariableId,
+  value: Word,
+  scope: Statement,
+  state: State,
+) -> State? {
+  decreases (procedures.size, weight(scope), 1)
+  claim if result is some(after) { is_alike(after, state) }
+
+  if variable >= state.memory.size { return none }
+  inside = try outcome(procedures, scope, State {
+    ..state,
+    memory: with_items(state.memory, variable, [value]),
+  })
+
+  State { ..inside, memory: with_items(inside.memory, variable, state.memory[variable]) }
+}
+
+pub spec fn for_outcome(
+  procedures: [Statement],
+  counter: VariableId,
+  from: Word,
+  to: Word,
+  is_reversed: Bool,
+  body: Statement,
+  state: State,
+) -> State? {
+  decreases (procedures.size, weight(body), 2 + max(to - from, 0))
+  claim if result is some(after) { is_alike(after, state) }
+
+  if from >= to { return state }
+  if is_reversed {
+    next = try outcome_with(procedures, counter, to - 1, body, state)
+    for_outcome(procedures, counter, from, to - 1, is_reversed, body, next)
+  } else {
+    next = try outcome_with(procedures, counter, from, body, state)
+    for_outcome(procedures, counter, from + 1, to, is_reversed, body, next)
+  }
+}
+
+// The rest of a `while` loop, which has taken `turns` turns so far.
+pub spec fn while_outcome(
+  procedures: [Statement],
+  header: While,
+  turns: Word,
+  body: Statement,
+  state: State,
+) -> State? {
+  decreases (procedures.size, weight(body), 2 + Int.max_value() - turns)
+  claim if result is some(after) { is_alike(after, state) }
+
+  if (try value_of(header.condition, state.memory)) == 0 {
+    return if header.is_counted {
+      pushed(state, Entry { width: :word, value: turns })
+    } else {
+      state
+    }
+  }
+
+  if turns >= state.max_turns { return none }
+  next = try outcome_with(procedures, header.counter, turns, body, state)
+  while_outcome(procedures, header, turns + 1, body, next)
+}
+
+// No statement changes the number of variables, their sizes or the limit on turns.
+pub spec fn is_alike(first: State, second: State) -> Bool {
+  first.max_turns == second.max_turns
+    and first.memory.size == second.memory.size
+    and every variable in 0..first.memory.size {
+      first.memory[variable].size == second.memory[variable].size
+    }
+}
+
+// This falls as a recursion goes down the tree.
+pub spec fn weight(statement: Statement) -> Int {
+  claim result >= 0
+
+  match statement.action {
+    :sequence(first, second) | :branch(_, first, second) => 1 + weight(first) + weight(second)
+    :for_loop(_, inner) | :while_loop(_, inner) | :local(_, _, inner) => 1 + weight(inner)
+    :nothing | :assign(_, _) | :swap(_, _) | :call(_) | :push(_, _) => 0
+  }
+}
