@@ -2,6 +2,7 @@
 import ./effects { Variables, changed_by, first_read, reads_any, used_by }
 import ./equations { Equation }
 import ./inverse
+import ./rules { computes_the_same, uses_history }
 import ./syntax { Action, Expr, Operand, Place, Range, Remark, Statement, VariableId, While, Width }
 
 // A loop's body may be translated again with fewer locals discarded. That multiplies when loops are
@@ -29,23 +30,50 @@ type Translator {
   done: Translated = Translated {},
   changes: List<Variables> = [],  // What each original can change.
   needs: List<Variables> = [],    // What each backward version uses.
+  originals: ProofOnly<List<Statement>> = proof_only([]),
+}
+  claim @done.computes_the_same_as(@originals)
+
+pub spec fn Translated.computes_the_same_as(self, bodies: [Statement]) -> Bool {
+  @forwards.size == bodies.size and every i in 0..bodies.size {
+    computes_the_same(bodies[..i], bodies[i], @forwards[..i], @forwards[i])
+  }
+}
+
+spec fn Translator.mirrors(self, original: Statement, versions: Versions) -> Bool {
+  computes_the_same(@originals, original, @done.forwards, versions.forward)
 }
 
 pub fn translate(bodies: [Statement]) -> Translated {
+  claim fails == any body in bodies { uses_history(body) }
+  claim if succeeds { result.computes_the_same_as(bodies) }
+
   var translator = Translator {}
-  for body in bodies { translator.add(body) }
+  for index, body in bodies {
+    invariant translator.originals == bodies[..index]
+
+    translator.add(body)
+  }
+
   take translator.done
 }
 
 fn Translator.add(edit self, body: Statement) {
+  claim fails == uses_history(body)
+  claim if succeeds { @originals == old @originals + [body] }
+
   Versions { forward, backward, .. } = @statement(body, Context {})
   @changes.push(changed_by(body, @changes))
   @needs.push(used_by(backward, @needs))
   @done.forwards.push(forward)
   @done.backwards.push(backward)
+  @originals = proof_only(@originals + [body])
 }
 
 fn Translator.statement(self, original: Statement, context: Context) -> Versions {
+  claim fails == uses_history(original)
+  claim if succeeds { @mirrors(original, result) }
+
   at = original.at
   match original.action {
     :nothing | :call(_) => {
@@ -73,12 +101,18 @@ fn made(at: Size, take action: Action, take remark: Remark? = none) -> Statement
 }
 
 fn then(take first: Statement, take second: Statement) -> Statement {
+  claim rules.is_sequence(result, first, second)
+
   if first.is_empty() { return second }
   if second.is_empty() { return first }
   made(first.at, :sequence(first, second))
 }
 
 fn Translator.sequence(self, first: Statement, second: Statement, context: Context) -> Versions {
+  spec original = made(first.at, :sequence(first, second))
+  claim fails == uses_history(original)
+  claim if succeeds { @mirrors(original, result) }
+
   earlier = @statement(first, context)
   discarded = @unused_by(earlier.backward, context.discarded)
   later = @statement(second, Context { known: earlier.known, discarded })
@@ -147,6 +181,10 @@ fn Translator.branch(
   no: Statement,
   context: Context,
 ) -> Versions {
+  spec original = made(at, :branch(:computed(condition), yes, no))
+  claim fails == uses_history(original)
+  claim if succeeds { @mirrors(original, result) }
+
   taken = @statement(yes, context.assuming(condition, true))
   other = @statement(no, context.assuming(condition, false))
   changed = effects.merged(changed_by(yes, @changes), changed_by(no, @changes))
@@ -179,6 +217,9 @@ fn Context.assuming(self, condition: Expr, is_true: Bool) -> Context {
 // Each turn starts where the last one ended. So only what no turn can affect is known, and a local
 // stays discarded only if undoing a turn doesn't use it.
 fn Translator.turn(self, counter: VariableId, body: Statement, context: Context) -> Versions {
+  claim fails == uses_history(body)
+  claim if succeeds { @mirrors(body, result) }
+
   var changed = changed_by(body, @changes)
   if changed.has(counter) { panic("the parser refuses a change to a counter") }
 
@@ -206,6 +247,10 @@ fn Translator.for_loop(
   body: Statement,
   context: Context,
 ) -> Versions {
+  spec original = made(at, :for_loop(range, body))
+  claim fails == uses_history(original)
+  claim if succeeds { @mirrors(original, result) }
+
   changed = changed_by(body, @changes)
   if reads_any(plain(range.from, at), changed) or reads_any(plain(range.to, at), changed) {
     panic("the parser moves a bound into a local")
@@ -229,6 +274,10 @@ fn Translator.while_loop(
   body: Statement,
   context: Context,
 ) -> Versions {
+  spec original = made(at, :while_loop(header, body))
+  claim fails == uses_history(original)
+  claim if succeeds { @mirrors(original, result) }
+
   if header.is_counted { fail UsesHistory { at } }
 
   turn = @turn(header.counter, body, context)
@@ -255,6 +304,10 @@ fn Translator.local(
   scope: Statement,
   context: Context,
 ) -> Versions {
+  spec original = made(at, :local(variable, :computed(initial), scope))
+  claim fails == uses_history(original)
+  claim if succeeds { @mirrors(original, result) }
+
   changed = changed_by(scope, @changes)
   is_fixed = not changed.has(variable)
   inner = @statement(scope, Context {

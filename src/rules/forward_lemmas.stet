@@ -1,0 +1,153 @@
+// Why a forward statement computes the same as its original, given that its parts do.
+part of rules
+
+pub proof fn scopes_end_alike(
+  originals: [Statement],
+  scope: Statement,
+  forwards: [Statement],
+  forward: Statement,
+  variable: VariableId,
+  value: Word,
+  plain: State,
+  recording: State,
+) {
+  require computes_the_same(originals, scope, forwards, forward)
+  require differ_only_in_history(plain, recording)
+
+  about computes_the_same(originals, scope, forwards, forward),
+    outcome_with(originals, variable, value, scope, plain),
+    outcome_with(forwards, variable, value, forward, recording)
+  claim end_alike(
+    outcome_with(originals, variable, value, scope, plain),
+    outcome_with(forwards, variable, value, forward, recording),
+  )
+}
+
+pub proof fn for_loops_end_alike(
+  originals: [Statement],
+  body: Statement,
+  forwards: [Statement],
+  forward: Statement,
+  counter: VariableId,
+  from: Word,
+  to: Word,
+  is_reversed: Bool,
+  plain: State,
+  recording: State,
+) {
+  require computes_the_same(originals, body, forwards, forward)
+  require differ_only_in_history(plain, recording)
+  decreases max(to - from, 0)
+
+  about computes_the_same(originals, body, forwards, forward),
+    for_outcome(originals, counter, from, to, is_reversed, body, plain),
+    for_outcome(forwards, counter, from, to, is_reversed, forward, recording)
+  claim end_alike(
+    for_outcome(originals, counter, from, to, is_reversed, body, plain),
+    for_outcome(forwards, counter, from, to, is_reversed, forward, recording),
+  )
+
+  if from >= to { return }
+  value = if is_reversed { to - 1 } else { from }
+  (low, high) = if is_reversed { (from, to - 1) } else { (from + 1, to) }
+  if outcome_with(originals, counter, value, body, plain) is some(one)
+      and outcome_with(forwards, counter, value, forward, recording) is some(other) {
+    for_loops_end_alike(
+      originals, body, forwards, forward, counter, low, high, is_reversed, one, other,
+    )
+  }
+}
+
+pub proof fn while_loops_end_alike(
+  originals: [Statement],
+  body: Statement,
+  forwards: [Statement],
+  forward: Statement,
+  header: While,
+  counted: While,
+  turns: Word,
+  plain: State,
+  recording: State,
+) {
+  require computes_the_same(originals, body, forwards, forward)
+  require differ_only_in_history(plain, recording)
+  require counted.counter == header.counter and counted.condition == header.condition
+  decreases Int.max_value() - turns
+
+  about computes_the_same(originals, body, forwards, forward),
+    while_outcome(originals, header, turns, body, plain),
+    while_outcome(forwards, counted, turns, forward, recording)
+  claim end_alike(
+    while_outcome(originals, header, turns, body, plain),
+    while_outcome(forwards, counted, turns, forward, recording),
+  )
+
+  if turns < plain.max_turns
+      and outcome_with(originals, header.counter, turns, body, plain) is some(one)
+      and outcome_with(forwards, header.counter, turns, forward, recording) is some(other) {
+    while_loops_end_alike(
+      originals,
+      body,
+      forwards,
+      forward,
+      header,
+      counted,
+      turns + 1,
+      one,
+      other,
+    )
+  }
+}
+
+// Whether `both` runs `first` and then `second`.
+pub spec fn is_sequence(both: Statement, first: Statement, second: Statement) -> Bool {
+  opaque
+  (first.action is :nothing and both == second)
+    or (second.action is :nothing and both == first)
+    or (both.action is :sequence(one, other) and one == first and other == second)
+}
+
+pub proof fn sequence_runs_both(
+  procedures: [Statement],
+  both: Statement,
+  first: Statement,
+  second: Statement,
+  state: State,
+) {
+  require is_sequence(both, first, second)
+
+  about is_sequence(both, first, second), outcome(procedures, both, state)
+  claim outcome(procedures, both, state)
+    == if outcome(procedures, first, state) is some(next) {
+      outcome(procedures, second, next)
+    } else {
+      none
+    }
+
+  unfold is_sequence(both, first, second)
+}
+
+pub spec fn pushes_variable(statement: Statement, variable: VariableId) -> Bool {
+  statement.action is :push(:word, :read(place))
+    and place.variable == variable
+    and place.index is :number(0, _)
+}
+
+// Pushing a local at the end of its scope can't fail.
+pub proof fn recorded_scope(
+  procedures: [Statement],
+  both: Statement,
+  scope: Statement,
+  record: Statement,
+  variable: VariableId,
+  value: Word,
+  state: State,
+) {
+  require is_sequence(both, scope, record), pushes_variable(record, variable)
+
+  about is_sequence(both, scope, record), outcome_with(procedures, variable, value, both, state)
+  claim end_alike(
+    outcome_with(procedures, variable, value, scope, state),
+    outcome_with(procedures, variable, value, both, state),
+  )
+}
