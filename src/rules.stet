@@ -1,8 +1,10 @@
 // The rules in NOTES.md, as terms for claims. Each list of statements has the procedures that the
 // statement beside it may call.
 import ./arithmetic { Word }
-import ./semantics { State, for_outcome, outcome, outcome_with, while_outcome }
-import ./syntax { Statement, VariableId, While }
+import ./effects { Variables, changes_only, names_none_of }
+import ./machine { Entry }
+import ./semantics { State, for_outcome, names, outcome, outcome_with, while_outcome }
+import ./syntax { Expr, Statement, VariableId, While }
 
 part rules/forward_lemmas
 
@@ -32,6 +34,41 @@ pub spec fn end_alike(first: State?, second: State?) -> Bool {
     (some(one), some(other)) => differ_only_in_history(one, other)
     (none, none) => true
     else => false
+  }
+}
+
+// Each branch in the statement either records its choice, or can't change what its condition reads.
+pub spec fn records_choices(forwards: [Statement], forward: Statement) -> Bool {
+  match forward.action {
+    :branch(:computed(condition), yes, no) => {
+      is_recorded = ends_by_pushing_bit(yes, 1) and ends_by_pushing_bit(no, 0)
+      is_stable = leaves_alone(forwards, yes, condition) and leaves_alone(forwards, no, condition)
+      (is_recorded or is_stable)
+        and records_choices(forwards, yes)
+        and records_choices(forwards, no)
+    }
+    :branch(:popped(_), _, _) => false
+    :sequence(first, second) =>
+      records_choices(forwards, first) and records_choices(forwards, second)
+    :for_loop(_, inner) | :while_loop(_, inner) | :local(_, _, inner) =>
+      records_choices(forwards, inner)
+    :nothing | :assign(_, _) | :swap(_, _) | :call(_) | :push(_, _) => true
+  }
+}
+
+pub spec fn ends_by_pushing_bit(statement: Statement, bit: Word) -> Bool {
+  last = if statement.action is :sequence(_, second) { second } else { statement }
+  last.action is :push(:bit, :number(value, _)) and value == bit
+}
+
+// No run of the statement changes any variable that the condition names.
+pub spec fn leaves_alone(procedures: [Statement], statement: Statement, condition: Expr) -> Bool {
+  every state: State {
+    if outcome(procedures, statement, state) is some(after) {
+      every variable in 0..state.memory.size {
+        if names(condition, variable) { after.memory[variable] == state.memory[variable] }
+      }
+    }
   }
 }
 

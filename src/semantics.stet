@@ -25,6 +25,15 @@ pub spec fn value_of(expression: Expr, memory: Memory) -> Word? {
   }
 }
 
+pub spec fn names(expression: Expr, variable: Int) -> Bool {
+  match expression {
+    :number(_, _) => false
+    :read(place) => place.variable == variable or names(place.index, variable)
+    :unary(_, operand) => names(operand, variable)
+    :binary(_, left, right) => names(left, variable) or names(right, variable)
+  }
+}
+
 pub spec fn index_of(place: Place, memory: Memory) -> Word? {
   index = try value_of(place.index, memory)
   if has_item(memory, place.variable, index) { index } else { none }

@@ -1,8 +1,9 @@
 // Makes a forward and a backward version of each procedure.
-import ./effects { Variables, changed_by, first_read, reads_any, used_by }
+import ./arithmetic { Word }
+import ./effects { Changes, Variables, first_read, reads_any, used_by }
 import ./equations { Equation }
 import ./inverse
-import ./rules { computes_the_same, uses_history }
+import ./rules { computes_the_same, records_choices, uses_history }
 import ./syntax { Action, Expr, Operand, Place, Range, Remark, Statement, VariableId, While, Width }
 
 // A loop's body may be translated again with fewer locals discarded. That multiplies when loops are
@@ -28,11 +29,11 @@ data Versions { forward: Statement, backward: Statement, known: List<Equation> }
 // What's known about the procedures that have been translated so far.
 type Translator {
   done: Translated = Translated {},
-  changes: List<Variables> = [],  // What each original can change.
-  needs: List<Variables> = [],    // What each backward version uses.
-  originals: ProofOnly<List<Statement>> = proof_only([]),
+  changes: Changes = Changes.new(),  // What each original can change.
+  needs: List<Variables> = [],       // What each backward version uses.
 }
-  claim @done.computes_the_same_as(@originals)
+  claim @done.computes_the_same_as(@changes.bodies)
+  claim @done.records_its_choices()
 
 pub spec fn Translated.computes_the_same_as(self, bodies: [Statement]) -> Bool {
   @forwards.size == bodies.size and every i in 0..bodies.size {
@@ -40,17 +41,23 @@ pub spec fn Translated.computes_the_same_as(self, bodies: [Statement]) -> Bool {
   }
 }
 
+pub spec fn Translated.records_its_choices(self) -> Bool {
+  every i in 0..@forwards.size { records_choices(@forwards[..i], @forwards[i]) }
+}
+
 spec fn Translator.mirrors(self, original: Statement, versions: Versions) -> Bool {
-  computes_the_same(@originals, original, @done.forwards, versions.forward)
+  computes_the_same(@changes.bodies, original, @done.forwards, versions.forward)
+    and records_choices(@done.forwards, versions.forward)
 }
 
 pub fn translate(bodies: [Statement]) -> Translated {
   claim fails == any body in bodies { uses_history(body) }
   claim if succeeds { result.computes_the_same_as(bodies) }
+  claim if succeeds { result.records_its_choices() }
 
   var translator = Translator {}
   for index, body in bodies {
-    invariant translator.originals == bodies[..index]
+    invariant translator.changes.bodies == bodies[..index]
 
     translator.add(body)
   }
@@ -60,14 +67,13 @@ pub fn translate(bodies: [Statement]) -> Translated {
 
 fn Translator.add(edit self, body: Statement) {
   claim fails == uses_history(body)
-  claim if succeeds { @originals == old @originals + [body] }
+  claim if succeeds { @changes.bodies == old @changes.bodies + [body] }
 
   Versions { forward, backward, .. } = @statement(body, Context {})
-  @changes.push(changed_by(body, @changes))
+  @changes.add(body)
   @needs.push(used_by(backward, @needs))
   @done.forwards.push(forward)
   @done.backwards.push(backward)
-  @originals = proof_only(@originals + [body])
 }
 
 fn Translator.statement(self, original: Statement, context: Context) -> Versions {
@@ -77,7 +83,7 @@ fn Translator.statement(self, original: Statement, context: Context) -> Versions
   at = original.at
   match original.action {
     :nothing | :call(_) => {
-      known = equations.unaffected(context.known, changed_by(original, @changes))
+      known = equations.unaffected(context.known, @changes.by(original))
       Versions { forward: original, backward: original, known }
     }
     :sequence(first, second) => @sequence(first, second, context)
@@ -187,27 +193,46 @@ fn Translator.branch(
 
   taken = @statement(yes, context.assuming(condition, true))
   other = @statement(no, context.assuming(condition, false))
-  changed = effects.merged(changed_by(yes, @changes), changed_by(no, @changes))
+  changed = effects.merged(@changes.by(yes), @changes.by(no))
   known = equations.unaffected(context.known, changed)
 
   // SPEC.md wants such a choice recorded even if there's nothing to undo on either side.
   if first_read(condition, changed) is some(variable) {
-    marked_yes = then(taken.forward, made(at, :push(:bit, syntax.number(1))))
-    marked_no = then(other.forward, made(at, :push(:bit, syntax.number(0))))
+    marked_yes = @marked(at, taken.forward, 1)
+    marked_no = @marked(at, other.forward, 0)
+    forward = made(at, :branch(:computed(condition), marked_yes, marked_no), :disturbs(variable))
+    proof rules.branches_compute_the_same(@changes.bodies, original, @done.forwards, forward)
     return Versions {
-      forward: made(at, :branch(:computed(condition), marked_yes, marked_no), :disturbs(variable)),
+      forward,
       backward: made(at, :branch(:popped(:bit), taken.backward, other.backward), :chose(condition)),
       known,
     }
   }
 
+  proof {
+    rules.forward_changes_the_same(@changes.bodies, yes, @done.forwards, taken.forward, changed)
+    rules.forward_changes_the_same(@changes.bodies, no, @done.forwards, other.forward, changed)
+    rules.condition_is_left_alone(@done.forwards, taken.forward, changed, condition)
+    rules.condition_is_left_alone(@done.forwards, other.forward, changed, condition)
+  }
+
   forward = made(at, :branch(:computed(condition), taken.forward, other.forward))
+  proof rules.branches_compute_the_same(@changes.bodies, original, @done.forwards, forward)
   if taken.backward.is_empty() and other.backward.is_empty() {
     return Versions { forward, backward: made(at, :nothing), known }
   }
 
   backward = made(at, :branch(:computed(condition), taken.backward, other.backward), :retested)
   Versions { forward, backward, known }
+}
+
+fn Translator.marked(self, at: Size, take side: Statement, bit: Word) -> Statement {
+  require bit == 0 or bit == 1
+  claim rules.is_marked(@done.forwards, result, side, bit)
+  claim rules.ends_by_pushing_bit(result, bit)
+  claim records_choices(@done.forwards, result) == records_choices(@done.forwards, side)
+
+  then(side, made(at, :push(:bit, syntax.number(bit))))
 }
 
 fn Context.assuming(self, condition: Expr, is_true: Bool) -> Context {
@@ -220,7 +245,7 @@ fn Translator.turn(self, counter: VariableId, body: Statement, context: Context)
   claim fails == uses_history(body)
   claim if succeeds { @mirrors(body, result) }
 
-  var changed = changed_by(body, @changes)
+  var changed = @changes.by(body)
   if changed.has(counter) { panic("the parser refuses a change to a counter") }
 
   changed.add(counter)
@@ -251,7 +276,7 @@ fn Translator.for_loop(
   claim fails == uses_history(original)
   claim if succeeds { @mirrors(original, result) }
 
-  changed = changed_by(body, @changes)
+  changed = @changes.by(body)
   if reads_any(plain(range.from, at), changed) or reads_any(plain(range.to, at), changed) {
     panic("the parser moves a bound into a local")
   }
@@ -308,7 +333,7 @@ fn Translator.local(
   claim fails == uses_history(original)
   claim if succeeds { @mirrors(original, result) }
 
-  changed = changed_by(scope, @changes)
+  changed = @changes.by(scope)
   is_fixed = not changed.has(variable)
   inner = @statement(scope, Context {
     known: equations.after_declaration(context.known, variable, initial),

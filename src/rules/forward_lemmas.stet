@@ -151,3 +151,75 @@ pub proof fn recorded_scope(
     outcome_with(procedures, variable, value, both, state),
   )
 }
+
+pub proof fn forward_changes_the_same(
+  originals: [Statement],
+  original: Statement,
+  forwards: [Statement],
+  forward: Statement,
+  changed: Variables,
+) {
+  require computes_the_same(originals, original, forwards, forward)
+  require changes_only(originals, original, changed)
+
+  about computes_the_same(originals, original, forwards, forward),
+    changes_only(originals, original, changed)
+  claim changes_only(forwards, forward, changed)
+}
+
+// Whether `marked` runs `side`, and then pushes the bit.
+pub spec fn is_marked(
+  procedures: [Statement],
+  marked: Statement,
+  side: Statement,
+  bit: Word,
+) -> Bool {
+  every state: State {
+    outcome(procedures, marked, state)
+      == if outcome(procedures, side, state) is some(next) {
+        semantics.pushed(next, Entry { width: :bit, value: bit })
+      } else {
+        none
+      }
+  }
+}
+
+pub proof fn marking_changes_no_result(
+  originals: [Statement],
+  original: Statement,
+  forwards: [Statement],
+  side: Statement,
+  marked: Statement,
+  bit: Word,
+) {
+  require computes_the_same(originals, original, forwards, side)
+  require is_marked(forwards, marked, side, bit)
+
+  about computes_the_same(originals, original, forwards, side),
+    is_marked(forwards, marked, side, bit)
+  claim computes_the_same(originals, original, forwards, marked)
+}
+
+pub proof fn branches_compute_the_same(
+  originals: [Statement],
+  original: Statement,
+  forwards: [Statement],
+  forward: Statement,
+) {
+  require original.action is :branch(:computed(condition), yes, no)
+    and forward.action is :branch(:computed(test), forward_yes, forward_no)
+    and test == condition
+    and computes_the_same(originals, yes, forwards, forward_yes)
+    and computes_the_same(originals, no, forwards, forward_no)
+  claim computes_the_same(originals, original, forwards, forward)
+}
+
+pub proof fn condition_is_left_alone(
+  procedures: [Statement],
+  side: Statement,
+  changed: Variables,
+  condition: Expr,
+) {
+  require changes_only(procedures, side, changed), names_none_of(condition, changed)
+  claim leaves_alone(procedures, side, condition)
+}
