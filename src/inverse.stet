@@ -1,13 +1,58 @@
 // Undoes an assignment by arithmetic, where it loses nothing.
 import ./arithmetic { Binary, Word }
+import ./machine { Memory }
+import ./semantics { State, index_of, value_of, written }
 import ./syntax { Expr, Place }
+
+// Once `value` has been written to the place, the expression gives what the place held before.
+pub spec fn recovers(expression: Expr, place: Place, memory: Memory, value: Word) -> Bool {
+  index_of(place, memory) is some(index)
+    and value_of(expression, written(memory, place, value)) == memory[place.variable][index]
+}
+
+// No write to the place changes the expression's value.
+pub spec fn is_independent(expression: Expr, place: Place) -> Bool {
+  every state: State {
+    every value: Word {
+      value_of(expression, written(state.memory, place, value))
+        == value_of(expression, state.memory)
+    }
+  }
+}
+
+pub spec fn never_equal(first: Expr, second: Expr) -> Bool {
+  every state: State {
+    if value_of(first, state.memory) is some(value) { value_of(second, state.memory) != value }
+  }
+}
 
 // Returns an expression that gives the place's old value, once `place = value` has run. There is
 // one if `value` reads the place just once, through operations that can each be undone.
-pub fn old_value(place: Place, value: Expr) -> Expr? { solve(value, place, :read(place)) }
+pub fn old_value(place: Place, value: Expr) -> Expr? {
+  claim if result is some(before) and is_independent(place.index, place) {
+    every state: State {
+      if value_of(value, state.memory) is some(new) { recovers(before, place, state.memory, new) }
+    }
+  }
+
+  solve(value, place, :read(place))
+}
 
 // Solves `expression == known` for the place, by moving one operation at a time to the other side.
 pub fn solve(expression: Expr, place: Place, take known: Expr) -> Expr? {
+  claim if result is some(solution) {
+    every state: State {
+      every value: Word {
+        if value_of(expression, state.memory) is some(total) {
+          index_of(place, state.memory) is not none
+            and if value_of(known, written(state.memory, place, value)) == total {
+              recovers(solution, place, state.memory, value)
+            }
+        }
+      }
+    }
+  }
+
   match expression {
     :number(_, _) | :unary(:logical_not, _) => none
     :read(found) => if found == place { known } else { none }
@@ -24,6 +69,18 @@ pub fn solve(expression: Expr, place: Place, take known: Expr) -> Expr? {
 
 // Solves `x operator right == known` for x.
 fn left_operand(operator: Binary, take known: Expr, right: Expr) -> Expr? {
+  claim if result is some(solution) {
+    (every x: Word { operator.shortcut(x) is none }) and every state: State {
+      every x: Word {
+        if value_of(right, state.memory) is some(other)
+            and operator.apply(x, other) is some(total)
+            and value_of(known, state.memory) == total {
+          value_of(solution, state.memory) == x
+        }
+      }
+    }
+  }
+
   match operator {
     :add => :binary(:subtract, known, right)
     :subtract => :binary(:add, known, right)
@@ -35,6 +92,18 @@ fn left_operand(operator: Binary, take known: Expr, right: Expr) -> Expr? {
 
 // Solves `left operator x == known` for x. Of those that can be undone, only `-` doesn't commute.
 fn right_operand(operator: Binary, take known: Expr, left: Expr) -> Expr? {
+  claim if result is some(solution) {
+    (every x: Word { operator.shortcut(x) is none }) and every state: State {
+      every x: Word {
+        if value_of(left, state.memory) is some(other)
+            and operator.apply(other, x) is some(total)
+            and value_of(known, state.memory) == total {
+          value_of(solution, state.memory) == x
+        }
+      }
+    }
+  }
+
   if operator == :subtract {
     :binary(:subtract, left, known)
   } else {
@@ -44,6 +113,10 @@ fn right_operand(operator: Binary, take known: Expr, left: Expr) -> Expr? {
 
 // With wrapping, each odd number has a reciprocal. An even factor loses the top bit, and has none.
 fn reciprocal(factor: Word) -> Word? {
+  claim if result is some(inverse) {
+    every x: Word { (x *% factor) *% inverse == x }
+  }
+
   // An odd number is its own reciprocal in the low 3 bits, and each Newton step doubles that.
   var guess = factor
   for _ in 0..5 { guess = guess *% (2 -% factor *% guess) }
@@ -52,6 +125,8 @@ fn reciprocal(factor: Word) -> Word? {
 
 // Whether the expression is sure not to read the place, whatever the variables hold.
 pub fn avoids(expression: Expr, place: Place) -> Bool {
+  claim if result { is_independent(expression, place) }
+
   match expression {
     :number(_, _) => true
     :read(other) => not may_overlap(other, place) and avoids(other.index, place)
@@ -66,12 +141,20 @@ pub fn may_overlap(first: Place, second: Place) -> Bool {
 
 // Recognizes pairs such as `0` and `1`, or `i` and `i - 1`.
 fn always_differ(first: Expr, second: Expr) -> Bool {
+  claim if result { never_equal(first, second) }
+
   (first_base, first_offset) = base_and_offset(first)
   (second_base, second_offset) = base_and_offset(second)
   first_base == second_base and first_offset != second_offset
 }
 
 fn base_and_offset(expression: Expr) -> (Expr, Word) {
+  claim every state: State {
+    if value_of(expression, state.memory) is some(value) {
+      value_of(result.0, state.memory) is some(base) and value == base +% result.1
+    }
+  }
+
   if expression.constant() is some(value) { return (syntax.number(0), value) }
   if expression is :binary(operator, base, right) and right.constant() is some(offset) {
     if operator == :add { return (base, offset) }

@@ -44,6 +44,11 @@ pub spec fn with_item(memory: Memory, variable: VariableId, index: Word, value: 
   memory.with_item_at(variable, memory[variable].with_item_at(index, value))
 }
 
+pub spec fn written(memory: Memory, place: Place, value: Word) -> Memory {
+  index = index_of(place, memory) else return memory
+  with_item(memory, place.variable, index, value)
+}
+
 pub spec fn with_items(memory: Memory, variable: VariableId, items: [Word]) -> Memory {
   if variable < memory.size { memory.with_item_at(variable, items) } else { memory }
 }

@@ -1,5 +1,6 @@
 // A program as a tree. The author's procedures and the translated ones have the same form.
 import ./arithmetic { Binary, Unary, Word }
+import ./semantics { State, value_of }
 
 // A position in `Program.variables`. Every local has its own, even if another has the same name.
 pub type VariableId = Size
@@ -105,6 +106,10 @@ pub fn Statement.loop_depth(self) -> Int {
 
 // Returns none if the expression reads a variable, or has no value.
 pub fn Expr.constant(self) -> Word? {
+  claim if result is some(value) {
+    every state: State { value_of(self, state.memory) == value }
+  }
+
   match self {
     :number(value, _) => value
     :read(_) => none
