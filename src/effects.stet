@@ -1,10 +1,10 @@
 // Works out which variables a statement can touch. An array counts as one variable.
 import ./arithmetic { Word }
 import ./machine { Memory }
-import ./semantics { State, for_outcome, names, outcome, outcome_with, while_outcome }
+import ./semantics { State, for_outcome, names, outcome, outcome_with, value_of, while_outcome }
 import ./syntax { Expr, Operand, Place, Statement, VariableId, While }
 
-part effects/change_lemmas
+part effects/change_lemmas, effects/value_lemmas
 
 pub type Variables = Set<VariableId>
 
@@ -102,9 +102,7 @@ fn in_operand(operand: Operand) -> Variables {
 }
 
 pub spec fn names_none_of(expression: Expr, variables: Variables) -> Bool {
-  every variable: VariableId {
-    not (variables.has(variable) and names(expression, variable))
-  }
+  every variable in variables { not names(expression, variable) }
 }
 
 // Returns one of `variables` that the expression reads, if there is one.
