@@ -1,10 +1,13 @@
 // Works out which variables a statement can touch. An array counts as one variable.
 import ./arithmetic { Word }
 import ./machine { Memory }
-import ./semantics { State, for_outcome, names, outcome, outcome_with, value_of, while_outcome }
+import ./semantics {
+  State, after_operand, for_outcome, names, operand_value, outcome, outcome_with, value_of,
+  while_outcome, with_items,
+}
 import ./syntax { Expr, Operand, Place, Statement, VariableId, While }
 
-part effects/change_lemmas, effects/value_lemmas
+part effects/change_lemmas, effects/use_lemmas, effects/value_lemmas
 
 pub type Variables = Set<VariableId>
 
@@ -61,30 +64,112 @@ pub fn Changes.by(self, statement: Statement) -> Variables {
   }
 }
 
-// The variables that the statement may read or change. `procedures` has this set for each
-// procedure.
-pub fn used_by(statement: Statement, procedures: [Variables]) -> Variables {
-  match statement.action {
-    :nothing => Set()
-    :sequence(first, second) => merged(used_by(first, procedures), used_by(second, procedures))
-    :assign(place, value) => merged(in_place(place), in_operand(value))
-    :swap(first, second) => merged(in_place(first), in_place(second))
-    :branch(condition, yes, no) =>
-      merged(in_operand(condition), merged(used_by(yes, procedures), used_by(no, procedures)))
-    :for_loop(range, body) => {
-      bounds = merged(in_operand(range.from), in_operand(range.to))
-      merged(bounds, without(used_by(body, procedures), range.counter))
+// What each procedure so far can read or change.
+pub type Uses {
+  sets: List<Variables> = [],
+  pub readonly bodies: ProofOnly<List<Statement>> = proof_only([]),
+}
+  claim @sets.size == @bodies.size
+  claim every i in 0..@sets.size { changes_only(@bodies[..i], @bodies[i], @sets[i]) }
+  claim every i in 0..@sets.size { depends_only(@bodies[..i], @bodies[i], @sets[i]) }
+
+// What the other variables hold makes no difference to how the statement runs.
+pub spec fn depends_only(
+  procedures: [Statement],
+  statement: Statement,
+  variables: Variables,
+) -> Bool {
+  every first: State {
+    every second: State {
+      if match_on(first, second, variables) {
+        stay_together(
+          first,
+          second,
+          outcome(procedures, statement, first),
+          outcome(procedures, statement, second),
+        )
+      }
     }
-    :while_loop(header, body) =>
-      merged(in_expression(header.condition), without(used_by(body, procedures), header.counter))
-    :local(variable, initial, scope) =>
-      merged(in_operand(initial), without(used_by(scope, procedures), variable))
-    :call(procedure) => procedures[procedure]
-    :push(_, value) => in_expression(value)
   }
 }
 
+pub spec fn match_on(first: State, second: State, variables: Variables) -> Bool {
+  first.history == second.history
+    and first.max_turns == second.max_turns
+    and first.memory.size == second.memory.size
+    and every variable in 0..first.memory.size {
+      if variables.has(variable) { first.memory[variable] == second.memory[variable] }
+    }
+}
+
+// Both runs stop at a fault, or else they end with the same history and no new difference.
+pub spec fn stay_together(
+  first: State,
+  second: State,
+  first_end: State?,
+  second_end: State?,
+) -> Bool {
+  match (first_end, second_end) {
+    (some(one), some(other)) => one.history == other.history
+      and every variable in 0..first.memory.size {
+        if first.memory.get(variable) == second.memory.get(variable) {
+          one.memory.get(variable) == other.memory.get(variable)
+        }
+      }
+    (none, none) => true
+    else => false
+  }
+}
+
+pub spec fn names_only(expression: Expr, variables: Variables) -> Bool {
+  every variable: Int {
+    if names(expression, variable) { variables.has(variable) }
+  }
+}
+
+pub fn Uses.new() -> Uses { Uses {} }
+
+pub fn Uses.add(edit self, body: Statement) {
+  claim @bodies == old @bodies + [body]
+
+  used = @by(body)
+  @sets.push(used)
+  @bodies = proof_only(@bodies + [body])
+}
+
+// The variables that the statement may read or change.
+pub fn Uses.by(self, statement: Statement) -> Variables {
+  claim changes_only(@bodies, statement, result)
+  claim depends_only(@bodies, statement, result)
+
+  inner: Variables = match statement.action {
+    :for_loop(_, body) | :while_loop(_, body) | :local(_, _, body) => @by(body)
+    else => Set()
+  }
+
+  spec of_body = inner
+  used: Variables = match statement.action {
+    :nothing => Set()
+    :sequence(first, second) => merged(@by(first), @by(second))
+    :assign(place, value) => merged(in_place(place), in_operand(value))
+    :swap(first, second) => merged(in_place(first), in_place(second))
+    :branch(condition, yes, no) => merged(in_operand(condition), merged(@by(yes), @by(no)))
+    :for_loop(range, _) =>
+      merged(merged(in_operand(range.from), in_operand(range.to)), without(inner, range.counter))
+    :while_loop(header, _) =>
+      merged(in_expression(header.condition), without(inner, header.counter))
+    :local(variable, initial, _) => merged(in_operand(initial), without(inner, variable))
+    :call(procedure) => @sets[procedure]
+    :push(_, value) => in_expression(value)
+  }
+
+  proof all_is_accounted_for(@bodies, statement, used, of_body)
+  used
+}
+
 fn in_expression(expression: Expr) -> Variables {
+  claim names_only(expression, result)
+
   match expression {
     :number(_, _) => Set()
     :read(place) => merged(Set.of([place.variable]), in_expression(place.index))

@@ -26,6 +26,8 @@ pub spec fn value_of(expression: Expr, memory: Memory) -> Word? {
 }
 
 pub spec fn names(expression: Expr, variable: Int) -> Bool {
+  claim if result { 0 <= variable <= Int.max_value() }
+
   match expression {
     :number(_, _) => false
     :read(place) => place.variable == variable or names(place.index, variable)

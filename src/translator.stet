@@ -1,6 +1,6 @@
 // Makes a forward and a backward version of each procedure.
 import ./arithmetic { Word }
-import ./effects { Changes, Variables, first_read, reads_any, used_by }
+import ./effects { Changes, Uses, first_read, reads_any }
 import ./equations { Equation }
 import ./inverse
 import ./rules { computes_the_same, records_choices, uses_history }
@@ -30,10 +30,11 @@ data Versions { forward: Statement, backward: Statement, known: List<Equation> }
 type Translator {
   done: Translated = Translated {},
   changes: Changes = Changes.new(),  // What each original can change.
-  needs: List<Variables> = [],       // What each backward version uses.
+  needs: Uses = Uses.new(),          // What each backward version uses.
 }
   claim @done.computes_the_same_as(@changes.bodies)
   claim @done.records_its_choices()
+  claim @needs.bodies == @done.backwards
 
 pub spec fn Translated.computes_the_same_as(self, bodies: [Statement]) -> Bool {
   @forwards.size == bodies.size and every i in 0..bodies.size {
@@ -71,7 +72,7 @@ fn Translator.add(edit self, body: Statement) {
 
   Versions { forward, backward, .. } = @statement(body, Context {})
   @changes.add(body)
-  @needs.push(used_by(backward, @needs))
+  @needs.add(backward)
   @done.forwards.push(forward)
   @done.backwards.push(backward)
 }
@@ -261,7 +262,7 @@ fn Translator.turn(self, counter: VariableId, body: Statement, context: Context)
 
 fn Translator.unused_by(self, backward: Statement, locals: [VariableId]) -> List<VariableId> {
   if locals.is_empty() { return [] }
-  needed = used_by(backward, @needs)
+  needed = @needs.by(backward)
   locals.filter(variable => not needed.has(variable))
 }
 
@@ -342,7 +343,7 @@ fn Translator.local(
 
   itself = Set.of([variable])
   known = equations.unaffected(inner.known, itself)
-  if not used_by(inner.backward, @needs).has(variable) {
+  if not @needs.by(inner.backward).has(variable) {
     forward = made(at, :local(variable, :computed(initial), inner.forward))
     return Versions { forward, backward: inner.backward, known }
   }
