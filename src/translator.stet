@@ -1,10 +1,19 @@
 // Makes a forward and a backward version of each procedure.
 import ./arithmetic { Word }
-import ./effects { Changes, Uses, first_read, reads_any }
-import ./equations { Equation }
-import ./inverse
-import ./rules { computes_the_same, records_choices, uses_history }
+import ./effects {
+  Changes, Uses, Variables, agree_outside, depends_only, first_read, match_on, names_none_of,
+  reads_any,
+}
+import ./equations { Equation, all_hold, outlast }
+import ./inverse { is_independent }
+import ./machine { Memory }
+import ./rules { computes_the_same, is_sequence, records_choices, uses_history }
+import ./semantics {
+  State, after_operand, assigned, index_of, operand_value, outcome, swapped, value_of, written,
+}
 import ./syntax { Action, Expr, Operand, Place, Range, Remark, Statement, VariableId, While, Width }
+
+part translator/undo_lemmas
 
 // A loop's body may be translated again with fewer locals discarded. That multiplies when loops are
 // nested, so only this many of the innermost try it.
@@ -88,8 +97,8 @@ fn Translator.statement(self, original: Statement, context: Context) -> Versions
       Versions { forward: original, backward: original, known }
     }
     :sequence(first, second) => @sequence(first, second, context)
-    :assign(place, value) => assignment(at, place, plain(value, at), context)
-    :swap(first, second) => exchange(at, first, second, context)
+    :assign(place, value) => @assignment(at, place, plain(value, at), context)
+    :swap(first, second) => @exchange(at, first, second, context)
     :branch(condition, yes, no) => @branch(at, plain(condition, at), yes, no, context)
     :for_loop(range, body) => @for_loop(at, range, body, context)
     :while_loop(header, body) => @while_loop(at, header, body, context)
@@ -108,7 +117,7 @@ fn made(at: Size, take action: Action, take remark: Remark? = none) -> Statement
 }
 
 fn then(take first: Statement, take second: Statement) -> Statement {
-  claim rules.is_sequence(result, first, second)
+  claim is_sequence(result, first, second)
 
   if first.is_empty() { return second }
   if second.is_empty() { return first }
@@ -130,8 +139,11 @@ fn Translator.sequence(self, first: Statement, second: Statement, context: Conte
   }
 }
 
-fn assignment(at: Size, place: Place, value: Expr, context: Context) -> Versions {
-  if place.index.reads(place.variable) { panic("the parser moves such an index into a local") }
+fn Translator.assignment(self, at: Size, place: Place, value: Expr, context: Context) -> Versions {
+  claim @mirrors(made(at, :assign(place, :computed(value))), result)
+  claim @done.undoes(result, context)
+
+  if not inverse.avoids(place.index, place) { panic("the parser moves such an index into a local") }
 
   original = made(at, :assign(place, :computed(value)))
   inverted = inverse.old_value(place, value)
@@ -140,32 +152,36 @@ fn assignment(at: Size, place: Place, value: Expr, context: Context) -> Versions
     none => equations.after_assignment(context.known, place, value)
   }
 
-  if context.discarded.has(place.variable) {
-    return Versions { forward: original, backward: made(at, :nothing), known }
+  record = made(at, :push(:word, :read(place)), :overwritten)
+
+  // Relying on a discarded local would mean restoring it, which may cost far more than a word.
+  (forward, backward) = if context.discarded.has(place.variable) {
+    (original, made(at, :nothing))
+  } else if inverted is some(before) {
+    (original, made(at, :assign(place, :computed(before))))
+  } else if equations.recall(context.known, place, Set.of(context.discarded)) is some(before) {
+    (original, made(at, :assign(place, :computed(before)), :recalled))
+  } else {
+    (then(record, original), made(at, :assign(place, :popped(:word))))
   }
 
-  if inverted is some(before) {
-    return Versions {
-      forward: original,
-      backward: made(at, :assign(place, :computed(before))),
-      known,
-    }
-  }
-
-  // Relying on a discarded local would mean restoring it, which may cost far more than this word.
-  if equations.recall(context.known, place, Set.of(context.discarded)) is some(before) {
-    backward = made(at, :assign(place, :computed(before)), :recalled)
-    return Versions { forward: original, backward, known }
-  }
-
-  Versions {
-    forward: then(made(at, :push(:word, :read(place)), :overwritten), original),
-    backward: made(at, :assign(place, :popped(:word))),
-    known,
-  }
+  whole = Versions { forward, backward, known }
+  proof assignment_is_undone(
+    @done,
+    whole,
+    context,
+    place,
+    value,
+    made(at, :assign(place, :computed(value))),
+    made(at, :push(:word, :read(place)), :overwritten),
+  )
+  whole
 }
 
-fn exchange(at: Size, first: Place, second: Place, context: Context) -> Versions {
+fn Translator.exchange(self, at: Size, first: Place, second: Place, context: Context) -> Versions {
+  claim @mirrors(made(at, :swap(first, second)), result)
+  claim @done.undoes(result, context)
+
   changed = Set.of([first.variable, second.variable])
   if reads_any(first.index, changed) or reads_any(second.index, changed) {
     panic("the parser moves such an index into a local")
@@ -173,11 +189,14 @@ fn exchange(at: Size, first: Place, second: Place, context: Context) -> Versions
 
   original = made(at, :swap(first, second))
   is_discarded = context.discarded.has(first.variable) and context.discarded.has(second.variable)
-  Versions {
+  whole = Versions {
     forward: original,
     backward: if is_discarded { made(at, :nothing) } else { original },
     known: equations.unaffected(context.known, changed),
   }
+
+  proof exchange_is_undone(@done, whole, context, first, second, changed)
+  whole
 }
 
 fn Translator.branch(
