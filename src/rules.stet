@@ -37,6 +37,21 @@ pub spec fn end_alike(first: State?, second: State?) -> Bool {
   }
 }
 
+// Wherever the forward version ends, the backward one leads back to the very state that it started
+// from: every variable, and the history.
+pub spec fn is_undone(
+  forwards: [Statement],
+  forward: Statement,
+  backwards: [Statement],
+  backward: Statement,
+) -> Bool {
+  every state: State {
+    if outcome(forwards, forward, state) is some(after) {
+      outcome(backwards, backward, after) == state
+    }
+  }
+}
+
 // Each branch in the statement either records its choice, or can't change what its condition reads.
 pub spec fn records_choices(forwards: [Statement], forward: Statement) -> Bool {
   match forward.action {

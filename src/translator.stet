@@ -1,19 +1,25 @@
 // Makes a forward and a backward version of each procedure.
-import ./arithmetic { Word }
+import ./arithmetic { Word, truth }
 import ./effects {
-  Changes, Uses, Variables, agree_outside, depends_only, first_read, match_on, names_none_of,
-  reads_any,
+  Changes, Uses, Variables, agree_outside, changes_only, depends_only, first_read, match_on,
+  names_none_of, reads_any,
 }
 import ./equations { Equation, all_hold, outlast }
 import ./inverse { is_independent }
-import ./machine { Memory }
-import ./rules { computes_the_same, is_sequence, records_choices, uses_history }
+import ./machine { Entry, Memory }
+import ./rules {
+  computes_the_same, is_marked, is_sequence, is_undone, records_choices, uses_history,
+}
 import ./semantics {
-  State, after_operand, assigned, index_of, operand_value, outcome, swapped, value_of, written,
+  State, after_operand, assigned, for_outcome, index_of, operand_value, outcome, outcome_with,
+  pushed, swapped, value_of, while_outcome, with_items, written,
 }
 import ./syntax { Action, Expr, Operand, Place, Range, Remark, Statement, VariableId, While, Width }
 
 part translator/undo_lemmas
+part translator/update_lemmas
+part translator/loop_lemmas
+part translator/local_lemmas
 
 // A loop's body may be translated again with fewer locals discarded. That multiplies when loops are
 // nested, so only this many of the innermost try it.
@@ -35,6 +41,9 @@ data Context {
 // `known` holds after the statement.
 data Versions { forward: Statement, backward: Statement, known: List<Equation> }
 
+// A loop's body, and what it relies on. What's known there still holds after the loop.
+data Turn { forward: Statement, backward: Statement, inside: Context }
+
 // What's known about the procedures that have been translated so far.
 type Translator {
   done: Translated = Translated {},
@@ -43,6 +52,7 @@ type Translator {
 }
   claim @done.computes_the_same_as(@changes.bodies)
   claim @done.records_its_choices()
+  claim @done.undoes_itself()
   claim @needs.bodies == @done.backwards
 
 pub spec fn Translated.computes_the_same_as(self, bodies: [Statement]) -> Bool {
@@ -51,19 +61,26 @@ pub spec fn Translated.computes_the_same_as(self, bodies: [Statement]) -> Bool {
   }
 }
 
+pub spec fn Translated.undoes_itself(self) -> Bool {
+  @backwards.size == @forwards.size and every i in 0..@forwards.size {
+    is_undone(@forwards[..i], @forwards[i], @backwards[..i], @backwards[i])
+  }
+}
+
 pub spec fn Translated.records_its_choices(self) -> Bool {
   every i in 0..@forwards.size { records_choices(@forwards[..i], @forwards[i]) }
 }
 
-spec fn Translator.mirrors(self, original: Statement, versions: Versions) -> Bool {
-  computes_the_same(@changes.bodies, original, @done.forwards, versions.forward)
-    and records_choices(@done.forwards, versions.forward)
+spec fn Translator.mirrors(self, original: Statement, forward: Statement) -> Bool {
+  computes_the_same(@changes.bodies, original, @done.forwards, forward)
+    and records_choices(@done.forwards, forward)
 }
 
 pub fn translate(bodies: [Statement]) -> Translated {
   claim fails == any body in bodies { uses_history(body) }
   claim if succeeds { result.computes_the_same_as(bodies) }
   claim if succeeds { result.records_its_choices() }
+  claim if succeeds { result.undoes_itself() }
 
   var translator = Translator {}
   for index, body in bodies {
@@ -88,7 +105,8 @@ fn Translator.add(edit self, body: Statement) {
 
 fn Translator.statement(self, original: Statement, context: Context) -> Versions {
   claim fails == uses_history(original)
-  claim if succeeds { @mirrors(original, result) }
+  claim if succeeds { @mirrors(original, result.forward) }
+  claim if succeeds { @done.undoes(result, context) }
 
   at = original.at
   match original.action {
@@ -127,20 +145,30 @@ fn then(take first: Statement, take second: Statement) -> Statement {
 fn Translator.sequence(self, first: Statement, second: Statement, context: Context) -> Versions {
   spec original = made(first.at, :sequence(first, second))
   claim fails == uses_history(original)
-  claim if succeeds { @mirrors(original, result) }
+  claim if succeeds { @mirrors(original, result.forward) }
+  claim if succeeds { @done.undoes(result, context) }
 
   earlier = @statement(first, context)
-  discarded = @unused_by(earlier.backward, context.discarded)
-  later = @statement(second, Context { known: earlier.known, discarded })
-  Versions {
+  spec first_part = earlier
+  between = Context {
+    known: earlier.known,
+    discarded: @unused_by(earlier.backward, context.discarded),
+  }
+
+  later = @statement(second, between)
+  spec second_part = later
+  whole = Versions {
     forward: then(earlier.forward, later.forward),
     backward: then(later.backward, earlier.backward),
     known: later.known,
   }
+
+  proof sequence_is_undone(@done, whole, context, first_part, second_part, between)
+  whole
 }
 
 fn Translator.assignment(self, at: Size, place: Place, value: Expr, context: Context) -> Versions {
-  claim @mirrors(made(at, :assign(place, :computed(value))), result)
+  claim @mirrors(made(at, :assign(place, :computed(value))), result.forward)
   claim @done.undoes(result, context)
 
   if not inverse.avoids(place.index, place) { panic("the parser moves such an index into a local") }
@@ -179,7 +207,7 @@ fn Translator.assignment(self, at: Size, place: Place, value: Expr, context: Con
 }
 
 fn Translator.exchange(self, at: Size, first: Place, second: Place, context: Context) -> Versions {
-  claim @mirrors(made(at, :swap(first, second)), result)
+  claim @mirrors(made(at, :swap(first, second)), result.forward)
   claim @done.undoes(result, context)
 
   changed = Set.of([first.variable, second.variable])
@@ -209,46 +237,54 @@ fn Translator.branch(
 ) -> Versions {
   spec original = made(at, :branch(:computed(condition), yes, no))
   claim fails == uses_history(original)
-  claim if succeeds { @mirrors(original, result) }
+  claim if succeeds { @mirrors(original, result.forward) }
+  claim if succeeds { @done.undoes(result, context) }
 
-  taken = @statement(yes, context.assuming(condition, true))
-  other = @statement(no, context.assuming(condition, false))
+  (if_true, if_false) = (context.assuming(condition, true), context.assuming(condition, false))
+  taken = @statement(yes, if_true)
+  other = @statement(no, if_false)
+  spec sides = (taken, other)
   changed = effects.merged(@changes.by(yes), @changes.by(no))
-  known = equations.unaffected(context.known, changed)
-
-  // SPEC.md wants such a choice recorded even if there's nothing to undo on either side.
-  if first_read(condition, changed) is some(variable) {
-    marked_yes = @marked(at, taken.forward, 1)
-    marked_no = @marked(at, other.forward, 0)
-    forward = made(at, :branch(:computed(condition), marked_yes, marked_no), :disturbs(variable))
-    proof rules.branches_compute_the_same(@changes.bodies, original, @done.forwards, forward)
-    return Versions {
-      forward,
-      backward: made(at, :branch(:popped(:bit), taken.backward, other.backward), :chose(condition)),
-      known,
-    }
-  }
-
   proof {
     rules.forward_changes_the_same(@changes.bodies, yes, @done.forwards, taken.forward, changed)
     rules.forward_changes_the_same(@changes.bodies, no, @done.forwards, other.forward, changed)
-    rules.condition_is_left_alone(@done.forwards, taken.forward, changed, condition)
-    rules.condition_is_left_alone(@done.forwards, other.forward, changed, condition)
   }
 
-  forward = made(at, :branch(:computed(condition), taken.forward, other.forward))
-  proof rules.branches_compute_the_same(@changes.bodies, original, @done.forwards, forward)
-  if taken.backward.is_empty() and other.backward.is_empty() {
-    return Versions { forward, backward: made(at, :nothing), known }
+  // SPEC.md wants such a choice recorded even if there's nothing to undo on either side.
+  (forward, backward) = if first_read(condition, changed) is some(variable) {
+    marked_yes = @marked(at, taken.forward, 1)
+    marked_no = @marked(at, other.forward, 0)
+    (
+      made(at, :branch(:computed(condition), marked_yes, marked_no), :disturbs(variable)),
+      made(at, :branch(:popped(:bit), taken.backward, other.backward), :chose(condition)),
+    )
+  } else {
+    proof {
+      rules.condition_is_left_alone(@done.forwards, taken.forward, changed, condition)
+      rules.condition_is_left_alone(@done.forwards, other.forward, changed, condition)
+    }
+
+    retest = if taken.backward.is_empty() and other.backward.is_empty() {
+      made(at, :nothing)
+    } else {
+      made(at, :branch(:computed(condition), taken.backward, other.backward), :retested)
+    }
+
+    (made(at, :branch(:computed(condition), taken.forward, other.forward)), retest)
   }
 
-  backward = made(at, :branch(:computed(condition), taken.backward, other.backward), :retested)
-  Versions { forward, backward, known }
+  whole = Versions { forward, backward, known: equations.unaffected(context.known, changed) }
+  proof {
+    rules.branches_compute_the_same(@changes.bodies, original, @done.forwards, whole.forward)
+    branch_is_undone(@done, whole, context, sides.0, if_true, sides.1, if_false, changed)
+  }
+
+  whole
 }
 
 fn Translator.marked(self, at: Size, take side: Statement, bit: Word) -> Statement {
   require bit == 0 or bit == 1
-  claim rules.is_marked(@done.forwards, result, side, bit)
+  claim is_marked(@done.forwards, result, side, bit)
   claim rules.ends_by_pushing_bit(result, bit)
   claim records_choices(@done.forwards, result) == records_choices(@done.forwards, side)
 
@@ -256,33 +292,51 @@ fn Translator.marked(self, at: Size, take side: Statement, bit: Word) -> Stateme
 }
 
 fn Context.assuming(self, condition: Expr, is_true: Bool) -> Context {
+  claim assumes(result, self, condition, is_true)
+
   Context { ..self, known: equations.joined(@known, equations.implied_by(condition, is_true)) }
 }
 
 // Each turn starts where the last one ended. So only what no turn can affect is known, and a local
 // stays discarded only if undoing a turn doesn't use it.
-fn Translator.turn(self, counter: VariableId, body: Statement, context: Context) -> Versions {
+fn Translator.turn(self, counter: VariableId, body: Statement, context: Context) -> Turn {
   claim fails == uses_history(body)
-  claim if succeeds { @mirrors(body, result) }
+  claim if succeeds { @mirrors(body, result.forward) }
+  claim if succeeds {
+    @done.undoes_turn(counter, result) and is_within(result.inside, context)
+  }
 
-  var changed = @changes.by(body)
+  changed = @changes.by(body)
   if changed.has(counter) { panic("the parser refuses a change to a counter") }
 
-  changed.add(counter)
-  var inside = Context { known: equations.unaffected(context.known, changed) }
+  spec by_body = changed
+  varying = effects.merged(changed, Set.of([counter]))
+  var inside = Context { known: equations.unaffected(context.known, varying) }
   if body.loop_depth() < max_retried_loops { inside.discarded = context.discarded }
   loop {
-    turn = @statement(body, inside)
-    unused = @unused_by(turn.backward, inside.discarded)
-    if unused == inside.discarded { return Versions { ..take turn, known: take inside.known } }
+    invariant is_within(inside, context) and outlast(inside.known, inside.known, varying)
+
+    versions = @statement(body, inside)
+    spec of_body = versions
+    unused = @unused_by(versions.backward, inside.discarded)
+    if unused == inside.discarded {
+      turn = Turn { forward: versions.forward, backward: versions.backward, inside }
+      proof turn_is_undone(@done, counter, of_body, turn, by_body, varying)
+      return turn
+    }
+
     inside.discarded = unused
   }
 }
 
 fn Translator.unused_by(self, backward: Statement, locals: [VariableId]) -> List<VariableId> {
+  claim is_subset(result, locals) and ignores(@done.backwards, backward, result)
+
   if locals.is_empty() { return [] }
   needed = @needs.by(backward)
-  locals.filter(variable => not needed.has(variable))
+  unused = locals.filter(variable => not needed.has(variable))
+  proof unused_locals_are_ignored(@done.backwards, backward, needed, unused)
+  unused
 }
 
 fn Translator.for_loop(
@@ -294,7 +348,8 @@ fn Translator.for_loop(
 ) -> Versions {
   spec original = made(at, :for_loop(range, body))
   claim fails == uses_history(original)
-  claim if succeeds { @mirrors(original, result) }
+  claim if succeeds { @mirrors(original, result.forward) }
+  claim if succeeds { @done.undoes(result, context) }
 
   changed = @changes.by(body)
   if reads_any(plain(range.from, at), changed) or reads_any(plain(range.to, at), changed) {
@@ -302,13 +357,19 @@ fn Translator.for_loop(
   }
 
   turn = @turn(range.counter, body, context)
-  forward = made(at, :for_loop(range, turn.forward))
-  if turn.backward.is_empty() {
-    return Versions { forward, backward: turn.backward, known: turn.known }
+  spec each_turn = turn
+  opposite = Range { ..range, is_reversed: not range.is_reversed }
+  whole = Versions {
+    forward: made(at, :for_loop(range, turn.forward)),
+    backward: made(
+      at,
+      if turn.backward.is_empty() { :nothing } else { :for_loop(opposite, turn.backward) },
+    ),
+    known: turn.inside.known,
   }
 
-  opposite = Range { ..range, is_reversed: not range.is_reversed }
-  Versions { forward, backward: made(at, :for_loop(opposite, turn.backward)), known: turn.known }
+  proof for_loop_is_undone(@done, whole, context, range, each_turn, changed)
+  whole
 }
 
 // One count of the turns costs far less than a bit for each test of the condition.
@@ -321,23 +382,36 @@ fn Translator.while_loop(
 ) -> Versions {
   spec original = made(at, :while_loop(header, body))
   claim fails == uses_history(original)
-  claim if succeeds { @mirrors(original, result) }
+  claim if succeeds { @mirrors(original, result.forward) }
+  claim if succeeds { @done.undoes(result, context) }
 
   if header.is_counted { fail UsesHistory { at } }
 
   turn = @turn(header.counter, body, context)
-  if turn.backward.is_empty() {
-    forward = made(at, :while_loop(header, turn.forward))
-    return Versions { forward, backward: turn.backward, known: turn.known }
+  spec each_turn = turn
+  counted = While { ..header, is_counted: not turn.backward.is_empty() }
+  backward = if counted.is_counted {
+    from = Operand.computed(syntax.number(0))
+    countdown = Range { counter: header.counter, from, to: :popped(:word), is_reversed: true }
+    made(at, :for_loop(countdown, turn.backward), :looped(header.condition))
+  } else {
+    made(at, :nothing)
   }
 
-  from = Operand.computed(syntax.number(0))
-  countdown = Range { counter: header.counter, from, to: :popped(:word), is_reversed: true }
-  Versions {
-    forward: made(at, :while_loop(While { ..header, is_counted: true }, turn.forward)),
-    backward: made(at, :for_loop(countdown, turn.backward), :looped(header.condition)),
-    known: turn.known,
+  whole = Versions {
+    forward: made(at, :while_loop(counted, turn.forward)),
+    backward,
+    known: turn.inside.known,
   }
+
+  proof while_loop_is_undone(
+    @done,
+    whole,
+    context,
+    While { ..header, is_counted: not each_turn.backward.is_empty() },
+    each_turn,
+  )
+  whole
 }
 
 // Undoing a local's scope starts from the value that the local ended with.
@@ -351,42 +425,62 @@ fn Translator.local(
 ) -> Versions {
   spec original = made(at, :local(variable, :computed(initial), scope))
   claim fails == uses_history(original)
-  claim if succeeds { @mirrors(original, result) }
+  claim if succeeds { @mirrors(original, result.forward) }
+  claim if succeeds { @done.undoes(result, context) }
 
   changed = @changes.by(scope)
   is_fixed = not changed.has(variable)
-  inner = @statement(scope, Context {
+  inside = Context {
     known: equations.after_declaration(context.known, variable, initial),
     discarded: if is_fixed { context.discarded } else { context.discarded + [variable] },
-  })
+  }
 
+  inner = @statement(scope, inside)
+  spec parts = Scope { variable, initial, inner, inside }
   itself = Set.of([variable])
   known = equations.unaffected(inner.known, itself)
-  if not @needs.by(inner.backward).has(variable) {
+  prove @done.undoes_scope(parts, context, known, itself)
+
+  used = @needs.by(inner.backward)
+  if not used.has(variable) {
     forward = made(at, :local(variable, :computed(initial), inner.forward))
-    return Versions { forward, backward: inner.backward, known }
+    whole = Versions { forward, backward: inner.backward, known }
+    proof unused_local_is_undone(@done, whole, context, parts, itself, used)
+    return whole
   }
 
   place = syntax.scalar(variable)
-  is_repeatable = is_fixed and not reads_any(initial, changed)
-  last_value: Expr? = if is_repeatable {
+  last_value: Expr? = if is_fixed and not reads_any(initial, changed) {
+    proof initial_value_lasts(@done, parts, context, changed)
     copy initial
   } else {
-    equations.recall(inner.known, place, itself)
+    recalled = equations.recall(inner.known, place, itself)
+    proof if recalled is some(value) {
+      recalled_value_is_last(@done, parts, context, known, itself, value)
+    }
+
+    recalled
   }
 
   if last_value is some(value) {
-    return Versions {
+    whole = Versions {
       forward: made(at, :local(variable, :computed(initial), inner.forward)),
-      backward: made(at, :local(variable, :computed(value), inner.backward)),
+      backward: made(at, :local(variable, :computed(copy value), inner.backward)),
       known,
     }
+
+    proof recomputed_local_is_undone(@done, whole, context, parts, itself, value)
+    return whole
   }
 
   record = made(at, :push(:word, :read(place)), :needed_later)
-  Versions {
+  spec push = record
+  whole = Versions {
     forward: made(at, :local(variable, :computed(initial), then(inner.forward, record))),
     backward: made(at, :local(variable, :popped(:word), inner.backward)),
     known,
   }
+
+  proof recorded_local_is_undone(@done, whole, context, parts, itself, push)
+  whole
 }

@@ -32,103 +32,127 @@ spec fn ends_near(end: State?, goal: State, locals: [VariableId]) -> Bool {
   end is some(reached) and differ_only_in(reached, goal, locals)
 }
 
-// The place has the same index afterward, so writing the old value there restores the memory.
-proof fn write_is_undone(place: Place, before: State, value: Word, operand: Operand, after: State) {
-  require is_independent(place.index, place), after.memory == written(before.memory, place, value)
-  require index_of(place, before.memory) is some(index)
-    and operand_value(operand, after) == before.memory[place.variable][index]
-  claim assigned(place, operand, after)
-    == State { ..after_operand(operand, after), memory: before.memory }
+spec fn is_subset(some_locals: [VariableId], locals: [VariableId]) -> Bool {
+  every variable in some_locals { locals.has(variable) }
 }
 
-proof fn swap_is_undone(first: Place, second: Place, changed: Variables, memory: Memory) {
-  require changed.has(first.variable), changed.has(second.variable)
-  require names_none_of(first.index, changed), names_none_of(second.index, changed)
-  claim if swapped(first, second, memory) is some(after) {
-    agree_outside(after, memory, changed) and swapped(first, second, after) == memory
-  }
-
-  if swapped(first, second, memory) is some(after) {
-    prove agree_outside(after, memory, changed)
-    prove index_of(first, after) == index_of(first, memory)
-    prove index_of(second, after) == index_of(second, memory)
-  }
-}
-
-// The equations that are known after `place = value` do hold then.
-spec fn follows(place: Place, value: Expr, before: [Equation], after: [Equation]) -> Bool {
-  every state: State {
-    if all_hold(before, state.memory)
-        and index_of(place, state.memory) is not none
-        and value_of(value, state.memory) is some(new) {
-      all_hold(after, written(state.memory, place, new))
-    }
-  }
-}
-
-spec fn gives_old_value(expression: Expr, place: Place, value: Expr, known: [Equation]) -> Bool {
-  every state: State {
-    if all_hold(known, state.memory) and value_of(value, state.memory) is some(new) {
-      inverse.recovers(expression, place, state.memory, new)
-    }
-  }
-}
-
-proof fn assignment_is_undone(
-  done: Translated,
-  whole: Versions,
-  context: Context,
-  place: Place,
-  value: Expr,
-  original: Statement,
-  record: Statement,
-) {
-  require original.action == :assign(place, :computed(value)),
-    record.action == :push(:word, :read(place))
-  require is_independent(place.index, place), follows(place, value, context.known, whole.known)
-  require match whole.backward.action {
-    :nothing => whole.forward == original and context.discarded.has(place.variable)
-    :assign(target, :computed(before)) => target == place
-      and whole.forward == original
-      and gives_old_value(before, place, value, context.known)
-    :assign(target, :popped(:word)) =>
-      target == place and is_sequence(whole.forward, record, original)
-    else => false
-  }
-
-  claim done.undoes(whole, context)
-
-  prove every state: State { done.undoes_from(whole, context, state) } by {
-    if all_hold(context.known, state.memory)
-        and outcome(done.forwards, whole.forward, state) is some(after)
-        and value_of(value, state.memory) is some(new) {
-      prove index_of(place, state.memory) is not none
-        and after.memory == written(state.memory, place, new)
-      if whole.backward.action is :assign(_, operand) {
-        write_is_undone(place, state, new, operand, after)
+// The statement runs the same way whatever these locals hold.
+spec fn ignores(procedures: [Statement], statement: Statement, locals: [VariableId]) -> Bool {
+  every first: State {
+    every second: State {
+      if differ_only_in(second, first, locals)
+          and outcome(procedures, statement, first) is some(end) {
+        ends_near(outcome(procedures, statement, second), end, locals)
       }
     }
   }
 }
 
-proof fn exchange_is_undone(
+proof fn same_state(first: State, second: State, locals: [VariableId]) {
+  require locals.size == 0, differ_only_in(first, second, locals)
+
+  about differ_only_in(first, second, locals)
+  claim first == second
+}
+
+proof fn unused_locals_are_ignored(
+  procedures: [Statement],
+  statement: Statement,
+  used: Variables,
+  locals: [VariableId],
+) {
+  require depends_only(procedures, statement, used)
+  require every variable in locals { not used.has(variable) }
+  claim ignores(procedures, statement, locals)
+
+  prove every first: State {
+    every second: State {
+      if differ_only_in(second, first, locals) { match_on(first, second, used) }
+    }
+  }
+}
+
+proof fn sequence_is_undone(
   done: Translated,
   whole: Versions,
   context: Context,
-  first: Place,
-  second: Place,
-  changed: Variables,
+  earlier: Versions,
+  later: Versions,
+  between: Context,
 ) {
-  require whole.forward.action == :swap(first, second), outlast(context.known, whole.known, changed)
-  require changed.has(first.variable), changed.has(second.variable)
-  require names_none_of(first.index, changed), names_none_of(second.index, changed)
-  require whole.backward == whole.forward
-    or (whole.backward.action is :nothing
-      and context.discarded.has(first.variable)
-      and context.discarded.has(second.variable))
+  require done.undoes(earlier, context), done.undoes(later, between)
+  require between.known == earlier.known, whole.known == later.known
+  require is_subset(between.discarded, context.discarded)
+  require ignores(done.backwards, earlier.backward, between.discarded)
+  require is_sequence(whole.forward, earlier.forward, later.forward)
+  require is_sequence(whole.backward, later.backward, earlier.backward)
   claim done.undoes(whole, context)
 
   prove every state: State { done.undoes_from(whole, context, state) } by {
-    swap_is_undone(first, second, changed, state.memory)
+    prove done.undoes_from(earlier, context, state)
+    if outcome(done.forwards, earlier.forward, state) is some(middle) {
+      prove done.undoes_from(later, between, middle)
+    }
+  }
+}
+
+// Whether `side` is what can be relied on when the condition turns out this way.
+spec fn assumes(side: Context, context: Context, condition: Expr, is_true: Bool) -> Bool {
+  side.discarded == context.discarded and every state: State {
+    if all_hold(context.known, state.memory)
+        and value_of(condition, state.memory) is some(value)
+        and (value != 0) == is_true {
+      all_hold(side.known, state.memory)
+    }
+  }
+}
+
+proof fn branch_is_undone(
+  done: Translated,
+  whole: Versions,
+  context: Context,
+  taken: Versions,
+  if_true: Context,
+  other: Versions,
+  if_false: Context,
+  changed: Variables,
+) {
+  require done.undoes(taken, if_true),
+    done.undoes(other, if_false),
+    outlast(context.known, whole.known, changed)
+  require changes_only(done.forwards, taken.forward, changed),
+    changes_only(done.forwards, other.forward, changed)
+  require whole.forward.action is :branch(:computed(condition), yes, no)
+    and assumes(if_true, context, condition, true)
+    and assumes(if_false, context, condition, false)
+    and if whole.backward.action == :branch(:popped(:bit), taken.backward, other.backward) {
+      is_marked(done.forwards, yes, taken.forward, 1)
+        and is_marked(done.forwards, no, other.forward, 0)
+    } else {
+      is_retested =
+        whole.backward.action == :branch(:computed(condition), taken.backward, other.backward)
+      is_empty =
+        whole.backward.is_empty() and taken.backward.is_empty() and other.backward.is_empty()
+      yes == taken.forward
+        and no == other.forward
+        and names_none_of(condition, changed)
+        and (is_retested or is_empty)
+    }
+
+  claim done.undoes(whole, context)
+
+  prove every state: State { done.undoes_from(whole, context, state) } by {
+    if whole.forward.action is :branch(:computed(condition), _, _)
+        and value_of(condition, state.memory) is some(value) {
+      (side, inside) = if value != 0 { (taken, if_true) } else { (other, if_false) }
+      prove done.undoes_from(side, inside, state)
+      if outcome(done.forwards, side.forward, state) is some(end) {
+        prove agree_outside(end.memory, state.memory, changed)
+        prove after_operand(
+          :popped(:bit),
+          pushed(end, Entry { width: :bit, value: truth(value != 0) }),
+        ) == end
+      }
+    }
   }
 }

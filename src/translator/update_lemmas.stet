@@ -1,0 +1,103 @@
+// Why an assignment or a swap is undone.
+part of translator
+
+// The place has the same index afterward, so writing the old value there restores the memory.
+proof fn write_is_undone(place: Place, before: State, value: Word, operand: Operand, after: State) {
+  require is_independent(place.index, place), after.memory == written(before.memory, place, value)
+  require index_of(place, before.memory) is some(index)
+    and operand_value(operand, after) == before.memory[place.variable][index]
+  claim assigned(place, operand, after)
+    == State { ..after_operand(operand, after), memory: before.memory }
+}
+
+proof fn swap_is_undone(first: Place, second: Place, changed: Variables, memory: Memory) {
+  require changed.has(first.variable), changed.has(second.variable)
+  require names_none_of(first.index, changed), names_none_of(second.index, changed)
+  claim if swapped(first, second, memory) is some(after) {
+    agree_outside(after, memory, changed) and swapped(first, second, after) == memory
+  }
+
+  if swapped(first, second, memory) is some(after) {
+    prove agree_outside(after, memory, changed)
+    prove index_of(first, after) == index_of(first, memory)
+    prove index_of(second, after) == index_of(second, memory)
+  }
+}
+
+// The equations that are known after `place = value` do hold then.
+spec fn follows(place: Place, value: Expr, before: [Equation], after: [Equation]) -> Bool {
+  every state: State {
+    if all_hold(before, state.memory)
+        and index_of(place, state.memory) is not none
+        and value_of(value, state.memory) is some(new) {
+      all_hold(after, written(state.memory, place, new))
+    }
+  }
+}
+
+spec fn gives_old_value(expression: Expr, place: Place, value: Expr, known: [Equation]) -> Bool {
+  every state: State {
+    if all_hold(known, state.memory) and value_of(value, state.memory) is some(new) {
+      inverse.recovers(expression, place, state.memory, new)
+    }
+  }
+}
+
+proof fn assignment_is_undone(
+  done: Translated,
+  whole: Versions,
+  context: Context,
+  place: Place,
+  value: Expr,
+  original: Statement,
+  record: Statement,
+) {
+  require original.action == :assign(place, :computed(value)),
+    record.action == :push(:word, :read(place))
+  require is_independent(place.index, place), follows(place, value, context.known, whole.known)
+  require match whole.backward.action {
+    :nothing => whole.forward == original and context.discarded.has(place.variable)
+    :assign(target, :computed(before)) => target == place
+      and whole.forward == original
+      and gives_old_value(before, place, value, context.known)
+    :assign(target, :popped(:word)) =>
+      target == place and is_sequence(whole.forward, record, original)
+    else => false
+  }
+
+  claim done.undoes(whole, context)
+
+  prove every state: State { done.undoes_from(whole, context, state) } by {
+    if all_hold(context.known, state.memory)
+        and outcome(done.forwards, whole.forward, state) is some(after)
+        and value_of(value, state.memory) is some(new) {
+      prove index_of(place, state.memory) is not none
+        and after.memory == written(state.memory, place, new)
+      if whole.backward.action is :assign(_, operand) {
+        write_is_undone(place, state, new, operand, after)
+      }
+    }
+  }
+}
+
+proof fn exchange_is_undone(
+  done: Translated,
+  whole: Versions,
+  context: Context,
+  first: Place,
+  second: Place,
+  changed: Variables,
+) {
+  require whole.forward.action == :swap(first, second), outlast(context.known, whole.known, changed)
+  require changed.has(first.variable), changed.has(second.variable)
+  require names_none_of(first.index, changed), names_none_of(second.index, changed)
+  require whole.backward == whole.forward
+    or (whole.backward.action is :nothing
+      and context.discarded.has(first.variable)
+      and context.discarded.has(second.variable))
+  claim done.undoes(whole, context)
+
+  prove every state: State { done.undoes_from(whole, context, state) } by {
+    swap_is_undone(first, second, changed, state.memory)
+  }
+}
