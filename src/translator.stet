@@ -1,5 +1,5 @@
 // Makes a forward and a backward version of each procedure.
-import ./arithmetic { Word, truth }
+import ./arithmetic { Word }
 import ./effects {
   Changes, Uses, Variables, agree_outside, changes_only, depends_only, first_read, match_on,
   names_none_of, reads_any,
@@ -181,6 +181,7 @@ fn Translator.assignment(self, at: Size, place: Place, value: Expr, context: Con
   }
 
   record = made(at, :push(:word, :read(place)), :overwritten)
+  spec parts = (original, record)
 
   // Relying on a discarded local would mean restoring it, which may cost far more than a word.
   (forward, backward) = if context.discarded.has(place.variable) {
@@ -194,15 +195,7 @@ fn Translator.assignment(self, at: Size, place: Place, value: Expr, context: Con
   }
 
   whole = Versions { forward, backward, known }
-  proof assignment_is_undone(
-    @done,
-    whole,
-    context,
-    place,
-    value,
-    made(at, :assign(place, :computed(value))),
-    made(at, :push(:word, :read(place)), :overwritten),
-  )
+  proof assignment_is_undone(@done, whole, context, place, value, parts.0, parts.1)
   whole
 }
 
@@ -274,11 +267,7 @@ fn Translator.branch(
   }
 
   whole = Versions { forward, backward, known: equations.unaffected(context.known, changed) }
-  proof {
-    rules.branches_compute_the_same(@changes.bodies, original, @done.forwards, whole.forward)
-    branch_is_undone(@done, whole, context, sides.0, if_true, sides.1, if_false, changed)
-  }
-
+  proof branch_is_undone(@done, whole, context, sides.0, if_true, sides.1, if_false, changed)
   whole
 }
 
@@ -314,6 +303,7 @@ fn Translator.turn(self, counter: VariableId, body: Statement, context: Context)
   var inside = Context { known: equations.unaffected(context.known, varying) }
   if body.loop_depth() < max_retried_loops { inside.discarded = context.discarded }
   loop {
+    // A retry only discards less, and what's known never depends on what a turn changes.
     invariant is_within(inside, context) and outlast(inside.known, inside.known, varying)
 
     versions = @statement(body, inside)
@@ -334,9 +324,7 @@ fn Translator.unused_by(self, backward: Statement, locals: [VariableId]) -> List
 
   if locals.is_empty() { return [] }
   needed = @needs.by(backward)
-  unused = locals.filter(variable => not needed.has(variable))
-  proof unused_locals_are_ignored(@done.backwards, backward, needed, unused)
-  unused
+  locals.filter(variable => not needed.has(variable))
 }
 
 fn Translator.for_loop(
@@ -359,12 +347,15 @@ fn Translator.for_loop(
   turn = @turn(range.counter, body, context)
   spec each_turn = turn
   opposite = Range { ..range, is_reversed: not range.is_reversed }
+  undo: Action = if turn.backward.is_empty() {
+    :nothing
+  } else {
+    :for_loop(opposite, turn.backward)
+  }
+
   whole = Versions {
     forward: made(at, :for_loop(range, turn.forward)),
-    backward: made(
-      at,
-      if turn.backward.is_empty() { :nothing } else { :for_loop(opposite, turn.backward) },
-    ),
+    backward: made(at, undo),
     known: turn.inside.known,
   }
 
@@ -390,6 +381,7 @@ fn Translator.while_loop(
   turn = @turn(header.counter, body, context)
   spec each_turn = turn
   counted = While { ..header, is_counted: not turn.backward.is_empty() }
+  spec forward_header = counted
   backward = if counted.is_counted {
     from = Operand.computed(syntax.number(0))
     countdown = Range { counter: header.counter, from, to: :popped(:word), is_reversed: true }
@@ -404,13 +396,7 @@ fn Translator.while_loop(
     known: turn.inside.known,
   }
 
-  proof while_loop_is_undone(
-    @done,
-    whole,
-    context,
-    While { ..header, is_counted: not each_turn.backward.is_empty() },
-    each_turn,
-  )
+  proof while_loop_is_undone(@done, whole, context, forward_header, each_turn)
   whole
 }
 
@@ -439,7 +425,6 @@ fn Translator.local(
   spec parts = Scope { variable, initial, inner, inside }
   itself = Set.of([variable])
   known = equations.unaffected(inner.known, itself)
-  prove @done.undoes_scope(parts, context, known, itself)
 
   used = @needs.by(inner.backward)
   if not used.has(variable) {

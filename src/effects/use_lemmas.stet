@@ -10,8 +10,6 @@ pub proof fn matching_values(expression: Expr, used: Variables, first: State, se
 
   about match_on(first, second, used), value_of(expression, first.memory)
   claim value_of(expression, first.memory) == value_of(expression, second.memory)
-
-  same_value(expression, first.memory, second.memory)
 }
 
 pub proof fn scope_uses(
@@ -72,7 +70,6 @@ pub proof fn for_loop_uses(
 
   if from >= to { return }
   (value, low, high) = if is_reversed { (to - 1, from, to - 1) } else { (from, from + 1, to) }
-  scope_uses(procedures, body, inner, used, counter, value, first, second)
   if outcome_with(procedures, counter, value, body, first) is some(one)
       and outcome_with(procedures, counter, value, body, second) is some(other) {
     for_loop_uses(procedures, body, inner, used, counter, low, high, is_reversed, one, other)
@@ -103,8 +100,6 @@ pub proof fn while_loop_uses(
     while_outcome(procedures, header, turns, body, second),
   )
 
-  matching_values(header.condition, used, first, second)
-  scope_uses(procedures, body, inner, used, header.counter, turns, first, second)
   if turns < first.max_turns
       and outcome_with(procedures, header.counter, turns, body, first) is some(one)
       and outcome_with(procedures, header.counter, turns, body, second) is some(other) {
@@ -192,7 +187,6 @@ pub proof fn statement_uses(
   }
 
   if statement.action is :for_loop(range, _) {
-    matching_operands(range.from, used, first, second)
     matching_operands(
       range.to,
       used,

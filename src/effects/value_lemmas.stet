@@ -27,6 +27,4 @@ pub proof fn value_outlasts_changes(
 
   about names_none_of(expression, changed), agree_outside(first, second, changed)
   claim value_of(expression, first) == value_of(expression, second)
-
-  same_value(expression, first, second)
 }

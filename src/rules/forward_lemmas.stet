@@ -123,8 +123,6 @@ pub proof fn sequence_runs_both(
     } else {
       none
     }
-
-  unfold is_sequence(both, first, second)
 }
 
 pub spec fn pushes_variable(statement: Statement, variable: VariableId) -> Bool {
@@ -198,20 +196,6 @@ pub proof fn marking_changes_no_result(
   about computes_the_same(originals, original, forwards, side),
     is_marked(forwards, marked, side, bit)
   claim computes_the_same(originals, original, forwards, marked)
-}
-
-pub proof fn branches_compute_the_same(
-  originals: [Statement],
-  original: Statement,
-  forwards: [Statement],
-  forward: Statement,
-) {
-  require original.action is :branch(:computed(condition), yes, no)
-    and forward.action is :branch(:computed(test), forward_yes, forward_no)
-    and test == condition
-    and computes_the_same(originals, yes, forwards, forward_yes)
-    and computes_the_same(originals, no, forwards, forward_no)
-  claim computes_the_same(originals, original, forwards, forward)
 }
 
 pub proof fn condition_is_left_alone(

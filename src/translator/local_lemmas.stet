@@ -158,10 +158,6 @@ proof fn recalled_value_is_last(
           itself,
         )
     }
-  } by {
-    if all_hold(context.known, state.memory) {
-      scope_is_undone(done, scope, context, known, itself, state)
-    }
   }
 }
 
@@ -183,7 +179,6 @@ proof fn recomputed_local_is_undone(
   prove every state: State { done.undoes_from(whole, context, state) } by {
     if all_hold(context.known, state.memory) and done.end_of(scope, state) is some(end) {
       scope_is_undone(done, scope, context, whole.known, itself, state)
-      prove outcome(done.forwards, whole.forward, state) == left(end, scope.variable, state)
     }
   }
 }

@@ -128,7 +128,6 @@ proof fn turns_are_undone(
 
   if from >= to { return }
   (first, low, high) = if is_reversed { (to - 1, from, to - 1) } else { (from, from + 1, to) }
-  prove done.undoes_turn_from(counter, turn, first, state)
   if outcome_with(done.forwards, counter, first, turn.forward, state) is some(next) {
     turns_are_undone(done, counter, turn, low, high, is_reversed, next)
     if for_outcome(done.forwards, counter, low, high, is_reversed, turn.forward, next)
@@ -155,7 +154,6 @@ proof fn empty_loop_does_nothing(
 
   if from >= to { return }
   (first, low, high) = if is_reversed { (to - 1, from, to - 1) } else { (from, from + 1, to) }
-  prove if outcome_with(procedures, counter, first, body, state) is some(next) { next == state }
   empty_loop_does_nothing(procedures, counter, low, high, is_reversed, body, state)
 }
 

@@ -55,23 +55,6 @@ proof fn same_state(first: State, second: State, locals: [VariableId]) {
   claim first == second
 }
 
-proof fn unused_locals_are_ignored(
-  procedures: [Statement],
-  statement: Statement,
-  used: Variables,
-  locals: [VariableId],
-) {
-  require depends_only(procedures, statement, used)
-  require every variable in locals { not used.has(variable) }
-  claim ignores(procedures, statement, locals)
-
-  prove every first: State {
-    every second: State {
-      if differ_only_in(second, first, locals) { match_on(first, second, used) }
-    }
-  }
-}
-
 proof fn sequence_is_undone(
   done: Translated,
   whole: Versions,
@@ -140,19 +123,4 @@ proof fn branch_is_undone(
     }
 
   claim done.undoes(whole, context)
-
-  prove every state: State { done.undoes_from(whole, context, state) } by {
-    if whole.forward.action is :branch(:computed(condition), _, _)
-        and value_of(condition, state.memory) is some(value) {
-      (side, inside) = if value != 0 { (taken, if_true) } else { (other, if_false) }
-      prove done.undoes_from(side, inside, state)
-      if outcome(done.forwards, side.forward, state) is some(end) {
-        prove agree_outside(end.memory, state.memory, changed)
-        prove after_operand(
-          :popped(:bit),
-          pushed(end, Entry { width: :bit, value: truth(value != 0) }),
-        ) == end
-      }
-    }
-  }
 }

@@ -17,11 +17,7 @@ proof fn swap_is_undone(first: Place, second: Place, changed: Variables, memory:
     agree_outside(after, memory, changed) and swapped(first, second, after) == memory
   }
 
-  if swapped(first, second, memory) is some(after) {
-    prove agree_outside(after, memory, changed)
-    prove index_of(first, after) == index_of(first, memory)
-    prove index_of(second, after) == index_of(second, memory)
-  }
+  if swapped(first, second, memory) is some(after) { prove agree_outside(after, memory, changed) }
 }
 
 // The equations that are known after `place = value` do hold then.
