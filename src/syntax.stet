@@ -82,13 +82,13 @@ pub fn number(value: Word) -> Expr { :number(value, "{value}") }
 pub fn scalar(variable: VariableId) -> Place { Place { variable, index: :number(0, "0") } }
 
 // Joins statements into a balanced tree, so that a long block isn't a deep one.
-pub fn in_order(statements: [Statement], at: Size) -> Statement {
-  if statements.is_empty() { return Statement { at, action: :nothing } }
-  if statements.size == 1 { return statements[0] }
+pub fn in_order(take statements: List<Statement>, at: Size) -> Statement {
+  if statements.size <= 1 {
+    return statements.pop() else Statement { at, action: :nothing }
+  }
 
-  half = statements.size / 2
-  first = in_order(statements[..half], at)
-  Statement { at, action: :sequence(first, in_order(statements[half..], at)) }
+  later = statements.split_off(statements.size / 2)
+  Statement { at, action: :sequence(in_order(statements, at), in_order(later, at)) }
 }
 
 pub fn Statement.is_empty(self) -> Bool { @action is :nothing }
