@@ -8,8 +8,9 @@ import ./syntax {
 
 part parser/expressions, parser/statements
 
-// Every later pass recurses over the tree, so this keeps all of them within the stack.
+// Every later pass recurses over the tree, so these keep all of them within the stack.
 const max_nesting = 1000
+const max_nesting_through_calls = 10_000
 
 const name_bytes = ascii_set_where(c => c is 'a'..='z' | 'A'..='Z' | '0'..='9' | '_')
 
@@ -29,6 +30,7 @@ type Parser {
   names: Map<Text, Meaning> = Map(),    // Only those that are in scope.
   procedures: Map<Text, Size> = Map(),  // Only those that have been read to their end.
   expression_parts: Size = 0,
+  depths: List<Int> = [],  // How deep each procedure goes, with those that it calls.
 }
 
 pub fn parse(source: Str) -> Program {
@@ -66,6 +68,7 @@ fn Parser.procedure(edit self, is_sample: Bool) {
   }
 
   parameters = if is_sample { List<VariableId>() } else { @parameters() }
+  @depths.push(0)
   body = @block(0)
   for parameter in parameters { @forget(parameter) }
 

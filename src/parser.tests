@@ -76,3 +76,10 @@ test "blocks that are too deep are refused" {
   nested = each("if 1 \{", "if 1 \{} else ", "while 1 \{")
   expect problem("proc p() \{" + nested.repeat(5000)).ends_with("more than 1000 deep")
 }
+
+test "calls that are too deep are refused" {
+  var source = "proc p1() \{}"
+  for level in 2..=10_000 { source.add("proc p{level}() \{ p{level - 1}() }") }
+  expect problem(source) == "none"
+  expect problem(source + "sample s \{ p10000() }").ends_with("more than 10000 deep")
+}

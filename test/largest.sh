@@ -47,6 +47,14 @@ check locals 999
 } > layered
 check layered 1
 
+# The deepest calls that are allowed, with some statements beside each.
+{
+  echo 'var x proc p1() { x += 1 }'
+  awk 'BEGIN { for (i = 2; i < 10000; i++) printf "proc p%d() { x += 1 x += 1 x += 1 p%d() x -= 1 x -= 1 }\n", i, i - 1 }'
+  echo 'sample s { p9999() }'
+} > chain
+check chain 9999
+
 cat > busy <<'END'
 var x var a[1000000]
 proc step(i) { if a[i % 1000000] < i { a[i % 1000000] = i } x += 1 }

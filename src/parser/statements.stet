@@ -38,10 +38,20 @@ fn Parser.rest_of_block(edit self, depth: Int) -> Statement {
   syntax.in_order(statements, start)
 }
 
-fn Parser.check_depth(self, depth: Int) {
+// `below` is how much deeper a procedure that's called here goes.
+fn Parser.check_depth(edit self, depth: Int, below: Int = 0) {
   if depth > max_nesting {
     fail @input.error("blocks, locals and arguments can't nest more than {max_nesting} deep")
   }
+
+  if depth + below > max_nesting_through_calls {
+    fail @input.error(
+      "calls and their blocks can't nest more than {max_nesting_through_calls} deep"
+    )
+  }
+
+  edit deepest = @depths[@depths.size - 1]
+  deepest = max(deepest, depth + below)
 }
 
 // The local's scope is the rest of the block.
@@ -148,7 +158,7 @@ fn Parser.call(edit self, name: Name, depth: Int) -> Statement {
     fail @input.error_at(name.at, "{name.text} takes {parameters.size.with_noun("argument")}")
   }
 
-  @check_depth(depth + parameters.size)
+  @check_depth(depth + parameters.size, below: @depths[procedure])
   bindings =
     List.filled_by(parameters.size, i => Binding { variable: parameters[i], value: arguments[i] })
   with_bindings(bindings, name.at, :call(procedure))
