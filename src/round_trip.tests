@@ -2,7 +2,7 @@
 // printed is parsed again and run.
 import random
 import ./generator
-import ./machine { Entry, Machine }
+import ./machine { Entry, Machine, Usage }
 import ./model { Model, Step }
 import ./parser
 import ./printer
@@ -25,6 +25,14 @@ fn outcome(program: Program, bodies: [syntax.Statement]) -> (List<List<Int>>, Li
 fn outcome_of_text(source: Str) -> (List<List<Int>>, List<Entry>)? {
   program = parser.parse(source)
   outcome(program, program.bodies)
+}
+
+// What `measure` adds up for the program's last sample.
+fn total_usage(program: Program, bodies: [syntax.Statement]) -> Usage {
+  var machine = Machine(program, max_turns), total = Usage {}
+  machine.run(bodies, bodies[bodies.size - 1])
+  for _, usage in machine.usage { total.add(usage) }
+  total
 }
 
 // Returns whether the program ran to its end.
@@ -65,7 +73,13 @@ fn check_program(seed: Int) -> Bool {
 
   expected = globals.map(name => plain.values[name])
   expect original == (expected, earlier)
-  expect forward is some((values, _)) and values == expected
+  (values, history) = forward else panic("the forward version stopped at a fault")
+  expect values == expected
+
+  usage = total_usage(program, translated.forwards)
+  recorded = history[earlier.size..]
+  expect usage.words == recorded.count(entry => entry.width == :word)
+  expect usage.bits == recorded.count(entry => entry.width == :bit)
 
   both = "sample s \{ p{last}_forward({m}, {n}) p{last}_backward({m}, {n}) }"
   expect outcome_of_text("{listing} {both}") == (start, earlier)
