@@ -17,5 +17,23 @@
 3. The forward version computes the same results as my original, and stops with an error only if
    the original does.
 4. A branch choice goes unrecorded only when the branch can't change what its condition reads.
-5. An update that arithmetic can undo costs me no history.
+5. Adding, subtracting or xoring something that doesn't depend on the target costs me no history.
 6. The history that's reported for a sample is what the printed procedures really use.
+
+## Other rules
+- A name can't be declared while another like it is in scope. Procedures and samples share a set of
+  names of their own. A loop's counter can't be changed.
+- Numbers may have `_` between digits. A hex number gives all 64 bits, so `0xffffffffffffffff` is -1.
+- `&&` and `||` skip their right side if the left settles the result. Comparisons don't chain.
+- `pop()` and `pop_bit()` can only be a whole value, condition, bound or argument. `translate` and
+  `measure` refuse a file that pushes or pops.
+- An update may read another item of its own array and still be inverted, if the indexes differ by
+  a constant, as in `a[i] += a[i - 1]`.
+- A backward call passes 0 for an argument that the backward procedure doesn't use.
+- A printed local gets a number, as in `index_2`, if its name is already in use there.
+- `measure` counts 8 bytes for a word, and 8 bits to a byte. The sample stands for the event loop, so
+  what's recorded to undo its own statements, or to keep its calls' arguments, is listed apart.
+- If any sample stops at a fault, only that fault is printed.
+- To stay within the stack, an expression has at most 1,000 parts. Blocks, locals and arguments nest
+  at most 1,000 deep in a procedure, and 10,000 deep through calls. An array has from 1 to 2^40 items,
+  if memory allows.
