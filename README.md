@@ -57,7 +57,7 @@ compares the history with copying every variable before each call that the sampl
 
     sample rush
       calls:    100
-      history:  525 bytes, 5.2 per call (64 words and 100 bits)
+      history:  525 bytes, 5.3 per call (64 words and 100 bits)
       copying:  52,800 bytes, 528 per call
       checked:  forward matches the original, and backward restores everything
 
