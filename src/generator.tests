@@ -68,6 +68,7 @@ fn Generator.term(edit self, depth: Int) -> Term {
     8 => :prefix(@pick(["-", "~", "!"]), @term(depth - 1))
     9 => :infix(@pick(["/", "%", "<<", ">>"]), @term(depth - 1), :literal(@rng.between(1, 63)))
     10 if @rng.chance(0.1) => :infix(@pick(["/", "%", "<<", ">>"]), @term(0), @term(0))
+    11 if @rng.chance(0.5) => :bracketed(@term(depth))
     else => :infix(@pick(operators), @term(depth - 1), @term(depth - 1))
   }
 }
@@ -131,6 +132,11 @@ fn Generator.step(edit self, depth: Int) -> Step {
       @term(1),
       :infix("+", :literal(1), :infix("&", @term(0), :literal(1))),
     )
-    else => :choose(@condition(), @block(depth - 1), @block(depth - 1))
+    else => @choice(depth)
   }
+}
+
+fn Generator.choice(edit self, depth: Int) -> Step {
+  (condition, yes) = (@condition(), @block(depth - 1))
+  :choose(condition, yes, if @rng.chance(0.25) { [@choice(depth)] } else { @block(depth - 1) })
 }

@@ -7,6 +7,7 @@ pub type Term =
   | item(Text, Term)
   | prefix(Text, Term)
   | infix(Text, Term, Term)
+  | bracketed(Term)  // Any other term gets only the brackets that it needs.
 
 pub type Step =
   | update(target: Term, operator: Text, value: Term)  // The operator is empty for a plain `=`.
@@ -22,13 +23,43 @@ pub data Model { values: Map<Text, List<Int>>, max_turns: Int }
 
 pub data Stop {}
 
+// From loosest to tightest, as README.md lists them.
+pub const ranks: List<List<Text>> = [
+  ["||"],
+  ["&&"],
+  ["==", "!=", "<", "<=", ">", ">="],
+  ["|"],
+  ["^"],
+  ["&"],
+  ["<<", ">>"],
+  ["+", "-"],
+  ["*", "/", "%"],
+]
+
+fn rank(operator: Text) -> Int {
+  ranks.find_where(operators => operators.has(operator))
+    else panic("there's no operator {operator}")
+}
+
+// Brackets the term if its operator is looser than that rank.
+fn Term.source_at(self, lowest_rank: Int) -> Text {
+  is_looser = self is :infix(operator, _, _) and rank(operator) < lowest_rank
+  if is_looser { "({@source()})" } else { @source() }
+}
+
 pub fn Term.source(self) -> Text {
   match self {
     :literal(value) => "{value}"
     :name(name) => name
     :item(name, index) => "{name}[{index.source()}]"
-    :prefix(operator, operand) => "{operator}({operand.source()})"
-    :infix(operator, left, right) => "({left.source()} {operator} {right.source()})"
+    :prefix(operator, operand) => "{operator}{operand.source_at(ranks.size)}"
+    :infix(operator, left, right) => {
+      // Operators group from the left, except that comparisons don't chain.
+      own = rank(operator)
+      left_rank = if own == rank("==") { own + 1 } else { own }
+      "{left.source_at(left_rank)} {operator} {right.source_at(own + 1)}"
+    }
+    :bracketed(inner) => "({inner.source()})"
   }
 }
 
@@ -36,12 +67,20 @@ pub fn block_source(steps: [Step]) -> Text {
   "\{\n{steps.map(step => step.source() + "\n").join("")}}"
 }
 
+fn else_source(steps: [Step]) -> Text {
+  match steps {
+    [] => ""
+    [:choose(_, _, _)] => " else {steps[0].source()}"
+    else => " else {block_source(steps)}"
+  }
+}
+
 fn Step.source(self) -> Text {
   match self {
     :update(target, operator, value) => "{target.source()} {operator}= {value.source()}"
     :exchange(first, second) => "swap {first.source()}, {second.source()}"
     :declare(name, value) => "var {name} = {value.source()}"
-    :choose(test, yes, no) => "if {test.source()} {block_source(yes)} else {block_source(no)}"
+    :choose(test, yes, no) => "if {test.source()} {block_source(yes)}{else_source(no)}"
     :count(name, from, to, is_reversed, body) => {
       order = if is_reversed { "reverse " } else { "" }
       "for {name} in {order}{from.source()}..{to.source()} {block_source(body)}"
@@ -87,6 +126,7 @@ fn Model.value(self, term: Term) -> Int {
       (name, index) = @address(term)
       @values[name][index]
     }
+    :bracketed(inner) => @value(inner)
     :prefix("-", operand) => combine("-", 0, @value(operand))
     :prefix("~", operand) => combine("-", -1, @value(operand))
     :prefix(_, operand) => flag(@value(operand) == 0)

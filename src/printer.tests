@@ -1,3 +1,4 @@
+import ./model { Term }
 import ./parser
 
 fn reprinted(source: Str) -> Text {
@@ -46,4 +47,44 @@ test "a local is renamed if its name is in use where it's printed" {
     == "var x\n\nproc p(x_2) \{\n  var x_2_2 = x_2\n}\n"
   expect reprinted(`var a[2] proc p() { a[a[0]] = 1 a[a[1]] = 0 }`)
     .contains("var index = a[0]\n  a[index] = 1\n  var index_2 = a[1]\n  a[index_2] = 0\n")
+}
+
+fn assigning(term: Term) -> Text { "var x var y var z proc p() \{ x = {term.source()} }" }
+
+fn assigned_value(source: Str) -> Operand {
+  :assign(_, value) = parser.parse(source).bodies[0].action else panic("it's one assignment")
+  value
+}
+
+// The two terms are the same but for their brackets.
+fn check_grouping(bare: Term, bracketed: Term) {
+  tree = assigned_value(assigning(bracketed))
+  expect assigned_value(assigning(bare)) == tree
+  expect assigned_value(reprinted(assigning(bracketed))) == tree
+}
+
+test "each operator inside each other is read and printed with the right grouping" {
+  operators = model.ranks.flat_map(rank => rank)
+  expect operators.size == Binary.all.size
+
+  (y, z) = (Term.name("y"), Term.name("z"))
+  prefixes: List<Text> = ["-", "~", "!"]
+  inners = operators.map(operator => Term.infix(operator, :name("x"), y))
+    + prefixes.map(prefix => Term.prefix(prefix, y))
+    + [Term.literal(-1)]
+
+  for inner in inners {
+    bracketed = Term.bracketed(inner)
+    for outer in operators {
+      check_grouping(:infix(outer, inner, z), :infix(outer, bracketed, z))
+      check_grouping(:infix(outer, z, inner), :infix(outer, z, bracketed))
+
+      // This one is printed as an update, if the operator has a form like `+=`.
+      check_grouping(:infix(outer, :name("x"), inner), :infix(outer, :name("x"), bracketed))
+    }
+
+    for prefix in prefixes {
+      check_grouping(:prefix(prefix, inner), :prefix(prefix, bracketed))
+    }
+  }
 }
