@@ -1,32 +1,52 @@
-// Makes up procedures. There are few variables and small numbers, so that statements interfere.
+// Makes up programs. There are few variables and small numbers, so that statements interfere.
 import random
-import ./model { Step, Term }
+import ./model { Declaration, Procedure, Step, Term }
 
-pub const array_size = 4
+const array_size = 4
 
 const updates: List<Text> = ["", "", "", "+", "-", "^", "*", "&", "|"]
+const partial_operators: List<Text> = ["/", "%", "<<", ">>"]
 const comparisons: List<Text> = ["==", "==", "!=", "<", "<=", ">", ">="]
 const operators: List<Text> = ["+", "+", "-", "-", "*", "^", "&", "|", "&&", "||", "==", "<"]
 
+// These meet one another, the names that the tool makes up and numbers, and the keywords.
+const awkward_names: List<Text> = [
+  "turns", "turns_2", "turn", "turn_2", "index", "index_2", "start", "end", "end_2", "t", "t_2",
+  "t_2_2", "p", "p_forward", "pop_count", "pushed", "reversed", "iffy", "else_", "_",
+]
+
+const procedure_names: List<Text> = ["p", "p_forward", "turns"]
+
+// The lists have the names that are in scope.
 type Generator {
   rng: random.Rng,
-  callable: Size = 0,
-  writable: List<Text> = ["x", "y", "z"],
-  readable: List<Text> = ["m", "n"],
+  callable: List<Procedure> = [],
+  writable: List<Text> = [],
+  arrays: List<Text> = [],
+  readable: List<Text> = [],  // Constants, parameters and counters.
+  middle: Text? = none,       // The procedure's last parameter, which is always 1 or 2.
   names_made: Int = 0,
 }
 
-pub fn procedures(edit rng: random.Rng) -> List<List<Step>> {
-  var generator = Generator { rng: random.new(rng.next()) }, made = List<List<Step>>()
-  for _ in 0..rng.between(1, 3) {
-    made.push(generator.block(3))
-    generator.callable = made.size
+// `call` calls the last procedure, and has only numbers for arguments.
+pub data MadeUp { declarations: List<Declaration>, call: Step }
+
+pub fn program(seed: Int) -> MadeUp {
+  var generator = Generator { rng: random.new(seed) }
+  declarations = generator.declarations()
+  last = copy generator.callable[generator.callable.size - 1]
+  var arguments = List<Term>()
+  for index in 0..last.parameters.size {
+    is_middle = index == last.parameters.size - 1
+    arguments.push(
+      :literal(if is_middle { generator.rng.between(1, 2) } else { integer(edit generator.rng) })
+    )
   }
 
-  made
+  MadeUp { declarations, call: :invoke(last.name, arguments) }
 }
 
-pub fn integer(edit rng: random.Rng) -> Int {
+fn integer(edit rng: random.Rng) -> Int {
   match rng.below(20) {
     0 => Int.wrap(rng.next())
     1 => if rng.chance(0.5) { Int.min_value() } else { Int.max_value() }
@@ -37,9 +57,77 @@ pub fn integer(edit rng: random.Rng) -> Int {
 fn Generator.pick(edit self, choices: [Text]) -> Text { choices[@rng.below(choices.size)] }
 
 fn Generator.new_name(edit self) -> Text {
+  name = @pick(awkward_names)
+  if not (@writable.has(name) or @arrays.has(name) or @readable.has(name)) { return name }
   @names_made += 1
   "v{@names_made}"
 }
+
+fn Generator.declarations(edit self) -> List<Declaration> {
+  var made = List<Declaration>()
+  for name in ["x", "y", "z"] { made.push(@global(name)) }
+  for name in ["a", "b"] { made.push(@array(name)) }
+  for name in procedure_names[..@rng.between(1, 3)] {
+    made.append(@more_globals())
+    made.push(:procedure(@procedure(name)))
+  }
+
+  made + @more_globals()
+}
+
+// These may be named like a local of a procedure above.
+fn Generator.more_globals(edit self) -> List<Declaration> {
+  var made = List<Declaration>()
+  for _ in 0..@rng.below(3) {
+    name = @new_name()
+    made.push(match @rng.below(5) {
+      0 => @array(name)
+      1 | 2 => @global(name)
+      else => @constant(name)
+    })
+  }
+
+  made
+}
+
+fn Generator.global(edit self, name: Str) -> Declaration {
+  @writable.push(name)
+  :integer(name, integer(edit @rng))
+}
+
+fn Generator.array(edit self, name: Str) -> Declaration {
+  @arrays.push(name)
+  :array(name, List.filled_by(array_size, _ => integer(edit @rng)))
+}
+
+fn Generator.constant(edit self, name: Str) -> Declaration {
+  @readable.push(name)
+  :constant(name, integer(edit @rng))
+}
+
+fn Generator.procedure(edit self, name: Str) -> Procedure {
+  outer = @readable.size
+  for _ in 0..@rng.below(5) { @readable.push(@new_name()) }
+  parameters = copy @readable[outer..]
+  @middle = parameters.last()
+  procedure = Procedure { name, parameters, steps: @block(3) }
+  @readable.truncate(outer)
+  @middle = none
+  @callable.push(procedure)
+  procedure
+}
+
+fn Generator.call(edit self) -> Step {
+  Procedure { name, parameters, .. } = copy @callable[@rng.below(@callable.size)]
+  var arguments = List<Term>()
+  for index in 0..parameters.size {
+    arguments.push(if index == parameters.size - 1 { one_or_two(@term(0)) } else { @term(1) })
+  }
+
+  :invoke(name, arguments)
+}
+
+fn one_or_two(term: Term) -> Term { :infix("+", :literal(1), :infix("&", term, :literal(1))) }
 
 // A number from 0 to 3.
 fn Generator.small(edit self, depth: Int) -> Term {
@@ -52,9 +140,10 @@ fn Generator.target(edit self, depth: Int) -> Term {
   if @rng.chance(0.3) { return :name(@writable[@writable.size - 1]) }
   if @rng.chance(0.6) { return :name(@pick(@writable)) }
 
-  array = @pick(["a", "b"])
+  array = @pick(@arrays)
   if @rng.chance(0.3) {
-    return :item(array, :infix(@pick(["+", "-"]), :name("n"), :literal(@rng.below(2))))
+    middle: Term = if @middle is some(name) { :name(name) } else { one_or_two(:name("x")) }
+    return :item(array, :infix(@pick(["+", "-"]), middle, :literal(@rng.below(2))))
   }
 
   :item(array, @small(depth - 1))
@@ -62,12 +151,13 @@ fn Generator.target(edit self, depth: Int) -> Term {
 
 fn Generator.term(edit self, depth: Int) -> Term {
   match @rng.below(if depth > 0 { 16 } else { 8 }) {
+    0 if @rng.chance(0.3) => :hex(integer(edit @rng))
     0 | 1 => :literal(integer(edit @rng))
-    2 | 3 => :name(@pick(@readable))
-    4..=7 => @target(depth)
+    2 | 3 if not @readable.is_empty() => :name(@pick(@readable))
+    2..=7 => @target(depth)
     8 => :prefix(@pick(["-", "~", "!"]), @term(depth - 1))
-    9 => :infix(@pick(["/", "%", "<<", ">>"]), @term(depth - 1), :literal(@rng.between(1, 63)))
-    10 if @rng.chance(0.1) => :infix(@pick(["/", "%", "<<", ">>"]), @term(0), @term(0))
+    9 => :infix(@pick(partial_operators), @term(depth - 1), :literal(@rng.between(1, 63)))
+    10 if @rng.chance(0.1) => :infix(@pick(partial_operators), @term(0), @term(0))
     11 if @rng.chance(0.5) => :bracketed(@term(depth))
     else => :infix(@pick(operators), @term(depth - 1), @term(depth - 1))
   }
@@ -104,6 +194,8 @@ fn Generator.block(edit self, depth: Int) -> List<Step> {
 
 fn Generator.step(edit self, depth: Int) -> Step {
   match @rng.below(if depth > 0 { 15 } else { 9 }) {
+    0 if @rng.chance(0.3) =>
+      :update(@target(2), @pick(partial_operators), :literal(@rng.between(1, 63)))
     0..=3 => :update(@target(2), @pick(updates), @term(@rng.below(3)))
     4 | 5 => {
       target = @target(2)
@@ -127,11 +219,7 @@ fn Generator.step(edit self, depth: Int) -> Step {
       advance = Step.update(counter, "+", :literal(1))
       :repeat(:infix("&", counter, :literal(3)), @block(depth - 1) + [advance])
     }
-    11 | 12 if @callable > 0 => :invoke(
-      @rng.below(@callable),
-      @term(1),
-      :infix("+", :literal(1), :infix("&", @term(0), :literal(1))),
-    )
+    11 | 12 if not @callable.is_empty() => @call()
     else => @choice(depth)
   }
 }

@@ -3,6 +3,7 @@
 
 pub type Term =
   | literal(Int)
+  | hex(Int)
   | name(Text)
   | item(Text, Term)
   | prefix(Text, Term)
@@ -16,10 +17,23 @@ pub type Step =
   | choose(Term, List<Step>, List<Step>)
   | count(Text, from: Term, to: Term, is_reversed: Bool, List<Step>)
   | repeat(Term, List<Step>)
-  | invoke(Size, Term, Term)
+  | invoke(Text, List<Term>)
 
-// Procedure n is called `pn`, and has the parameters m and n.
-pub data Model { values: Map<Text, List<Int>>, max_turns: Int }
+pub data Procedure { name: Text, parameters: List<Text>, steps: List<Step> }
+
+pub type Declaration =
+  | constant(Text, Int)
+  | integer(Text, Int)
+  | array(Text, List<Int>)
+  | procedure(Procedure)
+
+pub type Model {
+  max_turns: Int,
+  procedures: Map<Text, Procedure> = Map(),
+  globals: Map<Text, List<Int>> = Map(),  // The constants are here too.
+  // Those of the procedure that's running. One may be named like a global that's declared below it.
+  locals: Map<Text, Int> = Map(),
+}
 
 pub data Stop {}
 
@@ -50,6 +64,7 @@ fn Term.source_at(self, lowest_rank: Int) -> Text {
 pub fn Term.source(self) -> Text {
   match self {
     :literal(value) => "{value}"
+    :hex(value) => "0x{u64.wrap(value).to_radix(16)}"
     :name(name) => name
     :item(name, index) => "{name}[{index.source()}]"
     :prefix(operator, operand) => "{operator}{operand.source_at(ranks.size)}"
@@ -86,8 +101,20 @@ fn Step.source(self) -> Text {
       "for {name} in {order}{from.source()}..{to.source()} {block_source(body)}"
     }
     :repeat(test, body) => "while {test.source()} {block_source(body)}"
-    :invoke(procedure, m, n) => "p{procedure}({m.source()}, {n.source()})"
+    :invoke(name, arguments) => "{name}({arguments.map(term => term.source()).join(", ")})"
   }
+}
+
+pub fn program_source(declarations: [Declaration]) -> Text {
+  lines = declarations.map(declaration => match declaration {
+    :constant(name, value) => "const {name} = {value}\n"
+    :integer(name, value) => "var {name} = {value}\n"
+    :array(name, items) => "var {name} = {items}\n"
+    :procedure(Procedure { name, parameters, steps }) =>
+      "proc {name}({parameters.join(", ")}) {block_source(steps)}\n"
+  })
+
+  lines.join("")
 }
 
 fn flag(is_true: Bool) -> Int {
@@ -119,13 +146,31 @@ fn combine(operator: Str, a: Int, b: Int) -> Int {
   }
 }
 
+pub fn Model.new(declarations: [Declaration], max_turns: Int) -> Model {
+  var model = Model { max_turns }
+  for declaration in declarations {
+    match declaration {
+      :constant(name, value) | :integer(name, value) => model.globals[name] = [value]
+      :array(name, items) => model.globals[name] = items
+      :procedure(procedure) => model.procedures[procedure.name] = procedure
+    }
+  }
+
+  model
+}
+
+// The items of each global variable, in order.
+pub fn Model.variables(self, declarations: [Declaration]) -> List<List<Int>> {
+  declarations.filter_map(declaration => match declaration {
+    :integer(name, _) | :array(name, _) => @globals[name]
+    :constant(_, _) | :procedure(_) => none
+  })
+}
+
 fn Model.value(self, term: Term) -> Int {
   match term {
-    :literal(value) => value
-    :name(_) | :item(_, _) => {
-      (name, index) = @address(term)
-      @values[name][index]
-    }
+    :literal(value) | :hex(value) => value
+    :name(_) | :item(_, _) => @load(@address(term))
     :bracketed(inner) => @value(inner)
     :prefix("-", operand) => combine("-", 0, @value(operand))
     :prefix("~", operand) => combine("-", -1, @value(operand))
@@ -136,36 +181,49 @@ fn Model.value(self, term: Term) -> Int {
   }
 }
 
-fn Model.address(self, term: Term) -> (Text, Int) {
-  if term is :name(name) { return (name, 0) }
+data Address { name: Text, index: Int }
+
+fn Model.address(self, term: Term) -> Address {
+  if term is :name(name) { return Address { name, index: 0 } }
   :item(name, index_term) = term else panic("only a variable or an item has an address")
   index = @value(index_term)
-  if not 0 <= index < @values[name].size { fail Stop {} }
-  (name, index)
+  if not 0 <= index < @globals[name].size { fail Stop {} }
+  Address { name, index }
 }
 
-// No two locals have the same name, so only the parameters have to be put back.
-pub fn Model.run(edit self, procedures: [List<Step>], steps: [Step]) {
+fn Model.load(self, address: Address) -> Int {
+  @locals.get(address.name) else @globals[address.name][address.index]
+}
+
+fn Model.store(edit self, address: Address, value: Int) {
+  if @locals.has(address.name) {
+    @locals[address.name] = value
+  } else {
+    @globals[address.name][address.index] = value
+  }
+}
+
+// A name can't be declared while it's in scope, so a local that has ended needn't be removed.
+pub fn Model.run(edit self, steps: [Step]) {
   for step in steps {
     match step {
       :update(target, operator, value) => {
-        (name, index) = @address(target)
-        updated = combine(operator, @values[name][index], @value(value))
-        @values[name][index] = updated
+        address = @address(target)
+        @store(address, combine(operator, @load(address), @value(value)))
       }
       :exchange(first, second) => {
-        ((a, i), (b, j)) = (@address(first), @address(second))
-        (was_first, was_second) = (@values[a][i], @values[b][j])
-        @values[a][i] = was_second
-        @values[b][j] = was_first
+        (one, other) = (@address(first), @address(second))
+        (was_first, was_second) = (@load(one), @load(other))
+        @store(one, was_second)
+        @store(other, was_first)
       }
-      :declare(name, value) => @values[name] = [@value(value)]
-      :choose(test, yes, no) => @run(procedures, if @value(test) != 0 { yes } else { no })
+      :declare(name, value) => @locals[name] = @value(value)
+      :choose(test, yes, no) => @run(if @value(test) != 0 { yes } else { no })
       :count(name, from, to, is_reversed, body) => {
         (low, high) = (@value(from), @value(to))
         for turn in low..high {
-          @values[name] = [if is_reversed { high - 1 - (turn - low) } else { turn }]
-          @run(procedures, body)
+          @locals[name] = if is_reversed { high - 1 - (turn - low) } else { turn }
+          @run(body)
         }
       }
       :repeat(test, body) => {
@@ -173,16 +231,16 @@ pub fn Model.run(edit self, procedures: [List<Step>], steps: [Step]) {
         while @value(test) != 0 {
           turns += 1
           if turns > @max_turns { fail Stop {} }
-          @run(procedures, body)
+          @run(body)
         }
       }
-      :invoke(procedure, m, n) => {
-        (first, second) = (@value(m), @value(n))
-        outer_m = replace(edit @values["m"], [first])
-        outer_n = replace(edit @values["n"], [second])
-        @run(procedures, procedures[procedure])
-        @values["m"] = outer_m
-        @values["n"] = outer_n
+      :invoke(name, arguments) => {
+        procedure = copy @procedures[name]
+        var inner = Map<Text, Int>()
+        for index, parameter in procedure.parameters { inner[parameter] = @value(arguments[index]) }
+        outer = replace(edit @locals, inner)
+        @run(procedure.steps)
+        @locals = outer
       }
     }
   }

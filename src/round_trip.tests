@@ -1,7 +1,6 @@
 // Tries the whole path on made-up programs: the text is parsed, translated and printed, and what's
 // printed is parsed again and run.
-import random
-import ./generator
+import ./generator { MadeUp }
 import ./machine { Entry, Machine, Usage }
 import ./model { Model, Step }
 import ./parser
@@ -10,7 +9,6 @@ import ./syntax { Program }
 import ./translator
 
 const max_turns = 8
-const globals: List<Text> = ["x", "y", "z", "a", "b"]
 
 // What some earlier steps left on the history.
 const earlier: List<Entry> = [Entry { width: :word, value: 7 }, Entry { width: :bit, value: 1 }]
@@ -19,7 +17,14 @@ const earlier: List<Entry> = [Entry { width: :word, value: 7 }, Entry { width: :
 fn outcome(program: Program, bodies: [syntax.Statement]) -> (List<List<Int>>, List<Entry>)? {
   var machine = Machine { ..Machine(program, max_turns), history: earlier }
   machine.run(bodies, bodies[bodies.size - 1]) catch _ { return none }
-  (machine.memory[..globals.size].map(items => items.map(item => Int(item))), machine.history)
+  var globals = List<List<Int>>()
+  for id, variable in program.variables {
+    if variable.kind is :global(_) | :array(_, _) {
+      globals.push(machine.memory[id].map(item => Int(item)))
+    }
+  }
+
+  (globals, machine.history)
 }
 
 fn outcome_of_text(source: Str) -> (List<List<Int>>, List<Entry>)? {
@@ -35,43 +40,31 @@ fn total_usage(program: Program, bodies: [syntax.Statement]) -> Usage {
   total
 }
 
+// A sample that makes the call once for each suffix, which goes on the procedure's name.
+fn sample(call: Step, suffixes: [Text]) -> Text {
+  :invoke(name, arguments) = call else panic("it's a call")
+  "sample s {model.block_source(suffixes.map(suffix => Step.invoke(name + suffix, arguments)))}"
+}
+
 // Returns whether the program ran to its end.
 fn check_program(seed: Int) -> Bool {
-  var rng = random.new(seed), source = "", start = List<List<Int>>()
-  for name in globals {
-    is_array = name is "a" | "b"
-    items = List.filled_by(
-      if is_array { generator.array_size } else { 1 },
-      _ => generator.integer(edit rng),
-    )
-    source.add(if is_array { "var {name} = {items}\n" } else { "var {name} = {items[0]}\n" })
-    start.push(items)
-  }
+  MadeUp { declarations, call } = generator.program(seed)
+  var plain = Model(declarations, max_turns), has_finished = true
+  start = plain.variables(declarations)
+  plain.run([call]) catch _ { has_finished = false }
 
-  procedures = generator.procedures(edit rng)
-  for index, steps in procedures {
-    source.add("proc p{index}(m, n) {model.block_source(steps)}\n")
-  }
-
-  (last, m, n) = (procedures.size - 1, generator.integer(edit rng), rng.between(1, 2))
-
-  var plain = Model { values: Map.of_pairs([("m", [m]), ("n", [n])]), max_turns }
-  for index, name in globals { plain.values[name] = start[index] }
-  var has_finished = true
-  plain.run(procedures, procedures[last]) catch _ { has_finished = false }
-
-  program = parser.parse("{source} sample s \{ p{last}({m}, {n}) }")
+  program = parser.parse(model.program_source(declarations) + sample(call, [""]))
   translated = translator.translate(program.bodies)
   listing = printer.listing(program, translated)
   original = outcome(program, program.bodies)
-  forward = outcome_of_text("{listing} sample s \{ p{last}_forward({m}, {n}) }")
+  forward = outcome_of_text(listing + sample(call, ["_forward"]))
   expect forward == outcome(program, translated.forwards)
   if not has_finished {
     expect original is none and forward is none
     return false
   }
 
-  expected = globals.map(name => plain.values[name])
+  expected = plain.variables(declarations)
   expect original == (expected, earlier)
   (values, history) = forward else panic("the forward version stopped at a fault")
   expect values == expected
@@ -81,8 +74,7 @@ fn check_program(seed: Int) -> Bool {
   expect usage.words == recorded.count(entry => entry.width == :word)
   expect usage.bits == recorded.count(entry => entry.width == :bit)
 
-  both = "sample s \{ p{last}_forward({m}, {n}) p{last}_backward({m}, {n}) }"
-  expect outcome_of_text("{listing} {both}") == (start, earlier)
+  expect outcome_of_text(listing + sample(call, ["_forward", "_backward"])) == (start, earlier)
   true
 }
 
@@ -98,4 +90,25 @@ test "so do 2,000 fixed programs, and most of them run to the end" {
   }
 
   expect finished > 1500
+}
+
+test "the made-up programs reach the printer's harder cases" {
+  var listings = ""
+  for seed in 0..300 {
+    program = parser.parse(model.program_source(generator.program(seed).declarations))
+    listings.add(printer.listing(program, translator.translate(program.bodies)))
+  }
+
+  expect listings.contains(
+    each(
+      "} else if ",
+      "var turns_3 = 0",
+      "var index_3 = ",
+      "var t_2_2_2 = ",
+      "..pop()",
+      "(pop(), ",
+      "// it doesn't use",
+      "// what it was known to hold",
+    )
+  )
 }
