@@ -19,6 +19,7 @@
 4. A branch choice goes unrecorded only when the branch can't change what its condition reads.
 5. Adding, subtracting or xoring something that doesn't depend on the target costs me no history.
 6. The history that's reported for a sample is what the printed procedures really use.
+7. If a file translates, `run` accepts the translation.
 
 ## Other rules
 - A name can't be declared while another like it is in scope. Procedures and samples share a set of
@@ -36,4 +37,4 @@
 - If any sample stops at a fault, only that fault is printed.
 - To stay within the stack, an expression has at most 1,000 parts. Blocks, locals and arguments nest
   at most 1,000 deep in a procedure, and 10,000 deep through calls. An array has from 1 to 2^40 items,
-  if memory allows.
+  if memory allows. `run` doesn't count locals, since a translation may have gained any number.

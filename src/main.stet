@@ -50,7 +50,7 @@ fn Runs.report_each<E>(self, program: Program, report: fn(Size, Int) -> Text fai
 }
 
 fn output_of(command: Command, source: Str) -> Text {
-  program = parser.parse(source)
+  program = parser.parse(source, if command is :run(_, _) { :running } else { :translating })
   match command {
     :translate(_) => printer.listing(program, translator.translate(program.bodies))
     :measure(_, runs) => {

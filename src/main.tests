@@ -58,6 +58,15 @@ test "translate prints both versions of each procedure" with scenarios {
   })
 }
 
+test "a translation can be run, however many locals it has gained" with scenarios {
+  loops = "while x > 9 \{ x -= 2 }\n".repeat(1001)
+  with_tool(() => {
+    listing = run_command("translate -", input: "var x = 13 proc p() \{ {loops} }").stdout
+    expect run_command("run -", input: listing + `sample s { p_forward() p_backward() }`)
+      == CommandResult { stdout: "sample s\n  x = 13\n" }
+  })
+}
+
 const checked = "  checked:  forward matches the original, and backward restores everything\n"
 
 test "measure reports the history, and the lines that it came from" with scenarios {

@@ -19,6 +19,10 @@ const keywords: List<Text> = [
   "push", "push_bit", "pop", "pop_bit",
 ]
 
+// A file that's only run may be a translation. That can have any number of locals in one block,
+// where its original had none, so there they don't nest.
+pub type Purpose = translating | running
+
 type Meaning = constant(Word) | variable(VariableId)
 
 // A name in the source, and its byte offset.
@@ -26,6 +30,7 @@ type Name { text: Text, at: Size }
 
 type Parser {
   input: scan.Scanner,
+  purpose: Purpose,
   program: Program = Program {},
   names: Map<Text, Meaning> = Map(),    // Only those that are in scope.
   procedures: Map<Text, Size> = Map(),  // Only those that have been read to their end.
@@ -33,8 +38,8 @@ type Parser {
   depths: List<Int> = [],  // How deep each procedure goes, with those that it calls.
 }
 
-pub fn parse(source: Str) -> Program {
-  var parser = Parser { input: scan.new(source, scan.Comments { line: "//" }) }
+pub fn parse(source: Str, purpose: Purpose = :translating) -> Program {
+  var parser = Parser { input: scan.new(source, scan.Comments { line: "//" }), purpose }
   while parser.input.skip_to_token() is not none { parser.declaration() }
   take parser.program
 }

@@ -1,7 +1,12 @@
+import ./generator
+import ./model
+import ./printer
+import ./translator
+
 fn value_of(expression: Str) -> Word { parse("const c = {expression}").constants[0].value }
 
-fn problem(source: Str) -> Text {
-  _ = parse(source) catch e { return "{e.line}:{e.column}: {e.message}" }
+fn problem(source: Str, purpose: Purpose = :translating) -> Text {
+  _ = parse(source, purpose) catch e { return "{e.line}:{e.column}: {e.message}" }
   "none"
 }
 
@@ -61,9 +66,11 @@ test "a mistake in a procedure is reported where it is" {
 }
 
 test "a local lasts from its declaration to the end of its block" {
-  expect problem("proc p(a) \{ if a \{ var t } var t } proc q(a) \{ var t }") == "none"
-  expect problem("proc p() \{ if 1 \{ var t } t = 1 }") == "1:27: t isn't declared"
-  expect problem("proc p() \{ var t = t }") == "1:20: t isn't declared"
+  purpose = each(Purpose.translating, :running)
+  expect problem("proc p(a) \{ if a \{ var t } var t } proc q(a) \{ var t }", purpose) == "none"
+  expect problem("proc p() \{ if 1 \{ var t } t = 1 }", purpose) == "1:27: t isn't declared"
+  expect problem("proc p() \{ var t = t }", purpose) == "1:20: t isn't declared"
+  expect problem("proc p() \{ var t var u var t }", purpose) == "1:28: t is already declared"
 }
 
 test "an index that its own statement could change is worked out first" {
@@ -74,7 +81,29 @@ test "an index that its own statement could change is worked out first" {
 
 test "blocks that are too deep are refused" {
   nested = each("if 1 \{", "if 1 \{} else ", "while 1 \{")
-  expect problem("proc p() \{" + nested.repeat(5000)).ends_with("more than 1000 deep")
+  purpose = each(Purpose.translating, :running)
+  expect problem("proc p() \{" + nested.repeat(5000), purpose).ends_with("more than 1000 deep")
+}
+
+test "locals nest only in a file that's to be translated" {
+  source = "proc p() \{ {List.filled_by(1000, i => "var t{i}").join(" ")} }"
+  expect problem(source, :translating).ends_with("more than 1000 deep")
+  expect problem(source, :running) == "none"
+}
+
+// How deep each procedure goes, with those that it calls.
+fn depths(source: Str, purpose: Purpose) -> List<Int> {
+  var parser = Parser { input: scan.new(source, scan.Comments { line: "//" }), purpose }
+  while parser.input.skip_to_token() is not none { parser.declaration() }
+  parser.depths
+}
+
+test "a translation nests no deeper than its original, so the limits let it run" (seed: Int) {
+  source = model.program_source(generator.program(seed).declarations)
+  program = parse(source)
+  listing = printer.listing(program, translator.translate(program.bodies))
+  originals = depths(source, :translating)
+  for index, depth in depths(listing, :running) { expect depth <= originals[index / 2] }
 }
 
 test "calls that are too deep are refused" {

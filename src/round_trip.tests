@@ -28,7 +28,7 @@ fn outcome(program: Program, bodies: [syntax.Statement]) -> (List<List<Int>>, Li
 }
 
 fn outcome_of_text(source: Str) -> (List<List<Int>>, List<Entry>)? {
-  program = parser.parse(source)
+  program = parser.parse(source, :running)
   outcome(program, program.bodies)
 }
 
@@ -53,11 +53,13 @@ fn check_program(seed: Int) -> Bool {
   start = plain.variables(declarations)
   plain.run([call]) catch _ { has_finished = false }
 
-  program = parser.parse(model.program_source(declarations) + sample(call, [""]))
+  source = model.program_source(declarations) + sample(call, [""])
+  program = parser.parse(source)
   translated = translator.translate(program.bodies)
   listing = printer.listing(program, translated)
   original = outcome(program, program.bodies)
   forward = outcome_of_text(listing + sample(call, ["_forward"]))
+  expect original == outcome_of_text(source)
   expect forward == outcome(program, translated.forwards)
   if not has_finished {
     expect original is none and forward is none

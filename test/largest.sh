@@ -4,13 +4,25 @@ set -eu
 
 repeat() { awk -v count="$1" -v line="$2" 'BEGIN { for (i = 0; i < count; i++) { s = line; gsub(/#/, i, s); print s } }'; }
 
-# The file's sample has to leave x with the given value.
+# Runs the translation, with a sample of these statements.
+run_translated() { { cat translated; echo "sample s { $1 }"; } | "$PROGRAM" run -; }
+
+# The file's sample has to leave x with the value $2. $3 does the same with the translation's
+# procedures, and $4 undoes that.
 check() {
-  "$PROGRAM" translate "$1" > translated
-  grep -q '_backward' translated
-  "$PROGRAM" run "$1" | grep -qx "  x = $2"
+  echo "checking $1"
+  "$PROGRAM" run "$1" > expected
+  grep -qx "  x = $2" expected
   "$PROGRAM" measure "$1" > measured
   grep -q 'backward restores everything' measured
+
+  "$PROGRAM" translate "$1" > translated
+  grep -q '_backward' translated
+  run_translated "$3" > forward
+  grep -v 'left on the history$' forward | cmp - expected
+  run_translated '' > start
+  run_translated "$3 $4" > back
+  cmp back start
 }
 
 {
@@ -20,7 +32,7 @@ check() {
   repeat 20000 'v# = x; x += 1; if v# % 2 { v# /= 2 }; while v# > 99 { v# /= 9 }'
   echo '} sample s { p() }'
 } > long
-check long 20000
+check long 20000 'p_forward()' 'p_backward()'
 
 # The deepest nesting and the longest expression that are allowed, one inside the other.
 {
@@ -30,14 +42,24 @@ check long 20000
   repeat 999 '; y ^= 1 } y ^= 2'
   echo '} sample s { p() }'
 } > deep
-check deep 1000
+check deep 1000 'p_forward()' 'p_backward()'
 
 {
   echo 'var x var y proc p() {'
   repeat 999 'var t# = y / 2; t# *= 2; y += t# + 1; x += 1'
   echo '} sample s { p() }'
 } > locals
-check locals 999
+check locals 999 'p_forward()' 'p_backward()'
+
+# The deepest loops that are allowed. Each gains a local going forward, and a bound going back.
+{
+  echo 'var x proc p() {'
+  repeat 999 'while x < 1 {'
+  echo 'x += 1'
+  repeat 999 '}'
+  echo '} sample s { p() }'
+} > loops
+check loops 1 'p_forward()' 'p_backward()'
 
 # A call isn't expanded in place, or this would never finish.
 {
@@ -45,7 +67,7 @@ check locals 999
   awk 'BEGIN { for (i = 1; i < 200; i++) printf "proc p%d() { if x { p%d() } else { p%d() } }\n", i, i - 1, i - 1 }'
   echo 'sample s { p199() }'
 } > layered
-check layered 1
+check layered 1 'p199_forward()' 'p199_backward()'
 
 # The deepest calls that are allowed, with some statements beside each.
 {
@@ -53,12 +75,21 @@ check layered 1
   awk 'BEGIN { for (i = 2; i < 10000; i++) printf "proc p%d() { x += 1 x += 1 x += 1 p%d() x -= 1 x -= 1 }\n", i, i - 1 }'
   echo 'sample s { p9999() }'
 } > chain
-check chain 9999
+check chain 9999 'p9999_forward()' 'p9999_backward()'
+
+# The same, where the translation declares locals before each call.
+{
+  echo 'var x var a[1] proc p1() { x += 1 }'
+  awk 'BEGIN { for (i = 2; i < 10000; i++) printf "proc p%d() { a[a[0]] *= 2 while x < %d { x += 1 } p%d() }\n", i, 10000 - i, i - 1 }'
+  echo 'sample s { p9999() }'
+} > chain_with_locals
+check chain_with_locals 9999 'p9999_forward()' 'p9999_backward()'
 
 cat > busy <<'END'
 var x var a[1000000]
 proc step(i) { if a[i % 1000000] < i { a[i % 1000000] = i } x += 1 }
 sample s { for i in 1..3000001 { step(i) } }
 END
-check busy 3000000
+check busy 3000000 'for i in 1..3000001 { step_forward(i) }' \
+  'for i in reverse 1..3000001 { step_backward(i) }'
 grep -qF '(3,000,000 words and 3,000,000 bits)' measured

@@ -23,18 +23,28 @@ fn Parser.rest_of_block(edit self, depth: Int) -> Statement {
   start = @next_offset()
   @check_depth(depth)
 
-  var statements = List<Statement>()
+  var statements = List<Statement>(), locals = List<VariableId>()
   while not @input.eat_token("}") {
     at = @next_offset()
     if @input.eat(";") { continue }
-    if @eat_keyword("var") {
-      statements.push(@local(at, depth))
+    if not @eat_keyword("var") {
+      statements.push(@statement(at, depth))
+      continue
+    }
+
+    Binding { variable, value } = @local()
+    locals.push(variable)
+    if @purpose == :translating {
+      scope = @rest_of_block(depth + 1)
+      statements.push(Statement { at, action: :local(variable, value, scope) })
       break
     }
 
-    statements.push(@statement(at, depth))
+    // No procedure calls itself, so nothing else is using the local's variable.
+    statements.push(Statement { at, action: :assign(syntax.scalar(variable), value) })
   }
 
+  for variable in locals { @forget(variable) }
   syntax.in_order(statements, start)
 }
 
@@ -54,14 +64,11 @@ fn Parser.check_depth(edit self, depth: Int, below: Int = 0) {
   deepest = max(deepest, depth + below)
 }
 
-// The local's scope is the rest of the block.
-fn Parser.local(edit self, at: Size, depth: Int) -> Statement {
+// Reads what follows `var`. The local's scope is the rest of the block.
+fn Parser.local(edit self) -> Binding {
   name = @unused_name()
-  initial: Operand = if @input.eat_token("=") { @operand() } else { :computed(syntax.number(0)) }
-  variable = @declare(name.text, :local)
-  scope = @rest_of_block(depth + 1)
-  @forget(variable)
-  Statement { at, action: :local(variable, initial, scope) }
+  value: Operand = if @input.eat_token("=") { @operand() } else { :computed(syntax.number(0)) }
+  Binding { variable: @declare(name.text, :local), value }
 }
 
 fn Parser.statement(edit self, at: Size, depth: Int) -> Statement {
@@ -122,7 +129,9 @@ fn Parser.for_loop(edit self, at: Size, depth: Int) -> Statement {
 
 fn Parser.bound(edit self, name: Str, edit bindings: List<Binding>) -> Operand {
   value = @operand()
-  if value is :computed(:number(_, _)) { return value }
+
+  // A `while` loop is undone by one that pops its bound, and that mustn't nest any deeper.
+  if value is :computed(:number(_, _)) | :popped(_) { return value }
 
   variable = @add_variable(name, :bound)
   bindings.push(Binding { variable, value })
