@@ -37,4 +37,5 @@
 - If any sample stops at a fault, only that fault is printed.
 - To stay within the stack, an expression has at most 1,000 parts. Blocks, locals and arguments nest
   at most 1,000 deep in a procedure, and 10,000 deep through calls. An array has from 1 to 2^40 items,
-  if memory allows. `run` doesn't count locals, since a translation may have gained any number.
+  if memory allows. So that a translation always fits, `run` doesn't count locals, and lets an
+  expression have 5,000 parts.

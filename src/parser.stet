@@ -19,9 +19,14 @@ const keywords: List<Text> = [
   "push", "push_bit", "pop", "pop_bit",
 ]
 
-// A file that's only run may be a translation. That can have any number of locals in one block,
-// where its original had none, so there they don't nest.
-pub type Purpose = translating | running
+// A file that's only run may be a translation, which outgrows its original in two ways. It can gain
+// any number of locals in one block, so there they don't nest. And one of its expressions can join
+// two of the original's, with brackets around each operation, which makes about four times the
+// parts.
+pub table Purpose | max_parts: Int {
+  translating     | max_nesting
+  running         | 5 * max_nesting
+}
 
 type Meaning = constant(Word) | variable(VariableId)
 

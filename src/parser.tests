@@ -47,6 +47,8 @@ test "an expression that's too deep is refused" {
   expect value_of("1" + " + 1".repeat(999)) == 1000
   expect problem("var a = 1" + " + 1".repeat(1000)).ends_with("more than 1000 parts")
   expect problem("var a = " + "(".repeat(5000)).ends_with("more than 1000 parts")
+  expect problem("var a = 1" + " + 1".repeat(4999), :running) == "none"
+  expect problem("var a = " + "(".repeat(9000), :running).ends_with("more than 5000 parts")
 }
 
 test "a mistake in a procedure is reported where it is" {
@@ -66,7 +68,7 @@ test "a mistake in a procedure is reported where it is" {
 }
 
 test "a local lasts from its declaration to the end of its block" {
-  purpose = each(Purpose.translating, :running)
+  purpose = each(Purpose.all)
   expect problem("proc p(a) \{ if a \{ var t } var t } proc q(a) \{ var t }", purpose) == "none"
   expect problem("proc p() \{ if 1 \{ var t } t = 1 }", purpose) == "1:27: t isn't declared"
   expect problem("proc p() \{ var t = t }", purpose) == "1:20: t isn't declared"
@@ -81,7 +83,7 @@ test "an index that its own statement could change is worked out first" {
 
 test "blocks that are too deep are refused" {
   nested = each("if 1 \{", "if 1 \{} else ", "while 1 \{")
-  purpose = each(Purpose.translating, :running)
+  purpose = each(Purpose.all)
   expect problem("proc p() \{" + nested.repeat(5000), purpose).ends_with("more than 1000 deep")
 }
 

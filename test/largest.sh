@@ -61,6 +61,18 @@ check locals 999 'p_forward()' 'p_backward()'
 } > loops
 check loops 1 'p_forward()' 'p_backward()'
 
+# The longest expression that a translation can have, below the deepest calls. The old value of y is
+# worked out from two expressions of the largest size, and each shift gains a pair of brackets.
+{
+  echo 'var x var y = 5 var a[1] proc p1() {'
+  echo "a[0 $(repeat 499 '<< 0 >> 0')] = y ^ 1 $(repeat 499 '<< 0 >> 0')"
+  echo 'y = 0 x += 1 }'
+  awk 'BEGIN { for (i = 2; i < 10000; i++) printf "proc p%d() { p%d() }\n", i, i - 1 }'
+  echo 'sample s { p9999() }'
+} > recalled
+check recalled 1 'p9999_forward()' 'p9999_backward()'
+grep -q 'what it was known to hold' translated
+
 # A call isn't expanded in place, or this would never finish.
 {
   echo 'var x proc p0() { x += 1 }'

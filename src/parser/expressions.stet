@@ -37,8 +37,8 @@ fn Parser.next_operator(edit self) -> Binary? {
 fn Parser.term(edit self) -> Expr {
   at = @next_offset()
   @expression_parts += 1
-  if @expression_parts > max_nesting {
-    fail @input.error("an expression can't have more than {max_nesting} parts")
+  if @expression_parts > @purpose.max_parts {
+    fail @input.error("an expression can't have more than {@purpose.max_parts} parts")
   }
 
   // The sign belongs to the number, or the lowest integer couldn't be written.
