@@ -28,8 +28,11 @@ type Generator {
   names_made: Int = 0,
 }
 
-// `call` calls the last procedure, and has only numbers for arguments.
-pub data MadeUp { declarations: List<Declaration>, call: Step }
+pub data MadeUp {
+  declarations: List<Declaration>,
+  call: Step,          // It calls the last procedure, and has only numbers for arguments.
+  sample: List<Step>,  // Statements of any kind, to go below the declarations.
+}
 
 pub fn program(seed: Int) -> MadeUp {
   var generator = Generator { rng: random.new(seed) }
@@ -43,7 +46,8 @@ pub fn program(seed: Int) -> MadeUp {
     )
   }
 
-  MadeUp { declarations, call: :invoke(last.name, arguments) }
+  call = Step.invoke(last.name, arguments)
+  MadeUp { declarations, call, sample: [call] + generator.block(2) }
 }
 
 fn integer(edit rng: random.Rng) -> Int {

@@ -48,7 +48,7 @@ fn sample(call: Step, suffixes: [Text]) -> Text {
 
 // Returns whether the program ran to its end.
 fn check_program(seed: Int) -> Bool {
-  MadeUp { declarations, call } = generator.program(seed)
+  MadeUp { declarations, call, .. } = generator.program(seed)
   var plain = Model(declarations, max_turns), has_finished = true
   start = plain.variables(declarations)
   plain.run([call]) catch _ { has_finished = false }
