@@ -39,6 +39,62 @@ test "an update that arithmetic can undo records nothing" {
   expect versions(case.update) == (case.update, case.undo)
 }
 
+// None of these is `a[n]` or `x`, whatever the variables hold.
+table Other | text: Str {
+  number    | "7"
+  parameter | "n"
+  lossy     | "y / 2 * z % 5"
+  logical   | "!y || z < n"
+  above     | "a[n + 1]"
+  below     | "a[n - 2] & a[n - 1]"
+}
+
+type Undoable =
+  | negate
+  | complement
+  | odd_factor(Word)
+  | left(Joining, Other)
+  | right(Joining, Other)
+
+table Joining | symbol: Str {
+  add         | "+"
+  subtract    | "-"
+  xor         | "^"
+}
+
+// What stands before and after the update.
+table Setting   | before: Str                                | after: Str {
+  alone         | ""                                         | ""
+  in_branch     | `if y < z { `                              | ` }`
+  in_else       | `if y { } else if z { `                    | ` }`
+  in_loops      | `for i in 0..y { for j in reverse i..3 { ` | ` } }`
+  beside_local  | "var t = y / 2 "                           | " z += t"
+  beside_others | "swap y, z y ^= x "                        | " z -= a[n]"
+}
+
+test "any chain of such steps records nothing, wherever it is" (
+  steps: List<Undoable>,
+  last: (Joining, Other),
+  is_item: Bool,
+  setting: Setting,
+) {
+  target = if is_item { "a[n]" } else { "x" }
+  var value: Text = target
+  for step in steps.first_items(50) {
+    value = match step {
+      :negate => "-{value}"
+      :complement => "~{value}"
+      :odd_factor(factor) => "({value} * {factor | 1})"
+      :left(joining, other) => "(({other.text}) {joining.symbol} {value})"
+      :right(joining, other) => "({value} {joining.symbol} ({other.text}))"
+    }
+  }
+
+  updates = "{target} = {value} {target} {last.0.symbol}= {last.1.text}"
+  (forward, backward) = versions(setting.before + updates + setting.after)
+  expect not forward.contains("push") and not backward.contains("pop")
+}
+
 test "an update that may lose something is recorded" {
   update = each(
     "x *= 2",
