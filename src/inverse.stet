@@ -1,7 +1,8 @@
 // Undoes an assignment by arithmetic, where it loses nothing.
 import ./arithmetic { Binary, Word }
 import ./machine { Memory }
-import ./semantics { State, index_of, value_of, written }
+import ./rules { is_reversible }
+import ./semantics { State, index_of, names, value_of, written }
 import ./syntax { Expr, Place }
 
 // Once `value` has been written to the place, the expression gives what the place held before.
@@ -35,6 +36,8 @@ pub fn old_value(place: Place, value: Expr) -> Expr? {
     }
   }
 
+  claim if is_reversible(value, place) { result is not none }
+
   solve(value, place, :read(place))
 }
 
@@ -52,6 +55,8 @@ pub fn solve(expression: Expr, place: Place, take known: Expr) -> Expr? {
       }
     }
   }
+
+  claim if is_reversible(expression, place) { result is not none }
 
   match expression {
     :number(_, _) | :unary(:logical_not, _) => none
@@ -126,6 +131,8 @@ fn reciprocal(factor: Word) -> Word? {
 // Whether the expression is sure not to read the place, whatever the variables hold.
 pub fn avoids(expression: Expr, place: Place) -> Bool {
   claim if result { is_independent(expression, place) }
+  claim if not names(expression, place.variable) { result }
+  claim if is_reversible(expression, place) { not result }
 
   match expression {
     :number(_, _) => true

@@ -4,7 +4,7 @@ import ./arithmetic { Word }
 import ./effects { Variables, changes_only, names_none_of }
 import ./machine { Entry }
 import ./semantics { State, for_outcome, names, outcome, outcome_with, while_outcome }
-import ./syntax { Expr, Statement, VariableId, While }
+import ./syntax { Expr, Place, Statement, VariableId, While }
 
 part rules/forward_lemmas
 
@@ -84,6 +84,56 @@ pub spec fn leaves_alone(procedures: [Statement], statement: Statement, conditio
         if names(condition, variable) { after.memory[variable] == state.memory[variable] }
       }
     }
+  }
+}
+
+// No statement gains more pushes than it's allowed. A push is charged to the offset in the source
+// that it's made for, as `measure` charges it.
+pub spec fn records_sparingly(original: Statement, forward: Statement) -> Bool {
+  every at: Int { pushes(forward, at) <= allowed_pushes(original, at) }
+}
+
+pub spec fn pushes(forward: Statement, at: Int) -> Int {
+  own = if forward.at == at { 1 } else { 0 }
+  match forward.action {
+    :nothing | :assign(_, _) | :swap(_, _) | :call(_) => 0
+    :push(_, _) => own
+    :sequence(first, second) | :branch(_, first, second) => pushes(first, at) + pushes(second, at)
+    :for_loop(_, inner) | :local(_, _, inner) => pushes(inner, at)
+    :while_loop(header, body) => pushes(body, at) + if header.is_counted { own } else { 0 }
+  }
+}
+
+// A branch may have a push on each side. A `while` loop, a local and an update that isn't
+// reversible may have one each, and nothing else may have any.
+pub spec fn allowed_pushes(original: Statement, at: Int) -> Int {
+  claim result >= 0
+
+  own = if original.at == at { 1 } else { 0 }
+  match original.action {
+    :nothing | :swap(_, _) | :call(_) | :push(_, _) => 0
+    :assign(place, operand) => if operand is :computed(value) and is_reversible(value, place) {
+      0
+    } else {
+      own
+    }
+    :sequence(first, second) => allowed_pushes(first, at) + allowed_pushes(second, at)
+    :branch(_, yes, no) => 2 * own + allowed_pushes(yes, at) + allowed_pushes(no, at)
+    :for_loop(_, body) => allowed_pushes(body, at)
+    :while_loop(_, inner) | :local(_, _, inner) => own + allowed_pushes(inner, at)
+  }
+}
+
+// The value starts from the place, and only negates it, flips its bits, or adds, subtracts or xors
+// something that doesn't name the place's variable.
+pub spec fn is_reversible(value: Expr, place: Place) -> Bool {
+  match value {
+    :read(found) => found == place
+    :unary(:negate | :complement, operand) => is_reversible(operand, place)
+    :binary(:add | :subtract | :bit_xor, left, right) => (is_reversible(left, place)
+        and not names(right, place.variable))
+      or (is_reversible(right, place) and not names(left, place.variable))
+    else => false
   }
 }
 

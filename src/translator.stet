@@ -8,7 +8,8 @@ import ./equations { Equation, all_hold, outlast }
 import ./inverse { is_independent }
 import ./machine { Entry, Memory }
 import ./rules {
-  computes_the_same, is_marked, is_sequence, is_undone, records_choices, uses_history,
+  computes_the_same, is_marked, is_sequence, is_undone, pushes, records_choices, records_sparingly,
+  uses_history,
 }
 import ./semantics {
   State, after_operand, assigned, for_outcome, index_of, operand_value, outcome, outcome_with,
@@ -52,6 +53,7 @@ type Translator {
 }
   claim @done.computes_the_same_as(@changes.bodies)
   claim @done.records_its_choices()
+  claim @done.records_sparingly_for(@changes.bodies)
   claim @done.undoes_itself()
   claim @needs.bodies == @done.backwards
 
@@ -71,15 +73,22 @@ pub spec fn Translated.records_its_choices(self) -> Bool {
   every i in 0..@forwards.size { records_choices(@forwards[..i], @forwards[i]) }
 }
 
+pub spec fn Translated.records_sparingly_for(self, bodies: [Statement]) -> Bool {
+  @forwards.size == bodies.size
+    and every i in 0..bodies.size { records_sparingly(bodies[i], @forwards[i]) }
+}
+
 spec fn Translator.mirrors(self, original: Statement, forward: Statement) -> Bool {
   computes_the_same(@changes.bodies, original, @done.forwards, forward)
     and records_choices(@done.forwards, forward)
+    and records_sparingly(original, forward)
 }
 
 pub fn translate(bodies: [Statement]) -> Translated {
   claim fails == any body in bodies { uses_history(body) }
   claim if succeeds { result.computes_the_same_as(bodies) }
   claim if succeeds { result.records_its_choices() }
+  claim if succeeds { result.records_sparingly_for(bodies) }
   claim if succeeds { result.undoes_itself() }
 
   var translator = Translator {}
@@ -136,6 +145,7 @@ fn made(at: Size, take action: Action, take remark: Remark? = none) -> Statement
 
 fn then(take first: Statement, take second: Statement) -> Statement {
   claim is_sequence(result, first, second)
+  claim every at: Int { pushes(result, at) == pushes(first, at) + pushes(second, at) }
 
   if first.is_empty() { return second }
   if second.is_empty() { return first }
@@ -276,6 +286,9 @@ fn Translator.marked(self, at: Size, take side: Statement, bit: Word) -> Stateme
   claim is_marked(@done.forwards, result, side, bit)
   claim rules.ends_by_pushing_bit(result, bit)
   claim records_choices(@done.forwards, result) == records_choices(@done.forwards, side)
+  claim every offset: Int {
+    pushes(result, offset) == pushes(side, offset) + if offset == at { 1 } else { 0 }
+  }
 
   then(side, made(at, :push(:bit, syntax.number(bit))))
 }
