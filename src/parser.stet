@@ -1,9 +1,13 @@
 // Reads a program's text, and resolves its names.
 import scan
 import ./arithmetic { Binary, Unary, Word }
+import ./semantics { names }
 import ./syntax {
   Action, Constant, Expr, Heading, Kind, Operand, Place, Program, Range, Statement, Variable,
   VariableId, While, Width,
+}
+import ./well_formed {
+  all_respect_kinds, are_translatable, extends, is_fixed_bound, is_writable, respects_kinds,
 }
 
 part parser/expressions, parser/statements
@@ -42,10 +46,30 @@ type Parser {
   expression_parts: Size = 0,
   depths: List<Int> = [],  // How deep each procedure goes, with those that it calls.
 }
+  claim all_respect_kinds(@program.variables, @program.bodies)
+  // A bound is hidden, so no statement can name it.
+  claim every _, meaning in @names {
+    if meaning is :variable(id) {
+      id < @program.variables.size and @program.variables[id].kind is not :bound
+    }
+  }
+  claim every method { extends(@program.variables, old @program.variables) }
 
 pub fn parse(source: Str, purpose: Purpose = :translating) -> Program {
+  claim if succeeds { are_translatable(result.bodies) }
+
   var parser = Parser { input: scan.new(source, scan.Comments { line: "//" }), purpose }
   while parser.input.skip_to_token() is not none { parser.declaration() }
+
+  spec program = parser.program
+  prove are_translatable(program.bodies) by {
+    prove every i in 0..program.bodies.size {
+      well_formed.is_translatable(program.bodies[..i], program.bodies[i])
+    } by {
+      well_formed.kinds_are_enough(program.variables, program.bodies[..i], program.bodies[i])
+    }
+  }
+
   take parser.program
 }
 
@@ -168,6 +192,8 @@ fn Parser.add_variable(edit self, name: Str, kind: Kind) -> VariableId {
 
 // Adds a variable, and puts it in scope.
 fn Parser.declare(edit self, name: Str, kind: Kind) -> VariableId {
+  proved require kind is not :bound
+
   variable = @add_variable(name, kind)
   @names[name] = :variable(variable)
   variable

@@ -1,6 +1,7 @@
 // A program as a tree. The author's procedures and the translated ones have the same form.
 import ./arithmetic { Binary, Unary, Word }
-import ./semantics { State, value_of }
+import ./semantics { State, names, value_of }
+import ./well_formed { all_respect_kinds, respects_kinds }
 
 // A position in `Program.variables`. Every local has its own, even if another has the same name.
 pub type VariableId = Size
@@ -83,6 +84,10 @@ pub fn scalar(variable: VariableId) -> Place { Place { variable, index: :number(
 
 // Joins statements into a balanced tree, so that a long block isn't a deep one.
 pub fn in_order(take statements: List<Statement>, at: Size) -> Statement {
+  claim every variables: List<Variable> {
+    if all_respect_kinds(variables, old statements) { respects_kinds(variables, result) }
+  }
+
   if statements.size <= 1 {
     return statements.pop() else Statement { at, action: :nothing }
   }
@@ -119,6 +124,8 @@ pub fn Expr.constant(self) -> Word? {
 }
 
 pub fn Expr.reads(self, variable: VariableId) -> Bool {
+  claim result == names(self, variable)
+
   match self {
     :number(_, _) => false
     :read(place) => place.variable == variable or place.index.reads(variable)

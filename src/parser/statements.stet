@@ -5,6 +5,10 @@ part of parser
 type Binding { variable: VariableId, value: Operand }
 
 fn with_bindings(bindings: [Binding], at: Size, take action: Action) -> Statement {
+  claim every variables: List<Variable> {
+    respects_kinds(variables, result) == respects_kinds(variables, Statement { at, action })
+  }
+
   var statement = Statement { at, action }
   for binding in reverse bindings {
     statement = Statement { at, action: :local(binding.variable, binding.value, statement) }
@@ -14,17 +18,23 @@ fn with_bindings(bindings: [Binding], at: Size, take action: Action) -> Statemen
 }
 
 fn Parser.block(edit self, depth: Int) -> Statement {
+  claim if succeeds { respects_kinds(@program.variables, result) }
+
   @input.expect_token("\{")
   @rest_of_block(depth + 1)
 }
 
 // Reads up to and including the closing brace.
 fn Parser.rest_of_block(edit self, depth: Int) -> Statement {
+  claim if succeeds { respects_kinds(@program.variables, result) }
+
   start = @next_offset()
   @check_depth(depth)
 
   var statements = List<Statement>(), locals = List<VariableId>()
   while not @input.eat_token("}") {
+    invariant all_respect_kinds(@program.variables, statements)
+
     at = @next_offset()
     if @input.eat(";") { continue }
     if not @eat_keyword("var") {
@@ -72,6 +82,8 @@ fn Parser.local(edit self) -> Binding {
 }
 
 fn Parser.statement(edit self, at: Size, depth: Int) -> Statement {
+  claim if succeeds { respects_kinds(@program.variables, result) }
+
   if @eat_keyword("if") { return @branch(at, depth) }
   if @eat_keyword("for") { return @for_loop(at, depth) }
   if @eat_keyword("while") { return @while_loop(at, depth) }
@@ -99,6 +111,8 @@ fn Parser.operand(edit self) -> Operand {
 }
 
 fn Parser.branch(edit self, at: Size, depth: Int) -> Statement {
+  claim if succeeds { respects_kinds(@program.variables, result) }
+
   condition = @operand()
   yes = @block(depth)
   no = if not @eat_keyword("else") {
@@ -112,6 +126,8 @@ fn Parser.branch(edit self, at: Size, depth: Int) -> Statement {
 }
 
 fn Parser.for_loop(edit self, at: Size, depth: Int) -> Statement {
+  claim if succeeds { respects_kinds(@program.variables, result) }
+
   name = @unused_name()
   if not @eat_keyword("in") { fail @input.error("expected in") }
   is_reversed = @eat_keyword("reverse")
@@ -128,6 +144,8 @@ fn Parser.for_loop(edit self, at: Size, depth: Int) -> Statement {
 }
 
 fn Parser.bound(edit self, name: Str, edit bindings: List<Binding>) -> Operand {
+  claim if succeeds { is_fixed_bound(@program.variables, result) }
+
   value = @operand()
 
   // A `while` loop is undone by one that pops its bound, and that mustn't nest any deeper.
@@ -139,6 +157,8 @@ fn Parser.bound(edit self, name: Str, edit bindings: List<Binding>) -> Operand {
 }
 
 fn Parser.while_loop(edit self, at: Size, depth: Int) -> Statement {
+  claim if succeeds { respects_kinds(@program.variables, result) }
+
   header = While {
     counter: @add_variable("turn", :counter),
     condition: @expression(),
@@ -149,6 +169,8 @@ fn Parser.while_loop(edit self, at: Size, depth: Int) -> Statement {
 }
 
 fn Parser.call(edit self, name: Name, depth: Int) -> Statement {
+  claim if succeeds { respects_kinds(@program.variables, result) }
+
   procedure = @procedures.get(name.text)
     else fail @input.error_at(name.at, "there's no procedure {name.text} above this one")
 
@@ -174,6 +196,8 @@ fn Parser.call(edit self, name: Name, depth: Int) -> Statement {
 }
 
 fn Parser.assignment(edit self, name: Name) -> Statement {
+  claim if succeeds { respects_kinds(@program.variables, result) }
+
   var bindings = List<Binding>()
   target = @target(name)
   place = @pinned(target, [target.variable], edit bindings)
@@ -192,6 +216,8 @@ fn Parser.assignment(edit self, name: Name) -> Statement {
 }
 
 fn Parser.swap(edit self, at: Size) -> Statement {
+  claim if succeeds { respects_kinds(@program.variables, result) }
+
   first = @target(@name())
   @input.expect_token(",")
   second = @target(@name())
@@ -205,6 +231,8 @@ fn Parser.swap(edit self, at: Size) -> Statement {
 
 // Reads a place that's about to be changed.
 fn Parser.target(edit self, name: Name) -> Place {
+  claim if succeeds { is_writable(@program.variables, result.variable) }
+
   :variable(variable) = @meaning(name)
     else fail @input.error_at(name.at, "{name.text} is a constant, which can't be changed")
 
@@ -225,6 +253,10 @@ fn Parser.pinned(
   changed: [VariableId],
   edit bindings: List<Binding>,
 ) -> Place {
+  proved require every variable in changed { variable < @program.variables.size }
+  claim result.variable == place.variable
+  claim every variable in changed { not names(result.index, variable) }
+
   if not changed.any(variable => place.index.reads(variable)) { return place }
 
   variable = @add_variable("index", :local)
