@@ -6,6 +6,7 @@ import ./semantics {
   while_outcome, with_items,
 }
 import ./syntax { Expr, Operand, Place, Statement, VariableId, While }
+import ./well_formed { may_write }
 
 part effects/change_lemmas, effects/use_lemmas, effects/value_lemmas
 
@@ -18,6 +19,15 @@ pub type Changes {
 }
   claim @sets.size == @bodies.size
   claim every i in 0..@sets.size { changes_only(@bodies[..i], @bodies[i], @sets[i]) }
+  claim every i in 0..@sets.size { are_all_written(@bodies[..i], @bodies[i], @sets[i]) }
+
+pub spec fn are_all_written(
+  procedures: [Statement],
+  statement: Statement,
+  variables: Variables,
+) -> Bool {
+  every variable in variables { may_write(procedures, statement, variable) }
+}
 
 // However the statement is run, it leaves every other variable as it was.
 pub spec fn changes_only(
@@ -51,6 +61,7 @@ pub fn Changes.add(edit self, body: Statement) {
 // The variables that may differ after the statement.
 pub fn Changes.by(self, statement: Statement) -> Variables {
   claim changes_only(@bodies, statement, result)
+  claim are_all_written(@bodies, statement, result)
 
   match statement.action {
     :nothing | :push(_, _) => Set()

@@ -16,6 +16,7 @@ import ./semantics {
   pushed, swapped, value_of, while_outcome, with_items, written,
 }
 import ./syntax { Action, Expr, Operand, Place, Range, Remark, Statement, VariableId, While, Width }
+import ./well_formed { are_translatable, is_translatable, may_write, stays_put }
 
 part translator/undo_lemmas
 part translator/update_lemmas
@@ -43,7 +44,12 @@ data Context {
 data Versions { forward: Statement, backward: Statement, known: List<Equation> }
 
 // A loop's body, and what it relies on. What's known there still holds after the loop.
-data Turn { forward: Statement, backward: Statement, inside: Context }
+data Turn {
+  forward: Statement,
+  backward: Statement,
+  inside: Context,
+  changed: ProofOnly<Variables>,
+}
 
 // What's known about the procedures that have been translated so far.
 type Translator {
@@ -85,6 +91,7 @@ spec fn Translator.mirrors(self, original: Statement, forward: Statement) -> Boo
 }
 
 pub fn translate(bodies: [Statement]) -> Translated {
+  proved require are_translatable(bodies)
   claim fails == any body in bodies { uses_history(body) }
   claim if succeeds { result.computes_the_same_as(bodies) }
   claim if succeeds { result.records_its_choices() }
@@ -102,6 +109,7 @@ pub fn translate(bodies: [Statement]) -> Translated {
 }
 
 fn Translator.add(edit self, body: Statement) {
+  proved require is_translatable(@changes.bodies, body)
   claim fails == uses_history(body)
   claim if succeeds { @changes.bodies == old @changes.bodies + [body] }
 
@@ -113,6 +121,7 @@ fn Translator.add(edit self, body: Statement) {
 }
 
 fn Translator.statement(self, original: Statement, context: Context) -> Versions {
+  proved require is_translatable(@changes.bodies, original)
   claim fails == uses_history(original)
   claim if succeeds { @mirrors(original, result.forward) }
   claim if succeeds { @done.undoes(result, context) }
@@ -154,6 +163,7 @@ fn then(take first: Statement, take second: Statement) -> Statement {
 
 fn Translator.sequence(self, first: Statement, second: Statement, context: Context) -> Versions {
   spec original = made(first.at, :sequence(first, second))
+  proved require is_translatable(@changes.bodies, original)
   claim fails == uses_history(original)
   claim if succeeds { @mirrors(original, result.forward) }
   claim if succeeds { @done.undoes(result, context) }
@@ -178,10 +188,11 @@ fn Translator.sequence(self, first: Statement, second: Statement, context: Conte
 }
 
 fn Translator.assignment(self, at: Size, place: Place, value: Expr, context: Context) -> Versions {
+  proved require stays_put(place, place)
   claim @mirrors(made(at, :assign(place, :computed(value))), result.forward)
   claim @done.undoes(result, context)
 
-  if not inverse.avoids(place.index, place) { panic("the parser moves such an index into a local") }
+  prove inverse.avoids(place.index, place)
 
   original = made(at, :assign(place, :computed(value)))
   inverted = inverse.old_value(place, value)
@@ -210,14 +221,11 @@ fn Translator.assignment(self, at: Size, place: Place, value: Expr, context: Con
 }
 
 fn Translator.exchange(self, at: Size, first: Place, second: Place, context: Context) -> Versions {
+  proved require stays_put(first, second), stays_put(second, first)
   claim @mirrors(made(at, :swap(first, second)), result.forward)
   claim @done.undoes(result, context)
 
   changed = Set.of([first.variable, second.variable])
-  if reads_any(first.index, changed) or reads_any(second.index, changed) {
-    panic("the parser moves such an index into a local")
-  }
-
   original = made(at, :swap(first, second))
   is_discarded = context.discarded.has(first.variable) and context.discarded.has(second.variable)
   whole = Versions {
@@ -239,6 +247,7 @@ fn Translator.branch(
   context: Context,
 ) -> Versions {
   spec original = made(at, :branch(:computed(condition), yes, no))
+  proved require is_translatable(@changes.bodies, original)
   claim fails == uses_history(original)
   claim if succeeds { @mirrors(original, result.forward) }
   claim if succeeds { @done.undoes(result, context) }
@@ -302,15 +311,20 @@ fn Context.assuming(self, condition: Expr, is_true: Bool) -> Context {
 // Each turn starts where the last one ended. So only what no turn can affect is known, and a local
 // stays discarded only if undoing a turn doesn't use it.
 fn Translator.turn(self, counter: VariableId, body: Statement, context: Context) -> Turn {
+  proved require is_translatable(@changes.bodies, body),
+    not may_write(@changes.bodies, body, counter)
   claim fails == uses_history(body)
   claim if succeeds { @mirrors(body, result.forward) }
   claim if succeeds {
     @done.undoes_turn(counter, result) and is_within(result.inside, context)
   }
 
-  changed = @changes.by(body)
-  if changed.has(counter) { panic("the parser refuses a change to a counter") }
+  claim if succeeds {
+    changes_only(@changes.bodies, body, result.changed)
+      and effects.are_all_written(@changes.bodies, body, result.changed)
+  }
 
+  changed = @changes.by(body)
   spec by_body = changed
   varying = effects.merged(changed, Set.of([counter]))
   var inside = Context { known: equations.unaffected(context.known, varying) }
@@ -323,7 +337,13 @@ fn Translator.turn(self, counter: VariableId, body: Statement, context: Context)
     spec of_body = versions
     unused = @unused_by(versions.backward, inside.discarded)
     if unused == inside.discarded {
-      turn = Turn { forward: versions.forward, backward: versions.backward, inside }
+      turn = Turn {
+        forward: versions.forward,
+        backward: versions.backward,
+        inside,
+        changed: proof_only(by_body),
+      }
+
       proof turn_is_undone(@done, counter, of_body, turn, by_body, varying)
       return turn
     }
@@ -348,14 +368,12 @@ fn Translator.for_loop(
   context: Context,
 ) -> Versions {
   spec original = made(at, :for_loop(range, body))
+  proved require is_translatable(@changes.bodies, original)
   claim fails == uses_history(original)
   claim if succeeds { @mirrors(original, result.forward) }
   claim if succeeds { @done.undoes(result, context) }
 
-  changed = @changes.by(body)
-  if reads_any(plain(range.from, at), changed) or reads_any(plain(range.to, at), changed) {
-    panic("the parser moves a bound into a local")
-  }
+  if range.from is :popped(_) or range.to is :popped(_) { fail UsesHistory { at } }
 
   turn = @turn(range.counter, body, context)
   spec each_turn = turn
@@ -372,7 +390,7 @@ fn Translator.for_loop(
     known: turn.inside.known,
   }
 
-  proof for_loop_is_undone(@done, whole, context, range, each_turn, changed)
+  proof for_loop_is_undone(@done, whole, context, range, each_turn, each_turn.changed)
   whole
 }
 
@@ -385,6 +403,7 @@ fn Translator.while_loop(
   context: Context,
 ) -> Versions {
   spec original = made(at, :while_loop(header, body))
+  proved require is_translatable(@changes.bodies, original)
   claim fails == uses_history(original)
   claim if succeeds { @mirrors(original, result.forward) }
   claim if succeeds { @done.undoes(result, context) }
@@ -423,6 +442,7 @@ fn Translator.local(
   context: Context,
 ) -> Versions {
   spec original = made(at, :local(variable, :computed(initial), scope))
+  proved require is_translatable(@changes.bodies, original)
   claim fails == uses_history(original)
   claim if succeeds { @mirrors(original, result.forward) }
   claim if succeeds { @done.undoes(result, context) }
