@@ -146,7 +146,7 @@ pub fn may_overlap(first: Place, second: Place) -> Bool {
   first.variable == second.variable and not always_differ(first.index, second.index)
 }
 
-// Recognizes pairs such as `0` and `1`, or `i` and `i - 1`.
+// Recognizes pairs such as `0` and `1`, or `1 + i` and `i - 1`.
 fn always_differ(first: Expr, second: Expr) -> Bool {
   claim if result { never_equal(first, second) }
 
@@ -162,13 +162,19 @@ fn base_and_offset(expression: Expr) -> (Expr, Word) {
     }
   }
 
-  if expression.constant() is some(value) { return (syntax.number(0), value) }
-  if expression is :binary(operator, base, right) and right.constant() is some(offset) {
-    if operator == :add { return (base, offset) }
-    if operator == :subtract { return (base, 0 -% offset) }
+  if expression is :binary(operator, left, right) and operator is :add | :subtract {
+    if right.constant() is some(more) {
+      (base, offset) = base_and_offset(left)
+      return (base, if operator == :add { offset +% more } else { offset -% more })
+    }
+
+    if operator == :add and left.constant() is some(more) {
+      (base, offset) = base_and_offset(right)
+      return (base, offset +% more)
+    }
   }
 
-  (expression, 0)
+  if expression.constant() is some(value) { (syntax.number(0), value) } else { (expression, 0) }
 }
 
 test "every odd number has a reciprocal, and no even one" (factor: Word) {

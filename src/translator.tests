@@ -47,6 +47,8 @@ table Other | text: Str {
   logical   | "!y || z < n"
   above     | "a[n + 1]"
   below     | "a[n - 2] & a[n - 1]"
+  added_to  | "a[1 + n]"
+  in_steps  | "a[2 + (n + 1) - 1]"
 }
 
 type Undoable =
@@ -118,8 +120,15 @@ test "an update that may lose something is recorded" {
 }
 
 test "an update is recorded if its other operand may be the same item" {
-  update =
-    each("a[n] -= a[y]", "a[n] -= a[0]", "a[n] -= a[n + 0]", "a[n] -= a[a[n]]", "a[n] = a[y] + 1")
+  update = each(
+    "a[n] -= a[y]",
+    "a[n] -= a[0]",
+    "a[n] -= a[n + 0]",
+    "a[n] -= a[1 + n - 1]",
+    "a[n] -= a[1 - n]",
+    "a[n] -= a[a[n]]",
+    "a[n] = a[y] + 1",
+  )
   expect versions(update) == ("push a[n] {update}", "a[n] = pop()")
 }
 
