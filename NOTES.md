@@ -10,6 +10,8 @@
 - In a search such as `if a[i] < a[best] { best = i }`, where `best` is a local, undoing doesn't need
   the choices at all. But the branch can change what its condition reads, so each is recorded, as
   SPEC.md says. Leaving them out would save a bit for each test. Is that wanted?
+- In `a[a[0]] += 1`, the update costs nothing, but it may change its own index, so the index can cost
+  a word. I take that as depending on the target, for rule 5. Is that right?
 
 ## Rules that must always hold
 1. Running forward and then backward gives me back every variable exactly.

@@ -98,20 +98,41 @@ has an index outside its array. Comments start with `//`, and semicolons are opt
 
 ## What's proved and what's tested
 
-These are proved of the translator's output, as trees, for every procedure, every state of the
-variables and every history. src/rules.stet states them.
+### Proved
+These are proved of the translator's output, as trees, for every file that translates, every state of
+the variables and every history. src/rules.stet states them.
 - After a forward run that doesn't stop at a fault, the backward procedure restores every variable
   exactly, and leaves the history as it was.
 - The forward procedure ends with the same variables as the original, and stops at a fault just when
   the original does.
 - Each branch either records its choice, or can't change anything that its condition reads.
+- An update gains no push if it only negates its target, flips its bits, or adds, subtracts or xors
+  something that doesn't name the target's variable or array. Any other update, a `while` loop and a
+  local gain at most one, a branch gains at most two, and nothing else gains any. An argument, a
+  loop's bound and an index that its own statement can change each count as a local.
 
-It's also proved that the interpreter behind `run` and `measure` does what src/semantics.stet says a
-statement means, which is the meaning that those rules use. The proofs are about calls that return,
-so they don't rule out a crash or a hang of the tool itself.
+Two more things are proved.
+- Whatever the parser accepts has the shape that those proofs need: no update changes what its own
+  indexes read, and no loop changes its counter or its bounds. src/well_formed.stet states that.
+- The interpreter behind `run` and `measure` does what src/semantics.stet says a statement means,
+  which is the meaning that the rules use.
 
-Reading the text into trees, printing the trees, and what each operator computes are only tested.
-Thousands of made-up programs are translated, printed, read back and run, and are compared with a
-separate plain interpreter. How little is recorded, and the numbers that `measure` prints, are only
-tested too. On each sample, `measure` also checks that forward matches the original and that backward
-restores everything.
+The proofs stop at the trees. They don't say that a tree means what its text does, or what an operator
+computes. They're about calls that return, so they don't rule out a crash or a hang of the tool itself.
+
+### Only tested
+- **Reading and printing the text, and the operators.** Thousands of made-up programs are translated,
+  printed, read back and run both ways, and are compared with a separate plain interpreter. They have
+  constants, `else if`, up to four parameters, few brackets, and names that clash with one another and
+  with the tool's own. Each operator is also read and printed inside each other.
+- **That `run` accepts every translation.** The made-up programs' translations nest no deeper than
+  their originals, and test/largest.sh runs the translations of the longest and deepest files both ways.
+- **What `measure` prints.** On made-up programs, the whole report is compared with a count of the
+  pushes that the printed procedures make, line by line.
+- **The other savings in the table above.** Odd factors and other items of the same array are tried on
+  generated updates. The rest, such as a branch that's tested again or a value that's recalled from a
+  copy, have fixed examples.
+
+### Checked at run time
+On each sample, `measure` checks that forward matches the original and that backward restores
+everything. It runs the trees for that, and not the printed text.
