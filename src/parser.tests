@@ -24,6 +24,12 @@ test "every 64-bit number can be written" (value: Word) {
 
 expect value_of("1_000") == 1000 and value_of("-0x10") == -16
 
+test "a constant skips the right side of && and || as a procedure does" {
+  expect parse("const n = 0 const c = n != 0 && 10 / n > 2").constants[1].value == 0
+  expect value_of("7 || 1 << 64") == 1
+  expect problem("const c = 1 && 1 / 0") == "1:11: expected a constant that has a value"
+}
+
 test "globals are numbers or arrays" {
   program = parse("const n = 2 // size\nvar a; var b = n + 1 var c[n] var d = [4, 5,]")
   expect program.variables.map(variable => variable.kind)
