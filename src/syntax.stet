@@ -111,6 +111,7 @@ pub fn Statement.loop_depth(self) -> Int {
 
 // Returns none if the expression reads a variable, or has no value.
 pub fn Expr.constant(self) -> Word? {
+  claim result == value_of(self, [])
   claim if result is some(value) {
     every state: State { value_of(self, state.memory) == value }
   }
