@@ -109,7 +109,7 @@ pub fn Statement.loop_depth(self) -> Int {
   }
 }
 
-// Returns none if the expression reads a variable, or has no value.
+// Returns none if working the expression out would read a variable, or stop at a fault.
 pub fn Expr.constant(self) -> Word? {
   claim result == value_of(self, [])
   claim if result is some(value) {
@@ -120,7 +120,10 @@ pub fn Expr.constant(self) -> Word? {
     :number(value, _) => value
     :read(_) => none
     :unary(operator, operand) => operator.apply(try operand.constant())
-    :binary(operator, left, right) => operator.apply(try left.constant(), try right.constant())
+    :binary(operator, left_side, right_side) => {
+      left = try left_side.constant()
+      operator.shortcut(left) else operator.apply(left, try right_side.constant())
+    }
   }
 }
 
