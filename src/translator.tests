@@ -19,19 +19,23 @@ test "a value that's overwritten is recorded, and steps are undone last first" {
   expect versions("x = 0 a[n] = x") == ("push x x = 0 push a[n] a[n] = x", "a[n] = pop() x = pop()")
 }
 
-table Inverted | update: Str            | undo: Str {
-  add          | "x += y * z"           | "x -= y * z"
-  subtract     | "a[x] -= n"            | "a[x] += n"
-  xor          | "x ^= a[y]"            | "x ^= a[y]"
-  negate       | "x = -x"               | "x = -x"
-  complement   | "x = ~x"               | "x = ~x"
-  on_the_right | "x = y + x"            | "x -= y"
-  reflect      | "x = n - x"            | "x = n - x"
-  odd_factor   | "x *= 3"               | "x *= -6148914691236517205"
-  chain        | "x = (-1 * x + y) ^ n" | "x = ((x ^ n) - y) * -1"
-  neighbor     | "a[n] += a[n - 1]"     | "a[n] -= a[n - 1]"
-  neighbors    | "a[n + 1] += a[n - 1]" | "a[n + 1] -= a[n - 1]"
-  fixed_items  | "a[0] += a[1]"         | "a[0] -= a[1]"
+table Inverted | update: Str                | undo: Str {
+  add          | "x += y * z"               | "x -= y * z"
+  subtract     | "a[x] -= n"                | "a[x] += n"
+  xor          | "x ^= a[y]"                | "x ^= a[y]"
+  negate       | "x = -x"                   | "x = -x"
+  complement   | "x = ~x"                   | "x = ~x"
+  on_the_right | "x = y + x"                | "x -= y"
+  reflect      | "x = n - x"                | "x = n - x"
+  odd_factor   | "x *= 3"                   | "x *= -6148914691236517205"
+  chain        | "x = (-1 * x + y) ^ n"     | "x = ((x ^ n) - y) * -1"
+  neighbor     | "a[n] += a[n - 1]"         | "a[n] -= a[n - 1]"
+  neighbors    | "a[n + 1] += a[n - 1]"     | "a[n + 1] -= a[n - 1]"
+  fixed_items  | "a[0] += a[1]"             | "a[0] -= a[1]"
+  from_the_end | "a[n - y] += a[n - 1 - y]" | "a[n - y] -= a[n - 1 - y]"
+  mirrored     | "a[3 - n] ^= a[2 - n]"     | "a[3 - n] ^= a[2 - n]"
+  respelled    | "a[0] = a[0x0] + 1"        | "a[0] -= 1"
+  reordered    | "a[n + 1] = a[1 + n] - y"  | "a[n + 1] += y"
 }
 
 test "an update that arithmetic can undo records nothing" {
