@@ -1,3 +1,4 @@
+import random
 import ./parser
 import ./printer
 
@@ -99,6 +100,53 @@ test "any chain of such steps records nothing, wherever it is" (
   updates = "{target} = {value} {target} {last.0.symbol}= {last.1.text}"
   (forward, backward) = versions(setting.before + updates + setting.after)
   expect not forward.contains("push") and not backward.contains("pop")
+}
+
+table Sign | symbol: Str | factor: Int {
+  plus     | "+"         | 1
+  minus    | "-"         | -1
+}
+
+// The part of an index that isn't constant is a sum of these.
+table Varying | text: Str {
+  parameter   | "n"
+  global      | "y"
+  product     | "z * 8"
+}
+
+// Writes the sum with constants anywhere in it, which come to `offset`. The constant `two` is 2.
+fn index_text(sum: [(Sign, Varying)], offset: Int, edit rng: random.Rng) -> Text {
+  constants: List<(Text, Int)> = [("1", 1), ("0x3", 3), ("two", 2), ("2 * two", 4), ("-1", -1)]
+  var terms = sum.map(((sign, varying)) => " {sign.symbol} {varying.text}"), rest = offset
+  for _ in 0..rng.below(3) {
+    (text, value) = constants[rng.below(constants.size)]
+    sign = Sign.all[rng.below(2)]
+    terms.insert(rng.below(terms.size + 1), " {sign.symbol} {text}")
+    rest -= sign.factor * value
+  }
+
+  if rest != 0 { terms.insert(rng.below(terms.size + 1), " + {rest}") }
+  whole = terms.join("")
+  whole.strip_prefix(" + ") else "0{whole}"
+}
+
+type Offset = Int where -2 <= it <= 2
+
+test "an update of an item is inverted just when it loses nothing, wherever its constants are" (
+  sum: List<(Sign, Varying)>,
+  target: Offset,
+  other: Offset,
+  seed: Int,
+) {
+  var rng = random.new(seed)
+  written = index_text(sum.first_items(4), target, edit rng)
+  respelled = index_text(sum.first_items(4), target, edit rng)
+  added = index_text(sum.first_items(4), other, edit rng)
+
+  // Adding an item to itself loses its top bit.
+  update = each("a[{written}] += a[{added}]", "a[{written}] = a[{added}] + a[{respelled}]")
+  (forward, _) = versions(update, "const two = 2")
+  expect forward.contains("push a[") == (other == target)
 }
 
 test "an update that may lose something is recorded" {
