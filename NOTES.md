@@ -30,8 +30,9 @@
 - `&&` and `||` skip their right side if the left settles the result. Comparisons don't chain.
 - `pop()` and `pop_bit()` can only be a whole value, condition, bound or argument. `translate` and
   `measure` refuse a file that pushes or pops.
-- An update may read another item of its own array and still be inverted, if the indexes differ by
-  a constant that's added or subtracted, and are otherwise written alike, as in `a[i] += a[i - 1]`.
+- Two indexes are known to give the same item, or different ones, if they're written alike but for
+  constants that are added or subtracted. So `a[n - i] += a[n - 1 - i]` and `a[i + 1] = a[1 + i] ^ 5`
+  are inverted. `a[i] += a[j]` and `a[i + j] = a[j + i] ^ 5` record the old value.
 - A backward call passes 0 for an argument that the backward procedure doesn't use.
 - A printed local gets a number, as in `index_2`, if its name is already in use there.
 - `measure` counts 8 bytes for a word, and 8 bits to a byte. The sample stands for the event loop, so

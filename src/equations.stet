@@ -2,6 +2,7 @@
 // lost if one of them still gives it, as in `if busy == 0 { busy = 1 }`.
 import ./arithmetic { Word }
 import ./effects { Variables, agree_outside, names_none_of, reads_any }
+import ./indexes
 import ./inverse { avoids, is_independent, recovers, solve }
 import ./machine { Memory }
 import ./semantics { State, index_of, value_of, with_items, written }
@@ -129,8 +130,8 @@ fn substituted(expression: Expr, place: Place, replacement: Expr) -> Expr? {
 
   match expression {
     :number(_, _) => expression
-    :read(found) if found == place => copy replacement
-    :read(found) if inverse.may_overlap(found, place) => none
+    :read(found) if indexes.is_same(found, place) => copy replacement
+    :read(found) if indexes.may_overlap(found, place) => none
     :read(found) =>
       :read(Place { ..found, index: try substituted(found.index, place, replacement) })
     :unary(operator, operand) => :unary(operator, try substituted(operand, place, replacement))

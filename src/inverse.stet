@@ -1,5 +1,6 @@
 // Undoes an assignment by arithmetic, where it loses nothing.
 import ./arithmetic { Binary, Word }
+import ./indexes { is_same, may_overlap }
 import ./machine { Memory }
 import ./rules { is_reversible }
 import ./semantics { State, index_of, names, value_of, written }
@@ -18,12 +19,6 @@ pub spec fn is_independent(expression: Expr, place: Place) -> Bool {
       value_of(expression, written(state.memory, place, value))
         == value_of(expression, state.memory)
     }
-  }
-}
-
-pub spec fn never_equal(first: Expr, second: Expr) -> Bool {
-  every state: State {
-    if value_of(first, state.memory) is some(value) { value_of(second, state.memory) != value }
   }
 }
 
@@ -60,7 +55,7 @@ pub fn solve(expression: Expr, place: Place, take known: Expr) -> Expr? {
 
   match expression {
     :number(_, _) | :unary(:logical_not, _) => none
-    :read(found) => if found == place { known } else { none }
+    :read(found) => if is_same(found, place) { known } else { none }
     :unary(operator, operand) => solve(operand, place, :unary(operator, known))
     :binary(operator, left, right) => if avoids(right, place) {
       solve(left, place, try left_operand(operator, known, right))
@@ -140,41 +135,6 @@ pub fn avoids(expression: Expr, place: Place) -> Bool {
     :unary(_, operand) => avoids(operand, place)
     :binary(_, left, right) => avoids(left, place) and avoids(right, place)
   }
-}
-
-pub fn may_overlap(first: Place, second: Place) -> Bool {
-  first.variable == second.variable and not always_differ(first.index, second.index)
-}
-
-// Recognizes pairs such as `0` and `1`, or `1 + i` and `i - 1`.
-fn always_differ(first: Expr, second: Expr) -> Bool {
-  claim if result { never_equal(first, second) }
-
-  (first_base, first_offset) = base_and_offset(first)
-  (second_base, second_offset) = base_and_offset(second)
-  first_base == second_base and first_offset != second_offset
-}
-
-fn base_and_offset(expression: Expr) -> (Expr, Word) {
-  claim every state: State {
-    if value_of(expression, state.memory) is some(value) {
-      value_of(result.0, state.memory) is some(base) and value == base +% result.1
-    }
-  }
-
-  if expression is :binary(operator, left, right) and operator is :add | :subtract {
-    if right.constant() is some(more) {
-      (base, offset) = base_and_offset(left)
-      return (base, if operator == :add { offset +% more } else { offset -% more })
-    }
-
-    if operator == :add and left.constant() is some(more) {
-      (base, offset) = base_and_offset(right)
-      return (base, offset +% more)
-    }
-  }
-
-  if expression.constant() is some(value) { (syntax.number(0), value) } else { (expression, 0) }
 }
 
 test "every odd number has a reciprocal, and no even one" (factor: Word) {
