@@ -191,6 +191,12 @@ test "an index that its statement can change is recorded" {
     == ("var index = x swap x, a[index] push index", "var index = pop() swap x, a[index]")
 }
 
+test "an update whose index reads its own array records only the index" {
+  expect versions("a[a[0]] = a[a[0]] + 1")
+    == ("var index = a[0] a[index] += 1 push index", "var index = pop() a[index] -= 1")
+  expect versions("a[a[0]] ^= a[a[0] - 1]").1 == "var index = pop() a[index] ^= a[index - 1]"
+}
+
 test "a choice is tested again if the branch can't change what the condition reads" {
   expect versions(`if x < n { swap y, z }`) == (`if x < n { swap y, z }`, `if x < n { swap y, z }`)
 }
