@@ -112,6 +112,7 @@ table Varying | text: Str {
   parameter   | "n"
   global      | "y"
   product     | "z * 8"
+  own_array   | "a[y]"
 }
 
 // Writes the sum with constants anywhere in it, which come to `offset`. The constant `two` is 2.
