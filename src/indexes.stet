@@ -18,6 +18,35 @@ pub fn may_overlap(first: Place, second: Place) -> Bool {
   first.variable == second.variable and distance(first.index, second.index) is none | some(0)
 }
 
+// `index` has the same value as the place's own. Rewrites the reads of the place, and of items at a
+// known distance from it, to use that instead.
+pub fn rebased(expression: Expr, place: Place, index: Expr) -> Expr {
+  claim every state: State {
+    if value_of(index, state.memory) == value_of(place.index, state.memory) {
+      value_of(result, state.memory) == value_of(expression, state.memory)
+    }
+  }
+
+  match expression {
+    :number(_, _) => expression
+    :read(found) => if found.variable == place.variable
+        and distance(place.index, found.index) is some(more) {
+      :read(Place { ..found, index: plus(copy index, more) })
+    } else {
+      :read(Place { ..found, index: rebased(found.index, place, index) })
+    }
+    :unary(operator, operand) => :unary(operator, rebased(operand, place, index))
+    :binary(operator, left, right) =>
+      :binary(operator, rebased(left, place, index), rebased(right, place, index))
+  }
+}
+
+fn plus(take index: Expr, offset: Word) -> Expr {
+  if offset == 0 { return index }
+  if offset < 0 { return :binary(:subtract, index, syntax.number(0 -% offset)) }
+  :binary(:add, index, syntax.number(offset))
+}
+
 // How much greater `to` is than `from`, if they're written alike but for constants that are added
 // or subtracted, as `n - 1 - i` and `n - i` are.
 fn distance(from: Expr, to: Expr) -> Word? {

@@ -1,6 +1,7 @@
 // Reads a program's text, and resolves its names.
 import scan
 import ./arithmetic { Binary, Unary, Word }
+import ./indexes
 import ./semantics { names }
 import ./syntax {
   Action, Constant, Expr, Heading, Kind, Operand, Place, Program, Range, Statement, Variable,

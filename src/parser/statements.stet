@@ -201,14 +201,23 @@ fn Parser.assignment(edit self, name: Name) -> Statement {
   var bindings = List<Binding>()
   target = @target(name)
   place = @pinned(target, [target.variable], edit bindings)
-  if @input.eat_token("=") {
-    return with_bindings(bindings, name.at, :assign(place, @operand()))
+  var value = @new_value(target)
+
+  // The right side has to use the pinned index too, or the translator couldn't find the target
+  // there.
+  if place != target and value is :computed(expression) {
+    value = :computed(indexes.rebased(expression, target, place.index))
   }
 
+  with_bindings(bindings, name.at, :assign(place, value))
+}
+
+// Reads what follows an update's target.
+fn Parser.new_value(edit self, target: Place) -> Operand {
+  if @input.eat_token("=") { return @operand() }
   for operator in Binary.all {
     if operator.can_update() and @input.eat("{operator.symbol}=") {
-      value = Expr.binary(operator, :read(place), @expression())
-      return with_bindings(bindings, name.at, :assign(place, :computed(value)))
+      return :computed(:binary(operator, :read(target), @expression()))
     }
   }
 
