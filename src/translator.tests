@@ -266,6 +266,11 @@ test "steps that only work out a local aren't undone" {
   expect versions(steps) == ("{steps} push t", "var t = pop() y -= t")
 }
 
+test "nor are they inside four loops" {
+  loops = `for i in 0..n { for j in 0..n { for k in 0..n { for l in 0..n { t = t / 2 + a[l] } } } }`
+  expect versions("var t = 0 {loops} y += t").1 == "var t = pop() y -= t"
+}
+
 test "a loop restores only the locals that undoing a turn uses" {
   expect versions(`var t = x var u = y for i in 0..n { a[i] += t t /= 2 u /= 2 }`).1
     == `var t = pop() for i in reverse 0..n { t = pop() a[i] -= t }`

@@ -4,6 +4,9 @@ set -eu
 
 repeat() { awk -v count="$1" -v line="$2" 'BEGIN { for (i = 0; i < count; i++) { s = line; gsub(/#/, i, s); print s } }'; }
 
+# Each file here takes a second or two at most, unless the time grows much faster than the file.
+translate() { timeout 60 "$PROGRAM" translate "$1" > translated; }
+
 # Runs the translation, with a sample of these statements.
 run_translated() { { cat translated; echo "sample s { $1 }"; } | "$PROGRAM" run -; }
 
@@ -13,11 +16,11 @@ check() {
   echo "checking $1"
   "$PROGRAM" run "$1" > expected
   grep -qx "  x = $2" expected
+  translate "$1"
+  grep -q '_backward' translated
   "$PROGRAM" measure "$1" > measured
   grep -q 'backward restores everything' measured
 
-  "$PROGRAM" translate "$1" > translated
-  grep -q '_backward' translated
   run_translated "$3" > forward
   grep -v 'left on the history$' forward | cmp - expected
   run_translated '' > start
@@ -60,6 +63,24 @@ check locals 999 'p_forward()' 'p_backward()'
   echo '} sample s { p() }'
 } > loops
 check loops 1 'p_forward()' 'p_backward()'
+
+# Three loops inside one another, which each pass a value down a line of locals. It takes a try at
+# the loop's body to find each local that undoing needs.
+delay_line() {
+  repeat 120 "var $1# = y / 2"
+  echo "for $1 in 0..1 {"
+  awk -v t="$1" 'BEGIN { for (i = 118; i >= 0; i--) printf "%s%d += %s%d\n", t, i, t, i + 1 }'
+  echo "y += ${1}0"
+}
+
+{
+  echo 'var x var y = 9 proc p() {'
+  delay_line r
+  delay_line s
+  delay_line t
+  echo 'x += 1 } } } } sample s { p() }'
+} > delay_lines
+check delay_lines 1 'p_forward()' 'p_backward()'
 
 # The longest expression that a translation can have, below the deepest calls. The old value of y is
 # worked out from two expressions of the largest size, and each shift gains a pair of brackets.
