@@ -271,6 +271,36 @@ test "nor are they inside four loops" {
   expect versions("var t = 0 {loops} y += t").1 == "var t = pop() y -= t"
 }
 
+// A # stands for the depth. Undoing a turn of the last two needs a local that's declared outside
+// it.
+table Loop  | start: Str                              | end: Str {
+  counted   | `for i# in 0..n { `                     | ` }`
+  in_branch | `if z { for i# in reverse 0..n { `      | ` } }`
+  searching | `var i# = n while i# { `                | ` i# /= 2 }`
+  stepping  | `var i# = 0 while i# < n { a[i#] += 1 ` | ` i# += 1 }`
+  halving   | `var u# = y for i# in 0..n { u# /= 2 `  | ` x += u# }`
+}
+
+fn check_recorded_once(loops: [Loop]) {
+  var nest = "best = best / 2 + a[n]"
+  for depth, kind in loops {
+    nest = (kind.start + nest + kind.end).replace("#", "{depth}")
+  }
+
+  (forward, _) = versions("var best = 0 {nest} y += best")
+  expect forward.count("push best") == 1 and forward.ends_with("push best")
+}
+
+test "a local that undoing no loop needs is recorded once, however the loops nest" (
+  loops: List<Loop>,
+) {
+  check_recorded_once(loops.first_items(50))
+}
+
+test "so it is in 50 loops of one kind, where tries that multiplied would never end" {
+  check_recorded_once(List.filled(50, each(Loop.all)))
+}
+
 test "a loop restores only the locals that undoing a turn uses" {
   expect versions(`var t = x var u = y for i in 0..n { a[i] += t t /= 2 u /= 2 }`).1
     == `var t = pop() for i in reverse 0..n { t = pop() a[i] -= t }`
