@@ -98,17 +98,6 @@ pub fn in_order(take statements: List<Statement>, at: Size) -> Statement {
 
 pub fn Statement.is_empty(self) -> Bool { @action is :nothing }
 
-// The most loops that are inside one another, leaving out those in the procedures that it calls.
-pub fn Statement.loop_depth(self) -> Int {
-  match @action {
-    :sequence(first, second) | :branch(_, first, second) =>
-      max(first.loop_depth(), second.loop_depth())
-    :for_loop(_, body) | :while_loop(_, body) => 1 + body.loop_depth()
-    :local(_, _, scope) => scope.loop_depth()
-    :nothing | :assign(_, _) | :swap(_, _) | :call(_) | :push(_, _) => 0
-  }
-}
-
 // Returns none if working the expression out would read a variable, or stop at a fault.
 pub fn Expr.constant(self) -> Word? {
   claim result == value_of(self, [])

@@ -23,10 +23,6 @@ part translator/update_lemmas
 part translator/loop_lemmas
 part translator/local_lemmas
 
-// A loop's body may be translated again with fewer locals discarded. That multiplies when loops are
-// nested, so only this many of the innermost try it.
-const max_retried_loops = 3
-
 // Both lists match the original bodies. A call in one of them goes to a body in the same list.
 pub data Translated { forwards: List<Statement> = [], backwards: List<Statement> = [] }
 
@@ -39,6 +35,10 @@ data Context {
   // Nothing uses these locals once the statement has been undone, so they needn't be restored.
   discarded: List<VariableId> = [],
 }
+
+// The locals that each loop, known by its counter, could discard when it was last translated. An
+// outer loop's next try starts from these, or the tries of nested loops would multiply.
+type Settled = Map<VariableId, Variables>
 
 // `known` holds after the statement.
 data Versions { forward: Statement, backward: Statement, known: List<Equation> }
@@ -113,14 +113,20 @@ fn Translator.add(edit self, body: Statement) {
   claim fails == uses_history(body)
   claim if succeeds { @changes.bodies == old @changes.bodies + [body] }
 
-  Versions { forward, backward, .. } = @statement(body, Context {})
+  var settled: Settled = Map()
+  Versions { forward, backward, .. } = @statement(body, Context {}, edit settled)
   @changes.add(body)
   @needs.add(backward)
   @done.forwards.push(forward)
   @done.backwards.push(backward)
 }
 
-fn Translator.statement(self, original: Statement, context: Context) -> Versions {
+fn Translator.statement(
+  self,
+  original: Statement,
+  context: Context,
+  edit settled: Settled,
+) -> Versions {
   proved require is_translatable(@changes.bodies, original)
   claim fails == uses_history(original)
   claim if succeeds { @mirrors(original, result.forward) }
@@ -132,13 +138,14 @@ fn Translator.statement(self, original: Statement, context: Context) -> Versions
       known = equations.unaffected(context.known, @changes.by(original))
       Versions { forward: original, backward: original, known }
     }
-    :sequence(first, second) => @sequence(first, second, context)
+    :sequence(first, second) => @sequence(first, second, context, edit settled)
     :assign(place, value) => @assignment(at, place, plain(value, at), context)
     :swap(first, second) => @exchange(at, first, second, context)
-    :branch(condition, yes, no) => @branch(at, plain(condition, at), yes, no, context)
-    :for_loop(range, body) => @for_loop(at, range, body, context)
-    :while_loop(header, body) => @while_loop(at, header, body, context)
-    :local(variable, initial, scope) => @local(at, variable, plain(initial, at), scope, context)
+    :branch(condition, yes, no) => @branch(at, plain(condition, at), yes, no, context, edit settled)
+    :for_loop(range, body) => @for_loop(at, range, body, context, edit settled)
+    :while_loop(header, body) => @while_loop(at, header, body, context, edit settled)
+    :local(variable, initial, scope) =>
+      @local(at, variable, plain(initial, at), scope, context, edit settled)
     :push(_, _) => fail UsesHistory { at }
   }
 }
@@ -161,21 +168,27 @@ fn then(take first: Statement, take second: Statement) -> Statement {
   made(first.at, :sequence(first, second))
 }
 
-fn Translator.sequence(self, first: Statement, second: Statement, context: Context) -> Versions {
+fn Translator.sequence(
+  self,
+  first: Statement,
+  second: Statement,
+  context: Context,
+  edit settled: Settled,
+) -> Versions {
   spec original = made(first.at, :sequence(first, second))
   proved require is_translatable(@changes.bodies, original)
   claim fails == uses_history(original)
   claim if succeeds { @mirrors(original, result.forward) }
   claim if succeeds { @done.undoes(result, context) }
 
-  earlier = @statement(first, context)
+  earlier = @statement(first, context, edit settled)
   spec first_part = earlier
   between = Context {
     known: earlier.known,
     discarded: @unused_by(earlier.backward, context.discarded),
   }
 
-  later = @statement(second, between)
+  later = @statement(second, between, edit settled)
   spec second_part = later
   whole = Versions {
     forward: then(earlier.forward, later.forward),
@@ -245,6 +258,7 @@ fn Translator.branch(
   yes: Statement,
   no: Statement,
   context: Context,
+  edit settled: Settled,
 ) -> Versions {
   spec original = made(at, :branch(:computed(condition), yes, no))
   proved require is_translatable(@changes.bodies, original)
@@ -253,8 +267,8 @@ fn Translator.branch(
   claim if succeeds { @done.undoes(result, context) }
 
   (if_true, if_false) = (context.assuming(condition, true), context.assuming(condition, false))
-  taken = @statement(yes, if_true)
-  other = @statement(no, if_false)
+  taken = @statement(yes, if_true, edit settled)
+  other = @statement(no, if_false, edit settled)
   spec sides = (taken, other)
   changed = effects.merged(@changes.by(yes), @changes.by(no))
   proof {
@@ -310,7 +324,13 @@ fn Context.assuming(self, condition: Expr, is_true: Bool) -> Context {
 
 // Each turn starts where the last one ended. So only what no turn can affect is known, and a local
 // stays discarded only if undoing a turn doesn't use it.
-fn Translator.turn(self, counter: VariableId, body: Statement, context: Context) -> Turn {
+fn Translator.turn(
+  self,
+  counter: VariableId,
+  body: Statement,
+  context: Context,
+  edit settled: Settled,
+) -> Turn {
   proved require is_translatable(@changes.bodies, body),
     not may_write(@changes.bodies, body, counter)
   claim fails == uses_history(body)
@@ -327,16 +347,17 @@ fn Translator.turn(self, counter: VariableId, body: Statement, context: Context)
   changed = @changes.by(body)
   spec by_body = changed
   varying = effects.merged(changed, Set.of([counter]))
-  var inside = Context { known: equations.unaffected(context.known, varying) }
-  if body.loop_depth() < max_retried_loops { inside.discarded = context.discarded }
+  var inside = Context { ..context, known: equations.unaffected(context.known, varying) }
+  if settled.get(counter) is some(locals) { inside.discarded.retain(local => locals.has(local)) }
   loop {
     // A retry only discards less, and what's known never depends on what a turn changes.
     invariant is_within(inside, context) and outlast(inside.known, inside.known, varying)
 
-    versions = @statement(body, inside)
+    versions = @statement(body, inside, edit settled)
     spec of_body = versions
     unused = @unused_by(versions.backward, inside.discarded)
     if unused == inside.discarded {
+      settled[counter] = Set.of(unused)
       turn = Turn {
         forward: versions.forward,
         backward: versions.backward,
@@ -366,6 +387,7 @@ fn Translator.for_loop(
   range: Range,
   body: Statement,
   context: Context,
+  edit settled: Settled,
 ) -> Versions {
   spec original = made(at, :for_loop(range, body))
   proved require is_translatable(@changes.bodies, original)
@@ -375,7 +397,7 @@ fn Translator.for_loop(
 
   if range.from is :popped(_) or range.to is :popped(_) { fail UsesHistory { at } }
 
-  turn = @turn(range.counter, body, context)
+  turn = @turn(range.counter, body, context, edit settled)
   spec each_turn = turn
   opposite = Range { ..range, is_reversed: not range.is_reversed }
   undo: Action = if turn.backward.is_empty() {
@@ -401,6 +423,7 @@ fn Translator.while_loop(
   header: While,
   body: Statement,
   context: Context,
+  edit settled: Settled,
 ) -> Versions {
   spec original = made(at, :while_loop(header, body))
   proved require is_translatable(@changes.bodies, original)
@@ -410,7 +433,7 @@ fn Translator.while_loop(
 
   if header.is_counted { fail UsesHistory { at } }
 
-  turn = @turn(header.counter, body, context)
+  turn = @turn(header.counter, body, context, edit settled)
   spec each_turn = turn
   counted = While { ..header, is_counted: not turn.backward.is_empty() }
   spec forward_header = counted
@@ -440,6 +463,7 @@ fn Translator.local(
   initial: Expr,
   scope: Statement,
   context: Context,
+  edit settled: Settled,
 ) -> Versions {
   spec original = made(at, :local(variable, :computed(initial), scope))
   proved require is_translatable(@changes.bodies, original)
@@ -454,7 +478,7 @@ fn Translator.local(
     discarded: if is_fixed { context.discarded } else { context.discarded + [variable] },
   }
 
-  inner = @statement(scope, inside)
+  inner = @statement(scope, inside, edit settled)
   spec parts = Scope { variable, initial, inner, inside }
   itself = Set.of([variable])
   known = equations.unaffected(inner.known, itself)

@@ -4,7 +4,7 @@ set -eu
 
 repeat() { awk -v count="$1" -v line="$2" 'BEGIN { for (i = 0; i < count; i++) { s = line; gsub(/#/, i, s); print s } }'; }
 
-# Each file here takes a second or two at most, unless the time grows much faster than the file.
+# Each file here takes a few seconds at most, unless the time grows much faster than the file.
 translate() { timeout 60 "$PROGRAM" translate "$1" > translated; }
 
 # Runs the translation, with a sample of these statements.
