@@ -94,6 +94,17 @@ check delay_lines 1 'p_forward()' 'p_backward()'
 check recalled 1 'p9999_forward()' 'p9999_backward()'
 grep -q 'what it was known to hold' translated
 
+# Long equations about x, and then a long update of x to carry them through.
+{
+  echo 'var x var z var a[32] proc p() {'
+  for _ in 1 2 3 4 5 6 7 8 9 10 11 12 13 14 15 16; do
+    repeat 32 "a[#] = x $(repeat 999 '+ x' | tr -d '\n')"
+    echo "x += 1 $(repeat 998 '+ z')"
+  done
+  echo '} sample s { p() }'
+} > carried
+check carried 16 'p_forward()' 'p_backward()'
+
 # A call isn't expanded in place, or this would never finish.
 {
   echo 'var x proc p0() { x += 1 }'
