@@ -115,7 +115,8 @@ pub fn after_update(known: [Equation], place: Place, before: Expr) -> List<Equat
   })
 }
 
-// Returns none if the expression reads an item that may or may not be the place.
+// Returns none if the expression reads an item that may or may not be the place, or needs a
+// replacement that's too long for any equation.
 fn substituted(expression: Expr, place: Place, replacement: Expr) -> Expr? {
   claim if result is some(rewritten) {
     every state: State {
@@ -130,7 +131,11 @@ fn substituted(expression: Expr, place: Place, replacement: Expr) -> Expr? {
 
   match expression {
     :number(_, _) => expression
-    :read(found) if indexes.is_same(found, place) => copy replacement
+    :read(found) if indexes.is_same(found, place) => if parts(replacement) <= max_parts {
+      copy replacement
+    } else {
+      none
+    }
     :read(found) if indexes.may_overlap(found, place) => none
     :read(found) =>
       :read(Place { ..found, index: try substituted(found.index, place, replacement) })
