@@ -106,6 +106,8 @@ the variables and every history. src/rules.stet states them.
 - The forward procedure ends with the same variables as the original, and stops at a fault just when
   the original does.
 - Each branch either records its choice, or can't change anything that its condition reads.
+- A branch's choice isn't recorded unless one of its sides, or a procedure that they call, has an
+  update of a variable or an array that the condition names.
 - An update gains no push if it only negates its target, flips its bits, or adds, subtracts or xors
   something that doesn't name the target's variable or array. Any other update, a `while` loop and a
   local gain at most one, a branch gains at most two, and nothing else gains any. An argument, a
@@ -130,8 +132,7 @@ computes. They're about calls that return, so they don't rule out a crash or a h
 - **What `measure` prints.** On made-up programs, the whole report is compared with a count of the
   pushes that the printed procedures make, line by line.
 - **The other savings in the table above.** Odd factors and other items of the same array are tried on
-  generated updates. The rest, such as a branch that's tested again or a value that's recalled from a
-  copy, have fixed examples.
+  generated updates. The rest, such as a value that's recalled from a copy, have fixed examples.
 
 ### Checked at run time
 On each sample, `measure` checks that forward matches the original and that backward restores

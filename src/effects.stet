@@ -204,6 +204,7 @@ pub spec fn names_none_of(expression: Expr, variables: Variables) -> Bool {
 // Returns one of `variables` that the expression reads, if there is one.
 pub fn first_read(expression: Expr, variables: Variables) -> VariableId? {
   claim if result is none { names_none_of(expression, variables) }
+  claim if result is some(variable) { variables.has(variable) and names(expression, variable) }
 
   match expression {
     :number(_, _) => none

@@ -5,6 +5,7 @@ import ./effects { Variables, changes_only, names_none_of }
 import ./machine { Entry }
 import ./semantics { State, for_outcome, names, outcome, outcome_with, while_outcome }
 import ./syntax { Expr, Place, Statement, VariableId, While }
+import ./well_formed { is_out_of_reach }
 
 part rules/forward_lemmas
 
@@ -89,8 +90,14 @@ pub spec fn leaves_alone(procedures: [Statement], statement: Statement, conditio
 
 // No statement gains more pushes than it's allowed. A push is charged to the offset in the source
 // that it's made for, as `measure` charges it.
-pub spec fn records_sparingly(original: Statement, forward: Statement) -> Bool {
-  every at: Int { pushes(forward, at) <= allowed_pushes(original, at) }
+pub spec fn records_sparingly(
+  originals: [Statement],
+  original: Statement,
+  forward: Statement,
+) -> Bool {
+  every at: Int {
+    pushes(forward, at) <= allowed_pushes(originals, original, at)
+  }
 }
 
 pub spec fn pushes(forward: Statement, at: Int) -> Int {
@@ -104,9 +111,10 @@ pub spec fn pushes(forward: Statement, at: Int) -> Int {
   }
 }
 
-// A branch may have a push on each side. A `while` loop, a local and an update that isn't
-// reversible may have one each, and nothing else may have any.
-pub spec fn allowed_pushes(original: Statement, at: Int) -> Int {
+// A branch that has an update of something that its condition reads may have a push on each side. A
+// `while` loop, a local and an update that isn't reversible may have one each, and nothing else may
+// have any.
+pub spec fn allowed_pushes(originals: [Statement], original: Statement, at: Int) -> Int {
   claim result >= 0
 
   own = if original.at == at { 1 } else { 0 }
@@ -117,10 +125,17 @@ pub spec fn allowed_pushes(original: Statement, at: Int) -> Int {
     } else {
       own
     }
-    :sequence(first, second) => allowed_pushes(first, at) + allowed_pushes(second, at)
-    :branch(_, yes, no) => 2 * own + allowed_pushes(yes, at) + allowed_pushes(no, at)
-    :for_loop(_, body) => allowed_pushes(body, at)
-    :while_loop(_, inner) | :local(_, _, inner) => own + allowed_pushes(inner, at)
+    :sequence(first, second) =>
+      allowed_pushes(originals, first, at) + allowed_pushes(originals, second, at)
+    :branch(condition, yes, no) => {
+      is_stable =
+        is_out_of_reach(originals, yes, condition) and is_out_of_reach(originals, no, condition)
+      (if is_stable { 0 } else { 2 * own })
+        + allowed_pushes(originals, yes, at)
+        + allowed_pushes(originals, no, at)
+    }
+    :for_loop(_, body) => allowed_pushes(originals, body, at)
+    :while_loop(_, inner) | :local(_, _, inner) => own + allowed_pushes(originals, inner, at)
   }
 }
 

@@ -81,13 +81,13 @@ pub spec fn Translated.records_its_choices(self) -> Bool {
 
 pub spec fn Translated.records_sparingly_for(self, bodies: [Statement]) -> Bool {
   @forwards.size == bodies.size
-    and every i in 0..bodies.size { records_sparingly(bodies[i], @forwards[i]) }
+    and every i in 0..bodies.size { records_sparingly(bodies[..i], bodies[i], @forwards[i]) }
 }
 
 spec fn Translator.mirrors(self, original: Statement, forward: Statement) -> Bool {
   computes_the_same(@changes.bodies, original, @done.forwards, forward)
     and records_choices(@done.forwards, forward)
-    and records_sparingly(original, forward)
+    and records_sparingly(@changes.bodies, original, forward)
 }
 
 pub fn translate(bodies: [Statement]) -> Translated {
