@@ -10,7 +10,8 @@ can, and puts what would otherwise be lost on a history stack.
 
 `-` reads standard input. `measure` and `run` take `--sample NAME`, and `--max-turns N` to stop a
 `while` loop that runs away. The exit code is 1 for a mistake in the file or a fault in a sample, 2
-for a wrong command line or a file that can't be read, and 3 if output was lost.
+for a wrong command line or a file that can't be read, 3 if output was lost, 102 if memory ran out,
+and 141 if the reader of a pipe went away.
 
 ## An example
 
@@ -52,8 +53,9 @@ for a wrong command line or a file that can't be read, and 3 if output was lost.
       clock -= gap
     }
 
-To roll calls back, call their backward procedures with the same arguments, last first. `measure`
-compares the history with copying every variable before each call that the sample makes:
+To roll calls back, call their backward procedures, last first, with the values that their arguments
+had going forward. `measure` compares the history with copying every variable before each call that
+the sample makes:
 
     sample rush
       calls:    100
@@ -111,7 +113,9 @@ the variables and every history. src/rules.stet states them.
 - An update gains no push if it only negates its target, flips its bits, or adds, subtracts or xors
   something that doesn't name the target's variable or array. Any other update, a `while` loop and a
   local gain at most one, a branch gains at most two, and nothing else gains any. An argument, a
-  loop's bound and an index that its own statement can change each count as a local.
+  loop's bound and an index that its own statement can change each count as a local. This covers an
+  update such as `x += e`, or one that spells its target the same way on both sides, if the target's
+  index doesn't read its own array. Finding the target in other updates is only tested.
 
 Two more things are proved.
 - Whatever the parser accepts has the shape that those proofs need: no update changes what its own
@@ -131,8 +135,9 @@ computes. They're about calls that return, so they don't rule out a crash or a h
   their originals, and test/largest.sh runs the translations of the longest and deepest files both ways.
 - **What `measure` prints.** On made-up programs, the whole report is compared with a count of the
   pushes that the printed procedures make, line by line.
-- **The other savings in the table above.** Odd factors and other items of the same array are tried on
-  generated updates. The rest, such as a value that's recalled from a copy, have fixed examples.
+- **The other savings in the table above.** Odd factors, other items of the same array and indexes
+  that read their own array are tried on generated updates. A local that undoing won't use is tried in
+  generated nests of loops. The rest, such as a value that's recalled from a copy, have fixed examples.
 
 ### Checked at run time
 On each sample, `measure` checks that forward matches the original and that backward restores
