@@ -1,43 +1,50 @@
 # Notes
 
 ## Open questions
-- SPEC.md names no language for the procedures, so they're written in a small one of this tool's
-  own, and are printed in the same one. Would the author rather have C?
-- SPEC.md doesn't say how wide an integer is. Here it has 64 bits and wraps around, so that adding
-  can always be undone by subtracting.
-- "Only what would otherwise be lost" can't be decided for every program. Where the translator
-  can't tell that a value can be worked out again, it records the value.
-- In a search such as `if a[i] < a[best] { best = i }`, where `best` is a local, undoing doesn't need
-  the choices at all. But the branch can change what its condition reads, so each is recorded, as
-  SPEC.md says. Leaving them out would save a bit for each test. Is that wanted?
-- An update that rule 5 makes free can still cost history elsewhere, if it reads a local, since undoing
-  then needs that local back. `var t = x  y += t  while t > 0 { t /= 2 }` records t on every turn, and
-  without `y += t` it records nothing. Saving t once before the loop would cost one word, but would
-  waste it on a loop that only adds to t. Should the translator weigh the two? For now, a second
-  local for the loop avoids the cost.
-- A sample whose arrays or history don't fit in memory ends with the runtime's own message and exit
-  code 102, unless the system kills it first. Should there be a limit, such as `--max-memory`, that
-  stops it with an ordinary fault?
+None.
 
 ## Rules that must always hold
+Rules 1 to 3 hold from any state that's within the declared ranges.
+
 1. Running forward and then backward gives me back every variable exactly.
 2. Running forward and then backward leaves the history as it was, whatever was on it before.
-3. The forward version computes the same results as my original, and stops with an error only if
-   the original does.
+3. The forward version computes the same results as my original, and stops at a fault just when the
+   original does.
 4. A branch choice goes unrecorded only when the branch can't change what its condition reads.
 5. Adding, subtracting or xoring something that doesn't depend on the target costs me no history.
 6. The history that's reported for a sample is what the printed procedures really use.
 7. If a file translates, `run` accepts the translation.
+8. A variable with a range never holds a value outside it, going forward or backward.
+9. Declaring a range that a sample keeps to never changes the sample's results.
+10. A recorded value of a variable with a range takes the fewest bits that tell the range's values
+    apart.
+11. A step that wraps around, as README.md describes it, costs me no history.
 
 ## Other rules
+- Where the translator can't tell that a value can be worked out again, it records the value.
+- In a search such as `if a[i] < a[best] { best = i }`, each choice is recorded, though undoing doesn't
+  need it.
+- A free update can still cost history elsewhere, if it reads a local, since undoing then needs that
+  local back. `var t = x  y += t  while t > 0 { t /= 2 }` records t on every turn. A second local for
+  the loop avoids that.
+- There's no limit on memory.
 - A name can't be declared while another like it is in scope. Procedures and samples share a set of
   names of their own. A loop's counter can't be changed.
 - Numbers may have `_` between digits. A hex number gives all 64 bits, so `0xffffffffffffffff` is -1.
 - `&&` and `||` skip their right side if the left settles the result, even in a constant. Comparisons
   don't chain.
 - A line ends at LF or CR LF. A CR by itself is only a space, so it doesn't end a comment.
-- `pop()` and `pop_bit()` can only be a whole value, condition, bound or argument. `translate` and
-  `measure` refuse a file that pushes or pops.
+- A pop can only be a whole value, condition, bound or argument. `translate` and `measure` refuse a
+  file that pushes or pops.
+- A local that starts outside its range, even by starting as 0, is a fault when it's reached, and not a
+  mistake in the file. No range includes the largest integer, since HIGH is left out.
+- A range belongs to its variable, and not to copies of it. So an argument, a loop's bound or an index
+  that has to be recorded takes a word, whatever it was worked out from.
+- A narrow entry has only a width, and no range. So `pop(10..14)` after `push 1 in 0..4` gives 11, and
+  `push_bit` has the same width as `0..2`. A word isn't the same width as any narrow entry, even one of
+  64 bits. It's a fault to push a value that's outside the push's own range.
+- A step that wraps around has to have the form that README.md gives. `(x + 1) * 3 % m` and
+  `255 & (x + 1)` record the old value. A copy of x from before such a step isn't worked out from x.
 - Two indexes are known to give the same item, or different ones, if they're written alike but for
   constants that are added or subtracted. So `a[n - i] += a[n - 1 - i]` and `a[i + 1] = a[1 + i] ^ 5`
   are inverted. `a[i] += a[j]` and `a[i + j] = a[j + i] ^ 5` record the old value.
