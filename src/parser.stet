@@ -2,6 +2,7 @@
 import scan
 import ./arithmetic { Binary, Unary, Word }
 import ./indexes
+import ./intervals { Interval }
 import ./semantics { names }
 import ./syntax {
   Action, Constant, Expr, Heading, Kind, Operand, Place, Program, Range, Statement, Variable,
@@ -84,7 +85,12 @@ fn Parser.declaration(edit self) {
   } else if @eat_keyword("var") {
     name = @unused_name()
     kind = @global_kind()
-    _ = @declare(name.text, kind)
+    range = @optional_range(name.text)
+    if range is some(allowed) and kind.first_outside(allowed) is some(value) {
+      fail @input.error_at(name.at, "the starting value {allowed.refusal(value, name.text)}")
+    }
+
+    _ = @declare(name.text, kind, range)
   } else if @eat_keyword("proc") {
     @procedure(is_sample: false)
   } else if @eat_keyword("sample") {
@@ -149,6 +155,23 @@ fn Parser.global_kind(edit self) -> Kind {
   :array(items.size, items)
 }
 
+// Reads `in LOW..HIGH`, if it's there.
+fn Parser.optional_range(edit self, owner: Str) -> Interval? {
+  if @eat_keyword("in") { @range(owner) } else { none }
+}
+
+fn Parser.range(edit self, owner: Str) -> Interval {
+  at = @next_offset()
+  low = @constant()
+  @input.expect_token("..")
+  high = @constant()
+  if low >= high {
+    fail @input.error_at(at, "{owner} has the range {low}..{high}, which is empty")
+  }
+
+  Interval { low, high }
+}
+
 // Reads the comma or the closing bracket after an item. A list may end with a comma.
 fn Parser.has_another_item(edit self, close: Str) -> Bool {
   if @input.eat_token(",") { return not @input.eat_token(close) }
@@ -186,16 +209,16 @@ fn Parser.meaning(self, name: Name) -> Meaning {
   @names.get(name.text) else fail @input.error_at(name.at, "{name.text} isn't declared")
 }
 
-fn Parser.add_variable(edit self, name: Str, kind: Kind) -> VariableId {
-  @program.variables.push(Variable { name, kind })
+fn Parser.add_variable(edit self, name: Str, kind: Kind, range: Interval? = none) -> VariableId {
+  @program.variables.push(Variable { name, kind, range })
   @program.variables.size - 1
 }
 
 // Adds a variable, and puts it in scope.
-fn Parser.declare(edit self, name: Str, kind: Kind) -> VariableId {
+fn Parser.declare(edit self, name: Str, kind: Kind, range: Interval? = none) -> VariableId {
   proved require kind is not :bound
 
-  variable = @add_variable(name, kind)
+  variable = @add_variable(name, kind, range)
   @names[name] = :variable(variable)
   variable
 }

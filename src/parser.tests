@@ -36,6 +36,32 @@ test "globals are numbers or arrays" {
     == [Kind.global(0), :global(3), :array(2, []), :array(2, [4, 5])]
 }
 
+test "any variable may end with a range, whose ends are constants" {
+  source = `
+    const n = 4 var a[n] in 0..n var b = -1 in -n..2 * n var c = [1] in 1..2 var d
+    proc p() { var t = d + 1 in 1..n + 1 var inner in 0..1 inner = 0 }
+    `
+
+  ranges = parse(source, each(Purpose.all)).variables.map(variable => variable.range)
+  expect ranges.map(range => range.map(ends => (ends.low, ends.high)))
+    == [(0, 4), (-4, 8), (1, 2), none, (1, 5), (0, 1)]
+  expect problem("var a var b in 0..a") == "1:19: expected a constant that has a value"
+}
+
+test "an empty range is refused" {
+  expect problem("var a in 0..0") == "1:10: a has the range 0..0, which is empty"
+  expect problem("proc p() \{ var t = 1 in 2..-2 }")
+    == "1:25: t has the range 2..-2, which is empty"
+}
+
+test "state can't start outside its range" {
+  source = each("var a", "var a = 0", "var a[1 << 40]", "var a = [1, 0, 9]")
+  expect problem("{source} in 1..4")
+    == "1:5: the starting value 0 doesn't fit in a, which goes from 1 to 3"
+  expect problem("var a = [1, 3, 4] in 1..4").contains("4 doesn't fit in a")
+  expect problem("var a = [1, 3] in 1..4 proc p() \{ var t in 1..4 }") == "none"
+}
+
 test "a mistake in a declaration is reported where it is" {
   expect problem("var a\nconst a = 1") == "2:7: a is already declared"
   expect problem("var if") == "1:5: expected a name"

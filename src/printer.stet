@@ -1,5 +1,6 @@
 // Writes trees back out, as text that the parser accepts.
 import ./arithmetic { Binary }
+import ./intervals { Interval }
 import ./translator { Translated }
 import ./syntax {
   Expr, Heading, Operand, Place, Program, Range, Remark, Statement, VariableId, While,
@@ -43,10 +44,14 @@ fn Printer.new(program: Program) -> Printer {
       :local | :parameter | :counter | :bound => continue
     }
 
-    printer.line("var {printer.declare(id)}{rest}")
+    printer.line("var {printer.declare(id)}{rest}{range_suffix(variable.range)}")
   }
 
   printer
+}
+
+fn range_suffix(range: Interval?) -> Text {
+  if range is some(Interval { low, high }) { " in {low}..{high}" } else { "" }
 }
 
 fn Printer.procedure(edit self, heading: Heading, suffix: Str, body: Statement) {
@@ -189,7 +194,8 @@ fn Printer.local(edit self, variable: VariableId, initial: Operand, scope: State
   if @program.variables[variable].kind is :parameter | :bound and not is_pushed {
     @spellings[variable] = value
   } else {
-    @line("var {@declare(variable)} = {value}")
+    range = range_suffix(@program.variables[variable].range)
+    @line("var {@declare(variable)} = {value}{range}")
   }
 
   @statement(scope)

@@ -15,6 +15,8 @@ test "a tidy program is printed as it was written" {
     var y = -3
     var a[4]
     var b = [1, 2]
+    var c[2] in -9223372036854775808..9223372036854775807
+    var d = 5 in 5..6
 
     proc p(m, n) {
       x = (m + n) * 2 - (m - n) / -y
@@ -23,6 +25,7 @@ test "a tidy program is printed as it was written" {
         swap a[m], b[1]
       } else if pop_bit() {
         var t = pop()
+        var u = t + 1 in -3..4
         push t
       } else {
         push_bit ~x

@@ -1,5 +1,6 @@
 // A program as a tree. The author's procedures and the translated ones have the same form.
 import ./arithmetic { Binary, Unary, Word }
+import ./intervals { Interval }
 import ./semantics { State, names, value_of }
 import ./well_formed { all_respect_kinds, respects_kinds }
 
@@ -64,7 +65,9 @@ pub type Kind =
   | counter
   | bound  // A hidden local that holds one end of a `for` loop's range.
 
-pub data Variable { name: Text, kind: Kind }
+// An array's range is for each of its items.
+pub data Variable { name: Text, kind: Kind, range: Interval? = none }
+
 pub data Constant { name: Text, value: Word }
 
 // A sample is a procedure that has no parameters, and that only the command can call.
@@ -76,6 +79,16 @@ pub data Program {
   variables: List<Variable> = [],
   headings: List<Heading> = [],
   bodies: List<Statement> = [],
+}
+
+// Returns the first value that the state starts with and that's outside the range, if there is one.
+pub fn Kind.first_outside(self, range: Interval) -> Word? {
+  match self {
+    :global(initial) => if range.has(initial) { none } else { initial }
+    :array(_, initial) if initial.is_empty() => if range.has(0) { none } else { 0 }
+    :array(_, initial) => initial.first_where(item => not range.has(item))
+    :local | :parameter | :counter | :bound => none
+  }
 }
 
 pub fn number(value: Word) -> Expr { :number(value, "{value}") }

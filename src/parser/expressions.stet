@@ -79,7 +79,7 @@ fn Parser.number(edit self) -> Expr {
 // Reads the index, if the variable whose name was just read is an array.
 fn Parser.place_in(edit self, variable: VariableId, at: Size) -> Place {
   has_index = @input.eat_token("[")
-  Variable { name, kind } = @program.variables[variable]
+  Variable { name, kind, .. } = @program.variables[variable]
   if kind is not :array(_, _) {
     if has_index { fail @input.error_at(at, "{name} isn't an array") }
     return syntax.scalar(variable)

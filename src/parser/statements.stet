@@ -78,7 +78,8 @@ fn Parser.check_depth(edit self, depth: Int, below: Int = 0) {
 fn Parser.local(edit self) -> Binding {
   name = @unused_name()
   value: Operand = if @input.eat_token("=") { @operand() } else { :computed(syntax.number(0)) }
-  Binding { variable: @declare(name.text, :local), value }
+  range = @optional_range(name.text)
+  Binding { variable: @declare(name.text, :local, range), value }
 }
 
 fn Parser.statement(edit self, at: Size, depth: Int) -> Statement {
