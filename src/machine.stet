@@ -1,5 +1,6 @@
 // Runs statements, on a memory and a history stack.
 import ./arithmetic { Binary, Word, truth }
+import ./intervals { Interval, Ranges }
 import ./semantics { State }
 import ./syntax { Expr, Operand, Place, Program, Range, Statement, VariableId, While, Width }
 
@@ -11,6 +12,7 @@ pub data Entry { width: Width, value: Word }
 pub type Problem =
   | no_result(Binary, right: Word)
   | out_of_range(VariableId, index: Word)
+  | does_not_fit(VariableId, value: Word, Interval)
   | nothing_to_pop(Width)
   | too_many_turns
 
@@ -22,6 +24,7 @@ pub data Usage { words: Int = 0, bits: Int = 0, calls: Int = 0 }
 
 pub data Machine {
   memory: Memory,
+  ranges: Ranges,
   history: List<Entry> = [],
   max_turns: Word,                  // The most that one run of a `while` loop may take.
   usage: Map<Size, Usage> = Map(),  // By the statement's offset in the source.
@@ -39,14 +42,15 @@ pub fn Machine.new(program: Program, max_turns: Word) -> Machine {
   memory: Memory = program.variables.map(variable => match variable.kind {
     :global(initial) => [initial]
     :array(size, initial) => if initial.is_empty() { List.filled(size, 0) } else { initial }
-    :local | :parameter | :counter | :bound => [0]
+    // Nothing reads this before it's given its first value.
+    :local | :parameter | :counter | :bound => [variable.range?.low else 0]
   })
 
-  Machine { memory, max_turns }
+  Machine { memory, ranges: program.ranges(), max_turns }
 }
 
 pub spec fn Machine.state(self) -> State {
-  State { memory: @memory, history: @history, max_turns: @max_turns }
+  State { memory: @memory, history: @history, max_turns: @max_turns, ranges: @ranges }
 }
 
 fn evaluate(expression: Expr, memory: Memory, at: Size) -> Word {
@@ -77,6 +81,14 @@ fn locate(place: Place, memory: Memory, at: Size) -> Word {
   }
 
   index
+}
+
+fn check_fit(ranges: Ranges, variable: VariableId, value: Word, at: Size) {
+  claim succeeds == semantics.fits(ranges, variable, value)
+
+  if ranges[variable] is some(range) and not range.has(value) {
+    fail Fault { at, problem: :does_not_fit(variable, value, range) }
+  }
 }
 
 fn Machine.fetch(edit self, operand: Operand, at: Size) -> Word {
@@ -119,6 +131,7 @@ pub fn Machine.run(edit self, procedures: [Statement], statement: Statement) {
     :assign(place, operand) => {
       index = locate(place, @memory, at)
       value = @fetch(operand, at)
+      check_fit(@ranges, place.variable, value, at)
       @memory[place.variable][index] = value
     }
     :swap(first, second) => @swap(first, second, at)
@@ -128,12 +141,12 @@ pub fn Machine.run(edit self, procedures: [Statement], statement: Statement) {
     :for_loop(range, body) => {
       from = @fetch(range.from, at)
       to = @fetch(range.to, at)
-      @run_for(procedures, range, from, to, body)
+      @run_for(procedures, range, from, to, body, at)
     }
     :while_loop(header, body) => @run_while(procedures, header, body, at)
     :local(variable, initial, scope) => {
       value = @fetch(initial, at)
-      @run_with(procedures, variable, value, scope)
+      @run_with(procedures, variable, value, scope, at)
     }
     :call(procedure) => {
       @usage.get_or_insert(at, Usage {}).calls += 1
@@ -150,7 +163,10 @@ fn Machine.swap(edit self, first: Place, second: Place, at: Size) {
   first_index = locate(first, @memory, at)
   second_index = locate(second, @memory, at)
   first_value = @memory[first.variable][first_index]
-  @memory[first.variable][first_index] = @memory[second.variable][second_index]
+  second_value = @memory[second.variable][second_index]
+  check_fit(@ranges, first.variable, second_value, at)
+  check_fit(@ranges, second.variable, first_value, at)
+  @memory[first.variable][first_index] = second_value
   @memory[second.variable][second_index] = first_value
 }
 
@@ -161,10 +177,12 @@ fn Machine.run_with(
   variable: VariableId,
   value: Word,
   scope: Statement,
+  at: Size,
 ) {
   spec expected = semantics.outcome_with(procedures, variable, value, scope, (old self).state())
   claim if succeeds { expected == @state() } else { expected is none }
 
+  check_fit(@ranges, variable, value, at)
   outer = replace(edit @memory[variable], [value])
   @run(procedures, scope)
   @memory[variable] = outer
@@ -177,6 +195,7 @@ fn Machine.run_for(
   start: Word,
   end: Word,
   body: Statement,
+  at: Size,
 ) {
   spec expected = semantics.for_outcome(
     procedures,
@@ -203,9 +222,9 @@ fn Machine.run_for(
 
     if range.is_reversed {
       to -= 1
-      @run_with(procedures, range.counter, to, body)
+      @run_with(procedures, range.counter, to, body, at)
     } else {
-      @run_with(procedures, range.counter, from, body)
+      @run_with(procedures, range.counter, from, body, at)
       from += 1
     }
   }
@@ -220,7 +239,7 @@ fn Machine.run_while(edit self, procedures: [Statement], header: While, body: St
     invariant expected == semantics.while_outcome(procedures, header, turns, body, @state())
 
     if turns >= @max_turns { fail Fault { at, problem: :too_many_turns } }
-    @run_with(procedures, header.counter, turns, body)
+    @run_with(procedures, header.counter, turns, body, at)
     turns += 1
   }
 

@@ -44,3 +44,19 @@ test "a run stops at a fault" {
   expect after("while x < 100 \{ x += 1 }")[0] == 100
   expect after("while x < 101 \{ x += 1 }") fails Fault { problem: :too_many_turns, .. }
 }
+
+test "only a value that's stored has to be in its variable's range" {
+  expect after("var t = -2 in -2..3 t = t + 100 - 96 x = t")[0] == 2
+  expect after(
+    each("var t in -2..3 t += 3", "var t = 3 in -2..3", "var t in -2..3 push 3 t = pop()")
+  ) fails Fault { problem: :does_not_fit(3, 3, _), .. }
+  expect after("var t in -2..3 t = -3") fails Fault { problem: :does_not_fit(3, -3, _), .. }
+}
+
+test "a swap checks both sides, the first one first" {
+  locals = "var t = 1 in 0..2 var u = 7 in 5..9"
+  expect after("{locals} swap t, u") fails Fault { problem: :does_not_fit(3, 7, _), .. }
+  expect after("{locals} swap u, t") fails Fault { problem: :does_not_fit(4, 1, _), .. }
+  expect after("{locals} swap a[0], t") fails Fault { problem: :does_not_fit(3, 2, _), .. }
+  expect after("{locals} swap a[1], t") == [0, 0, 2, 1, 1]
+}

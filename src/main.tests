@@ -138,6 +138,39 @@ test "a fault names its line and its sample" with scenarios {
   })
 }
 
+test "a value that's outside its variable's range is a fault at that statement" with scenarios {
+  command = each("run -", "measure -")
+  overflow = `
+    var len[2] in 0..8
+    proc arrive(port) {
+      len[port] = len[port] + 100 - 99
+    }
+    sample s { for k in 0..8 { arrive(1) } }
+    `
+
+  trade =
+    "var small in -2..3\nvar big = 9\nproc trade() \{\n  swap big, small\n}\nsample s \{ trade() }"
+  unused = "var x = -1\nproc look() \{\n  var unused = x in 0..4\n}\nsample s \{ look() }"
+  with_tool(() => {
+    expect run_command(command, input: overflow)
+      == refusal(1, "-:3:3: 8 doesn't fit in len, which goes from 0 to 7, in sample s")
+    expect run_command(command, input: trade)
+      == refusal(1, "-:4:3: 9 doesn't fit in small, which goes from -2 to 2, in sample s")
+    expect run_command(command, input: unused)
+      == refusal(1, "-:3:3: -1 doesn't fit in unused, which goes from 0 to 3, in sample s")
+    expect run_command(command, input: `sample s { var t in 1..3 }`)
+      == refusal(1, "-:1:12: 0 doesn't fit in t, which goes from 1 to 2, in sample s")
+  })
+}
+
+test "state that starts outside its range is a mistake in the file" with scenarios {
+  source = "var seed in 1..2147483647\nproc next() \{ seed = seed * 48271 % 2147483647 }\n"
+  message = "-:1:5: the starting value 0 doesn't fit in seed, which goes from 1 to 2147483646"
+  with_tool(() => {
+    expect run_command("translate -", input: source) == refusal(1, message)
+  })
+}
+
 test "input that can't be used" with scenarios {
   with_tool(() => {
     expect run_command("run x") == refusal(2, "\"x\": no such file or folder")

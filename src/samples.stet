@@ -32,6 +32,7 @@ fn describe(fault: Fault, program: Program, machine: Machine) -> Text {
       last = machine.memory[variable].size - 1
       "index {index} is outside {program.variables[variable].name}, which goes from 0 to {last}"
     }
+    :does_not_fit(variable, value, range) => range.refusal(value, program.variables[variable].name)
     :nothing_to_pop(width) => "there's no {width.name} on top of the history"
     :too_many_turns => "the loop took more than {machine.max_turns.with_noun("turn")}"
   }

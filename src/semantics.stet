@@ -1,9 +1,19 @@
 // What each statement means, for claims to use. An outcome is none if the run stops at a fault.
 import ./arithmetic { Word, truth }
+import ./intervals { Ranges }
 import ./machine { Entry, Memory }
 import ./syntax { Expr, Operand, Place, Statement, VariableId, While }
 
-pub spec data State { memory: Memory, history: List<Entry>, max_turns: Word }
+pub spec data State { memory: Memory, history: List<Entry>, max_turns: Word, ranges: Ranges }
+
+// Whether the variable may hold the value.
+pub spec fn fits(ranges: Ranges, variable: Int, value: Word) -> Bool {
+  if 0 <= variable < ranges.size and ranges[variable] is some(range) {
+    range.low <= value < range.high
+  } else {
+    true
+  }
+}
 
 pub spec fn has_item(memory: Memory, variable: VariableId, index: Word) -> Bool {
   variable < memory.size and 0 <= index < memory[variable].size
@@ -77,17 +87,22 @@ pub spec fn pushed(state: State, entry: Entry) -> State {
 pub spec fn assigned(place: Place, operand: Operand, state: State) -> State? {
   index = try index_of(place, state.memory)
   value = try operand_value(operand, state)
+  if not fits(state.ranges, place.variable, value) { return none }
   State {
     ..after_operand(operand, state),
     memory: with_item(state.memory, place.variable, index, value),
   }
 }
 
-pub spec fn swapped(first: Place, second: Place, memory: Memory) -> Memory? {
+pub spec fn swapped(first: Place, second: Place, memory: Memory, ranges: Ranges) -> Memory? {
   first_index = try index_of(first, memory)
   second_index = try index_of(second, memory)
-  half_done = with_item(memory, first.variable, first_index, memory[second.variable][second_index])
-  with_item(half_done, second.variable, second_index, memory[first.variable][first_index])
+  first_value = memory[first.variable][first_index]
+  second_value = memory[second.variable][second_index]
+  if not fits(ranges, first.variable, second_value) { return none }
+  if not fits(ranges, second.variable, first_value) { return none }
+  half_done = with_item(memory, first.variable, first_index, second_value)
+  with_item(half_done, second.variable, second_index, first_value)
 }
 
 // `procedures` has the body of each procedure that the statement may call.
@@ -99,7 +114,10 @@ pub spec fn outcome(procedures: [Statement], statement: Statement, state: State)
     :nothing => state
     :sequence(first, second) => outcome(procedures, second, try outcome(procedures, first, state))
     :assign(place, operand) => assigned(place, operand, state)
-    :swap(first, second) => State { ..state, memory: try swapped(first, second, state.memory) }
+    :swap(first, second) => State {
+      ..state,
+      memory: try swapped(first, second, state.memory, state.ranges),
+    }
     :branch(condition, yes, no) => if (try operand_value(condition, state)) != 0 {
       outcome(procedures, yes, after_operand(condition, state))
     } else {
@@ -140,7 +158,7 @@ pub spec fn outcome_with(
   decreases (procedures.size, weight(scope), 1)
   claim if result is some(after) { is_alike(after, state) }
 
-  if variable >= state.memory.size { return none }
+  if variable >= state.memory.size or not fits(state.ranges, variable, value) { return none }
   inside = try outcome(procedures, scope, State {
     ..state,
     memory: with_items(state.memory, variable, [value]),
@@ -195,9 +213,10 @@ pub spec fn while_outcome(
   while_outcome(procedures, header, turns + 1, body, next)
 }
 
-// No statement changes the number of variables, their sizes or the limit on turns.
+// No statement changes the number of variables, their sizes, their ranges or the limit on turns.
 pub spec fn is_alike(first: State, second: State) -> Bool {
   first.max_turns == second.max_turns
+    and first.ranges == second.ranges
     and first.memory.size == second.memory.size
     and every variable in 0..first.memory.size {
       first.memory[variable].size == second.memory[variable].size

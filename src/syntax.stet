@@ -1,6 +1,6 @@
 // A program as a tree. The author's procedures and the translated ones have the same form.
 import ./arithmetic { Binary, Unary, Word }
-import ./intervals { Interval }
+import ./intervals { Interval, Ranges }
 import ./semantics { State, names, value_of }
 import ./well_formed { all_respect_kinds, respects_kinds }
 
@@ -80,6 +80,8 @@ pub data Program {
   headings: List<Heading> = [],
   bodies: List<Statement> = [],
 }
+
+pub fn Program.ranges(self) -> Ranges { @variables.map(variable => variable.range) }
 
 // Returns the first value that the state starts with and that's outside the range, if there is one.
 pub fn Kind.first_outside(self, range: Interval) -> Word? {

@@ -5,6 +5,7 @@ import ./effects {
   names_none_of, reads_any,
 }
 import ./equations { Equation, all_hold, outlast }
+import ./intervals { Ranges }
 import ./inverse { is_independent }
 import ./machine { Entry, Memory }
 import ./rules {

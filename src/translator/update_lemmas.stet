@@ -10,14 +10,22 @@ proof fn write_is_undone(place: Place, before: State, value: Word, operand: Oper
     == State { ..after_operand(operand, after), memory: before.memory }
 }
 
-proof fn swap_is_undone(first: Place, second: Place, changed: Variables, memory: Memory) {
+proof fn swap_is_undone(
+  first: Place,
+  second: Place,
+  changed: Variables,
+  memory: Memory,
+  ranges: Ranges,
+) {
   require changed.has(first.variable), changed.has(second.variable)
   require names_none_of(first.index, changed), names_none_of(second.index, changed)
-  claim if swapped(first, second, memory) is some(after) {
-    agree_outside(after, memory, changed) and swapped(first, second, after) == memory
+  claim if swapped(first, second, memory, ranges) is some(after) {
+    agree_outside(after, memory, changed) and swapped(first, second, after, ranges) == memory
   }
 
-  if swapped(first, second, memory) is some(after) { prove agree_outside(after, memory, changed) }
+  if swapped(first, second, memory, ranges) is some(after) {
+    prove agree_outside(after, memory, changed)
+  }
 }
 
 // The equations that are known after `place = value` do hold then.
@@ -94,6 +102,6 @@ proof fn exchange_is_undone(
   claim done.undoes(whole, context)
 
   prove every state: State { done.undoes_from(whole, context, state) } by {
-    swap_is_undone(first, second, changed, state.memory)
+    swap_is_undone(first, second, changed, state.memory, state.ranges)
   }
 }
