@@ -1,25 +1,25 @@
 // Runs statements, on a memory and a history stack.
-import ./arithmetic { Binary, Word, truth }
+import ./arithmetic { Binary, Word }
+import ./history { Entry, Packing, Width }
 import ./intervals { Interval, Ranges }
 import ./semantics { State }
-import ./syntax { Expr, Operand, Place, Program, Range, Statement, VariableId, While, Width }
+import ./syntax { Expr, Operand, Place, Program, Range, Statement, VariableId, While }
 
 // The items of each variable.
 pub type Memory = List<List<Word>>
-
-pub data Entry { width: Width, value: Word }
 
 pub type Problem =
   | no_result(Binary, right: Word)
   | out_of_range(VariableId, index: Word)
   | does_not_fit(VariableId, value: Word, Interval)
+  | cannot_push(value: Word, Interval)
   | nothing_to_pop(Width)
   | too_many_turns
 
 // What stopped a run, and at which statement.
 pub data Fault { at: Size, problem: Problem }
 
-// How many entries were pushed, and how many calls were made.
+// How many words and bits were pushed, and how many calls were made.
 pub data Usage { words: Int = 0, bits: Int = 0, calls: Int = 0 }
 
 pub data Machine {
@@ -100,19 +100,24 @@ fn Machine.fetch(edit self, operand: Operand, at: Size) -> Word {
 
   match operand {
     :computed(expression) => evaluate(expression, @memory, at)
-    :popped(width) => {
-      if @history.pop() is some(entry) and entry.width == width { return entry.value }
-      fail Fault { at, problem: :nothing_to_pop(width) }
+    :popped(packing) => {
+      if @history.pop() is some(entry) and packing.unpack(entry) is some(value) { return value }
+      fail Fault { at, problem: :nothing_to_pop(packing.width()) }
     }
   }
 }
 
-fn Machine.push(edit self, width: Width, value: Word, at: Size) {
-  @history.push(Entry { width, value })
+fn Machine.push(edit self, packing: Packing, value: Word, at: Size) {
+  entry = packing.pack(value) else {
+    :narrow(range) = packing else panic("any value can be pushed as a word or a bit")
+    fail Fault { at, problem: :cannot_push(value, range) }
+  }
+
+  @history.push(entry)
   edit usage = @usage.get_or_insert(at, Usage {})
-  match width {
+  match entry.width {
     :word => usage.words += 1
-    :bit => usage.bits += 1
+    :bits(count) => usage.bits += count
   }
 }
 
@@ -152,10 +157,7 @@ pub fn Machine.run(edit self, procedures: [Statement], statement: Statement) {
       @usage.get_or_insert(at, Usage {}).calls += 1
       @run(procedures[..procedure], procedures[procedure])
     }
-    :push(width, expression) => {
-      value = evaluate(expression, @memory, at)
-      @push(width, if width == :bit { truth(value != 0) } else { value }, at)
-    }
+    :push(packing, expression) => @push(packing, evaluate(expression, @memory, at), at)
   }
 }
 

@@ -34,7 +34,25 @@ test "arguments are passed by value" {
 test "the history is a stack of words and bits" {
   expect after("push 7 push_bit 9 x = pop_bit() y = pop()") == [1, 7, 2, 0, 1]
   expect after("x = pop()") fails Fault { problem: :nothing_to_pop(:word), .. }
-  expect after("push 1 x = pop_bit()") fails Fault { problem: :nothing_to_pop(:bit), .. }
+  expect after("push 1 x = pop_bit()") fails Fault { problem: :nothing_to_pop(:bits(1)), .. }
+}
+
+test "a narrow pop gives back what a narrow push stored" (range: Interval, seed: Word) {
+  value = each(range.low, range.high - 1, seed.clamp(range.low, range.high - 1))
+  ends = "{range.low}..{range.high}"
+  expect after("push 7 push {value} in {ends} x = pop({ends}) y = pop()")[..2] == [value, 7]
+}
+
+test "a pop has to have the width of the entry on top" {
+  whole = "0x8000000000000000..0x7fffffffffffffff"
+  expect after("push 1 in 0..4 x = pop(10..13) push_bit 1 y = pop(5..7)")[..2] == [11, 6]
+  expect after(
+    each("push 1", "push_bit 1", "push 1 in 0..4", "push 1 in 0..9", "") + " x = pop(0..8)"
+  ) fails Fault { problem: :nothing_to_pop(:bits(3)), .. }
+  expect after("push 1 in {each("0..8", whole)} x = {each("pop()", "pop_bit()")}") fails Fault {
+    problem: :nothing_to_pop(_),
+    ..,
+  }
 }
 
 test "a run stops at a fault" {

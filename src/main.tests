@@ -133,6 +133,12 @@ test "a fault names its line and its sample" with scenarios {
       == refusal(1, "-:1:18: can't shift by 64 bits, in sample s")
     expect run_command("run -", input: `var x sample s { x = pop() }`)
       == refusal(1, "-:1:18: there's no word on top of the history, in sample s")
+    expect run_command("run -", input: `var x sample s { x = pop_bit() }`)
+      == refusal(1, "-:1:18: there's no bit on top of the history, in sample s")
+    expect run_command("run -", input: `var x sample s { x = pop(0..5) }`)
+      == refusal(1, "-:1:18: there's no entry of 3 bits on top of the history, in sample s")
+    expect run_command("run -", input: `sample s { push 5 in 0..5 }`)
+      == refusal(1, "-:1:12: 5 doesn't fit in the push, which goes from 0 to 4, in sample s")
     expect run_command("run - --max-turns 9", input: `sample s { while 1 {} }`)
       == refusal(1, "-:1:12: the loop took more than 9 turns, in sample s")
   })

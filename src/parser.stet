@@ -1,12 +1,13 @@
 // Reads a program's text, and resolves its names.
 import scan
 import ./arithmetic { Binary, Unary, Word }
+import ./history { Packing }
 import ./indexes
 import ./intervals { Interval }
 import ./semantics { names }
 import ./syntax {
   Action, Constant, Expr, Heading, Kind, Operand, Place, Program, Range, Statement, Variable,
-  VariableId, While, Width,
+  VariableId, While,
 }
 import ./well_formed {
   all_respect_kinds, are_translatable, extends, is_fixed_bound, is_writable, respects_kinds,

@@ -1,5 +1,6 @@
 // Writes trees back out, as text that the parser accepts.
 import ./arithmetic { Binary }
+import ./history { Packing }
 import ./intervals { Interval }
 import ./translator { Translated }
 import ./syntax {
@@ -140,7 +141,15 @@ fn Printer.statement(edit self, statement: Statement) {
     :while_loop(header, body) => @while_loop(header, body)
     :local(variable, initial, scope) => @local(variable, initial, scope)
     :call(procedure) => @call(@program.headings[procedure])
-    :push(width, value) => @line("{width.push_keyword} {@expression(value)}", statement.remark)
+    :push(packing, value) => @line(@push(packing, value), statement.remark)
+  }
+}
+
+fn Printer.push(self, packing: Packing, value: Expr) -> Text {
+  match packing {
+    :word => "push {@expression(value)}"
+    :bit => "push_bit {@expression(value)}"
+    :narrow(range) => "push {@expression(value)}{range_suffix(range)}"
   }
 }
 
@@ -213,7 +222,9 @@ fn Printer.call(edit self, heading: Heading) {
 fn Printer.operand(self, operand: Operand) -> Text {
   match operand {
     :computed(expression) => @expression(expression)
-    :popped(width) => "{width.pop_keyword}()"
+    :popped(:word) => "pop()"
+    :popped(:bit) => "pop_bit()"
+    :popped(:narrow(range)) => "pop({range.low}..{range.high})"
   }
 }
 

@@ -27,6 +27,8 @@ test "a tidy program is printed as it was written" {
         var t = pop()
         var u = t + 1 in -3..4
         push t
+        push u - 1 in -4..3
+        var v = pop(-4..3) in -9..9
       } else {
         push_bit ~x
       }

@@ -1,7 +1,8 @@
 // Tries the whole path on made-up programs: the text is parsed, translated and printed, and what's
 // printed is parsed again and run.
 import ./generator { MadeUp }
-import ./machine { Entry, Machine, Usage }
+import ./history { Entry }
+import ./machine { Machine, Usage }
 import ./model { Model, Step }
 import ./parser
 import ./printer
@@ -11,7 +12,7 @@ import ./translator
 const max_turns = 8
 
 // What some earlier steps left on the history.
-const earlier: List<Entry> = [Entry { width: :word, value: 7 }, Entry { width: :bit, value: 1 }]
+const earlier: List<Entry> = [Entry { width: :word, value: 7 }, Entry { width: :bits(1), value: 1 }]
 
 // Runs the program's last sample. Returns the globals and the history, or none after a fault.
 fn outcome(program: Program, bodies: [syntax.Statement]) -> (List<List<Int>>, List<Entry>)? {
@@ -74,7 +75,7 @@ fn check_program(seed: Int) -> Bool {
   usage = total_usage(program, translated.forwards)
   recorded = history[earlier.size..]
   expect usage.words == recorded.count(entry => entry.width == :word)
-  expect usage.bits == recorded.count(entry => entry.width == :bit)
+  expect usage.bits == recorded.count(entry => entry.width == :bits(1))
 
   expect outcome_of_text(listing + sample(call, ["_forward", "_backward"])) == (start, earlier)
   true

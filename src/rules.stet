@@ -2,7 +2,7 @@
 // statement beside it may call.
 import ./arithmetic { Word }
 import ./effects { Variables, changes_only, names_none_of }
-import ./machine { Entry }
+import ./history { Entry }
 import ./semantics { State, for_outcome, names, outcome, outcome_with, while_outcome }
 import ./syntax { Expr, Place, Statement, VariableId, While }
 import ./well_formed { is_out_of_reach }

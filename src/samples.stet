@@ -1,5 +1,6 @@
 // Runs a program's samples, and words what happened.
 import ./arithmetic { Word }
+import ./history { Width }
 import ./machine { Fault, Machine, Memory }
 import ./syntax { Program, Statement }
 
@@ -33,8 +34,17 @@ fn describe(fault: Fault, program: Program, machine: Machine) -> Text {
       "index {index} is outside {program.variables[variable].name}, which goes from 0 to {last}"
     }
     :does_not_fit(variable, value, range) => range.refusal(value, program.variables[variable].name)
-    :nothing_to_pop(width) => "there's no {width.name} on top of the history"
+    :cannot_push(value, range) => range.refusal(value, "the push")
+    :nothing_to_pop(width) => "there's no {entry_name(width)} on top of the history"
     :too_many_turns => "the loop took more than {machine.max_turns.with_noun("turn")}"
+  }
+}
+
+fn entry_name(width: Width) -> Text {
+  match width {
+    :word => "word"
+    :bits(1) => "bit"
+    :bits(count) => "entry of {count} bits"
   }
 }
 

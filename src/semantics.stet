@@ -1,7 +1,8 @@
 // What each statement means, for claims to use. An outcome is none if the run stops at a fault.
-import ./arithmetic { Word, truth }
+import ./arithmetic { Word }
+import ./history { Entry }
 import ./intervals { Ranges }
-import ./machine { Entry, Memory }
+import ./machine { Memory }
 import ./syntax { Expr, Operand, Place, Statement, VariableId, While }
 
 pub spec data State { memory: Memory, history: List<Entry>, max_turns: Word, ranges: Ranges }
@@ -68,10 +69,7 @@ pub spec fn with_items(memory: Memory, variable: VariableId, items: [Word]) -> M
 pub spec fn operand_value(operand: Operand, state: State) -> Word? {
   match operand {
     :computed(expression) => value_of(expression, state.memory)
-    :popped(width) => {
-      top = try state.history.last()
-      if top.width == width { top.value } else { none }
-    }
+    :popped(packing) => packing.unpack(try state.history.last())
   }
 }
 
@@ -140,10 +138,8 @@ pub spec fn outcome(procedures: [Statement], statement: Statement, state: State)
     } else {
       none
     }
-    :push(width, expression) => {
-      value = try value_of(expression, state.memory)
-      pushed(state, Entry { width, value: if width == :bit { truth(value != 0) } else { value } })
-    }
+    :push(packing, expression) =>
+      pushed(state, try packing.pack(try value_of(expression, state.memory)))
   }
 }
 

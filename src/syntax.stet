@@ -1,5 +1,6 @@
 // A program as a tree. The author's procedures and the translated ones have the same form.
 import ./arithmetic { Binary, Unary, Word }
+import ./history { Packing }
 import ./intervals { Interval, Ranges }
 import ./semantics { State, names, value_of }
 import ./well_formed { all_respect_kinds, respects_kinds }
@@ -16,14 +17,8 @@ pub type Expr =
   | unary(Unary, Expr)
   | binary(Binary, Expr, Expr)
 
-// The two sizes of entry on the history stack.
-pub table Width | push_keyword: Str | pop_keyword: Str {
-  word          | "push"            | "pop"
-  bit           | "push_bit"        | "pop_bit"
-}
-
 // Where a statement gets a value. Popping isn't an Expr, so that an Expr never changes anything.
-pub type Operand = computed(Expr) | popped(Width)
+pub type Operand = computed(Expr) | popped(Packing)
 
 // The counter takes each value in `from..to`, which leaves out `to`.
 pub data Range { counter: VariableId, from: Operand, to: Operand, is_reversed: Bool }
@@ -41,7 +36,7 @@ pub type Action =
   | while_loop(While, body: Statement)
   | local(VariableId, initial: Operand, scope: Statement)
   | call(procedure: Size)  // Its arguments are locals around it, one for each parameter.
-  | push(Width, Expr)
+  | push(Packing, Expr)
 
 // Why the translator wrote a statement. It's printed as a comment.
 pub type Remark =

@@ -5,9 +5,10 @@ import ./effects {
   names_none_of, reads_any,
 }
 import ./equations { Equation, all_hold, outlast }
+import ./history { Entry }
 import ./intervals { Ranges }
 import ./inverse { is_independent }
-import ./machine { Entry, Memory }
+import ./machine { Memory }
 import ./rules {
   computes_the_same, is_marked, is_sequence, is_undone, pushes, records_choices, records_sparingly,
   uses_history,
@@ -16,7 +17,7 @@ import ./semantics {
   State, after_operand, assigned, for_outcome, index_of, operand_value, outcome, outcome_with,
   pushed, swapped, value_of, while_outcome, with_items, written,
 }
-import ./syntax { Action, Expr, Operand, Place, Range, Remark, Statement, VariableId, While, Width }
+import ./syntax { Action, Expr, Operand, Place, Range, Remark, Statement, VariableId, While }
 import ./well_formed { are_translatable, is_translatable, may_write, stays_put }
 
 part translator/undo_lemmas

@@ -346,6 +346,14 @@ test "a copy in a local isn't used if the local would then have to be restored" 
 }
 
 test "a procedure can't use the history itself" {
-  body = each("push 1", "x = pop()", `if pop_bit() {}`, `for i in 0..pop() {}`, "var t = pop()")
+  body = each(
+    "push 1",
+    "x = pop()",
+    `if pop_bit() {}`,
+    `for i in 0..pop() {}`,
+    "var t = pop()",
+    "push 1 in 0..2",
+    "x = pop(0..2)",
+  )
   expect versions(body) fails UsesHistory { .. }
 }

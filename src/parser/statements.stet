@@ -89,10 +89,16 @@ fn Parser.statement(edit self, at: Size, depth: Int) -> Statement {
   if @eat_keyword("for") { return @for_loop(at, depth) }
   if @eat_keyword("while") { return @while_loop(at, depth) }
   if @eat_keyword("swap") { return @swap(at) }
-  for width in Width.all {
-    if @eat_keyword(width.push_keyword) {
-      return Statement { at, action: :push(width, @expression()) }
+  if @eat_keyword("push_bit") { return Statement { at, action: :push(:bit, @expression()) } }
+  if @eat_keyword("push") {
+    value = @expression()
+    packing: Packing = if @optional_range("the push") is some(range) {
+      :narrow(range)
+    } else {
+      :word
     }
+
+    return Statement { at, action: :push(packing, value) }
   }
 
   name = @name("a statement")
@@ -100,15 +106,19 @@ fn Parser.statement(edit self, at: Size, depth: Int) -> Statement {
 }
 
 fn Parser.operand(edit self) -> Operand {
-  for width in Width.all {
-    if @eat_keyword(width.pop_keyword) {
-      @input.expect_token("(")
-      @input.expect_token(")")
-      return :popped(width)
-    }
+  if @eat_keyword("pop_bit") {
+    @input.expect_token("(")
+    @input.expect_token(")")
+    return :popped(:bit)
   }
 
-  :computed(@expression())
+  if not @eat_keyword("pop") { return :computed(@expression()) }
+
+  @input.expect_token("(")
+  if @input.eat_token(")") { return :popped(:word) }
+  range = @range("the pop")
+  @input.expect_token(")")
+  :popped(:narrow(range))
 }
 
 fn Parser.branch(edit self, at: Size, depth: Int) -> Statement {

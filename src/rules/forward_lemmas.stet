@@ -175,7 +175,7 @@ pub spec fn is_marked(
   every state: State {
     outcome(procedures, marked, state)
       == if outcome(procedures, side, state) is some(next) {
-        semantics.pushed(next, Entry { width: :bit, value: bit })
+        semantics.pushed(next, Entry { width: :bits(1), value: bit })
       } else {
         none
       }
