@@ -52,9 +52,10 @@ fn Runs.report_each<E>(self, program: Program, report: fn(Size, Int) -> Text fai
 fn output_of(command: Command, source: Str) -> Text {
   program = parser.parse(source, if command is :run(_, _) { :running } else { :translating })
   match command {
-    :translate(_) => printer.listing(program, translator.translate(program.bodies))
+    :translate(_) =>
+      printer.listing(program, translator.translate(program.bodies, program.ranges()))
     :measure(_, runs) => {
-      translated = translator.translate(program.bodies)
+      translated = translator.translate(program.bodies, program.ranges())
       runs.report_each(
         program,
         (sample, turns) => measure.report(source, program, translated, sample, turns),

@@ -108,6 +108,75 @@ test "measure copes with a sample that does nothing, and stops at a fault" with 
   })
 }
 
+test "measure counts the value of a variable that has a range in bits" with scenarios {
+  source = `
+    var busy[4] in 0..2
+    var drift in -3..4
+    var mode = 5 in 5..6
+    var level in 0..257
+    var any in 0x8000000000000000..0x7fffffffffffffff
+    var clock
+    proc step(k, m) {
+      busy[k % 4] = k & 1
+      drift = k % 7 - 3
+      mode = m
+      level = k * 25
+      any = k - 5
+      clock = k
+    }
+    sample s { for k in 0..10 { step(k, 5) } }
+    `
+
+  expected = """
+    sample s
+      calls:    10
+      history:  177 bytes, 17.7 per call (10 words and 770 bits)
+      copying:  720 bytes, 72 per call
+    {checked}
+      line  words  bits  statement
+        12      0   640  any = k - 5
+        13     10     0  clock = k
+        11      0    90  level = k * 25
+         9      0    30  drift = k % 7 - 3
+         8      0    10  busy[k % 4] = k & 1
+
+    """
+
+  with_tool(() => {
+    expect run_command("measure -", input: source) == CommandResult { stdout: expected }
+  })
+}
+
+test "so it counts a local's last value" with scenarios {
+  source = `
+    var load = [5, 2, 7, 1] in 0..100
+    proc assign(work) {
+      var best = 0 in 0..4
+      for t in 1..4 {
+        if load[t] < load[best] { best = t }
+      }
+      load[best] += work
+    }
+    sample s { for k in 0..24 { assign(3) } }
+    `
+
+  expected = """
+    sample s
+      calls:    24
+      history:  15 bytes, 0.6 per call (0 words and 120 bits)
+      copying:  768 bytes, 32 per call
+    {checked}
+      line  words  bits  statement
+         5      0    72  if load[t] < load[best] \{ best = t }
+         3      0    48  var best = 0 in 0..4
+
+    """
+
+  with_tool(() => {
+    expect run_command("measure -", input: source) == CommandResult { stdout: expected }
+  })
+}
+
 const bank: [u8] = embed "../examples/bank.rt"
 const heap: [u8] = embed "../examples/heap.rt"
 

@@ -108,7 +108,7 @@ fn expected_table(source: Str, words: [Word], bits: [Word]) -> Text {
 // Returns none if the sample stops at a fault. It's the procedure `s` here, so that it's printed.
 fn expected_report(source: Str, state_words: Int) -> Text? {
   program = parser.parse(source.replace("sample s \{", "proc s() \{"))
-  listing = printer.listing(program, translator.translate(program.bodies))
+  listing = printer.listing(program, translator.translate(program.bodies, program.ranges()))
   instrumented = parser.parse(counting(listing, source.lines().size), :running)
   var machine = Machine(instrumented, max_turns)
   machine.run(instrumented.bodies, instrumented.bodies[instrumented.bodies.size - 1]) catch _ {
@@ -144,7 +144,7 @@ fn check_report(seed: Int) -> Text? {
     marked("{model.program_source(declarations)}sample s {model.block_source(sample)}", edit rng)
 
   program = parser.parse(source)
-  translated = translator.translate(program.bodies)
+  translated = translator.translate(program.bodies, program.ranges())
   reported: Text? = report(
     source,
     program,

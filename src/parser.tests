@@ -135,7 +135,7 @@ fn depths(source: Str, purpose: Purpose) -> List<Int> {
 test "a translation nests no deeper than its original, so the limits let it run" (seed: Int) {
   source = model.program_source(generator.program(seed).declarations)
   program = parse(source)
-  listing = printer.listing(program, translator.translate(program.bodies))
+  listing = printer.listing(program, translator.translate(program.bodies, program.ranges()))
   originals = depths(source, :translating)
   for index, depth in depths(listing, :running) { expect depth <= originals[index / 2] }
 }

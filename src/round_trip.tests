@@ -56,7 +56,7 @@ fn check_program(seed: Int) -> Bool {
 
   source = model.program_source(declarations) + sample(call, [""])
   program = parser.parse(source)
-  translated = translator.translate(program.bodies)
+  translated = translator.translate(program.bodies, program.ranges())
   listing = printer.listing(program, translated)
   original = outcome(program, program.bodies)
   forward = outcome_of_text(listing + sample(call, ["_forward"]))
@@ -99,7 +99,7 @@ test "the made-up programs reach the printer's harder cases" {
   var listings = ""
   for seed in 0..300 {
     program = parser.parse(model.program_source(generator.program(seed).declarations))
-    listings.add(printer.listing(program, translator.translate(program.bodies)))
+    listings.add(printer.listing(program, translator.translate(program.bodies, program.ranges())))
   }
 
   expect listings.contains(

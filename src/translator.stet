@@ -5,7 +5,7 @@ import ./effects {
   names_none_of, reads_any,
 }
 import ./equations { Equation, all_hold, outlast }
-import ./history { Entry }
+import ./history { Entry, Packing }
 import ./intervals { Ranges }
 import ./inverse { is_independent }
 import ./machine { Memory }
@@ -25,8 +25,13 @@ part translator/update_lemmas
 part translator/loop_lemmas
 part translator/local_lemmas
 
-// Both lists match the original bodies. A call in one of them goes to a body in the same list.
-pub data Translated { forwards: List<Statement> = [], backwards: List<Statement> = [] }
+// Both lists match the original bodies. A call in one of them goes to a body in the same list. They
+// rely on the variables' keeping to `ranges`.
+pub data Translated {
+  ranges: Ranges,
+  forwards: List<Statement> = [],
+  backwards: List<Statement> = [],
+}
 
 // The original has a push or a pop of its own, which would be mixed up with the translator's.
 pub data UsesHistory { at: Size }
@@ -55,7 +60,7 @@ data Turn {
 
 // What's known about the procedures that have been translated so far.
 type Translator {
-  done: Translated = Translated {},
+  done: Translated,
   changes: Changes = Changes.new(),  // What each original can change.
   needs: Uses = Uses.new(),          // What each backward version uses.
 }
@@ -92,7 +97,7 @@ spec fn Translator.mirrors(self, original: Statement, forward: Statement) -> Boo
     and records_sparingly(@changes.bodies, original, forward)
 }
 
-pub fn translate(bodies: [Statement]) -> Translated {
+pub fn translate(bodies: [Statement], take ranges: Ranges) -> Translated {
   proved require are_translatable(bodies)
   claim fails == any body in bodies { uses_history(body) }
   claim if succeeds { result.computes_the_same_as(bodies) }
@@ -100,7 +105,7 @@ pub fn translate(bodies: [Statement]) -> Translated {
   claim if succeeds { result.records_sparingly_for(bodies) }
   claim if succeeds { result.undoes_itself() }
 
-  var translator = Translator {}
+  var translator = Translator { done: Translated { ranges } }
   for index, body in bodies {
     invariant translator.changes.bodies == bodies[..index]
 
@@ -216,7 +221,7 @@ fn Translator.assignment(self, at: Size, place: Place, value: Expr, context: Con
     none => equations.after_assignment(context.known, place, value)
   }
 
-  record = made(at, :push(:word, :read(place)), :overwritten)
+  (record, recorded) = @recording(at, place, :overwritten)
   spec parts = (original, record)
 
   // Relying on a discarded local would mean restoring it, which may cost far more than a word.
@@ -227,12 +232,23 @@ fn Translator.assignment(self, at: Size, place: Place, value: Expr, context: Con
   } else if equations.recall(context.known, place, Set.of(context.discarded)) is some(before) {
     (original, made(at, :assign(place, :computed(before)), :recalled))
   } else {
-    (then(record, original), made(at, :assign(place, :popped(:word))))
+    (then(record, original), made(at, :assign(place, recorded)))
   }
 
   whole = Versions { forward, backward, known }
   proof assignment_is_undone(@done, whole, context, place, value, parts.0, parts.1)
   whole
+}
+
+// Returns a statement that records what the place holds, and an operand that gets that back.
+fn Translator.recording(self, at: Size, place: Place, remark: Remark) -> (Statement, Operand) {
+  packing: Packing = match @done.ranges[place.variable] {
+    none => :word
+    some(range) if range.bits() > 0 => :narrow(range)
+    some(range) => return (made(at, :nothing), :computed(syntax.number(range.low)))
+  }
+
+  (made(at, :push(packing, :read(place)), remark), :popped(packing))
 }
 
 fn Translator.exchange(self, at: Size, first: Place, second: Place, context: Context) -> Versions {
@@ -517,11 +533,11 @@ fn Translator.local(
     return whole
   }
 
-  record = made(at, :push(:word, :read(place)), :needed_later)
+  (record, recorded) = @recording(at, place, :needed_later)
   spec push = record
   whole = Versions {
     forward: made(at, :local(variable, :computed(initial), then(inner.forward, record))),
-    backward: made(at, :local(variable, :popped(:word), inner.backward)),
+    backward: made(at, :local(variable, recorded, inner.backward)),
     known,
   }
 

@@ -5,7 +5,7 @@ import ./printer
 // Translates a procedure that has this body, and returns both versions' bodies, each on one line.
 fn versions(body: Str, above: Str = "") -> (Text, Text) {
   program = parser.parse("var x var y var z var a[4] {above} proc p(n) \{ {body} }")
-  listing = printer.listing(program, translate(program.bodies))
+  listing = printer.listing(program, translate(program.bodies, program.ranges()))
   (_, some(rest)) = listing.cut_text("proc p_forward(n) \{") else panic("it's always printed")
   (forward, some(backward)) = rest.cut_text("proc p_backward(n) \{") else panic("so is this")
   (on_one_line(forward), on_one_line(backward))
@@ -343,6 +343,24 @@ test "a copy doesn't count once it may have changed" {
 test "a copy in a local isn't used if the local would then have to be restored" {
   expect versions(`var t = x x = 0 while t > 9 { t /= 10 } y += t`).1
     == "var t = pop() y -= t x = pop()"
+}
+
+test "a variable that has a range is recorded in that range" {
+  expect versions("r = n b[n] /= 2", "var r in -3..4 var b[4] in 0..2")
+    == ("push r in -3..4 r = n push b[n] in 0..2 b[n] /= 2", "b[n] = pop(0..2) r = pop(-3..4)")
+  expect versions("var t = x / 2 in 0..9 x -= t")
+    == ("var t = x / 2 in 0..9 x -= t push t in 0..9", "var t = pop(0..9) in 0..9 x += t")
+}
+
+test "a variable that can have only one value isn't recorded" {
+  expect versions("r = n", "var r = 5 in 5..6") == ("r = n", "r = 5")
+  expect versions("var t = x / 2 in 5..6 x -= t")
+    == ("var t = x / 2 in 5..6 x -= t", "var t = 5 in 5..6 x += t")
+}
+
+test "a range costs nothing where nothing was recorded" {
+  update = each("r += n", "r *= 3", "swap r, x", `if r == 0 { r = 1 }`, "var t = r in 0..9 t /= 2")
+  expect not versions(update, "var r in 0..9").0.contains("push ")
 }
 
 test "a procedure can't use the history itself" {
