@@ -67,7 +67,7 @@ spec fn is_offset(value: Word?, base: Word?, offset: Word) -> Bool {
 }
 
 // Takes the constants out of a sum. If nothing else is left, the base is 0.
-fn base_and_offset(expression: Expr) -> (Expr, Word) {
+pub fn base_and_offset(expression: Expr) -> (Expr, Word) {
   claim every state: State {
     is_offset(value_of(expression, state.memory), value_of(result.0, state.memory), result.1)
   }

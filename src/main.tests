@@ -177,6 +177,55 @@ test "so it counts a local's last value" with scenarios {
   })
 }
 
+test "steps that wrap around record nothing, unless they lose something" with scenarios {
+  source = `
+    const n = 10
+    var head[2] in 0..n
+    var back in 0..n
+    var seed = 1 in 1..2147483647
+    var noise in 0..256
+    var twice = 1 in 0..n
+    var wide in 0..16
+    proc step(port) {
+      head[port] = (head[port] + 1) % n
+      back = (back + n - 1) % n
+      seed = seed * 48271 % 2147483647
+      noise = (5 * noise + 3) & 255
+      twice = twice * 2 % n
+      wide = (wide + 1) % n
+    }
+    sample s { for k in 0..25 { step(k % 2) } }
+    `
+
+  report = """
+    sample s
+      calls:    25
+      history:  25 bytes, 1.0 per call (0 words and 200 bits)
+      copying:  1,400 bytes, 56 per call
+    {checked}
+      line  words  bits  statement
+        13      0   100  twice = twice * 2 % n
+        14      0   100  wide = (wide + 1) % n
+
+    """
+
+  results = """
+    sample s
+      head = [3, 2]
+      back = 5
+      seed = 1936030137
+      noise = 27
+      twice = 2
+      wide = 5
+
+    """
+
+  with_tool(() => {
+    expect run_command("measure -", input: source) == CommandResult { stdout: report }
+    expect run_command("run -", input: source) == CommandResult { stdout: results }
+  })
+}
+
 const bank: [u8] = embed "../examples/bank.rt"
 const heap: [u8] = embed "../examples/heap.rt"
 

@@ -9,6 +9,7 @@ import ./history { Entry, Packing }
 import ./intervals { Ranges }
 import ./inverse { is_independent }
 import ./machine { Memory }
+import ./modular
 import ./rules {
   computes_the_same, is_marked, is_sequence, is_undone, pushes, records_choices, records_sparingly,
   uses_history,
@@ -216,6 +217,9 @@ fn Translator.assignment(self, at: Size, place: Place, value: Expr, context: Con
 
   original = made(at, :assign(place, :computed(value)))
   inverted = inverse.old_value(place, value)
+
+  // No equation is carried through a step that wraps around. Longer ones would crowd out others,
+  // and then declaring a range could cost history.
   known = match inverted {
     some(before) => equations.after_update(context.known, place, before)
     none => equations.after_assignment(context.known, place, value)
@@ -228,6 +232,9 @@ fn Translator.assignment(self, at: Size, place: Place, value: Expr, context: Con
   (forward, backward) = if context.discarded.has(place.variable) {
     (original, made(at, :nothing))
   } else if inverted is some(before) {
+    (original, made(at, :assign(place, :computed(before))))
+  } else if @done.ranges[place.variable] is some(range)
+      and modular.old_value(place, value, range) is some(before) {
     (original, made(at, :assign(place, :computed(before))))
   } else if equations.recall(context.known, place, Set.of(context.discarded)) is some(before) {
     (original, made(at, :assign(place, :computed(before)), :recalled))

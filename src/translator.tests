@@ -363,6 +363,60 @@ test "a range costs nothing where nothing was recorded" {
   expect not versions(update, "var r in 0..9").0.contains("push ")
 }
 
+const rings = "const m = 10 var r in 0..m var b[4] in 0..m var byte in 0..256 var s = 1 in 1..7"
+
+table Wrapping | update: Str                     | undo: Str {
+  ahead        | "r = (r + 1) % m"               | "r = (r + 9) % m"
+  behind       | "r = (r + m - 1) % m"           | "r = (r + 1) % m"
+  item         | "b[n + 1] = (3 + b[1 + n]) % m" | "b[n + 1] = (b[n + 1] + 7) % m"
+  scaled       | "s = s * 3 % 7"                 | "s = s * 5 % 7"
+  masked       | "byte = (5 * byte + 3) & 255"   | "byte = ((byte + 253) * 205) & 255"
+  bare         | "r %= 16"                       | "r %= 16"
+}
+
+test "a step that wraps around is undone by arithmetic" {
+  case = each(Wrapping.all)
+  expect versions(case.update, rings) == (case.update, case.undo)
+}
+
+test "so it is for a local, and where a copy would have to be recorded in its stead" {
+  expect versions("var t = n in 0..4 x += t t = (t + 1) & 3 y += t").1
+    == "var t = pop(0..4) in 0..4 y -= t t = (t + 3) & 3 x -= t"
+  expect versions("var t = r r = (r + 1) % m", rings).1 == "r = (r + 9) % m"
+  expect versions("b[b[0]] = (b[b[0]] + 1) % m", rings).1
+    == "var index = pop() b[index] = (b[index] + 9) % m"
+}
+
+test "a step that may lose something, or overflow, is recorded" {
+  update = each(
+    "x = (x + 1) % m",
+    "r = r * 2 % m",
+    "r = r * 0 % m",
+    "r = (r + 1) % 9",
+    "r = (r - 1) % m",
+    "r = (r + n) % m",
+    "r = r * n % m",
+    "r = (r + r) % m",
+    "r = (s + 1) % m",
+    "r = (r + 1) & 14",
+    "r = (r + 1) & 16",
+    "r = (r + 1) % 0",
+    "r = (r + 1) % 0x80000001",
+    "r = (r + 1) & 0xffffffff",
+    "r = (r + 0x80000001) % m",
+    "r = r * 0x80000001 % m",
+    "b[n] = (b[y] + 1) % m",
+    "signed = (signed + 1) % m",
+  )
+
+  expect versions(update, "{rings} var signed in -1..5").0.starts_with("push ")
+}
+
+test "a step that wraps around doesn't make another update cost anything" {
+  long = "x{" + z".repeat(40)}"
+  expect versions("y = {long} r = (r + 1) % m x = 0", rings).0.count("push") == 1
+}
+
 test "a procedure can't use the history itself" {
   body = each(
     "push 1",
