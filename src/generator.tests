@@ -1,6 +1,6 @@
 // Makes up programs. There are few variables and small numbers, so that statements interfere.
 import random
-import ./model { Declaration, Procedure, Step, Term }
+import ./model { Declaration, Model, Procedure, Span, Spans, Step, Term }
 
 const array_size = 4
 
@@ -48,6 +48,25 @@ pub fn program(seed: Int) -> MadeUp {
 
   call = Step.invoke(last.name, arguments)
   MadeUp { declarations, call, sample: [call] + generator.block(2) }
+}
+
+// Makes up ranges for most of the variables. The steps keep to them, and often reach their ends.
+pub fn ranges(declarations: [Declaration], steps: [Step], max_turns: Int, seed: Int) -> Spans {
+  var model = Model(declarations, max_turns), rng = random.new(seed), made: Spans = Map()
+  model.run(steps) catch _ {}  // It keeps to them until it stops, too.
+  for name, held in model.held {
+    if held.greatest == Int.max_value() or rng.chance(0.15) { continue }
+    made[name] = if rng.chance(0.8) {
+      held
+    } else {
+      Span {
+        least: held.least.saturating_sub(rng.below(3)),
+        greatest: min(held.greatest.saturating_add(rng.below(9)), Int.max_value() - 1),
+      }
+    }
+  }
+
+  made
 }
 
 fn integer(edit rng: random.Rng) -> Int {
@@ -179,6 +198,14 @@ fn Generator.around(edit self, target: Term, depth: Int) -> Term {
   }
 }
 
+// A step that wraps around, which may or may not lose something.
+fn Generator.wrapping(edit self, target: Term) -> Term {
+  product = Term.infix("*", :literal(@rng.between(1, 5)), target)
+  sum = Term.infix("+", product, :literal(@rng.below(4)))
+  if @rng.chance(0.3) { return :infix("&", sum, :literal(@rng.between(6, 7))) }
+  :infix("%", sum, :literal(@rng.between(3, 7)))
+}
+
 fn Generator.condition(edit self) -> Term {
   match @rng.below(6) {
     0 => @term(2)
@@ -203,7 +230,8 @@ fn Generator.step(edit self, depth: Int) -> Step {
     0..=3 => :update(@target(2), @pick(updates), @term(@rng.below(3)))
     4 | 5 => {
       target = @target(2)
-      :update(target, "", @around(target, @rng.below(4)))
+      value = if @rng.chance(0.25) { @wrapping(target) } else { @around(target, @rng.below(4)) }
+      :update(target, "", value)
     }
     6 => :exchange(@target(2), @target(2))
     7 | 8 => {

@@ -39,6 +39,13 @@ fn marked(source: Str, edit rng: random.Rng) -> Text {
 
 fn is_branch(code: Str) -> Bool { code.trim_prefix("} else ").starts_with("if ") }
 
+// A statement that adds what the push would record to the line's count.
+fn count_of_push(push: Str, line: Int) -> Text {
+  (_, some(range)) = push.cut_text("  //").0.cut_text(" in ") else return "words[{line}] += 1\n"
+  ends = range.split_text("..").map(end => end.to_int() else panic("it's a number"))
+  "bits[{line}] += {model.bits_for(ends[0], ends[1])}\n"
+}
+
 // Makes the forward procedures count their pushes in `words` and `bits`, by line. Item 0 is for
 // those of the procedure `s`, whose calls are counted too.
 fn counting(listing: Str, line_count: Int) -> Text {
@@ -64,9 +71,9 @@ fn counting(listing: Str, line_count: Int) -> Text {
       if code.starts_with("push_bit ") {
         "bits[{branch_lines[indent]}] += 1\n"
       } else if code.ends_with("// about to be overwritten") {
-        "words[{line}] += 1\n"
+        count_of_push(code, line)
       } else if code.starts_with("push ") {
-        "words[{local_lines[words[1]]}] += 1\n"
+        count_of_push(code, local_lines[words[1]])
       } else {
         "{code}\n"
       }
@@ -137,11 +144,15 @@ fn expected_report(source: Str, state_words: Int) -> Text? {
 }
 
 // Returns the report, or none if the sample stops at a fault.
-fn check_report(seed: Int) -> Text? {
+fn check_report(seed: Int, has_ranges: Bool) -> Text? {
   MadeUp { declarations, sample, .. } = generator.program(seed)
   var rng = random.new(seed)
-  source =
-    marked("{model.program_source(declarations)}sample s {model.block_source(sample)}", edit rng)
+  var text = "{model.program_source(declarations)}sample s {model.block_source(sample)}"
+  if has_ranges {
+    text = model.with_ranges(text, generator.ranges(declarations, sample, max_turns, seed))
+  }
+
+  source = marked(text, edit rng)
 
   program = parser.parse(source)
   translated = translator.translate(program.bodies, program.ranges())
@@ -161,14 +172,15 @@ fn check_report(seed: Int) -> Text? {
 }
 
 test "the report is what the printed procedures push, line by line" (seed: Int) {
-  _ = check_report(seed)
+  _ = check_report(seed, has_ranges: each(false, true))
 }
 
 test "so it is for 1,000 fixed programs, and many of those have every part of a report" {
   set_time_limit(120s)
+  has_ranges = each(false, true)
   var complete = 0
   for seed in 0..1000 {
-    if check_report(seed) is some(text)
+    if check_report(seed, has_ranges) is some(text)
         and text.contains("left out")
         and text.contains("statement\n") {
       complete += 1

@@ -27,8 +27,16 @@ pub type Declaration =
   | array(Text, List<Int>)
   | procedure(Procedure)
 
+// Both ends are included.
+pub data Span { least: Int, greatest: Int }
+
+// Every variable that has the name has the range.
+pub type Spans = Map<Text, Span>
+
 pub type Model {
   max_turns: Int,
+  ranges: Spans,
+  pub readonly held: Spans = Map(),  // What the variables have held so far.
   procedures: Map<Text, Procedure> = Map(),
   globals: Map<Text, List<Int>> = Map(),  // The constants are here too.
   // Those of the procedure that's running. One may be named like a global that's declared below it.
@@ -117,6 +125,28 @@ pub fn program_source(declarations: [Declaration]) -> Text {
   lines.join("")
 }
 
+// Adds the ranges to a text that has each declaration on a line of its own.
+pub fn with_ranges(source: Str, ranges: Spans) -> Text {
+  var text = ""
+  for line in source.lines() {
+    text.add(line)
+    if line.strip_prefix("var ") is some(rest) and ranges.get(rest.cut(' ').0) is some(span) {
+      text.add(" in {span.least}..{span.greatest + 1}")
+    }
+
+    text.add("\n")
+  }
+
+  text
+}
+
+// The bits that it takes to record a variable that has the range `low..high`.
+pub fn bits_for(low: Int, high: Int) -> Int {
+  var bits = 0
+  while (i128(1) << bits) < i128(high) - low { bits += 1 }
+  bits
+}
+
 fn flag(is_true: Bool) -> Int {
   if is_true { 1 } else { 0 }
 }
@@ -146,13 +176,17 @@ fn combine(operator: Str, a: Int, b: Int) -> Int {
   }
 }
 
-pub fn Model.new(declarations: [Declaration], max_turns: Int) -> Model {
-  var model = Model { max_turns }
+pub fn Model.new(declarations: [Declaration], max_turns: Int, ranges: Spans = Map()) -> Model {
+  var model = Model { max_turns, ranges }
   for declaration in declarations {
     match declaration {
       :constant(name, value) | :integer(name, value) => model.globals[name] = [value]
       :array(name, items) => model.globals[name] = items
       :procedure(procedure) => model.procedures[procedure.name] = procedure
+    }
+
+    if declaration is :integer(name, _) | :array(name, _) {
+      for item in copy model.globals[name] { model.hold(name, item) }
     }
   }
 
@@ -195,7 +229,14 @@ fn Model.load(self, address: Address) -> Int {
   @locals.get(address.name) else @globals[address.name][address.index]
 }
 
+fn Model.hold(edit self, name: Str, value: Int) {
+  if @ranges.get(name) is some(span) and not span.least <= value <= span.greatest { fail Stop {} }
+  edit held = @held.get_or_insert(name, Span { least: value, greatest: value })
+  held = Span { least: min(held.least, value), greatest: max(held.greatest, value) }
+}
+
 fn Model.store(edit self, address: Address, value: Int) {
+  @hold(address.name, value)
   if @locals.has(address.name) {
     @locals[address.name] = value
   } else {
@@ -217,7 +258,11 @@ pub fn Model.run(edit self, steps: [Step]) {
         @store(one, was_second)
         @store(other, was_first)
       }
-      :declare(name, value) => @locals[name] = @value(value)
+      :declare(name, term) => {
+        value = @value(term)
+        @hold(name, value)
+        @locals[name] = value
+      }
       :choose(test, yes, no) => @run(if @value(test) != 0 { yes } else { no })
       :count(name, from, to, is_reversed, body) => {
         (low, high) = (@value(from), @value(to))

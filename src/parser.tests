@@ -1,4 +1,4 @@
-import ./generator
+import ./generator { MadeUp }
 import ./model
 import ./printer
 import ./translator
@@ -133,7 +133,9 @@ fn depths(source: Str, purpose: Purpose) -> List<Int> {
 }
 
 test "a translation nests no deeper than its original, so the limits let it run" (seed: Int) {
-  source = model.program_source(generator.program(seed).declarations)
+  MadeUp { declarations, sample, .. } = generator.program(seed)
+  ranges = each(Map(), generator.ranges(declarations, sample, 8, seed))
+  source = model.with_ranges(model.program_source(declarations), ranges)
   program = parse(source)
   listing = printer.listing(program, translator.translate(program.bodies, program.ranges()))
   originals = depths(source, :translating)

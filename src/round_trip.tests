@@ -2,8 +2,9 @@
 // printed is parsed again and run.
 import ./generator { MadeUp }
 import ./history { Entry }
+import ./intervals { Ranges }
 import ./machine { Machine, Usage }
-import ./model { Model, Step }
+import ./model { Model, Span, Spans, Step }
 import ./parser
 import ./printer
 import ./syntax { Program }
@@ -47,14 +48,14 @@ fn sample(call: Step, suffixes: [Text]) -> Text {
   "sample s {model.block_source(suffixes.map(suffix => Step.invoke(name + suffix, arguments)))}"
 }
 
-// Returns whether the program ran to its end.
-fn check_program(seed: Int) -> Bool {
-  MadeUp { declarations, call, .. } = generator.program(seed)
-  var plain = Model(declarations, max_turns), has_finished = true
+// Returns the globals that the program ends with, or none if it stops at a fault.
+fn check_program(made_up: MadeUp, ranges: Spans) -> List<List<Int>>? {
+  MadeUp { declarations, call, .. } = made_up
+  var plain = Model(declarations, max_turns, ranges), has_finished = true
   start = plain.variables(declarations)
   plain.run([call]) catch _ { has_finished = false }
 
-  source = model.program_source(declarations) + sample(call, [""])
+  source = source_of(made_up, ranges)
   program = parser.parse(source)
   translated = translator.translate(program.bodies, program.ranges())
   listing = printer.listing(program, translated)
@@ -64,7 +65,7 @@ fn check_program(seed: Int) -> Bool {
   expect forward == outcome(program, translated.forwards)
   if not has_finished {
     expect original is none and forward is none
-    return false
+    return none
   }
 
   expected = plain.variables(declarations)
@@ -75,24 +76,98 @@ fn check_program(seed: Int) -> Bool {
   usage = total_usage(program, translated.forwards)
   recorded = history[earlier.size..]
   expect usage.words == recorded.count(entry => entry.width == :word)
-  expect usage.bits == recorded.count(entry => entry.width == :bits(1))
+  expect usage.bits
+    == recorded.sum(entry => if entry.width is :bits(count) { Int(count) } else { 0 })
 
   expect outcome_of_text(listing + sample(call, ["_forward", "_backward"])) == (start, earlier)
-  true
+  expected
+}
+
+fn source_of(made_up: MadeUp, ranges: Spans) -> Text {
+  model.with_ranges(model.program_source(made_up.declarations), ranges) + sample(made_up.call, [""])
+}
+
+fn ranges_for(made_up: MadeUp, seed: Int) -> Spans {
+  generator.ranges(made_up.declarations, [made_up.call], max_turns, seed)
+}
+
+// Tries the program without ranges, and with some that it keeps to. Returns whether it ran to its
+// end.
+fn check_seed(seed: Int) -> Bool {
+  made_up = generator.program(seed)
+  results = check_program(made_up, Map())
+  expect check_program(made_up, ranges_for(made_up, seed)) == results
+  results is not none
 }
 
 test "the printed procedures match the model, and undo themselves" (seed: Int) {
-  _ = check_program(seed)
+  _ = check_seed(seed)
 }
 
 test "so do 2,000 fixed programs, and most of them run to the end" {
   set_time_limit(120s)
   var finished = 0
   for seed in 0..2000 {
-    if check_program(seed) { finished += 1 }
+    if check_seed(seed) { finished += 1 }
   }
 
   expect finished > 1500
+}
+
+test "every version stops at a fault if a range leaves out a value that's stored" (seed: Int) {
+  made_up = generator.program(seed)
+  var plain = Model(made_up.declarations, max_turns)
+  at_start = copy plain.held
+  plain.run([made_up.call]) catch _ { return }
+  for name, held in plain.held {
+    if held.least == held.greatest or held.greatest == Int.max_value() { continue }
+    for span in [
+      Span { ..held, least: held.least + 1 },
+      Span { ..held, greatest: held.greatest - 1 },
+    ] {
+      // State that starts outside its range is refused before it's run.
+      if at_start.get(name) is some(start)
+          and (start.least < span.least or start.greatest > span.greatest) {
+        continue
+      }
+
+      expect check_program(made_up, Map.of_pairs([(name, span)])) is none
+    }
+  }
+}
+
+// The bits that each statement records, if the translator is given these ranges.
+fn costs(program: Program, ranges: Ranges) -> Map<Size, Int> {
+  forwards = translator.translate(program.bodies, ranges).forwards
+  var machine = Machine(program, max_turns)
+  machine.run(forwards, forwards[forwards.size - 1]) catch _ {}  // Both stop at the same statement.
+  Map.of(
+    machine.usage.entry_list(),
+    entry => (entry.key, 64 * entry.value.words + entry.value.bits),
+  )
+}
+
+test "declaring ranges makes no statement cost more" (seed: Int) {
+  made_up = generator.program(seed)
+  program = parser.parse(source_of(made_up, ranges_for(made_up, seed)))
+  without = costs(program, List.filled(program.variables.size, none))
+  for at, bits in costs(program, program.ranges()) { expect bits <= (without.get(at) else 0) }
+}
+
+test "the made-up ranges reach each kind of saving" {
+  var backwards = ""
+  for seed in 0..300 {
+    made_up = generator.program(seed)
+    program = parser.parse(source_of(made_up, ranges_for(made_up, seed)))
+    listing = printer.listing(program, translator.translate(program.bodies, program.ranges()))
+    for procedure in listing.split_text("\nproc ") {
+      if procedure.cut('(').0.ends_with("_backward") { backwards.add(procedure) }
+    }
+  }
+
+  expect backwards.contains(
+    each(" = pop(0..2)\n", "] = pop(-1..4)\n", " = pop(0..4) in 0..4\n", ") * 3 % 7\n", ") & 7\n")
+  )
 }
 
 test "the made-up programs reach the printer's harder cases" {
