@@ -19,7 +19,7 @@ proc arrive() {
   next_random()
   clock += (seed >> 40) & 7
 
-  var best = 0
+  var best = 0 in 0..tellers
   for t in 1..tellers {
     if joined[t] - served[t] < joined[best] - served[best] { best = t }
   }

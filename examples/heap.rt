@@ -5,7 +5,7 @@ var clock
 
 proc schedule(delay) {
   times[count] = clock + delay
-  var at = count
+  var at = count in 0..256
   count += 1
   while at > 0 && times[(at - 1) / 2] > times[at] {
     swap times[at], times[(at - 1) / 2]
@@ -18,8 +18,8 @@ proc advance() {
   count -= 1
   swap times[0], times[count]
 
-  var at = 0
-  var child = 1
+  var at = 0 in 0..256
+  var child = 1 in 0..512
   while child < count {
     if child + 1 < count && times[child + 1] < times[child] { child += 1 }
     if times[child] < times[at] {

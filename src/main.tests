@@ -234,8 +234,9 @@ test "the examples roll back" with scenarios {
     write_file("bank", bank)
     write_file("heap", heap)
     expect run_command("measure bank --sample quiet_morning").stdout
-      .contains("1,715 bytes, 8.6 per call (205 words and 597 bits)")
-    expect run_command("measure heap").stdout.contains(checked)
+      .contains("940 bytes, 4.7 per call (105 words and 797 bits)")
+    report = run_command("measure heap").stdout
+    expect report.contains("(4,200 words and 86,209 bits)") and report.contains(checked)
     expect run_command("translate bank").stdout
       .contains("seed = (seed - 1442695040888963407) * -4568919932995229531")
   })

@@ -137,3 +137,25 @@ END
 check busy 3000000 'for i in 1..3000001 { step_forward(i) }' \
   'for i in reverse 1..3000001 { step_backward(i) }'
 grep -qF '(3,000,000 words and 3,000,000 bits)' measured
+
+# Many variables that have ranges, the most locals, and a step whose three constants are long.
+{
+  echo 'var x in 0..0x80000000'
+  repeat 20000 'var v# = # in 0..30011'
+  echo 'proc p() {'
+  repeat 20000 'v# = (v# * 7 + #) % 30011; v# /= 2'
+  repeat 999 'var t# = v# in 0..15006; v# -= t#'
+  echo "x = ((0x7fffffff $(repeat 330 '+ 0')) * x $(repeat 330 '+ 1')) & (0x7fffffff $(repeat 330 '+ 0'))"
+  echo '} sample s { p() }'
+} > ranges
+check ranges 330 'p_forward()' 'p_backward()'
+grep -qF '(0 words and 313,986 bits)' measured
+
+cat > busy_ranges <<'END'
+var x = 1 in 1..2147483647 var a[1000000] in 0..1000
+proc step(i) { x = x * 48271 % 2147483647 a[i % 1000000] = x % 1000 }
+sample s { for i in 0..3000000 { step(i) } }
+END
+check busy_ranges 966806951 'for i in 0..3000000 { step_forward(i) }' \
+  'for i in reverse 0..3000000 { step_backward(i) }'
+grep -qF '(0 words and 30,000,000 bits)' measured
