@@ -107,6 +107,7 @@ pub spec fn depends_only(
 pub spec fn match_on(first: State, second: State, variables: Variables) -> Bool {
   first.history == second.history
     and first.max_turns == second.max_turns
+    and first.ranges == second.ranges
     and first.memory.size == second.memory.size
     and every variable in 0..first.memory.size {
       if variables.has(variable) { first.memory[variable] == second.memory[variable] }

@@ -3,15 +3,18 @@
 import ./arithmetic { Word }
 import ./effects { Variables, changes_only, names_none_of }
 import ./history { Entry }
-import ./semantics { State, for_outcome, names, outcome, outcome_with, while_outcome }
-import ./syntax { Expr, Place, Statement, VariableId, While }
+import ./intervals { Ranges }
+import ./semantics { State, for_outcome, keeps_to, names, outcome, outcome_with, while_outcome }
+import ./syntax { Expr, Operand, Place, Statement, VariableId, While }
 import ./well_formed { is_out_of_reach }
 
 part rules/forward_lemmas
 
 // From the same variables, and whatever is on the history, either both versions stop at a fault or
-// both end with the same variables.
+// both end with the same variables. The forward one may stop early only if they start outside the
+// ranges.
 pub spec fn computes_the_same(
+  ranges: Ranges,
   originals: [Statement],
   original: Statement,
   forwards: [Statement],
@@ -20,34 +23,42 @@ pub spec fn computes_the_same(
   every plain: State {
     every recording: State {
       if differ_only_in_history(plain, recording) {
-        end_alike(outcome(originals, original, plain), outcome(forwards, forward, recording))
+        end_alike(
+          keeps_to(plain, ranges),
+          outcome(originals, original, plain),
+          outcome(forwards, forward, recording),
+        )
       }
     }
   }
 }
 
 pub spec fn differ_only_in_history(first: State, second: State) -> Bool {
-  first.memory == second.memory and first.max_turns == second.max_turns
+  first.memory == second.memory
+    and first.max_turns == second.max_turns
+    and first.ranges == second.ranges
 }
 
-pub spec fn end_alike(first: State?, second: State?) -> Bool {
-  match (first, second) {
+pub spec fn end_alike(began_in_range: Bool, plain: State?, recording: State?) -> Bool {
+  match (plain, recording) {
     (some(one), some(other)) => differ_only_in_history(one, other)
     (none, none) => true
-    else => false
+    (some(_), none) => not began_in_range
+    (none, some(_)) => false
   }
 }
 
 // Wherever the forward version ends, the backward one leads back to the very state that it started
-// from: every variable, and the history.
+// from, if that was within the ranges: every variable, and the history.
 pub spec fn is_undone(
+  ranges: Ranges,
   forwards: [Statement],
   forward: Statement,
   backwards: [Statement],
   backward: Statement,
 ) -> Bool {
   every state: State {
-    if outcome(forwards, forward, state) is some(after) {
+    if keeps_to(state, ranges) and outcome(forwards, forward, state) is some(after) {
       outcome(backwards, backward, after) == state
     }
   }
@@ -149,6 +160,21 @@ pub spec fn is_reversible(value: Expr, place: Place) -> Bool {
         and not names(right, place.variable))
       or (is_reversible(right, place) and not names(left, place.variable))
     else => false
+  }
+}
+
+// A push of a variable that has a range is a narrow one in that range, and there's none if the
+// range has only one value.
+pub spec fn records_narrowly(ranges: Ranges, forward: Statement) -> Bool {
+  match forward.action {
+    :push(packing, :read(place))
+      if place.variable < ranges.size and ranges[place.variable] is some(range) =>
+        packing == :narrow(range) and range.high - range.low > 1
+    :sequence(first, second) | :branch(_, first, second) =>
+      records_narrowly(ranges, first) and records_narrowly(ranges, second)
+    :for_loop(_, inner) | :while_loop(_, inner) | :local(_, _, inner) =>
+      records_narrowly(ranges, inner)
+    :nothing | :assign(_, _) | :swap(_, _) | :call(_) | :push(_, _) => true
   }
 }
 

@@ -16,6 +16,26 @@ pub spec fn fits(ranges: Ranges, variable: Int, value: Word) -> Bool {
   }
 }
 
+// Every item of every variable fits its variable's range.
+pub spec fn is_in_range(memory: Memory, ranges: Ranges) -> Bool {
+  every variable in 0..memory.size {
+    every index in 0..memory[variable].size { fits(ranges, variable, memory[variable][index]) }
+  }
+}
+
+pub spec fn stays_in_range(before: State, after: State) -> Bool {
+  if is_in_range(before.memory, before.ranges) {
+    is_in_range(after.memory, before.ranges)
+  } else {
+    true
+  }
+}
+
+// The state has these ranges, and is within them.
+pub spec fn keeps_to(state: State, ranges: Ranges) -> Bool {
+  state.ranges == ranges and is_in_range(state.memory, ranges)
+}
+
 pub spec fn has_item(memory: Memory, variable: VariableId, index: Word) -> Bool {
   variable < memory.size and 0 <= index < memory[variable].size
 }
@@ -106,7 +126,7 @@ pub spec fn swapped(first: Place, second: Place, memory: Memory, ranges: Ranges)
 // `procedures` has the body of each procedure that the statement may call.
 pub spec fn outcome(procedures: [Statement], statement: Statement, state: State) -> State? {
   decreases (procedures.size, weight(statement), 0)
-  claim if result is some(after) { is_alike(after, state) }
+  claim if result is some(after) { is_alike(after, state) and stays_in_range(state, after) }
 
   match statement.action {
     :nothing => state
@@ -152,7 +172,7 @@ pub spec fn outcome_with(
   state: State,
 ) -> State? {
   decreases (procedures.size, weight(scope), 1)
-  claim if result is some(after) { is_alike(after, state) }
+  claim if result is some(after) { is_alike(after, state) and stays_in_range(state, after) }
 
   if variable >= state.memory.size or not fits(state.ranges, variable, value) { return none }
   inside = try outcome(procedures, scope, State {
@@ -173,7 +193,7 @@ pub spec fn for_outcome(
   state: State,
 ) -> State? {
   decreases (procedures.size, weight(body), 2 + max(to - from, 0))
-  claim if result is some(after) { is_alike(after, state) }
+  claim if result is some(after) { is_alike(after, state) and stays_in_range(state, after) }
 
   if from >= to { return state }
   if is_reversed {
@@ -194,7 +214,7 @@ pub spec fn while_outcome(
   state: State,
 ) -> State? {
   decreases (procedures.size, weight(body), 2 + Int.max_value() - turns)
-  claim if result is some(after) { is_alike(after, state) }
+  claim if result is some(after) { is_alike(after, state) and stays_in_range(state, after) }
 
   if (try value_of(header.condition, state.memory)) == 0 {
     return if header.is_counted {

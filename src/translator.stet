@@ -11,12 +11,12 @@ import ./inverse { is_independent }
 import ./machine { Memory }
 import ./modular
 import ./rules {
-  computes_the_same, is_marked, is_sequence, is_undone, pushes, records_choices, records_sparingly,
-  uses_history,
+  computes_the_same, is_marked, is_sequence, is_undone, pushes, records, records_choices,
+  records_narrowly, records_sparingly, uses_history,
 }
 import ./semantics {
-  State, after_operand, assigned, for_outcome, index_of, operand_value, outcome, outcome_with,
-  pushed, swapped, value_of, while_outcome, with_items, written,
+  State, after_operand, assigned, for_outcome, fits, index_of, keeps_to, operand_value, outcome,
+  outcome_with, pushed, swapped, value_of, while_outcome, with_items, written,
 }
 import ./syntax { Action, Expr, Operand, Place, Range, Remark, Statement, VariableId, While }
 import ./well_formed { are_translatable, is_translatable, may_write, stays_put }
@@ -68,23 +68,28 @@ type Translator {
   claim @done.computes_the_same_as(@changes.bodies)
   claim @done.records_its_choices()
   claim @done.records_sparingly_for(@changes.bodies)
+  claim @done.records_in_range()
   claim @done.undoes_itself()
   claim @needs.bodies == @done.backwards
 
 pub spec fn Translated.computes_the_same_as(self, bodies: [Statement]) -> Bool {
   @forwards.size == bodies.size and every i in 0..bodies.size {
-    computes_the_same(bodies[..i], bodies[i], @forwards[..i], @forwards[i])
+    computes_the_same(@ranges, bodies[..i], bodies[i], @forwards[..i], @forwards[i])
   }
 }
 
 pub spec fn Translated.undoes_itself(self) -> Bool {
   @backwards.size == @forwards.size and every i in 0..@forwards.size {
-    is_undone(@forwards[..i], @forwards[i], @backwards[..i], @backwards[i])
+    is_undone(@ranges, @forwards[..i], @forwards[i], @backwards[..i], @backwards[i])
   }
 }
 
 pub spec fn Translated.records_its_choices(self) -> Bool {
   every i in 0..@forwards.size { records_choices(@forwards[..i], @forwards[i]) }
+}
+
+pub spec fn Translated.records_in_range(self) -> Bool {
+  every forward in @forwards { records_narrowly(@ranges, forward) }
 }
 
 pub spec fn Translated.records_sparingly_for(self, bodies: [Statement]) -> Bool {
@@ -93,22 +98,26 @@ pub spec fn Translated.records_sparingly_for(self, bodies: [Statement]) -> Bool 
 }
 
 spec fn Translator.mirrors(self, original: Statement, forward: Statement) -> Bool {
-  computes_the_same(@changes.bodies, original, @done.forwards, forward)
+  computes_the_same(@done.ranges, @changes.bodies, original, @done.forwards, forward)
     and records_choices(@done.forwards, forward)
+    and records_narrowly(@done.ranges, forward)
     and records_sparingly(@changes.bodies, original, forward)
 }
 
 pub fn translate(bodies: [Statement], take ranges: Ranges) -> Translated {
   proved require are_translatable(bodies)
   claim fails == any body in bodies { uses_history(body) }
+  claim if succeeds { result.ranges == old ranges }
   claim if succeeds { result.computes_the_same_as(bodies) }
   claim if succeeds { result.records_its_choices() }
   claim if succeeds { result.records_sparingly_for(bodies) }
+  claim if succeeds { result.records_in_range() }
   claim if succeeds { result.undoes_itself() }
 
   var translator = Translator { done: Translated { ranges } }
   for index, body in bodies {
     invariant translator.changes.bodies == bodies[..index]
+    invariant translator.done.ranges == old ranges
 
     translator.add(body)
   }
@@ -120,6 +129,7 @@ fn Translator.add(edit self, body: Statement) {
   proved require is_translatable(@changes.bodies, body)
   claim fails == uses_history(body)
   claim if succeeds { @changes.bodies == old @changes.bodies + [body] }
+  claim @done.ranges == old @done.ranges
 
   var settled: Settled = Map()
   Versions { forward, backward, .. } = @statement(body, Context {}, edit settled)
@@ -170,6 +180,10 @@ fn made(at: Size, take action: Action, take remark: Remark? = none) -> Statement
 fn then(take first: Statement, take second: Statement) -> Statement {
   claim is_sequence(result, first, second)
   claim every at: Int { pushes(result, at) == pushes(first, at) + pushes(second, at) }
+  claim every ranges: Ranges {
+    records_narrowly(ranges, result)
+      == (records_narrowly(ranges, first) and records_narrowly(ranges, second))
+  }
 
   if first.is_empty() { return second }
   if second.is_empty() { return first }
@@ -226,7 +240,7 @@ fn Translator.assignment(self, at: Size, place: Place, value: Expr, context: Con
   }
 
   (record, recorded) = @recording(at, place, :overwritten)
-  spec parts = (original, record)
+  spec parts = (original, record, recorded)
 
   // Relying on a discarded local would mean restoring it, which may cost far more than a word.
   (forward, backward) = if context.discarded.has(place.variable) {
@@ -243,12 +257,15 @@ fn Translator.assignment(self, at: Size, place: Place, value: Expr, context: Con
   }
 
   whole = Versions { forward, backward, known }
-  proof assignment_is_undone(@done, whole, context, place, value, parts.0, parts.1)
+  proof assignment_is_undone(@done, whole, context, place, value, parts.0, parts.1, parts.2)
   whole
 }
 
 // Returns a statement that records what the place holds, and an operand that gets that back.
 fn Translator.recording(self, at: Size, place: Place, remark: Remark) -> (Statement, Operand) {
+  claim records(@done.ranges, result.0, place, result.1)
+  claim records_narrowly(@done.ranges, result.0) and result.0.at == at
+
   packing: Packing = match @done.ranges[place.variable] {
     none => :word
     some(range) if range.bits() > 0 => :narrow(range)
@@ -297,8 +314,12 @@ fn Translator.branch(
   spec sides = (taken, other)
   changed = effects.merged(@changes.by(yes), @changes.by(no))
   proof {
-    rules.forward_changes_the_same(@changes.bodies, yes, @done.forwards, taken.forward, changed)
-    rules.forward_changes_the_same(@changes.bodies, no, @done.forwards, other.forward, changed)
+    rules.forward_changes_the_same(
+      @done.ranges, @changes.bodies, yes, @done.forwards, taken.forward, changed,
+    )
+    rules.forward_changes_the_same(
+      @done.ranges, @changes.bodies, no, @done.forwards, other.forward, changed,
+    )
   }
 
   // SPEC.md wants such a choice recorded even if there's nothing to undo on either side.
@@ -334,6 +355,7 @@ fn Translator.marked(self, at: Size, take side: Statement, bit: Word) -> Stateme
   claim is_marked(@done.forwards, result, side, bit)
   claim rules.ends_by_pushing_bit(result, bit)
   claim records_choices(@done.forwards, result) == records_choices(@done.forwards, side)
+  claim records_narrowly(@done.ranges, result) == records_narrowly(@done.ranges, side)
   claim every offset: Int {
     pushes(result, offset) == pushes(side, offset) + if offset == at { 1 } else { 0 }
   }
@@ -541,13 +563,13 @@ fn Translator.local(
   }
 
   (record, recorded) = @recording(at, place, :needed_later)
-  spec push = record
+  spec pair = (record, recorded)
   whole = Versions {
     forward: made(at, :local(variable, :computed(initial), then(inner.forward, record))),
     backward: made(at, :local(variable, recorded, inner.backward)),
     known,
   }
 
-  proof recorded_local_is_undone(@done, whole, context, parts, itself, push)
+  proof recorded_local_is_undone(@done, whole, context, parts, itself, pair.0, pair.1)
   whole
 }

@@ -2,6 +2,7 @@
 part of rules
 
 pub proof fn scopes_end_alike(
+  ranges: Ranges,
   originals: [Statement],
   scope: Statement,
   forwards: [Statement],
@@ -11,19 +12,21 @@ pub proof fn scopes_end_alike(
   plain: State,
   recording: State,
 ) {
-  require computes_the_same(originals, scope, forwards, forward)
+  require computes_the_same(ranges, originals, scope, forwards, forward)
   require differ_only_in_history(plain, recording)
 
-  about computes_the_same(originals, scope, forwards, forward),
+  about computes_the_same(ranges, originals, scope, forwards, forward),
     outcome_with(originals, variable, value, scope, plain),
     outcome_with(forwards, variable, value, forward, recording)
   claim end_alike(
+    keeps_to(plain, ranges),
     outcome_with(originals, variable, value, scope, plain),
     outcome_with(forwards, variable, value, forward, recording),
   )
 }
 
 pub proof fn for_loops_end_alike(
+  ranges: Ranges,
   originals: [Statement],
   body: Statement,
   forwards: [Statement],
@@ -35,14 +38,15 @@ pub proof fn for_loops_end_alike(
   plain: State,
   recording: State,
 ) {
-  require computes_the_same(originals, body, forwards, forward)
+  require computes_the_same(ranges, originals, body, forwards, forward)
   require differ_only_in_history(plain, recording)
   decreases max(to - from, 0)
 
-  about computes_the_same(originals, body, forwards, forward),
+  about computes_the_same(ranges, originals, body, forwards, forward),
     for_outcome(originals, counter, from, to, is_reversed, body, plain),
     for_outcome(forwards, counter, from, to, is_reversed, forward, recording)
   claim end_alike(
+    keeps_to(plain, ranges),
     for_outcome(originals, counter, from, to, is_reversed, body, plain),
     for_outcome(forwards, counter, from, to, is_reversed, forward, recording),
   )
@@ -53,12 +57,13 @@ pub proof fn for_loops_end_alike(
   if outcome_with(originals, counter, value, body, plain) is some(one)
       and outcome_with(forwards, counter, value, forward, recording) is some(other) {
     for_loops_end_alike(
-      originals, body, forwards, forward, counter, low, high, is_reversed, one, other,
+      ranges, originals, body, forwards, forward, counter, low, high, is_reversed, one, other,
     )
   }
 }
 
 pub proof fn while_loops_end_alike(
+  ranges: Ranges,
   originals: [Statement],
   body: Statement,
   forwards: [Statement],
@@ -69,15 +74,16 @@ pub proof fn while_loops_end_alike(
   plain: State,
   recording: State,
 ) {
-  require computes_the_same(originals, body, forwards, forward)
+  require computes_the_same(ranges, originals, body, forwards, forward)
   require differ_only_in_history(plain, recording)
   require counted.counter == header.counter and counted.condition == header.condition
   decreases Int.max_value() - turns
 
-  about computes_the_same(originals, body, forwards, forward),
+  about computes_the_same(ranges, originals, body, forwards, forward),
     while_outcome(originals, header, turns, body, plain),
     while_outcome(forwards, counted, turns, forward, recording)
   claim end_alike(
+    keeps_to(plain, ranges),
     while_outcome(originals, header, turns, body, plain),
     while_outcome(forwards, counted, turns, forward, recording),
   )
@@ -86,6 +92,7 @@ pub proof fn while_loops_end_alike(
       and outcome_with(originals, header.counter, turns, body, plain) is some(one)
       and outcome_with(forwards, header.counter, turns, forward, recording) is some(other) {
     while_loops_end_alike(
+      ranges,
       originals,
       body,
       forwards,
@@ -125,42 +132,97 @@ pub proof fn sequence_runs_both(
     }
 }
 
-pub spec fn pushes_variable(statement: Statement, variable: VariableId) -> Bool {
-  statement.action is :push(:word, :read(place))
-    and place.variable == variable
-    and place.index is :number(0, _)
+// Whether `record` pushes the place in a way that suits its range, and `recorded` pops it in the
+// same way. If the range has only one value, they can be nothing and that value.
+pub spec fn records(ranges: Ranges, record: Statement, place: Place, recorded: Operand) -> Bool {
+  match (record.action, recorded) {
+    (:push(packing, :read(found)), :popped(unpacking)) => found == place
+      and packing == unpacking
+      and match packing {
+        :word => true
+        :bit => false
+        :narrow(range) => place.variable < ranges.size and ranges[place.variable] == range
+      }
+    (:nothing, :computed(:number(value, _))) => place.variable < ranges.size
+      and ranges[place.variable] is some(range)
+      and range.low == value
+      and range.high == value + 1
+    else => false
+  }
 }
 
-// Pushing a local at the end of its scope can't fail.
-pub proof fn recorded_scope(
+// Recording changes only the history. From within the ranges it can't fail, and the operand takes
+// the value off the history again, whatever has become of the variables.
+pub proof fn record_is_kept(
+  ranges: Ranges,
   procedures: [Statement],
-  both: Statement,
-  scope: Statement,
   record: Statement,
-  variable: VariableId,
-  value: Word,
+  place: Place,
+  recorded: Operand,
   state: State,
 ) {
-  require is_sequence(both, scope, record), pushes_variable(record, variable)
+  require records(ranges, record, place, recorded)
+  claim if outcome(procedures, record, state) is some(next) { differ_only_in_history(next, state) }
+  claim if keeps_to(state, ranges) and semantics.index_of(place, state.memory) is some(index) {
+    outcome(procedures, record, state) is some(next) and every later: State {
+      if later.history == next.history {
+        semantics.operand_value(recorded, later) == state.memory[place.variable][index]
+          and semantics.after_operand(recorded, later) == State { ..later, history: state.history }
+      }
+    }
+  }
+}
 
-  about is_sequence(both, scope, record), outcome_with(procedures, variable, value, both, state)
+// Recording a local at the end of its scope changes no result.
+pub proof fn recorded_scope(
+  ranges: Ranges,
+  originals: [Statement],
+  scope: Statement,
+  forwards: [Statement],
+  forward: Statement,
+  record: Statement,
+  recorded: Operand,
+  both: Statement,
+  variable: VariableId,
+  value: Word,
+  plain: State,
+  recording: State,
+) {
+  require computes_the_same(ranges, originals, scope, forwards, forward)
+  require is_sequence(both, forward, record),
+    records(ranges, record, syntax.scalar(variable), recorded)
+  require differ_only_in_history(plain, recording)
+
+  about computes_the_same(ranges, originals, scope, forwards, forward),
+    is_sequence(both, forward, record),
+    records(ranges, record, syntax.scalar(variable), recorded),
+    outcome_with(originals, variable, value, scope, plain),
+    outcome_with(forwards, variable, value, both, recording)
   claim end_alike(
-    outcome_with(procedures, variable, value, scope, state),
-    outcome_with(procedures, variable, value, both, state),
+    keeps_to(plain, ranges),
+    outcome_with(originals, variable, value, scope, plain),
+    outcome_with(forwards, variable, value, both, recording),
   )
+
+  scopes_end_alike(ranges, originals, scope, forwards, forward, variable, value, plain, recording)
+  start = State { ..recording, memory: semantics.with_items(recording.memory, variable, [value]) }
+  if outcome(forwards, forward, start) is some(end) {
+    record_is_kept(ranges, forwards, record, syntax.scalar(variable), recorded, end)
+  }
 }
 
 pub proof fn forward_changes_the_same(
+  ranges: Ranges,
   originals: [Statement],
   original: Statement,
   forwards: [Statement],
   forward: Statement,
   changed: Variables,
 ) {
-  require computes_the_same(originals, original, forwards, forward)
+  require computes_the_same(ranges, originals, original, forwards, forward)
   require changes_only(originals, original, changed)
 
-  about computes_the_same(originals, original, forwards, forward),
+  about computes_the_same(ranges, originals, original, forwards, forward),
     changes_only(originals, original, changed)
   claim changes_only(forwards, forward, changed)
 }
@@ -183,6 +245,7 @@ pub spec fn is_marked(
 }
 
 pub proof fn marking_changes_no_result(
+  ranges: Ranges,
   originals: [Statement],
   original: Statement,
   forwards: [Statement],
@@ -190,12 +253,12 @@ pub proof fn marking_changes_no_result(
   marked: Statement,
   bit: Word,
 ) {
-  require computes_the_same(originals, original, forwards, side)
+  require computes_the_same(ranges, originals, original, forwards, side)
   require is_marked(forwards, marked, side, bit)
 
-  about computes_the_same(originals, original, forwards, side),
+  about computes_the_same(ranges, originals, original, forwards, side),
     is_marked(forwards, marked, side, bit)
-  claim computes_the_same(originals, original, forwards, marked)
+  claim computes_the_same(ranges, originals, original, forwards, marked)
 }
 
 pub proof fn condition_is_left_alone(

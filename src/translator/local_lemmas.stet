@@ -34,6 +34,7 @@ spec fn Translated.undoes_scope(
 spec fn Translated.end_of(self, scope: Scope, state: State) -> State? {
   if scope.variable >= state.memory.size { return none }
   value = try value_of(scope.initial, state.memory)
+  if not fits(state.ranges, scope.variable, value) { return none }
   outcome(@forwards, scope.inner.forward, entered(state, scope.variable, value))
 }
 
@@ -50,12 +51,13 @@ proof fn scope_is_undone(
   itself: Variables,
   state: State,
 ) {
-  require done.undoes_scope(scope, context, known, itself), all_hold(context.known, state.memory)
+  require done.undoes_scope(scope, context, known, itself), done.relies_on(context.known, state)
 
   spec variable = scope.variable
   claim if done.end_of(scope, state) is some(end) {
     after = left(end, variable, state)
     end.memory[variable].size == 1
+      and keeps_to(end, done.ranges)
       and all_hold(scope.inner.known, end.memory)
       and all_hold(known, after.memory)
       and outcome(done.backwards, scope.inner.backward, end) is some(restored)
@@ -96,7 +98,7 @@ proof fn unused_local_is_undone(
   claim done.undoes(whole, context)
 
   prove every state: State { done.undoes_from(whole, context, state) } by {
-    if all_hold(context.known, state.memory) and done.end_of(scope, state) is some(end) {
+    if done.relies_on(context.known, state) and done.end_of(scope, state) is some(end) {
       after = left(end, scope.variable, state)
       scope_is_undone(done, scope, context, whole.known, itself, state)
       prove outcome(done.forwards, whole.forward, state) == after
@@ -113,7 +115,7 @@ spec fn Translated.gives_last_value(
   context: Context,
 ) -> Bool {
   every state: State {
-    if all_hold(context.known, state.memory) and @end_of(scope, state) is some(end) {
+    if @relies_on(context.known, state) and @end_of(scope, state) is some(end) {
       value_of(expression, left(end, scope.variable, state).memory)
         == value_of(:read(syntax.scalar(scope.variable)), end.memory)
     }
@@ -150,7 +152,7 @@ proof fn recalled_value_is_last(
   claim done.gives_last_value(recalled, scope, context)
 
   prove every state: State {
-    if all_hold(context.known, state.memory) and done.end_of(scope, state) is some(end) {
+    if done.relies_on(context.known, state) and done.end_of(scope, state) is some(end) {
       all_hold(scope.inner.known, end.memory)
         and agree_outside(
           left(end, scope.variable, state).memory,
@@ -177,7 +179,7 @@ proof fn recomputed_local_is_undone(
   claim done.undoes(whole, context)
 
   prove every state: State { done.undoes_from(whole, context, state) } by {
-    if all_hold(context.known, state.memory) and done.end_of(scope, state) is some(end) {
+    if done.relies_on(context.known, state) and done.end_of(scope, state) is some(end) {
       scope_is_undone(done, scope, context, whole.known, itself, state)
     }
   }
@@ -190,23 +192,35 @@ proof fn recorded_local_is_undone(
   scope: Scope,
   itself: Variables,
   record: Statement,
+  recorded: Operand,
 ) {
   require done.undoes_scope(scope, context, whole.known, itself),
-    rules.pushes_variable(record, scope.variable)
+    records(done.ranges, record, syntax.scalar(scope.variable), recorded)
   require whole.forward.action is :local(variable, :computed(initial), both)
     and variable == scope.variable
     and initial == scope.initial
     and is_sequence(both, scope.inner.forward, record)
-  require whole.backward.action == :local(scope.variable, :popped(:word), scope.inner.backward)
+  require whole.backward.action == :local(scope.variable, recorded, scope.inner.backward)
   claim done.undoes(whole, context)
 
   prove every state: State { done.undoes_from(whole, context, state) } by {
-    if all_hold(context.known, state.memory) and done.end_of(scope, state) is some(end) {
+    if done.relies_on(context.known, state) and done.end_of(scope, state) is some(end) {
       scope_is_undone(done, scope, context, whole.known, itself, state)
       after = left(end, scope.variable, state)
-      recorded = pushed(after, Entry { width: :word, value: end.memory[scope.variable][0] })
-      prove outcome(done.forwards, whole.forward, state) == recorded
-      prove after_operand(:popped(:word), recorded) == after
+      rules.record_is_kept(
+        done.ranges,
+        done.forwards,
+        record,
+        syntax.scalar(scope.variable),
+        recorded,
+        end,
+      )
+      if outcome(done.forwards, record, end) is some(next) {
+        last = State { ..after, history: next.history }
+        prove outcome(done.forwards, whole.forward, state) == last
+        prove operand_value(recorded, last) == end.memory[scope.variable][0]
+        prove after_operand(recorded, last) == after
+      }
     }
   }
 }

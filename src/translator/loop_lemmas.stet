@@ -16,7 +16,7 @@ spec fn Translated.undoes_turn_from(
   state: State,
 ) -> Bool {
   Context { known, discarded } = turn.inside
-  if all_hold(known, state.memory)
+  if @relies_on(known, state)
       and outcome_with(@forwards, counter, value, turn.forward, state) is some(after) {
     all_hold(known, after.memory) and every near: State {
       if differ_only_in(near, after, discarded) {
@@ -55,8 +55,9 @@ proof fn turn_is_undone(
     every value: Word { done.undoes_turn_from(counter, turn, value, state) }
   } by {
     start = entered(state, counter, value)
-    if all_hold(turn.inside.known, state.memory)
+    if done.relies_on(turn.inside.known, state)
         and counter < state.memory.size
+        and fits(state.ranges, counter, value)
         and outcome(done.forwards, body.forward, start) is some(end) {
       after = State { ..end, memory: with_items(end.memory, counter, state.memory[counter]) }
       prove agree_outside(start.memory, state.memory, varying)
@@ -114,7 +115,7 @@ proof fn turns_are_undone(
   is_reversed: Bool,
   state: State,
 ) {
-  require done.undoes_turn(counter, turn), all_hold(turn.inside.known, state.memory)
+  require done.undoes_turn(counter, turn), done.relies_on(turn.inside.known, state)
   decreases max(to - from, 0)
   claim if for_outcome(done.forwards, counter, from, to, is_reversed, turn.forward, state)
       is some(after) {
@@ -176,7 +177,7 @@ proof fn for_loop_is_undone(
   claim done.undoes(whole, context)
 
   prove every state: State { done.undoes_from(whole, context, state) } by {
-    if all_hold(context.known, state.memory)
+    if done.relies_on(context.known, state)
         and outcome(done.forwards, whole.forward, state) is some(after)
         and operand_value(range.from, state) is some(from)
         and operand_value(range.to, state) is some(to) {
@@ -263,7 +264,7 @@ proof fn while_loop_is_undone(
   prove every state: State { done.undoes_from(whole, context, state) } by {
     count = final_count(done.forwards, header, 0, turn.forward, state)
     while_is_a_for_loop(done.forwards, header, 0, turn.forward, state)
-    if all_hold(context.known, state.memory)
+    if done.relies_on(context.known, state)
         and for_outcome(done.forwards, header.counter, 0, count, false, turn.forward, state)
           is some(end) {
       turns_are_undone(done, header.counter, turn, 0, count, false, state)

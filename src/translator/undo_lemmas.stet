@@ -6,13 +6,17 @@ spec fn Translated.undoes(self, versions: Versions, context: Context) -> Bool {
 }
 
 spec fn Translated.undoes_from(self, versions: Versions, context: Context, state: State) -> Bool {
-  if all_hold(context.known, state.memory)
+  if @relies_on(context.known, state)
       and outcome(@forwards, versions.forward, state) is some(after) {
     all_hold(versions.known, after.memory)
       and ends_near(outcome(@backwards, versions.backward, after), state, context.discarded)
   } else {
     true
   }
+}
+
+spec fn Translated.relies_on(self, known: [Equation], state: State) -> Bool {
+  keeps_to(state, @ranges) and all_hold(known, state.memory)
 }
 
 spec fn is_among(variable: Int, locals: [VariableId]) -> Bool {
@@ -22,6 +26,7 @@ spec fn is_among(variable: Int, locals: [VariableId]) -> Bool {
 spec fn differ_only_in(first: State, second: State, locals: [VariableId]) -> Bool {
   first.history == second.history
     and first.max_turns == second.max_turns
+    and first.ranges == second.ranges
     and first.memory.size == second.memory.size
     and every variable in 0..first.memory.size {
       is_among(variable, locals) or first.memory[variable] == second.memory[variable]

@@ -4,6 +4,7 @@ part of translator
 // The place has the same index afterward, so writing the old value there restores the memory.
 proof fn write_is_undone(place: Place, before: State, value: Word, operand: Operand, after: State) {
   require is_independent(place.index, place), after.memory == written(before.memory, place, value)
+  require keeps_to(before, after.ranges)
   require index_of(place, before.memory) is some(index)
     and operand_value(operand, after) == before.memory[place.variable][index]
   claim assigned(place, operand, after)
@@ -19,7 +20,8 @@ proof fn swap_is_undone(
 ) {
   require changed.has(first.variable), changed.has(second.variable)
   require names_none_of(first.index, changed), names_none_of(second.index, changed)
-  claim if swapped(first, second, memory, ranges) is some(after) {
+  claim if semantics.is_in_range(memory, ranges)
+      and swapped(first, second, memory, ranges) is some(after) {
     agree_outside(after, memory, changed) and swapped(first, second, after, ranges) == memory
   }
 
@@ -39,9 +41,15 @@ spec fn follows(place: Place, value: Expr, before: [Equation], after: [Equation]
   }
 }
 
-spec fn gives_old_value(expression: Expr, place: Place, value: Expr, known: [Equation]) -> Bool {
+spec fn Translated.gives_old_value(
+  self,
+  expression: Expr,
+  place: Place,
+  value: Expr,
+  known: [Equation],
+) -> Bool {
   every state: State {
-    if all_hold(known, state.memory) and value_of(value, state.memory) is some(new) {
+    if @relies_on(known, state) and value_of(value, state.memory) is some(new) {
       inverse.recovers(expression, place, state.memory, new)
     }
   }
@@ -55,24 +63,28 @@ proof fn assignment_is_undone(
   value: Expr,
   original: Statement,
   record: Statement,
+  recorded: Operand,
 ) {
   require original.action == :assign(place, :computed(value)),
-    record.action == :push(:word, :read(place))
+    records(done.ranges, record, place, recorded)
   require is_independent(place.index, place), follows(place, value, context.known, whole.known)
   require match whole.backward.action {
     :nothing => whole.forward == original and context.discarded.has(place.variable)
-    :assign(target, :computed(before)) => target == place
-      and whole.forward == original
-      and gives_old_value(before, place, value, context.known)
-    :assign(target, :popped(:word)) =>
-      target == place and is_sequence(whole.forward, record, original)
+    :assign(target, operand) => {
+      is_recorded = operand == recorded and is_sequence(whole.forward, record, original)
+      is_worked_out = whole.forward == original
+        and operand is :computed(before)
+        and done.gives_old_value(before, place, value, context.known)
+      target == place and (is_recorded or is_worked_out)
+    }
     else => false
   }
 
   claim done.undoes(whole, context)
 
   prove every state: State { done.undoes_from(whole, context, state) } by {
-    if all_hold(context.known, state.memory)
+    rules.record_is_kept(done.ranges, done.forwards, record, place, recorded, state)
+    if done.relies_on(context.known, state)
         and outcome(done.forwards, whole.forward, state) is some(after)
         and value_of(value, state.memory) is some(new) {
       prove index_of(place, state.memory) is not none
