@@ -39,6 +39,10 @@ pub fn Usage.add(edit self, more: Usage) {
 pub fn Usage.has_history(self) -> Bool { @words > 0 or @bits > 0 }
 
 pub fn Machine.new(program: Program, max_turns: Word) -> Machine {
+  claim if every variable in program.variables { variable.starts_in_range() } {
+    semantics.is_in_range(result.memory, result.ranges)
+  }
+
   memory: Memory = program.variables.map(variable => match variable.kind {
     :global(initial) => [initial]
     :array(size, initial) => if initial.is_empty() { List.filled(size, 0) } else { initial }
@@ -51,6 +55,10 @@ pub fn Machine.new(program: Program, max_turns: Word) -> Machine {
 
 pub spec fn Machine.state(self) -> State {
   State { memory: @memory, history: @history, max_turns: @max_turns, ranges: @ranges }
+}
+
+pub spec fn Machine.stays_in_range(self, before: Machine) -> Bool {
+  @ranges == before.ranges and semantics.stays_in_range(before.state(), @state())
 }
 
 fn evaluate(expression: Expr, memory: Memory, at: Size) -> Word {
@@ -126,6 +134,9 @@ pub fn Machine.run(edit self, procedures: [Statement], statement: Statement) {
   spec expected = semantics.outcome(procedures, statement, (old self).state())
   claim if succeeds { expected == @state() } else { expected is none }
 
+  // No variable leaves its range, even in a run that stops at a fault.
+  claim @stays_in_range(old self)
+
   at = statement.at
   match statement.action {
     :nothing => {}
@@ -183,6 +194,7 @@ fn Machine.run_with(
 ) {
   spec expected = semantics.outcome_with(procedures, variable, value, scope, (old self).state())
   claim if succeeds { expected == @state() } else { expected is none }
+  claim @stays_in_range(old self)
 
   check_fit(@ranges, variable, value, at)
   outer = replace(edit @memory[variable], [value])
@@ -209,9 +221,11 @@ fn Machine.run_for(
     (old self).state(),
   )
   claim if succeeds { expected == @state() } else { expected is none }
+  claim @stays_in_range(old self)
 
   var from = start, to = end
   while from < to {
+    invariant @stays_in_range(old self)
     invariant expected == semantics.for_outcome(
       procedures,
       range.counter,
@@ -235,9 +249,11 @@ fn Machine.run_for(
 fn Machine.run_while(edit self, procedures: [Statement], header: While, body: Statement, at: Size) {
   spec expected = semantics.while_outcome(procedures, header, 0, body, (old self).state())
   claim if succeeds { expected == @state() } else { expected is none }
+  claim @stays_in_range(old self)
 
   var turns: Word = 0
   while evaluate(header.condition, @memory, at) != 0 {
+    invariant @stays_in_range(old self)
     invariant expected == semantics.while_outcome(procedures, header, turns, body, @state())
 
     if turns >= @max_turns { fail Fault { at, problem: :too_many_turns } }

@@ -50,6 +50,7 @@ type Parser {
   depths: List<Int> = [],  // How deep each procedure goes, with those that it calls.
 }
   claim all_respect_kinds(@program.variables, @program.bodies)
+  claim every variable in @program.variables { variable.starts_in_range() }
   // A bound is hidden, so no statement can name it.
   claim every _, meaning in @names {
     if meaning is :variable(id) {
@@ -60,6 +61,9 @@ type Parser {
 
 pub fn parse(source: Str, purpose: Purpose = :translating) -> Program {
   claim if succeeds { are_translatable(result.bodies) }
+  claim if succeeds {
+    every variable in result.variables { variable.starts_in_range() }
+  }
 
   var parser = Parser { input: scan.new(source, scan.Comments { line: "//" }), purpose }
   while parser.input.skip_to_token() is not none { parser.declaration() }
@@ -211,13 +215,15 @@ fn Parser.meaning(self, name: Name) -> Meaning {
 }
 
 fn Parser.add_variable(edit self, name: Str, kind: Kind, range: Interval? = none) -> VariableId {
+  proved require Variable { name, kind, range }.starts_in_range()
+
   @program.variables.push(Variable { name, kind, range })
   @program.variables.size - 1
 }
 
 // Adds a variable, and puts it in scope.
 fn Parser.declare(edit self, name: Str, kind: Kind, range: Interval? = none) -> VariableId {
-  proved require kind is not :bound
+  proved require kind is not :bound, Variable { name, kind, range }.starts_in_range()
 
   variable = @add_variable(name, kind, range)
   @names[name] = :variable(variable)

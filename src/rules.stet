@@ -4,11 +4,14 @@ import ./arithmetic { Word }
 import ./effects { Variables, changes_only, names_none_of }
 import ./history { Entry }
 import ./intervals { Ranges }
-import ./semantics { State, for_outcome, keeps_to, names, outcome, outcome_with, while_outcome }
+import ./semantics {
+  State, after_operand, for_outcome, keeps_to, names, operand_value, outcome, outcome_with,
+  while_outcome,
+}
 import ./syntax { Expr, Operand, Place, Statement, VariableId, While }
 import ./well_formed { is_out_of_reach }
 
-part rules/forward_lemmas
+part rules/forward_lemmas, rules/range_lemmas
 
 // From the same variables, and whatever is on the history, either both versions stop at a fault or
 // both end with the same variables. The forward one may stop early only if they start outside the
@@ -63,6 +66,17 @@ pub spec fn is_undone(
     }
   }
 }
+
+// A run that ends with ranges declared would end with the same variables and history without them.
+pub proof fn ranges_change_no_result(procedures: [Statement], statement: Statement, state: State) {
+  claim if outcome(procedures, statement, state) is some(after) {
+    outcome(procedures, statement, without_ranges(state)) == without_ranges(after)
+  }
+
+  statement_ignores_ranges(procedures, statement)
+}
+
+pub spec fn without_ranges(state: State) -> State { State { ..state, ranges: [] } }
 
 // Each branch in the statement either records its choice, or can't change what its condition reads.
 pub spec fn records_choices(forwards: [Statement], forward: Statement) -> Bool {

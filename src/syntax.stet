@@ -78,6 +78,16 @@ pub data Program {
 
 pub fn Program.ranges(self) -> Ranges { @variables.map(variable => variable.range) }
 
+pub spec fn Variable.starts_in_range(self) -> Bool {
+  Interval { low, high } = @range else return true
+  match @kind {
+    :global(initial) => low <= initial < high
+    :array(_, initial) if initial.size == 0 => low <= 0 < high
+    :array(_, initial) => every item in initial { low <= item < high }
+    :local | :parameter | :counter | :bound => true
+  }
+}
+
 // Returns the first value that the state starts with and that's outside the range, if there is one.
 pub fn Kind.first_outside(self, range: Interval) -> Word? {
   match self {

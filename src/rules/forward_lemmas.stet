@@ -166,8 +166,8 @@ pub proof fn record_is_kept(
   claim if keeps_to(state, ranges) and semantics.index_of(place, state.memory) is some(index) {
     outcome(procedures, record, state) is some(next) and every later: State {
       if later.history == next.history {
-        semantics.operand_value(recorded, later) == state.memory[place.variable][index]
-          and semantics.after_operand(recorded, later) == State { ..later, history: state.history }
+        operand_value(recorded, later) == state.memory[place.variable][index]
+          and after_operand(recorded, later) == State { ..later, history: state.history }
       }
     }
   }
