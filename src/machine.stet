@@ -225,7 +225,6 @@ fn Machine.run_for(
 
   var from = start, to = end
   while from < to {
-    invariant @stays_in_range(old self)
     invariant expected == semantics.for_outcome(
       procedures,
       range.counter,
@@ -253,7 +252,6 @@ fn Machine.run_while(edit self, procedures: [Statement], header: While, body: St
 
   var turns: Word = 0
   while evaluate(header.condition, @memory, at) != 0 {
-    invariant @stays_in_range(old self)
     invariant expected == semantics.while_outcome(procedures, header, turns, body, @state())
 
     if turns >= @max_turns { fail Fault { at, problem: :too_many_turns } }

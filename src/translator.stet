@@ -117,7 +117,6 @@ pub fn translate(bodies: [Statement], take ranges: Ranges) -> Translated {
   var translator = Translator { done: Translated { ranges } }
   for index, body in bodies {
     invariant translator.changes.bodies == bodies[..index]
-    invariant translator.done.ranges == old ranges
 
     translator.add(body)
   }

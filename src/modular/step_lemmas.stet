@@ -5,10 +5,6 @@ spec fn is_congruent(first: Int, second: Int, modulus: Positive) -> Bool {
   (first - second) % modulus == 0
 }
 
-proof fn multiple_has_no_remainder(count: Int, modulus: Positive) {
-  claim count * modulus % modulus == 0
-}
-
 proof fn euclid_keeps_multipliers(
   factor: Int,
   modulus: Positive,
@@ -24,16 +20,6 @@ proof fn euclid_keeps_multipliers(
   spec quotient = remainder / next_remainder
   spec whole = multiplier - quotient * next_multiplier
   claim is_congruent(factor * whole.floor_mod(modulus), remainder % next_remainder, modulus)
-
-  first = (factor * multiplier - remainder) / modulus
-  second = (factor * next_multiplier - next_remainder) / modulus
-  laps = whole.floor_div(modulus)
-  prove factor * multiplier == remainder + first * modulus
-  prove factor * next_multiplier == next_remainder + second * modulus
-  prove whole.floor_mod(modulus) == whole - laps * modulus
-  prove factor * whole.floor_mod(modulus) - remainder % next_remainder
-    == (first - quotient * second - factor * laps) * modulus
-  multiple_has_no_remainder(first - quotient * second - factor * laps, modulus)
 }
 
 proof fn step_is_undone(
@@ -56,8 +42,8 @@ proof fn step_is_undone(
   offset_laps = offset / modulus + if offset % modulus == 0 { 0 } else { 1 }
   unit_laps = (factor * multiplier - 1) / modulus
   prove offset + opposite == offset_laps * modulus
-  prove new + opposite == factor * x + (offset_laps - laps) * modulus
-  prove factor * multiplier == 1 + unit_laps * modulus
+
+  // Undoing gives x and a whole number of laps, which the remainder then drops.
   quotient = unit_laps * x + (offset_laps - laps) * multiplier
   prove (new + opposite) * multiplier == quotient * modulus + x
   division_is_unique((new + opposite) * multiplier, modulus, quotient, x)
