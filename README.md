@@ -67,6 +67,37 @@ the sample makes:
          8     64     0  queue[waiting] = job
          7      0   100  if waiting < 64 {
 
+## Ranges
+
+Any `var` may end with `in LOW..HIGH`. Both are constants, HIGH is left out, and an array's range is for
+each item.
+
+    var busy[8] in 0..2
+    var seed = 1 in 1..2147483647
+    var at = count in 0..256
+
+An empty range, or state that starts outside its range, is a mistake in the file. A run stops at a fault
+if an update, a swap, a pop or a local's first value would store something outside the range. The
+arithmetic on the way isn't checked.
+
+Such a variable is recorded in the fewest bits that tell the range's values apart, which `measure`
+counts as bits. If the range has only one value, nothing is recorded. A narrow push and pop name the
+range, and the entry holds how far the value is above LOW:
+
+    push at in 0..256  // 8 bits
+    at = pop(0..256)
+
+It's a fault to pop a different width from the one on top.
+
+A step that wraps around, `x = (a * x + c) % m`, records nothing if:
+- a, c and m are constants, with a and m from 1 to 2^31, and c from 0 to 2^31;
+- a and m share no factor above 1;
+- x's range lies within `0..m`.
+
+x may be an item or a local, and may stand on either side of the `*` and the `+`. The a or the c may be
+absent, and c may be several constants, as in `(x + n - 1) % n`. Where m is a power of two, `& (m - 1)`
+counts as `% m`.
+
 ## The language
 
 | Write | For |
@@ -77,22 +108,24 @@ the sample makes:
 | `sample name { … }` | a run to measure, which starts from the declared state |
 | `x = e`, `a[i] += e`, `swap x, a[i]` | an update. Each arithmetic or bit operator has a form like `+=` |
 | `var t = e` | inside a procedure, an integer that lasts until the end of its block |
+| `var x in 0..8`, `var t = e in -3..4` | a variable of either kind that has a range |
 | `if e { … } else if e { … } else { … }` | a branch, where anything but 0 is true |
 | `for i in a..b { … }`, `for i in reverse a..b { … }` | a loop over a to b - 1, which are worked out once |
 | `while e { … }` | any other loop |
 | `name(e, e)` | a call of a procedure that's declared above, so there's no recursion |
-| `push e`, `push_bit e`, `pop()`, `pop_bit()` | the history. `run` accepts these, so you can add a sample to a translation and try it |
+| `push e`, `push_bit e`, `push e in 0..8`, `pop()`, `pop_bit()`, `pop(0..8)` | the history. `run` accepts these, so you can add a sample to a translation and try it |
 
 Integers have 64 bits and wrap around. From loosest to tightest, the operators are `||`, `&&`, the
 comparisons, `|`, `^`, `&`, `<< >>`, `+ -`, `* / %`, and the prefixes `- ~ !`. Division rounds toward
-zero. A run stops at a fault if it divides by zero, shifts by less than 0 or more than 63 bits, or
-has an index outside its array. Comments start with `//`, and semicolons are optional.
+zero. A run stops at a fault if it divides by zero, shifts by less than 0 or more than 63 bits, has an
+index outside its array, or would store a value outside a range. Comments start with `//`, and
+semicolons are optional.
 
 ## What goes on the history
 
 | For | Nothing, if | Otherwise |
 |-|-|-|
-| an update | it reads its target once, through `+`, `-`, `^`, `~` or a constant odd factor. Or a recent condition or copy still gives the old value, as in `if busy == 0 { busy = 1 }`. Or it changes a local that undoing won't use | the old value |
+| an update | it reads its target once, through `+`, `-`, `^`, `~` or a constant odd factor. Or it's a step that wraps around. Or a recent condition or copy still gives the old value, as in `if busy == 0 { busy = 1 }`. Or it changes a local that undoing won't use | the old value |
 | a `swap` | always | |
 | a branch | neither side can change a variable or an array that the condition reads | one bit |
 | a `while` loop | its body has nothing to undo | the number of turns |
@@ -102,7 +135,7 @@ has an index outside its array. Comments start with `//`, and semicolons are opt
 
 ### Proved
 These are proved of the translator's output, as trees, for every file that translates, every state of
-the variables and every history. src/rules.stet states them.
+the variables that's within their ranges, and every history. src/rules.stet states them.
 - After a forward run that doesn't stop at a fault, the backward procedure restores every variable
   exactly, and leaves the history as it was.
 - The forward procedure ends with the same variables as the original, and stops at a fault just when
@@ -116,8 +149,14 @@ the variables and every history. src/rules.stet states them.
   loop's bound and an index that its own statement can change each count as a local. This covers an
   update such as `x += e`, or one that spells its target the same way on both sides, if the target's
   index doesn't read its own array. Finding the target in other updates is only tested.
+- A variable that has a range is only pushed in that range, and never if the range has just one value.
 
-Two more things are proved.
+These are proved too.
+- The state starts within its ranges, and no statement takes a variable outside its range, in an
+  original, a forward or a backward procedure. That holds even if the run stops at a fault.
+- A run that ends with ranges declared ends with the same variables without them.
+- A narrow entry has the fewest bits that tell its range's values apart, its value fits in them, and
+  popping it in the same range gives back what was pushed.
 - Whatever the parser accepts has the shape that those proofs need: no update changes what its own
   indexes read, and no loop changes its counter or its bounds. src/well_formed.stet states that.
 - The interpreter behind `run` and `measure` does what src/semantics.stet says a statement means,
@@ -130,11 +169,15 @@ computes. They're about calls that return, so they don't rule out a crash or a h
 - **Reading and printing the text, and the operators.** Thousands of made-up programs are translated,
   printed, read back and run both ways, and are compared with a separate plain interpreter. They have
   constants, `else if`, up to four parameters, few brackets, and names that clash with one another and
-  with the tool's own. Each operator is also read and printed inside each other.
+  with the tool's own. Each is tried without ranges, and with some that it keeps to. Others are tried
+  with a range that's one value too small. Each operator is also read and printed inside each other.
 - **That `run` accepts every translation.** The made-up programs' translations nest no deeper than
   their originals, and test/largest.sh runs the translations of the longest and deepest files both ways.
 - **What `measure` prints.** On made-up programs, the whole report is compared with a count of the
   pushes that the printed procedures make, line by line.
+- **That a step that wraps around is found.** Generated steps, written in each way and with constants up
+  to 2^31, are free just when a and m share no factor. That a step which is found is undone is proved.
+- **That declaring a range makes no statement cost more.** This is tried on made-up programs.
 - **The other savings in the table above.** Odd factors, other items of the same array and indexes
   that read their own array are tried on generated updates. A local that undoing won't use is tried in
   generated nests of loops. The rest, such as a value that's recalled from a copy, have fixed examples.
