@@ -197,9 +197,15 @@ fn Machine.run_with(
   claim @stays_in_range(old self)
 
   check_fit(@ranges, variable, value, at)
-  outer = replace(edit @memory[variable], [value])
+  if @memory[variable].size != 1 { panic("an array is never a local") }
+
+  spec before = @memory
+  outer = replace(edit @memory[variable][0], value)
+  prove @memory == semantics.with_items(before, variable, [value])
   @run(procedures, scope)
-  @memory[variable] = outer
+  spec inside = @memory
+  @memory[variable][0] = outer
+  prove @memory == semantics.with_items(inside, variable, before[variable])
 }
 
 fn Machine.run_for(
