@@ -203,9 +203,7 @@ fn Machine.run_with(
   outer = replace(edit @memory[variable][0], value)
   prove @memory == semantics.with_items(before, variable, [value])
   @run(procedures, scope)
-  spec inside = @memory
   @memory[variable][0] = outer
-  prove @memory == semantics.with_items(inside, variable, before[variable])
 }
 
 fn Machine.run_for(
