@@ -26,6 +26,9 @@ pub fn Packing.pack(self, value: Word) -> Entry? {
   }
 
   claim if result is some(entry) and self is not :bit { @unpack(entry) == value }
+  claim if self is :narrow(range) {
+    if result is some(entry) { entry.width == :bits(range.bits()) } else { not range.has(value) }
+  }
 
   stored = match self {
     :word => value

@@ -39,6 +39,8 @@ pub fn Usage.add(edit self, more: Usage) {
 pub fn Usage.has_history(self) -> Bool { @words > 0 or @bits > 0 }
 
 pub fn Machine.new(program: Program, max_turns: Word) -> Machine {
+  claim result.ranges.size == program.variables.size
+  claim every id, variable in program.variables { result.ranges[id] == variable.range }
   claim if every variable in program.variables { variable.starts_in_range() } {
     semantics.is_in_range(result.memory, result.ranges)
   }
