@@ -1,7 +1,11 @@
 # Notes
 
 ## Open questions
-None.
+- **Is it all right that some xorshift steps are still recorded?** The ticket wants them all free, but
+  some lose a bit, and rule 1 outranks it. `>>` keeps the sign, so `x ^= x >> 7` takes both 0 and -1 to
+  0. And `x ^= x << 0` takes everything to 0. Such a step records the old value, as it did before. A
+  right shift is free if its mask isn't negative, or if x has a range such as `0..0x100000000`. Recording
+  just the sign would take one bit, but the ticket wants what's still recorded to stay as it is.
 
 ## Rules that must always hold
 Rules 1 to 3 hold from any state that's within the declared ranges.
@@ -19,6 +23,7 @@ Rules 1 to 3 hold from any state that's within the declared ranges.
 10. A recorded value of a variable with a range takes the fewest bits that tell the range's values
     apart.
 11. A step that wraps around, as README.md describes it, costs me no history.
+12. A xorshift step that README.md calls free costs me no history.
 
 ## Other rules
 - Where the translator can't tell that a value can be worked out again, it records the value.
@@ -45,6 +50,12 @@ Rules 1 to 3 hold from any state that's within the declared ranges.
   64 bits. It's a fault to push a value that's outside the push's own range.
 - A step that wraps around has to have the form that README.md gives. `(x + 1) * 3 % m` and
   `255 & (x + 1)` record the old value. A copy of x from before such a step isn't worked out from x.
+- A xorshift step has to have a form that README.md gives, so `x = (x << k) ^ x` and
+  `x ^= (x << k) & m & n` record the old value. So does a shift by less than 0 or more than 63 bits, which
+  is always a fault. A copy of x from before a step isn't worked out from x, so in
+  `var t = rng  t ^= t << 13  rng = t` the last update records a word.
+- Whether a range saves a xorshift step is judged by the bits that all its values share. So
+  `x ^= (x >> 1) & -16` is recorded for x in `-8..8`, though every negative x would stop at a fault there.
 - Two indexes are known to give the same item, or different ones, if they're written alike but for
   constants that are added or subtracted. So `a[n - i] += a[n - 1 - i]` and `a[i + 1] = a[1 + i] ^ 5`
   are inverted. `a[i] += a[j]` and `a[i + j] = a[j + i] ^ 5` record the old value.
