@@ -226,6 +226,101 @@ test "steps that wrap around record nothing, unless they lose something" with sc
   })
 }
 
+test "a xorshift generator costs no history, and gives the numbers that it did" with scenarios {
+  source = `
+    var rng = 88172645463325252
+    proc draw() {
+      rng ^= rng << 13
+      rng ^= (rng >> 7) & 0x01ffffffffffffff
+      rng ^= rng << 17
+    }
+    sample s { for k in 0..100 { draw() } }
+    `
+
+  report = """
+    sample s
+      calls:    100
+      history:  0 bytes, 0.0 per call (0 words and 0 bits)
+      copying:  800 bytes, 8 per call
+    {checked}
+    """
+
+  with_tool(() => {
+    expect run_command("measure -", input: source) == CommandResult { stdout: report }
+    expect run_command("run -", input: source)
+      == CommandResult { stdout: "sample s\n  rng = -7793523505660668176\n" }
+  })
+}
+
+test "a xorshift step is free when it's written out, and with any count" with scenarios {
+  source = `
+    const s7 = 7
+    var y = -123456789
+    proc temper() {
+      y = y ^ ((y << s7) & 0x9d2c5680)
+      y = y ^ ((y >> 1) & 0x5555555555555555)
+      y = y ^ (y << 1)
+      y ^= y << 63
+    }
+    sample s { for k in 0..50 { temper() } }
+    `
+
+  report = """
+    sample s
+      calls:    50
+      history:  0 bytes, 0.0 per call (0 words and 0 bits)
+      copying:  400 bytes, 8 per call
+    {checked}
+    """
+
+  with_tool(() => {
+    expect run_command("measure -", input: source) == CommandResult { stdout: report }
+  })
+}
+
+test "a shift by a parameter isn't a xorshift step" with scenarios {
+  source = `
+    var x = 12345
+    var y = 6789
+    proc stir(k) {
+      x ^= x << 21
+      x ^= x << k
+      y |= y << 3
+      y ^= x << 5
+    }
+    sample s { for k in 1..11 { stir(k) } }
+    `
+
+  report = """
+    sample s
+      calls:    10
+      history:  160 bytes, 16.0 per call (20 words and 0 bits)
+      copying:  160 bytes, 16 per call
+    {checked}
+      line  words  bits  statement
+         5     10     0  x ^= x << k
+         6     10     0  y |= y << 3
+
+    """
+
+  with_tool(() => {
+    expect run_command("measure -", input: source) == CommandResult { stdout: report }
+  })
+}
+
+test "a xorshift step's fault keeps its message" with scenarios {
+  command = each("run -", "measure -")
+  overflow = "var x = 200 in 0..256\nproc draw() \{\n  x ^= x << 3\n}\nsample s \{ draw() }\n"
+  with_tool(() => {
+    expect run_command(command, input: overflow)
+      == refusal(1, "-:3:3: 1672 doesn't fit in x, which goes from 0 to 255, in sample s")
+    expect run_command(command, input: `var x sample s { x ^= x << 64 }`)
+      == refusal(1, "-:1:18: can't shift by 64 bits, in sample s")
+    expect run_command(command, input: `var a[2] sample s { a[2] ^= a[2] << 1 }`)
+      == refusal(1, "-:1:21: index 2 is outside a, which goes from 0 to 1, in sample s")
+  })
+}
+
 const bank: [u8] = embed "../examples/bank.rt"
 const heap: [u8] = embed "../examples/heap.rt"
 

@@ -20,6 +20,7 @@ import ./semantics {
 }
 import ./syntax { Action, Expr, Operand, Place, Range, Remark, Statement, VariableId, While }
 import ./well_formed { are_translatable, is_translatable, may_write, stays_put }
+import ./xorshift
 
 part translator/undo_lemmas
 part translator/update_lemmas
@@ -231,8 +232,8 @@ fn Translator.assignment(self, at: Size, place: Place, value: Expr, context: Con
   original = made(at, :assign(place, :computed(value)))
   inverted = inverse.old_value(place, value)
 
-  // No equation is carried through a step that wraps around. Longer ones would crowd out others,
-  // and then declaring a range could cost history.
+  // No equation is carried through a step that wraps around, or a xorshift step. Longer ones would
+  // crowd out others, and then declaring a range could cost history.
   known = match inverted {
     some(before) => equations.after_update(context.known, place, before)
     none => equations.after_assignment(context.known, place, value)
@@ -248,6 +249,8 @@ fn Translator.assignment(self, at: Size, place: Place, value: Expr, context: Con
     (original, made(at, :assign(place, :computed(before))))
   } else if @done.ranges[place.variable] is some(range)
       and modular.old_value(place, value, range) is some(before) {
+    (original, made(at, :assign(place, :computed(before))))
+  } else if xorshift.old_value(place, value) is some(before) {
     (original, made(at, :assign(place, :computed(before))))
   } else if equations.recall(context.known, place, Set.of(context.discarded)) is some(before) {
     (original, made(at, :assign(place, :computed(before)), :recalled))

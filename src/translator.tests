@@ -417,6 +417,54 @@ test "a step that wraps around doesn't make another update cost anything" {
   expect versions("y = {long} r = (r + 1) % m x = 0", rings).0.count("push") == 1
 }
 
+table Xorshift | update: Str                   | undo: Str {
+  left         | "x ^= x << 32"                | "x ^= x << 32"
+  two_rounds   | "x ^= x << 22"                | "x ^= (x ^ (x << 22)) << 22"
+  right        | "x ^= (x >> 8) & 255"         | "x ^= (x >> 8) & 0xff"
+  mask_first   | "x ^= 60 & (x << 2)"          | "x ^= ((x ^ ((x << 2) & 0x3c)) << 2) & 0x3c"
+  item         | "a[n + 1] ^= a[1 + n] << 40"  | "a[n + 1] ^= a[n + 1] << 40"
+  worked_out   | "x ^= (x << (4 * 8)) & ~0xff" | "x ^= (x << 32) & 0xffffffffffffff00"
+  no_change    | "x ^= (x << 0) & 0"           | "x = x"
+}
+
+test "a xorshift step is undone by arithmetic" {
+  case = each(Xorshift.all)
+  expect versions(case.update) == (case.update, case.undo)
+}
+
+test "so it is for a local, and it needs no copy that would have to be recorded" {
+  expect versions("var t = n x += t t ^= t << 32 y += t")
+    == ("var t = n x += t t ^= t << 32 y += t push t", "var t = pop() y -= t t ^= t << 32 x -= t")
+  expect versions("var t = x x ^= x << 32") == ("var t = x x ^= x << 32", "x ^= x << 32")
+}
+
+test "a xorshift step that loses something is recorded" {
+  update = each("x ^= x >> 7", "x ^= (x >> 7) & -2", "x ^= x << 0", "x ^= (x >> 0) & 1")
+  expect versions(update) == ("push x {update}", "x = pop()")
+}
+
+test "an update that only looks like a xorshift step is recorded" {
+  update = each(
+    "x ^= x << n",
+    "x ^= x << y",
+    "x ^= x << 64",
+    "x ^= x << -1",
+    "x ^= x << (1 / 0)",
+    "x ^= (x << 3) & n",
+    "x ^= y & (x << 3)",
+    "x ^= (x << 3) & 255 & 63",
+    "x ^= (x << 3) | 1",
+    "x ^= (x + 1) << 3",
+    "x ^= x * 8",
+    "x |= x << 3",
+    "x = (x << 3) ^ x",
+    "x = y ^ (x << 3)",
+  )
+
+  expect versions(update) == ("push x {update}", "x = pop()")
+  expect versions("a[n] ^= a[y] << 3").1 == "a[n] = pop()"
+}
+
 test "a procedure can't use the history itself" {
   body = each(
     "push 1",

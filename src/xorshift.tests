@@ -1,0 +1,80 @@
+import random
+import ./machine { Machine }
+import ./parser
+import ./translator
+
+// The step, one bit at a time. A right shift brings in copies of the sign.
+fn stepped(shift: Shift, x: Word) -> Word {
+  var new = x
+  for bit in 0..64 {
+    from = if shift.is_left { bit - shift.count } else { min(bit + shift.count, 63) }
+    if from >= 0 { new ^= ((x >> from) & (shift.mask >> bit) & 1) <<% bit }
+  }
+
+  new
+}
+
+// Whether two values step to the same one. They do just if the steps of some single bits xor to 0.
+fn loses_something(shift: Shift) -> Bool {
+  var reduced = List<Word>()
+  for bit in 0..64 {
+    var rest = stepped(shift, 1 <<% bit)
+    for earlier in reduced {
+      if u64.wrap(rest ^ earlier) < u64.wrap(rest) { rest ^= earlier }
+    }
+
+    if rest == 0 { return true }
+    reduced.push(rest)
+  }
+
+  false
+}
+
+// Writes the step in one of the ways that README.md allows. The constant `k` is its count.
+fn step_text(x: Str, shift: Shift, edit rng: random.Rng) -> Text {
+  counts: List<Text> = ["{shift.count}", "k", "(k + 1 - 1)"]
+  masks: List<Text> = ["{shift.mask}", "0x{u64.wrap(shift.mask).to_radix(16)}", "~{~shift.mask}"]
+  shifted = "{x} {if shift.is_left { "<<" } else { ">>" }} {counts[rng.below(3)]}"
+  mask = masks[rng.below(3)]
+  terms: List<Text> = ["({shifted}) & {mask}", "{mask} & ({shifted})", shifted]
+  term = terms[rng.below(if shift.mask == -1 { 3 } else { 2 })]
+  if rng.chance(0.5) { "{x} ^= {term}" } else { "{x} = {x} ^ ({term})" }
+}
+
+// Takes one step from `start`, and undoes it. Returns whether it was free.
+fn check_step(shift: Shift, start: Word, edit rng: random.Rng) -> Bool {
+  (state, x) = if rng.chance(0.5) { ("{start}", "x") } else { ("[{start}]", "x[0]") }
+  update = step_text(x, shift, edit rng)
+  program = parser.parse("const k = {shift.count} var x = {state} proc p() \{ {update} }")
+  translated = translator.translate(program.bodies, program.ranges())
+
+  var machine = Machine(program, 0)
+  machine.run([], translated.forwards[0])
+  expect machine.memory[0][0] == stepped(shift, start)
+  is_free = machine.history.is_empty()
+  machine.run([], translated.backwards[0])
+  expect machine.memory[0][0] == start and machine.history.is_empty()
+  is_free
+}
+
+test "a step is free just when it loses nothing, however it's written" (
+  shift: Shift,
+  start: Word,
+  seed: Int,
+) {
+  var rng = random.new(seed)
+  expect check_step(shift, start, edit rng) == not loses_something(shift)
+}
+
+test "so it is for every count, with masks and values that have many bits" {
+  var rng = random.new(1)
+  is_left = each(true, false)
+  for count in 0..64 {
+    for mask in [-1, 0, Int.max_value(), Int.min_value(), Int.wrap(rng.next())] {
+      shift = Shift { is_left, count, mask }
+      for start in [-1, Int.min_value(), Int.max_value(), Int.wrap(rng.next())] {
+        expect check_step(shift, start, edit rng) == not loses_something(shift)
+      }
+    }
+  }
+}
