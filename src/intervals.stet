@@ -19,6 +19,20 @@ pub fn Interval.bits(self) -> u8 {
   u8(64 - greatest_offset.leading_zeros())
 }
 
+// The bits in which two of the range's values can differ.
+pub fn Interval.varying_bits(self) -> Word {
+  claim every first: Word {
+    every second: Word {
+      if @has(first) and @has(second) { (first ^ second) & ~result == 0 }
+    }
+  }
+
+  // They're the highest bit in which the ends differ, and all those below it.
+  var bits: Word = @low ^ (@high - 1)
+  for step in 0..6 { bits |= bits >> (1 << step) }
+  bits
+}
+
 // Says that the value is outside the range, which belongs to `owner`.
 pub fn Interval.refusal(self, value: Word, owner: Str) -> Text {
   "{value} doesn't fit in {owner}, which goes from {@low} to {@high - 1}"
@@ -37,4 +51,19 @@ test "a range takes the fewest bits that tell its values apart" {
   )
 
   expect Interval { low, high }.bits() == bits
+}
+
+test "a range's values share the bits above the highest in which its ends differ" {
+  (low, high, bits) = each(
+    (5, 6, 0),
+    (0, 256, 255),
+    (0, 257, 511),
+    (8, 12, 3),
+    (7, 9, 15),
+    (-4, 0, 3),
+    (-1, 1, -1),
+    (0, Int.max_value(), Int.max_value()),
+  )
+
+  expect Interval { low, high }.varying_bits() == bits
 }

@@ -252,6 +252,31 @@ test "a xorshift generator costs no history, and gives the numbers that it did" 
   })
 }
 
+test "so does a 32-bit one, in an array that has a range" with scenarios {
+  source = `
+    const low = 0xffffffff
+    var rng = [2463534242, 1, 99] in 1..0x100000000
+    proc draw(lane) {
+      rng[lane] ^= (rng[lane] << 13) & low
+      rng[lane] ^= rng[lane] >> 17
+      rng[lane] ^= low & (rng[lane] << 5)
+    }
+    sample s { for k in 0..60 { draw(k % 3) } }
+    `
+
+  report = """
+    sample s
+      calls:    60
+      history:  0 bytes, 0.0 per call (0 words and 0 bits)
+      copying:  1,440 bytes, 24 per call
+    {checked}
+    """
+
+  with_tool(() => {
+    expect run_command("measure -", input: source) == CommandResult { stdout: report }
+  })
+}
+
 test "a xorshift step is free when it's written out, and with any count" with scenarios {
   source = `
     const s7 = 7

@@ -250,7 +250,7 @@ fn Translator.assignment(self, at: Size, place: Place, value: Expr, context: Con
   } else if @done.ranges[place.variable] is some(range)
       and modular.old_value(place, value, range) is some(before) {
     (original, made(at, :assign(place, :computed(before))))
-  } else if xorshift.old_value(place, value) is some(before) {
+  } else if xorshift.old_value(place, value, @done.ranges[place.variable]) is some(before) {
     (original, made(at, :assign(place, :computed(before))))
   } else if equations.recall(context.known, place, Set.of(context.discarded)) is some(before) {
     (original, made(at, :assign(place, :computed(before)), :recalled))

@@ -443,6 +443,16 @@ test "a xorshift step that loses something is recorded" {
   expect versions(update) == ("push x {update}", "x = pop()")
 }
 
+test "a right shift needs no mask if a range settles the sign" {
+  ranges = "var u in 0..0x100000000 var b[4] in 0..1000 var signed in -1..1000"
+  expect versions("u ^= u >> 17", ranges) == ("u ^= u >> 17", "u ^= u >> 17")
+  expect versions("b[n] ^= b[n] >> 4", ranges).1 == "b[n] ^= (b[n] ^ (b[n] >> 4)) >> 4"
+  expect versions("var t = n in 0..256 x += t t ^= t >> 4 y += t").1
+    == "var t = pop(0..256) in 0..256 y -= t t ^= t >> 4 x -= t"
+  expect versions("signed ^= signed >> 4", ranges)
+    == ("push signed in -1..1000 signed ^= signed >> 4", "signed = pop(-1..1000)")
+}
+
 test "an update that only looks like a xorshift step is recorded" {
   update = each(
     "x ^= x << n",

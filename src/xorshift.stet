@@ -1,6 +1,7 @@
 // Undoes a xorshift step, such as `x ^= (x << k) & mask`, by arithmetic.
 import ./arithmetic { Word }
 import ./indexes
+import ./intervals { Interval }
 import ./inverse { is_independent, recovers }
 import ./semantics { State, value_of }
 import ./syntax { Expr, Place }
@@ -11,16 +12,21 @@ type Count = Int where 0 <= it < 64
 data Shift { is_left: Bool, count: Count, mask: Word = -1 }
 
 // Returns an expression that gives the place's old value, once `place = value` has run. There is
-// one if that's a xorshift step that loses no bit.
-pub fn old_value(place: Place, value: Expr) -> Expr? {
+// one if that's a xorshift step that loses no bit, or only bits that all of the range's values
+// share.
+pub fn old_value(place: Place, value: Expr, range: Interval?) -> Expr? {
   claim if result is some(before) and is_independent(place.index, place) {
     every state: State {
-      if value_of(value, state.memory) is some(new) { recovers(before, place, state.memory, new) }
+      if value_of(:read(place), state.memory) is some(x)
+          and value_of(value, state.memory) is some(new)
+          and are_within(range, x, new) {
+        recovers(before, place, state.memory, new)
+      }
     }
   }
 
   shift = try shift_in(value, place)
-  rounds = try shift.rounds_to_undo(shift.of(-1))
+  rounds = try shift.rounds_to_undo(range)
 
   // The old value is the new one xored with a shift of the old. So start with the new value as a
   // guess, and put each guess into that formula for a better one. It's all one expression, since a
@@ -28,6 +34,10 @@ pub fn old_value(place: Place, value: Expr) -> Expr? {
   var guess = Expr.read(place)
   for _ in 0..rounds { guess = :binary(:bit_xor, :read(place), shift.around(guess)) }
   guess
+}
+
+spec fn are_within(range: Interval?, x: Word, new: Word) -> Bool {
+  if range is some(both) { both.has(x) and both.has(new) } else { true }
 }
 
 // Finds the shift in `x ^ (x << k)` or a form like it, where x is the place.
@@ -59,12 +69,19 @@ fn Shift.around(self, take operand: Expr) -> Expr {
 
 // Each round shifts the bits that a guess may have wrong, until none are left. Returns none if one
 // never leaves, as the sign doesn't in a right shift. The step xors that bit with itself.
-fn Shift.rounds_to_undo(self, changed: Word) -> Size? {
-  var unsure = changed
+fn Shift.rounds_to_undo(self, range: Interval?) -> Size? {
+  var unsure = @changeable(range)
   for round in 0..64 {
     if unsure == 0 { return round }
     unsure = @of(unsure)
   }
 
   none
+}
+
+// The bits that the step can change, and so that the first guess may have wrong.
+fn Shift.changeable(self, range: Interval?) -> Word {
+  values = range else return @of(-1)
+  varying = values.varying_bits()
+  @of(values.low | varying) & varying
 }

@@ -42,10 +42,11 @@ fn step_text(x: Str, shift: Shift, edit rng: random.Rng) -> Text {
 }
 
 // Takes one step from `start`, and undoes it. Returns whether it was free.
-fn check_step(shift: Shift, start: Word, edit rng: random.Rng) -> Bool {
+fn check_step(shift: Shift, start: Word, edit rng: random.Rng, range: Interval? = none) -> Bool {
   (state, x) = if rng.chance(0.5) { ("{start}", "x") } else { ("[{start}]", "x[0]") }
   update = step_text(x, shift, edit rng)
-  program = parser.parse("const k = {shift.count} var x = {state} proc p() \{ {update} }")
+  suffix = if range is some(Interval { low, high }) { " in {low}..{high}" } else { "" }
+  program = parser.parse("const k = {shift.count} var x = {state}{suffix} proc p() \{ {update} }")
   translated = translator.translate(program.bodies, program.ranges())
 
   var machine = Machine(program, 0)
@@ -74,6 +75,39 @@ test "so it is for every count, with masks and values that have many bits" {
       shift = Shift { is_left, count, mask }
       for start in [-1, Int.min_value(), Int.max_value(), Int.wrap(rng.next())] {
         expect check_step(shift, start, edit rng) == not loses_something(shift)
+      }
+    }
+  }
+}
+
+test "a range that holds just the old and new values is enough, unless their signs differ" (
+  shift: Shift,
+  start: Word,
+  seed: Int,
+) {
+  var rng = random.new(seed)
+  x = each(start, Int.wrap(rng.next()) >> rng.below(64))
+  new = stepped(shift, x)
+  if max(x, new) == Int.max_value() { return }  // No range includes it.
+
+  is_free = check_step(shift, x, edit rng, Interval { low: min(x, new), high: max(x, new) + 1 })
+  if not loses_something(shift) or (shift.count > 0 and (x < 0) == (new < 0)) { expect is_free }
+}
+
+test "every value of a small range comes back, and a step without a mask is free unless two meet" {
+  var rng = random.new(1)
+  (low, high) = each((0, 16), (0, 11), (3, 29), (8, 16), (-1, 6), (-8, 8), (-13, -2))
+  range = Interval { low, high }
+  for count in 0..4 {
+    for mask in [-1, -4, -16, 5, 0x3a] {
+      for is_left in [true, false] {
+        shift = Shift { is_left, count, mask }
+        starts = List.filled_by(high - low, i => low + i).filter(x => range.has(stepped(shift, x)))
+        do_two_meet = Set.of(starts.map(x => stepped(shift, x))).size < starts.size
+        for start in starts {
+          is_free = check_step(shift, start, edit rng, range)
+          if mask == -1 { expect is_free == not do_two_meet }
+        }
       }
     }
   }

@@ -49,7 +49,9 @@ spec fn Translated.gives_old_value(
   known: [Equation],
 ) -> Bool {
   every state: State {
-    if @relies_on(known, state) and value_of(value, state.memory) is some(new) {
+    if @relies_on(known, state)
+        and value_of(value, state.memory) is some(new)
+        and fits(@ranges, place.variable, new) {
       inverse.recovers(expression, place, state.memory, new)
     }
   }
