@@ -56,6 +56,9 @@ Rules 1 to 3 hold from any state that's within the declared ranges.
   `var t = rng  t ^= t << 13  rng = t` the last update records a word.
 - Whether a range saves a xorshift step is judged by the bits that all its values share. So
   `x ^= (x >> 1) & -16` is recorded for x in `-8..8`, though every negative x would stop at a fault there.
+- Undoing a xorshift step repeats its target up to 64 times. If a long index could make that too much
+  for `run`, both versions put the index in a local first. That takes an index of over 36 parts. The local
+  costs nothing, but what was known of the array's other items is forgotten.
 - Two indexes are known to give the same item, or different ones, if they're written alike but for
   constants that are added or subtracted. So `a[n - i] += a[n - 1 - i]` and `a[i + 1] = a[1 + i] ^ 5`
   are inverted. `a[i] += a[j]` and `a[i + j] = a[j + i] ^ 5` record the old value.

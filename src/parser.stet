@@ -12,6 +12,7 @@ import ./syntax {
 import ./well_formed {
   all_respect_kinds, are_translatable, extends, is_fixed_bound, is_writable, respects_kinds,
 }
+import ./xorshift
 
 part parser/expressions, parser/statements
 

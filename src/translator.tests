@@ -453,6 +453,14 @@ test "a right shift needs no mask if a range settles the sign" {
     == ("push signed in -1..1000 signed ^= signed >> 4", "signed = pop(-1..1000)")
 }
 
+test "a long index goes in a local only where undoing would repeat it too often" {
+  long = "n{" + y".repeat(99)}"
+  expect versions("a[{long}] ^= a[{long}] << 1").0 == "var index = {long} a[index] ^= a[index] << 1"
+  expect versions("a[{long}] ^= a[{long}] << 13").0 == "a[{long}] ^= a[{long}] << 13"
+  expect versions("a[{long}] ^= a[{long}] >> 1").0 == "push a[{long}] a[{long}] ^= a[{long}] >> 1"
+  expect versions("a[a[0]] ^= a[a[0]] << 32").1 == "var index = pop() a[index] ^= a[index] << 32"
+}
+
 test "an update that only looks like a xorshift step is recorded" {
   update = each(
     "x ^= x << n",

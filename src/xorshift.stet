@@ -36,6 +36,11 @@ pub fn old_value(place: Place, value: Expr, range: Interval?) -> Expr? {
   guess
 }
 
+// How many times the expression that `old_value` returns has the place in it, or 0 if there's none.
+pub fn reads_to_undo(place: Place, value: Expr, range: Interval?) -> Size {
+  if shift_in(value, place)?.rounds_to_undo(range) is some(rounds) { rounds + 1 } else { 0 }
+}
+
 spec fn are_within(range: Interval?, x: Word, new: Word) -> Bool {
   if range is some(both) { both.has(x) and both.has(new) } else { true }
 }

@@ -1,6 +1,7 @@
 import random
 import ./machine { Machine }
 import ./parser
+import ./printer
 import ./translator
 
 // The step, one bit at a time. A right shift brings in copies of the sign.
@@ -110,5 +111,21 @@ test "every value of a small range comes back, and a step without a mask is free
         }
       }
     }
+  }
+}
+
+test "`run` accepts the undoing of a step on an item, however long its index is" {
+  (count, mask) = each((1, -2), (13, -1), (32, -1))
+  for shifts in List.filled_by(40, i => i) + [200, 240] {
+    // Each shift gains brackets when it's printed.
+    item = "a[n{" << 0 >> 0".repeat(shifts)}]"
+    program = parser.parse("var a = [5, 7] proc p(n) \{ {item} ^= ({item} << {count}) & {mask} }")
+
+    listing = printer.listing(program, translator.translate(program.bodies, program.ranges()))
+    expect not listing.contains("push")
+    both_ways = parser.parse(listing + `sample s { p_forward(1) p_backward(1) }`, :running)
+    var machine = Machine(both_ways, 0)
+    machine.run(both_ways.bodies, both_ways.bodies[2])
+    expect machine.memory[0] == [5, 7]
   }
 }

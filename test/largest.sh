@@ -159,3 +159,27 @@ END
 check busy_ranges 966806951 'for i in 0..3000000 { step_forward(i) }' \
   'for i in reverse 0..3000000 { step_backward(i) }'
 grep -qF '(0 words and 30,000,000 bits)' measured
+
+# Many of the xorshift steps that take the longest to undo. Then the same with the longest index, with
+# the longest one that isn't moved into a local, and with a long count and mask.
+long_index="z $(repeat 497 '<< 0 >> 0' | tr -d '\n')"
+short_index="z $(repeat 17 '<< 0 >> 0' | tr -d '\n') << 0"
+{
+  echo 'var x = 1 var z var a = [88172645463325252] proc p() {'
+  repeat 4096 'x ^= x << 1'
+  repeat 100 "a[$long_index] ^= (a[$long_index] << 1) & -2"
+  repeat 100 "a[$short_index] ^= (a[$short_index] << 1) & -2"
+  echo "x ^= (x >> (1 $(repeat 490 '+ 0'))) & (0x7fffffffffffffff $(repeat 490 '+ 0'))"
+  echo '} sample s { p() }'
+} > xorshifts
+check xorshifts 1 'p_forward()' 'p_backward()'
+grep -qF '(0 words and 0 bits)' measured
+
+cat > busy_xorshift <<'END'
+var x = 88172645463325252
+proc draw() { x ^= x << 13 x ^= (x >> 7) & 0x01ffffffffffffff x ^= x << 17 }
+sample s { for i in 0..3000000 { draw() } }
+END
+check busy_xorshift 7878862450811836117 'for i in 0..3000000 { draw_forward() }' \
+  'for i in 0..3000000 { draw_backward() }'
+grep -qF '(0 words and 0 bits)' measured

@@ -211,8 +211,13 @@ fn Parser.assignment(edit self, name: Name) -> Statement {
 
   var bindings = List<Binding>()
   target = @target(name)
-  place = @pinned(target, [target.variable], edit bindings)
+  index_parts = @expression_parts
   var value = @new_value(target)
+  place = if @is_too_long_to_undo(target, index_parts, value) {
+    @with_local_index(target, edit bindings)
+  } else {
+    @pinned(target, [target.variable], edit bindings)
+  }
 
   // The right side has to use the pinned index too, or the translator couldn't find the target
   // there.
@@ -221,6 +226,15 @@ fn Parser.assignment(edit self, name: Name) -> Statement {
   }
 
   with_bindings(bindings, name.at, :assign(place, value))
+}
+
+// Undoing a xorshift step repeats its target up to 64 times, and `run` has to accept that.
+fn Parser.is_too_long_to_undo(self, target: Place, index_parts: Size, value: Operand) -> Bool {
+  :computed(expression) = value else return false
+  reads = xorshift.reads_to_undo(target, expression, @program.variables[target.variable].range)
+
+  // Each part of the index may gain brackets. Each read has a count, a mask and three brackets too.
+  reads * (2 * index_parts + 6) > Purpose.running.max_parts
 }
 
 // Reads what follows an update's target.
@@ -278,7 +292,10 @@ fn Parser.pinned(
   claim every variable in changed { not names(result.index, variable) }
 
   if not changed.any(variable => place.index.reads(variable)) { return place }
+  @with_local_index(place, edit bindings)
+}
 
+fn Parser.with_local_index(edit self, place: Place, edit bindings: List<Binding>) -> Place {
   variable = @add_variable("index", :local)
   bindings.push(Binding { variable, value: :computed(place.index) })
   Place { variable: place.variable, index: :read(syntax.scalar(variable)) }
