@@ -206,6 +206,18 @@ fn Generator.wrapping(edit self, target: Term) -> Term {
   :infix("%", sum, :literal(@rng.between(3, 7)))
 }
 
+// What a xorshift step xors its target with. The step may or may not lose something.
+fn Generator.xorshift(edit self, target: Term) -> Term {
+  count = @rng.below(if @rng.chance(0.5) { 4 } else { 64 })
+  shifted = Term.infix(@pick(["<<", ">>"]), target, :literal(count))
+  mask = Term.hex(Int.wrap(@rng.next()) >> @rng.below(64))
+  match @rng.below(3) {
+    0 => shifted
+    1 => :infix("&", shifted, mask)
+    else => :infix("&", mask, shifted)
+  }
+}
+
 fn Generator.condition(edit self) -> Term {
   match @rng.below(6) {
     0 => @term(2)
@@ -227,6 +239,10 @@ fn Generator.step(edit self, depth: Int) -> Step {
   match @rng.below(if depth > 0 { 15 } else { 9 }) {
     0 if @rng.chance(0.3) =>
       :update(@target(2), @pick(partial_operators), :literal(@rng.between(1, 63)))
+    1 if @rng.chance(0.4) => {
+      target = @target(2)
+      :update(target, "^", @xorshift(target))
+    }
     0..=3 => :update(@target(2), @pick(updates), @term(@rng.below(3)))
     4 | 5 => {
       target = @target(2)

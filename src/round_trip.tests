@@ -166,7 +166,14 @@ test "the made-up ranges reach each kind of saving" {
   }
 
   expect backwards.contains(
-    each(" = pop(0..2)\n", "] = pop(-1..4)\n", " = pop(0..4) in 0..4\n", ") * 3 % 7\n", ") & 7\n")
+    each(
+      " = pop(0..2)\n",
+      "] = pop(-1..4)\n",
+      " = pop(0..4) in 0..4\n",
+      ") * 3 % 7\n",
+      ") & 7\n",
+      " >> 1)) >> 1\n",
+    )
   )
 }
 
@@ -187,6 +194,7 @@ test "the made-up programs reach the printer's harder cases" {
       "(pop(), ",
       "// it doesn't use",
       "// what it was known to hold",
+      "] << 1)) << 1)) << 1",
     )
   )
 }
