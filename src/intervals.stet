@@ -19,13 +19,19 @@ pub fn Interval.bits(self) -> u8 {
   u8(64 - greatest_offset.leading_zeros())
 }
 
+pub spec fn differ_only_in(first: Word, second: Word, bits: Word) -> Bool {
+  (first ^ second) & ~bits == 0
+}
+
 // The bits in which two of the range's values can differ.
 pub fn Interval.varying_bits(self) -> Word {
   claim every first: Word {
     every second: Word {
-      if @has(first) and @has(second) { (first ^ second) & ~result == 0 }
+      if @has(first) and @has(second) { differ_only_in(first, second, result) }
     }
   }
+
+  claim (result >= 0) == (@low >= 0 or @high <= 0)
 
   // They're the highest bit in which the ends differ, and all those below it.
   var bits: Word = @low ^ (@high - 1)

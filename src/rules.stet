@@ -3,10 +3,10 @@
 import ./arithmetic { Word }
 import ./effects { Variables, changes_only, names_none_of }
 import ./history { Entry }
-import ./intervals { Ranges }
+import ./intervals { Interval, Ranges }
 import ./semantics {
   State, after_operand, for_outcome, keeps_to, names, operand_value, outcome, outcome_with,
-  while_outcome,
+  value_of, while_outcome,
 }
 import ./syntax { Expr, Operand, Place, Statement, VariableId, While }
 import ./well_formed { is_out_of_reach }
@@ -116,12 +116,13 @@ pub spec fn leaves_alone(procedures: [Statement], statement: Statement, conditio
 // No statement gains more pushes than it's allowed. A push is charged to the offset in the source
 // that it's made for, as `measure` charges it.
 pub spec fn records_sparingly(
+  ranges: Ranges,
   originals: [Statement],
   original: Statement,
   forward: Statement,
 ) -> Bool {
   every at: Int {
-    pushes(forward, at) <= allowed_pushes(originals, original, at)
+    pushes(forward, at) <= allowed_pushes(ranges, originals, original, at)
   }
 }
 
@@ -137,30 +138,38 @@ pub spec fn pushes(forward: Statement, at: Int) -> Int {
 }
 
 // A branch that has an update of something that its condition reads may have a push on each side. A
-// `while` loop, a local and an update that isn't reversible may have one each, and nothing else may
-// have any.
-pub spec fn allowed_pushes(originals: [Statement], original: Statement, at: Int) -> Int {
+// `while` loop, a local and an update that's neither reversible nor a free xorshift step may have
+// one each, and nothing else may have any.
+pub spec fn allowed_pushes(
+  ranges: Ranges,
+  originals: [Statement],
+  original: Statement,
+  at: Int,
+) -> Int {
   claim result >= 0
 
   own = if original.at == at { 1 } else { 0 }
   match original.action {
     :nothing | :swap(_, _) | :call(_) | :push(_, _) => 0
-    :assign(place, operand) => if operand is :computed(value) and is_reversible(value, place) {
+    :assign(place, operand) => if operand is :computed(value)
+        and (is_reversible(value, place)
+          or is_free_xorshift(value, place, range_of(ranges, place))) {
       0
     } else {
       own
     }
     :sequence(first, second) =>
-      allowed_pushes(originals, first, at) + allowed_pushes(originals, second, at)
+      allowed_pushes(ranges, originals, first, at) + allowed_pushes(ranges, originals, second, at)
     :branch(condition, yes, no) => {
       is_stable =
         is_out_of_reach(originals, yes, condition) and is_out_of_reach(originals, no, condition)
       (if is_stable { 0 } else { 2 * own })
-        + allowed_pushes(originals, yes, at)
-        + allowed_pushes(originals, no, at)
+        + allowed_pushes(ranges, originals, yes, at)
+        + allowed_pushes(ranges, originals, no, at)
     }
-    :for_loop(_, body) => allowed_pushes(originals, body, at)
-    :while_loop(_, inner) | :local(_, _, inner) => own + allowed_pushes(originals, inner, at)
+    :for_loop(_, body) => allowed_pushes(ranges, originals, body, at)
+    :while_loop(_, inner) | :local(_, _, inner) =>
+      own + allowed_pushes(ranges, originals, inner, at)
   }
 }
 
@@ -175,6 +184,30 @@ pub spec fn is_reversible(value: Expr, place: Place) -> Bool {
       or (is_reversible(right, place) and not names(left, place.variable))
     else => false
   }
+}
+
+// The value xors the place with a constant shift of itself, perhaps under a constant mask.
+pub spec fn is_free_xorshift(value: Expr, place: Place, range: Interval?) -> Bool {
+  :binary(:bit_xor, :read(found), term) = value else return false
+  found == place and match term {
+    :binary(:bit_and, left, right) => (value_of(right, []) is some(mask)
+        and is_lossless_shift(left, place, mask, range))
+      or (value_of(left, []) is some(mask) and is_lossless_shift(right, place, mask, range))
+    else => is_lossless_shift(term, place, -1, range)
+  }
+}
+
+// It's by 1 to 63 bits. If it's to the right, the mask drops the sign or the range settles it.
+pub spec fn is_lossless_shift(term: Expr, place: Place, mask: Word, range: Interval?) -> Bool {
+  :binary(operator, :read(found), count) = term else return false
+  has_one_sign = range is some(Interval { low, high }) and (low >= 0 or high <= 0)
+  found == place
+    and value_of(count, []) is some(1..=63)
+    and (operator == :shift_left or (operator == :shift_right and (mask >= 0 or has_one_sign)))
+}
+
+pub spec fn range_of(ranges: Ranges, place: Place) -> Interval? {
+  if place.variable < ranges.size { ranges[place.variable] } else { none }
 }
 
 // A push of a variable that has a range is a narrow one in that range, and there's none if the

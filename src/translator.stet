@@ -94,15 +94,16 @@ pub spec fn Translated.records_in_range(self) -> Bool {
 }
 
 pub spec fn Translated.records_sparingly_for(self, bodies: [Statement]) -> Bool {
-  @forwards.size == bodies.size
-    and every i in 0..bodies.size { records_sparingly(bodies[..i], bodies[i], @forwards[i]) }
+  @forwards.size == bodies.size and every i in 0..bodies.size {
+    records_sparingly(@ranges, bodies[..i], bodies[i], @forwards[i])
+  }
 }
 
 spec fn Translator.mirrors(self, original: Statement, forward: Statement) -> Bool {
   computes_the_same(@done.ranges, @changes.bodies, original, @done.forwards, forward)
     and records_choices(@done.forwards, forward)
     and records_narrowly(@done.ranges, forward)
-    and records_sparingly(@changes.bodies, original, forward)
+    and records_sparingly(@done.ranges, @changes.bodies, original, forward)
 }
 
 pub fn translate(bodies: [Statement], take ranges: Ranges) -> Translated {

@@ -1,10 +1,13 @@
 // Undoes a xorshift step, such as `x ^= (x << k) & mask`, by arithmetic.
 import ./arithmetic { Word }
 import ./indexes
-import ./intervals { Interval }
+import ./intervals { Interval, differ_only_in }
 import ./inverse { is_independent, recovers }
-import ./semantics { State, value_of }
+import ./rules { is_free_xorshift }
+import ./semantics { State, value_of, written }
 import ./syntax { Expr, Place }
+
+part xorshift/round_lemmas
 
 type Count = Int where 0 <= it < 64
 
@@ -25,6 +28,8 @@ pub fn old_value(place: Place, value: Expr, range: Interval?) -> Expr? {
     }
   }
 
+  claim if is_free_xorshift(value, place, range) { result is not none }
+
   shift = try shift_in(value, place)
   rounds = try shift.rounds_to_undo(range)
 
@@ -32,7 +37,33 @@ pub fn old_value(place: Place, value: Expr, range: Interval?) -> Expr? {
   // guess, and put each guess into that formula for a better one. It's all one expression, since a
   // guess may be outside the variable's range.
   var guess = Expr.read(place)
-  for _ in 0..rounds { guess = :binary(:bit_xor, :read(place), shift.around(guess)) }
+  for round in 0..rounds {
+    invariant every state: State {
+      if value_of(:read(place), state.memory) is some(new) {
+        value_of(guess, state.memory) == shift.guess(new, round)
+      }
+    }
+
+    guess = :binary(:bit_xor, :read(place), shift.around(guess))
+  }
+
+  prove every state: State {
+    if is_independent(place.index, place)
+        and value_of(:read(place), state.memory) is some(x)
+        and value_of(value, state.memory) is some(new)
+        and are_within(range, x, new) {
+      recovers(guess, place, state.memory, new)
+    }
+  } by {
+    if value_of(:read(place), state.memory) is some(x)
+        and value_of(value, state.memory) is some(new) {
+      after = State { ..state, memory: written(state.memory, place, new) }
+      prove value_of(:read(place), after.memory) == new
+      prove shift.guess(new, rounds) == x
+      prove value_of(guess, after.memory) == x
+    }
+  }
+
   guess
 }
 
@@ -41,12 +72,20 @@ pub fn reads_to_undo(place: Place, value: Expr, range: Interval?) -> Size {
   if shift_in(value, place)?.rounds_to_undo(range) is some(rounds) { rounds + 1 } else { 0 }
 }
 
-spec fn are_within(range: Interval?, x: Word, new: Word) -> Bool {
-  if range is some(both) { both.has(x) and both.has(new) } else { true }
-}
-
 // Finds the shift in `x ^ (x << k)` or a form like it, where x is the place.
 fn shift_in(value: Expr, place: Place) -> Shift? {
+  claim if result is some(shift) {
+    every state: State {
+      if value_of(value, state.memory) is some(new) {
+        value_of(:read(place), state.memory) is some(x) and new == x ^ shift.of(x)
+      }
+    }
+  }
+
+  claim every range: Interval? {
+    if is_free_xorshift(value, place, range) { result is some(shift) and shift.is_lossless(range) }
+  }
+
   :binary(:bit_xor, :read(found), term) = value else return none
   if not indexes.is_same(found, place) { return none }
 
@@ -66,6 +105,10 @@ fn Shift.of(self, bits: Word) -> Word {
 }
 
 fn Shift.around(self, take operand: Expr) -> Expr {
+  claim every state: State {
+    if value_of(old operand, state.memory) is some(x) { value_of(result, state.memory) == @of(x) }
+  }
+
   shifted =
     Expr.binary(if @is_left { :shift_left } else { :shift_right }, operand, syntax.number(@count))
   if @mask == -1 { return shifted }
@@ -75,9 +118,32 @@ fn Shift.around(self, take operand: Expr) -> Expr {
 // Each round shifts the bits that a guess may have wrong, until none are left. Returns none if one
 // never leaves, as the sign doesn't in a right shift. The step xors that bit with itself.
 fn Shift.rounds_to_undo(self, range: Interval?) -> Size? {
+  claim if result is some(rounds) {
+    every x: Word {
+      if are_within(range, x, x ^ @of(x)) { @guess(x ^ @of(x), rounds) == x }
+    }
+  }
+
+  claim if @is_lossless(range) { result is not none }
+
   var unsure = @changeable(range)
   for round in 0..64 {
+    invariant every x: Word {
+      if are_within(range, x, x ^ @of(x)) { differ_only_in(@guess(x ^ @of(x), round), x, unsure) }
+    }
+
+    invariant if @is_lossless(range) { round < 64 and @has_cleared(unsure, round + 1) }
+
     if unsure == 0 { return round }
+    prove every x: Word {
+      if differ_only_in(@guess(x ^ @of(x), round), x, unsure) {
+        differ_only_in(@guess(x ^ @of(x), round + 1), x, @of(unsure))
+      }
+    } by {
+      round_shifts_the_error(self, x, @guess(x ^ @of(x), round), unsure)
+    }
+
+    proof if @is_lossless(range) { round_clears_a_bit(self, unsure, round + 1) }
     unsure = @of(unsure)
   }
 
@@ -86,7 +152,26 @@ fn Shift.rounds_to_undo(self, range: Interval?) -> Size? {
 
 // The bits that the step can change, and so that the first guess may have wrong.
 fn Shift.changeable(self, range: Interval?) -> Word {
+  claim every x: Word {
+    if are_within(range, x, x ^ @of(x)) { differ_only_in(x ^ @of(x), x, result) }
+  }
+
+  claim if @is_lossless(range) { @has_cleared(result, 1) }
+
   values = range else return @of(-1)
   varying = values.varying_bits()
+  prove every x: Word {
+    if are_within(range, x, x ^ @of(x)) {
+      differ_only_in(x ^ @of(x), x, @of(values.low | varying) & varying)
+    }
+  } by {
+    if values.has(x) and values.has(x ^ @of(x)) {
+      new: Word = x ^ @of(x)
+      prove differ_only_in(x, values.low, varying)
+      prove differ_only_in(new, x, varying)
+      first_error(self, x, values.low, varying)
+    }
+  }
+
   @of(values.low | varying) & varying
 }

@@ -50,6 +50,7 @@ spec fn Translated.gives_old_value(
 ) -> Bool {
   every state: State {
     if @relies_on(known, state)
+        and index_of(place, state.memory) is not none
         and value_of(value, state.memory) is some(new)
         and fits(@ranges, place.variable, new) {
       inverse.recovers(expression, place, state.memory, new)
