@@ -59,8 +59,6 @@ pub fn old_value(place: Place, value: Expr, range: Interval?) -> Expr? {
         and value_of(value, state.memory) is some(new) {
       after = State { ..state, memory: written(state.memory, place, new) }
       prove value_of(:read(place), after.memory) == new
-      prove shift.guess(new, rounds) == x
-      prove value_of(guess, after.memory) == x
     }
   }
 
@@ -165,12 +163,7 @@ fn Shift.changeable(self, range: Interval?) -> Word {
       differ_only_in(x ^ @of(x), x, @of(values.low | varying) & varying)
     }
   } by {
-    if values.has(x) and values.has(x ^ @of(x)) {
-      new: Word = x ^ @of(x)
-      prove differ_only_in(x, values.low, varying)
-      prove differ_only_in(new, x, varying)
-      first_error(self, x, values.low, varying)
-    }
+    if values.has(x) and values.has(x ^ @of(x)) { first_error(self, x, values.low, varying) }
   }
 
   @of(values.low | varying) & varying
