@@ -98,6 +98,31 @@ x may be an item or a local, and may stand on either side of the `*` and the `+`
 absent, and c may be several constants, as in `(x + n - 1) % n`. Where m is a power of two, `& (m - 1)`
 counts as `% m`.
 
+## Xorshift steps
+
+A xorshift step is one of these, where k and mask are constants, and k is from 1 to 63:
+
+| Step | It records nothing |
+|-|-|
+| `x ^= x << k` | always |
+| `x ^= (x << k) & mask` | always |
+| `x ^= (x >> k) & mask` | if the mask isn't negative, or x's range settles its sign |
+| `x ^= x >> k` | if x's range settles its sign |
+
+x may be an item or a local, with or without a range. The mask may stand on either side of the `&`, and
+`x = x ^ (…)` counts as `x ^= …`. A range settles the sign if its values are all negative, or none are.
+
+Any other right shift records the old value. `>>` keeps the sign, so the step xors the top bit with itself
+and loses it: `x ^= x >> 7` takes both 0 and -1 to 0. A shift by 0 loses the mask's bits in the same way,
+and is recorded unless all of x's values agree in those bits. A generator that was written for unsigned
+numbers wants zeros shifted in, and these forms of it are free:
+
+    rng ^= (rng >> 7) & 0x01ffffffffffffff  // 64 bits
+    small ^= small >> 17                    // after `var small = 1 in 1..0x100000000`
+
+The backward step is one update, which repeats the shift until every bit is known. So `x ^= x << 22` is
+undone by `x ^= (x ^ (x << 22)) << 22`.
+
 ## The language
 
 | Write | For |
@@ -125,7 +150,7 @@ semicolons are optional.
 
 | For | Nothing, if | Otherwise |
 |-|-|-|
-| an update | it reads its target once, through `+`, `-`, `^`, `~` or a constant odd factor. Or it's a step that wraps around. Or a recent condition or copy still gives the old value, as in `if busy == 0 { busy = 1 }`. Or it changes a local that undoing won't use | the old value |
+| an update | it reads its target once, through `+`, `-`, `^`, `~` or a constant odd factor. Or it's a step that wraps around, or a xorshift step that loses no bit. Or a recent condition or copy still gives the old value, as in `if busy == 0 { busy = 1 }`. Or it changes a local that undoing won't use | the old value |
 | a `swap` | always | |
 | a branch | neither side can change a variable or an array that the condition reads | one bit |
 | a `while` loop | its body has nothing to undo | the number of turns |
@@ -144,11 +169,12 @@ the variables that's within their ranges, and every history. src/rules.stet stat
 - A branch's choice isn't recorded unless one of its sides, or a procedure that they call, has an
   update of a variable or an array that the condition names.
 - An update gains no push if it only negates its target, flips its bits, or adds, subtracts or xors
-  something that doesn't name the target's variable or array. Any other update, a `while` loop and a
-  local gain at most one, a branch gains at most two, and nothing else gains any. An argument, a
-  loop's bound and an index that its own statement can change each count as a local. This covers an
-  update such as `x += e`, or one that spells its target the same way on both sides, if the target's
-  index doesn't read its own array. Finding the target in other updates is only tested.
+  something that doesn't name the target's variable or array. Nor does a xorshift step that the table
+  of those steps calls free. Any other update, a `while` loop and a local gain at most one, a branch gains
+  at most two, and nothing else gains any. An argument, a loop's bound and an index that's moved into a
+  local each count as a local. This covers an update that spells its target the same way each time, as
+  `x += e` does, if the target's index doesn't read its own array. Finding the target in other updates
+  is only tested.
 - A variable that has a range is only pushed in that range, and never if the range has just one value.
 
 These are proved too.
@@ -173,10 +199,13 @@ computes. They're about calls that return, so they don't rule out a crash or a h
   with a range that's one value too small. Each operator is also read and printed inside each other.
 - **That `run` accepts every translation.** The made-up programs' translations nest no deeper than
   their originals, and test/largest.sh runs the translations of the longest and deepest files both ways.
+  A xorshift step on an item is tried with indexes of many lengths.
 - **What `measure` prints.** On made-up programs, the whole report is compared with a count of the
   pushes that the printed procedures make, line by line.
 - **That a step that wraps around is found.** Generated steps, written in each way and with constants up
   to 2^31, are free just when a and m share no factor. That a step which is found is undone is proved.
+- **That a xorshift step is recorded only if it loses something.** This is tried for every count, with
+  many masks, on a variable without a range. Steps without a mask are also tried on small ranges.
 - **That declaring a range makes no statement cost more.** This is tried on made-up programs.
 - **The other savings in the table above.** Odd factors, other items of the same array and indexes
   that read their own array are tried on generated updates. A local that undoing won't use is tried in
