@@ -204,8 +204,8 @@ computes. They're about calls that return, so they don't rule out a crash or a h
   pushes that the printed procedures make, line by line.
 - **That a step that wraps around is found.** Generated steps, written in each way and with constants up
   to 2^31, are free just when a and m share no factor. That a step which is found is undone is proved.
-- **That a xorshift step is recorded only if it loses something.** This is tried for every count, with
-  many masks, on a variable without a range. Steps without a mask are also tried on small ranges.
+- **That a xorshift step on a variable without a range is recorded only if it loses something.** This is
+  tried for every count, with many masks. The same is tried on small ranges, for steps without a mask.
 - **That declaring a range makes no statement cost more.** This is tried on made-up programs.
 - **The other savings in the table above.** Odd factors, other items of the same array and indexes
   that read their own array are tried on generated updates. A local that undoing won't use is tried in
