@@ -159,22 +159,29 @@ semicolons are optional.
 ## What's proved and what's tested
 
 ### Proved
-These are proved of the translator's output, as trees, for every file that translates, every state of
-the variables that's within their ranges, and every history. src/rules.stet states them.
-- After a forward run that doesn't stop at a fault, the backward procedure restores every variable
-  exactly, and leaves the history as it was.
+The proofs are about a program once it has been read, and before it's printed. Reading it, printing it
+and what each operator computes are only tested. Nor do the proofs rule out a crash or a hang of the
+tool itself.
+
+These hold for every file that translates, from any state that's within its ranges, and whatever is on
+the history. src/rules.stet states them.
+- After a forward run that doesn't stop at a fault, the backward procedure, given the same arguments,
+  restores every variable exactly, and leaves the history as it was.
 - The forward procedure ends with the same variables as the original, and stops at a fault just when
   the original does.
 - Each branch either records its choice, or can't change anything that its condition reads.
 - A branch's choice isn't recorded unless one of its sides, or a procedure that they call, has an
   update of a variable or an array that the condition names.
-- An update gains no push if it only negates its target, flips its bits, or adds, subtracts or xors
-  something that doesn't name the target's variable or array. Nor does a xorshift step that the table
-  of those steps calls free. Any other update, a `while` loop and a local gain at most one, a branch gains
-  at most two, and nothing else gains any. An argument, a loop's bound and an index that's moved into a
-  local each count as a local. This covers an update that spells its target the same way each time, as
-  `x += e` does, if the target's index doesn't read its own array. Finding the target in other updates
-  is only tested.
+- These updates record nothing:
+  - one that only negates its target, flips its bits, or adds, subtracts or xors something that doesn't
+    name the target's variable or array;
+  - a xorshift step that the table of those steps calls free.
+
+  For an array's item, that's proved only if its index is spelled the same way each time, doesn't read
+  the same array, and has at most 36 parts. Other indexes are only tested. For a local, the update is
+  free, but the local's last value may still be recorded.
+- A branch gets at most two pushes of its own. Any other update, a `while` loop, a local, an argument, a
+  loop's bound and an index that's moved into a local each get at most one. Nothing else gets any.
 - A variable that has a range is only pushed in that range, and never if the range has just one value.
 
 These are proved too.
@@ -183,13 +190,10 @@ These are proved too.
 - A run that ends with ranges declared ends with the same variables without them.
 - A narrow entry has the fewest bits that tell its range's values apart, its value fits in them, and
   popping it in the same range gives back what was pushed.
-- Whatever the parser accepts has the shape that those proofs need: no update changes what its own
-  indexes read, and no loop changes its counter or its bounds. src/well_formed.stet states that.
+- Every file that's accepted is put in the form that those proofs need, in which no update changes what
+  its own indexes read, and no loop changes its counter or its bounds. src/well_formed.stet states that.
 - The interpreter behind `run` and `measure` does what src/semantics.stet says a statement means,
   which is the meaning that the rules use.
-
-The proofs stop at the trees. They don't say that a tree means what its text does, or what an operator
-computes. They're about calls that return, so they don't rule out a crash or a hang of the tool itself.
 
 ### Only tested
 - **Reading and printing the text, and the operators.** Thousands of made-up programs are translated,
@@ -213,4 +217,4 @@ computes. They're about calls that return, so they don't rule out a crash or a h
 
 ### Checked at run time
 On each sample, `measure` checks that forward matches the original and that backward restores
-everything. It runs the trees for that, and not the printed text.
+everything. It runs the procedures as they are before printing, and not the printed text.
