@@ -416,6 +416,42 @@ test "state that starts outside its range is a mistake in the file" with scenari
   })
 }
 
+const no_decrement = "there's no -- operator. Write -= 1 to subtract one, or - - to negate twice"
+
+test "two minus signs in a row are a mistake in the file" with scenarios {
+  command = each("run -", "measure -", "translate -")
+  statement = "var x = 5\nvar y\nproc p() \{\n  y = 3\n  --x\n}\nsample s \{ p() }\n"
+  index = "var top = 1\nvar q[8]\nvar y\nproc take() \{ y = q[--top] }\n"
+  with_tool(() => {
+    expect run_command(command, input: statement) == refusal(1, "-:5:3: {no_decrement}")
+    expect run_command(command, input: index) == refusal(1, "-:4:21: {no_decrement}")
+  })
+}
+
+test "they're fine apart or in a comment, and a translation keeps them apart" with scenarios {
+  source = `
+    // -- signs --
+    var x = 5
+    var y
+    var z
+    proc p() {
+      y = - -x  // not --x
+      z = 3 - -y
+      x = -(-z) - - -1
+    }
+    sample s { p() }
+    `
+
+  results = CommandResult { stdout: "sample s\n  x = 7\n  y = 5\n  z = 8\n" }
+  with_tool(() => {
+    expect run_command("run -", input: source) == results
+    listing = run_command("translate -", input: source).stdout
+    expect listing.contains("x = - -z - - -1\n")
+    expect run_command("run -", input: listing + `sample s { p_forward() }`).stdout
+      .starts_with(results.stdout)
+  })
+}
+
 test "input that can't be used" with scenarios {
   with_tool(() => {
     expect run_command("run x") == refusal(2, "\"x\": no such file or folder")
