@@ -75,7 +75,7 @@ pub fn Term.source(self) -> Text {
     :hex(value) => "0x{u64.wrap(value).to_radix(16)}"
     :name(name) => name
     :item(name, index) => "{name}[{index.source()}]"
-    :prefix(operator, operand) => "{operator}{operand.source_at(ranks.size)}"
+    :prefix(operator, operand) => "{operator}{operand.source_at(ranks.size)}".replace("--", "- -")
     :infix(operator, left, right) => {
       // Operators group from the left, except that comparisons don't chain.
       own = rank(operator)

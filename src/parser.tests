@@ -1,3 +1,4 @@
+import random
 import ./generator { MadeUp }
 import ./model
 import ./printer
@@ -97,6 +98,26 @@ test "a mistake in a procedure is reported where it is" {
   expect problem("proc p(a) \{} sample s \{ p() }") == "1:25: p takes 1 argument"
   expect problem("sample s \{} proc p() \{ s() }") == "1:24: s is a sample, which can't be called"
   expect problem("proc p() \{") == "1:11: expected a statement"
+}
+
+test "two minus signs are refused wherever they're put, unless that's in a comment" (seed: Int) {
+  var rng = random.new(seed)
+  code = model.program_source(generator.program(seed).declarations)
+  lines = code.lines().map(line => if rng.chance(0.3) { "{line} // a -- note" } else { "{line}" })
+  for _ in 0..10 {
+    row = rng.below(lines.size)
+    cut = rng.between(0, lines[row].size)
+    (before, after) = (lines[row][..cut], lines[row][cut..])
+    var altered = copy lines
+    altered[row] = "{before}--{after}"
+    found = problem(altered.join("\n"), rng.choice(Purpose.all) else panic("there are some"))
+    if before.contains("//") {
+      expect found == "none"
+    } else {
+      column = before.trim_suffix("-").size + 1
+      expect found.starts_with("{row + 1}:{column}: there's no -- operator")
+    }
+  }
 }
 
 test "a local lasts from its declaration to the end of its block" {

@@ -59,6 +59,7 @@ fn check_program(made_up: MadeUp, ranges: Spans) -> List<List<Int>>? {
   program = parser.parse(source)
   translated = translator.translate(program.bodies, program.ranges())
   listing = printer.listing(program, translated)
+  expect not listing.contains("--")
   original = outcome(program, program.bodies)
   forward = outcome_of_text(listing + sample(call, ["_forward"]))
   expect original == outcome_of_text(source)

@@ -89,7 +89,7 @@ test "any chain of such steps records nothing, wherever it is" (
   var value: Text = target
   for step in steps.first_items(50) {
     value = match step {
-      :negate => "-{value}"
+      :negate => "- {value}"
       :complement => "~{value}"
       :odd_factor(factor) => "({value} * {factor | 1})"
       :left(joining, other) => "(({other.text}) {joining.symbol} {value})"
