@@ -39,6 +39,7 @@ Rules 1 to 3 hold from any state that's within the declared ranges.
 - `&&` and `||` skip their right side if the left settles the result, even in a constant. Comparisons
   don't chain.
 - A line ends at LF or CR LF. A CR by itself is only a space, so it doesn't end a comment.
+- A file's first `--` is reported ahead of any other mistake in it, even an earlier one.
 - A pop can only be a whole value, condition, bound or argument. `translate` and `measure` refuse a
   file that pushes or pops.
 - A local that starts outside its range, even by starting as 0, is a fault when it's reached, and not a

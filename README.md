@@ -143,7 +143,8 @@ undone by `x ^= (x ^ (x << 22)) << 22`.
 Integers have 64 bits and wrap around. From loosest to tightest, the operators are `||`, `&&`, the
 comparisons, `|`, `^`, `&`, `<< >>`, `+ -`, `* / %`, and the prefixes `- ~ !`. Division rounds toward
 zero. A run stops at a fault if it divides by zero, shifts by less than 0 or more than 63 bits, has an
-index outside its array, or would store a value outside a range. Comments start with `//`, and
+index outside its array, or would store a value outside a range. There's no `--`, so outside a comment
+it's a mistake in the file. To negate twice, write `- -x` or `-(-x)`. Comments start with `//`, and
 semicolons are optional.
 
 ## What goes on the history

@@ -66,7 +66,10 @@ pub fn parse(source: Str, purpose: Purpose = :translating) -> Program {
     every variable in result.variables { variable.starts_in_range() }
   }
 
-  var parser = Parser { input: scan.new(source, scan.Comments { line: "//" }), purpose }
+  input = scan.new(source, scan.Comments { line: "//" })
+  refuse_decrements(input)
+
+  var parser = Parser { input, purpose }
   while parser.input.skip_to_token() is not none { parser.declaration() }
 
   spec program = parser.program
@@ -79,6 +82,18 @@ pub fn parse(source: Str, purpose: Purpose = :translating) -> Program {
   }
 
   take parser.program
+}
+
+// Someone who's used to C means `--x` to lower x, and it would pass for two negations, or for a
+// subtraction from the line above.
+fn refuse_decrements(take input: scan.Scanner) {
+  while input.skip_to_token() is not none {
+    if input.rest.starts_with("--") {
+      fail input.error("there's no -- operator. Write -= 1 to subtract one, or - - to negate twice")
+    }
+
+    _ = input.next()
+  }
 }
 
 fn Parser.declaration(edit self) {

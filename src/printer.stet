@@ -238,7 +238,13 @@ fn Printer.expression(self, expression: Expr) -> Text {
   match expression {
     :number(_, spelling) => spelling
     :read(place) => @place(place)
-    :unary(operator, operand) => operator.symbol + @grouped(operand, operand is :binary(_, _, _))
+    :unary(operator, operand) => {
+      text = @grouped(operand, operand is :binary(_, _, _))
+
+      // The parser refuses `--`. Brackets would count toward an expression's parts.
+      gap = if operator == :negate and text.starts_with("-") { " " } else { "" }
+      "{operator.symbol}{gap}{text}"
+    }
     :binary(operator, left, right) => {
       left_text = @grouped(left, needs_parentheses(left, operator, is_left: true))
       right_text = @grouped(right, needs_parentheses(right, operator, is_left: false))
