@@ -452,6 +452,30 @@ test "they're fine apart or in a comment, and a translation keeps them apart" wi
   })
 }
 
+test "a bare CR ends a line, and so a comment" with scenarios {
+  source = "// a counter\rvar x\r\nvar last\rproc p(k) \{\n  x += 1  // one\r  last = k\r"
+    + "  x += 2\r}\r\rsample s \{ p(1) p(2) }\r"
+
+  report = """
+    sample s
+      calls:    2
+      history:  16 bytes, 8.0 per call (2 words and 0 bits)
+      copying:  32 bytes, 16 per call
+    {checked}
+      line  words  bits  statement
+         6      2     0  last = k
+
+    """
+
+  with_tool(() => {
+    expect run_command("measure -", input: source) == CommandResult { stdout: report }
+    expect run_command("translate -", input: "// state\rvar x\r")
+      == CommandResult { stdout: "var x\n" }
+    expect run_command("run -", input: "var x\r\r\n\n\r  // --\r --x")
+      == refusal(1, "-:6:2: {no_decrement}")
+  })
+}
+
 test "input that can't be used" with scenarios {
   with_tool(() => {
     expect run_command("run x") == refusal(2, "\"x\": no such file or folder")
