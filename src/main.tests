@@ -1,5 +1,8 @@
 // These tests run the real main on a simulated machine.
+import random
 import server/scenarios { CommandResult, run_command, start_command, write_file }
+import ./generator { MadeUp }
+import ./model
 
 const counter = `
   var total
@@ -473,6 +476,44 @@ test "a bare CR ends a line, and so a comment" with scenarios {
       == CommandResult { stdout: "var x\n" }
     expect run_command("run -", input: "var x\r\r\n\n\r  // --\r --x")
       == refusal(1, "-:6:2: {no_decrement}")
+  })
+}
+
+// A made-up program with comments and blank lines. It may be cut off, or have a stray word.
+fn made_up_lines(seed: Int, edit rng: random.Rng) -> List<Text> {
+  MadeUp { declarations, sample, .. } = generator.program(seed)
+  var lines = List<Text>()
+  for line in "{model.program_source(declarations)}sample s {model.block_source(sample)}".lines() {
+    if rng.chance(0.2) {
+      lines.push(if rng.chance(0.5) { "" } else { "// above" })
+    }
+
+    lines.push(if rng.chance(0.2) { "{line}  // beside" } else { "{line}" })
+  }
+
+  if rng.chance(0.2) { lines.truncate(rng.below(lines.size)) }
+  if rng.chance(0.2) { lines.insert(rng.between(0, lines.size), "stray") }
+  lines
+}
+
+test "a file's line ends make no difference to what any command prints" (seed: Int) with scenarios {
+  var rng = random.new(seed), plain = "", mixed = ""
+  for line in made_up_lines(seed, edit rng) {
+    plain.add("{line}\n")
+    mixed.add(line)
+
+    // An LF just after a CR would end the same line.
+    endings: List<Text> = if mixed.ends_with("\r") { ["\r", "\r\n"] } else { ["\r", "\r\n", "\n"] }
+    mixed.add(endings[rng.below(endings.size)])
+  }
+
+  with_tool(() => {
+    for command in ["translate -", "run - --max-turns 8", "measure - --max-turns 8"] {
+      expected = run_command(command, input: plain)
+      for source in [mixed, plain.replace("\n", "\r"), plain.replace("\n", "\r\n")] {
+        expect run_command(command, input: source) == expected
+      }
+    }
   })
 }
 
