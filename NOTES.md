@@ -24,6 +24,7 @@ Rules 1 to 3 hold from any state that's within the declared ranges.
     apart.
 11. A step that wraps around, as README.md describes it, costs me no history.
 12. A xorshift step that README.md calls free costs me no history.
+13. A file's line ends make no difference to what any command prints.
 
 ## Other rules
 - Where the translator can't tell that a value can be worked out again, it records the value.
@@ -38,7 +39,6 @@ Rules 1 to 3 hold from any state that's within the declared ranges.
 - Numbers may have `_` between digits. A hex number gives all 64 bits, so `0xffffffffffffffff` is -1.
 - `&&` and `||` skip their right side if the left settles the result, even in a constant. Comparisons
   don't chain.
-- A line ends at LF or CR LF. A CR by itself is only a space, so it doesn't end a comment.
 - A file's first `--` is reported ahead of any other mistake in it, even an earlier one.
 - A pop can only be a whole value, condition, bound or argument. `translate` and `measure` refuse a
   file that pushes or pops.

@@ -145,7 +145,7 @@ comparisons, `|`, `^`, `&`, `<< >>`, `+ -`, `* / %`, and the prefixes `- ~ !`. D
 zero. A run stops at a fault if it divides by zero, shifts by less than 0 or more than 63 bits, has an
 index outside its array, or would store a value outside a range. There's no `--`, so outside a comment
 it's a mistake in the file. To negate twice, write `- -x` or `-(-x)`. Comments start with `//`, and
-semicolons are optional.
+semicolons are optional. A line ends at LF, CR LF or a bare CR.
 
 ## What goes on the history
 
@@ -202,6 +202,8 @@ These are proved too.
   constants, `else if`, up to four parameters, few brackets, and names that clash with one another and
   with the tool's own. Each is tried without ranges, and with some that it keeps to. Others are tried
   with a range that's one value too small. Each operator is also read and printed inside each other.
+- **That line ends make no difference.** Each command is tried on made-up programs, with and without
+  mistakes, whose lines end in each way and in a mix of them.
 - **That `run` accepts every translation.** The made-up programs' translations nest no deeper than
   their originals, and test/largest.sh runs the translations of the longest and deepest files both ways.
   A xorshift step on an item is tried with indexes of many lengths.

@@ -82,7 +82,9 @@ fn main() -> u8 {
   name = file.text()
   bytes = io.reader_or_stdin(file.path()).read_all() catch e { return report_error(2, "{e}") }
   text = bytes.utf8() else return report_error(1, "{name} isn't UTF-8 text")
-  source = text.trim_prefix("\u{feff}")
+
+  // From here on, only LF ends a line: for comments, for positions and for the lines in a report.
+  source = text.trim_prefix("\u{feff}").replace("\r\n", "\n").replace("\r", "\n")
 
   output = output_of(options.command, source) catch failure {
     return match failure {
