@@ -229,6 +229,36 @@ test "steps that wrap around record nothing, unless they lose something" with sc
   })
 }
 
+test "a range on one variable doesn't make another cost a word" with scenarios {
+  source = `
+    var turn in 0..4  var owner
+    proc pass(port) { if turn == port { turn = (turn + 1) % 4 } }
+    proc leave(id) {
+      var port = id  port -= 1  pass(port)
+      if owner == port { owner = id % 4 }
+    }
+    sample s { for k in 0..100 { leave(k % 4 + 1) } }
+    `
+
+  report = """
+    sample s
+      calls:    100
+      history:  25 bytes, 0.3 per call (0 words and 200 bits)
+      copying:  1,600 bytes, 16 per call
+    {checked}
+      line  words  bits  statement
+         2      0   100  proc pass(port) \{ if turn == port \{ turn = (turn + 1) % 4 } }
+         5      0   100  if owner == port \{ owner = id % 4 }
+
+    """
+
+  with_tool(() => {
+    for input in [source.replace(" in 0..4", ""), source] {
+      expect run_command("measure -", input) == CommandResult { stdout: report }
+    }
+  })
+}
+
 test "a xorshift generator costs no history, and gives the numbers that it did" with scenarios {
   source = `
     var rng = 88172645463325252
