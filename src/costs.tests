@@ -1,0 +1,108 @@
+// Compares what each statement records in two programs that differ in one way. The programs are
+// dense in what decides that, which the generator's seldom are: locals that change, the copies and
+// conditions that tie them to the state, and steps that a range makes free.
+import random
+import ./machine { Machine }
+import ./parser
+import ./translator
+
+// In these, # stands for a local and $ for a variable or an item of the state. Each of them keeps
+// every variable within 0..4, apart from `total`.
+const steps: List<Text> = [
+  "# = 3 - #",
+  "# ^= 1",
+  "# /= 2",
+  "# = (# + 1) % 4",
+  "# = $",
+  "# ^= $",
+  "swap t, u",
+  "$ = #",
+  "$ = id",
+  "$ = ($ + 1) % 4",
+  "$ ^= $ >> 1",
+  "swap $, #",
+  "total += #",
+  `if $ == # { $ = id }`,
+  `if $ == # { $ = ($ + 1) & 3 }`,
+  `if $ == # { $ ^= $ >> 1 }`,
+  `if 1 { var was = $ $ = id }`,
+  `if 1 { var was = # # /= 2 total += was }`,
+  "pass(#)",
+]
+
+// An @ stands for the block's depth.
+const openings: List<Text> = [`for i@ in 0..2 { `, `if id { `, `var n@ = id while n@ { n@ /= 2 `]
+
+const state: List<Text> = ["turn", "owner", "slots[id]"]
+
+fn pick(choices: [Text], edit rng: random.Rng) -> Text { choices[rng.below(choices.size)] }
+
+fn block(depth: Int, edit rng: random.Rng) -> Text {
+  var text = ""
+  for _ in 0..rng.between(1, 6) {
+    if depth > 0 and rng.chance(0.15) {
+      opening = pick(openings, edit rng).replace("@", "{depth}")
+      text.add("if 1 \{ {opening}\n{block(depth - 1, edit rng)}} }\n")
+    } else {
+      (local, target) = (pick(["t", "t", "u"], edit rng), pick(state, edit rng))
+      text.add("{pick(steps, edit rng).replace("#", local).replace("$", target)}\n")
+    }
+  }
+
+  text
+}
+
+const range = " in 0..4"
+
+// Each variable that can have a range has one.
+fn dense_program(edit rng: random.Rng) -> Text {
+  """
+    var turn{range} var owner{range} var slots[4]{range} var total
+    proc pass(port) \{ if turn == port \{ turn = (turn + 1) % 4 } }
+    proc p(id) \{
+      var t = id{range} var u = 3 - id{range}
+      {block(2, edit rng)}{block(2, edit rng)}
+    }
+    sample s \{ for k in 0..8 \{ p(k * 3 / 2 % 4) } }
+    """
+}
+
+// The bits that each statement records in the last sample, by its offset.
+fn costs(source: Str) -> Map<Size, Int> {
+  program = parser.parse(source)
+  forwards = translator.translate(program.bodies, program.ranges()).forwards
+  var machine = Machine(program, max_turns: 100)
+  machine.run(forwards, forwards[forwards.size - 1])
+  var bits = Map<Size, Int>()
+  for at, usage in machine.usage {
+    if usage.has_history() { bits[at] = 64 * usage.words + usage.bits }
+  }
+
+  bits
+}
+
+// Spaces keep each statement at its offset.
+fn blank(text: Str) -> Text { " ".repeat(text.size) }
+
+// Takes the ranges away one at a time, in any order.
+fn check_each_range(seed: Int) {
+  var rng = random.new(seed)
+  var source = dense_program(edit rng)
+  var offsets = List.filled_by(source.size, at => at).filter(at => source[at..].starts_with(range))
+  rng.shuffle(edit offsets)
+  for start in offsets {
+    with_it = costs(source)
+    source = "{source[..start]}{blank(range)}{source[start + range.size..]}"
+    without_it = costs(source)
+    for at, bits in with_it { expect bits <= (without_it.get(at) else 0) }
+  }
+}
+
+test "one more range makes no statement cost more, whichever others there are" (seed: Int) {
+  check_each_range(seed)
+}
+
+test "nor does it in 1,000 fixed programs" {
+  set_time_limit(120s)
+  for seed in 0..1000 { check_each_range(seed) }
+}
