@@ -25,6 +25,7 @@ Rules 1 to 3 hold from any state that's within the declared ranges.
 11. A step that wraps around, as README.md describes it, costs me no history.
 12. A xorshift step that README.md calls free costs me no history.
 13. A file's line ends make no difference to what any command prints.
+14. Declaring a range makes no statement cost more, apart from what README.md gives as an exception.
 
 ## Other rules
 - Where the translator can't tell that a value can be worked out again, it records the value.
@@ -33,6 +34,8 @@ Rules 1 to 3 hold from any state that's within the declared ranges.
 - A free update can still cost history elsewhere, if it reads a local, since undoing then needs that
   local back. `var t = x  y += t  while t > 0 { t /= 2 }` records t on every turn. A second local for
   the loop avoids that.
+- An update that gets its old value from a local without ranges does so with them too, to keep rule 14.
+  That holds even where restoring the local takes more bits than recording the update would.
 - There's no limit on memory.
 - A name can't be declared while another like it is in scope. Procedures and samples share a set of
   names of their own. A loop's counter can't be changed.

@@ -98,6 +98,11 @@ x may be an item or a local, and may stand on either side of the `*` and the `+`
 absent, and c may be several constants, as in `(x + n - 1) % n`. Where m is a power of two, `& (m - 1)`
 counts as `% m`.
 
+Declaring a range makes no statement cost more, whichever other ranges there are. There's one exception.
+If a xorshift step is on an item whose index has over 36 parts, the array's range can decide whether that
+index is put in a local. That changes what's known of the array's items, so other statements may record
+more.
+
 ## Xorshift steps
 
 A xorshift step is one of these, where k and mask are constants, and k is from 1 to 63:
@@ -213,7 +218,9 @@ These are proved too.
   to 2^31, are free just when a and m share no factor. That a step which is found is undone is proved.
 - **That a xorshift step on a variable without a range is recorded only if it loses something.** This is
   tried for every count, with many masks. The same is tried on small ranges, for steps without a mask.
-- **That declaring a range makes no statement cost more.** This is tried on made-up programs.
+- **That declaring a range makes no statement cost more,** apart from what [Ranges](#ranges) gives as an
+  exception. This is tried on made-up programs, and one range at a time on others that are dense in copies,
+  conditions and steps that a range frees.
 - **The other savings in the table above.** Odd factors, other items of the same array and indexes
   that read their own array are tried on generated updates. A local that undoing won't use is tried in
   generated nests of loops. The rest, such as a value that's recalled from a copy, have fixed examples.

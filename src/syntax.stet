@@ -118,6 +118,20 @@ pub fn in_order(take statements: List<Statement>, at: Size) -> Statement {
 
 pub fn Statement.is_empty(self) -> Bool { @action is :nothing }
 
+// Visits each assignment that doesn't pop, with its target and its value. Calls aren't followed.
+pub fn Statement.for_each_update(self, visit: fn(Statement, Place, Expr)) {
+  match @action {
+    :assign(place, :computed(value)) => visit(self, place, value)
+    :sequence(first, second) | :branch(_, first, second) => {
+      first.for_each_update(visit)
+      second.for_each_update(visit)
+    }
+    :for_loop(_, inner) | :while_loop(_, inner) | :local(_, _, inner) =>
+      inner.for_each_update(visit)
+    :nothing | :assign(_, :popped(_)) | :swap(_, _) | :call(_) | :push(_, _) => {}
+  }
+}
+
 // Returns none if working the expression out would read a variable, or stop at a fault.
 pub fn Expr.constant(self) -> Word? {
   claim result == value_of(self, [])

@@ -6,7 +6,7 @@ import ./effects {
 }
 import ./equations { Equation, all_hold, outlast }
 import ./history { Entry, Packing }
-import ./intervals { Ranges }
+import ./intervals { Interval, Ranges }
 import ./inverse { is_independent }
 import ./machine { Memory }
 import ./modular
@@ -49,6 +49,9 @@ data Context {
 // outer loop's next try starts from these, or the tries of nested loops would multiply.
 type Settled = Map<VariableId, Variables>
 
+// The expression from which each update, known by its offset, recalls its target's old value.
+type Recalled = Map<Size, Expr>
+
 // `known` holds after the statement.
 data Versions { forward: Statement, backward: Statement, known: List<Equation> }
 
@@ -63,6 +66,7 @@ data Turn {
 // What's known about the procedures that have been translated so far.
 type Translator {
   done: Translated,
+  without_ranges: Recalled,
   changes: Changes = Changes.new(),  // What each original can change.
   needs: Uses = Uses.new(),          // What each backward version uses.
 }
@@ -116,14 +120,55 @@ pub fn translate(bodies: [Statement], take ranges: Ranges) -> Translated {
   claim if succeeds { result.records_in_range() }
   claim if succeeds { result.undoes_itself() }
 
-  var translator = Translator { done: Translated { ranges } }
+  // A step that a range frees may no longer need a local, which then stays discarded. An update
+  // that would have recalled from that local still has to, or the range would cost it a push.
+  var without_ranges: Recalled = Map()
+  if frees_a_step(ranges, bodies) {
+    for backward in Translator(bodies, List.filled(ranges.size, none), Map()).done.backwards {
+      backward.for_each_update((update, _, before) => {
+        if update.remark is some(:recalled) { without_ranges[update.at] = before }
+      })
+    }
+  }
+
+  translator = Translator(bodies, ranges, without_ranges)
+  take translator.done
+}
+
+fn frees_a_step(ranges: Ranges, bodies: [Statement]) -> Bool {
+  var is_found = false
+  for body in bodies {
+    body.for_each_update((_, place, value) => {
+      is_found = is_found
+        or (ranges[place.variable] is some(range)
+          and before_step(place, value, range) is not none
+          and before_step(place, value, none) is none)
+    })
+  }
+
+  is_found
+}
+
+// Translates all the bodies.
+fn Translator.new(
+  bodies: [Statement],
+  take ranges: Ranges,
+  take without_ranges: Recalled,
+) -> Translator {
+  proved require are_translatable(bodies)
+  claim fails == any body in bodies { uses_history(body) }
+  claim if succeeds {
+    result.done.ranges == old ranges and result.changes.bodies == bodies
+  }
+
+  var translator = Translator { done: Translated { ranges }, without_ranges }
   for index, body in bodies {
     invariant translator.changes.bodies == bodies[..index]
 
     translator.add(body)
   }
 
-  take translator.done
+  translator
 }
 
 fn Translator.add(edit self, body: Statement) {
@@ -243,17 +288,13 @@ fn Translator.assignment(self, at: Size, place: Place, value: Expr, context: Con
   (record, recorded) = @recording(at, place, :overwritten)
   spec parts = (original, record, recorded)
 
-  // Relying on a discarded local would mean restoring it, which may cost far more than a word.
   (forward, backward) = if context.discarded.has(place.variable) {
     (original, made(at, :nothing))
   } else if inverted is some(before) {
     (original, made(at, :assign(place, :computed(before))))
-  } else if @done.ranges[place.variable] is some(range)
-      and modular.old_value(place, value, range) is some(before) {
+  } else if before_step(place, value, @done.ranges[place.variable]) is some(before) {
     (original, made(at, :assign(place, :computed(before))))
-  } else if xorshift.old_value(place, value, @done.ranges[place.variable]) is some(before) {
-    (original, made(at, :assign(place, :computed(before))))
-  } else if equations.recall(context.known, place, Set.of(context.discarded)) is some(before) {
+  } else if equations.recall(context.known, place, @off_limits(at, context)) is some(before) {
     (original, made(at, :assign(place, :computed(before)), :recalled))
   } else {
     (then(record, original), made(at, :assign(place, recorded)))
@@ -262,6 +303,24 @@ fn Translator.assignment(self, at: Size, place: Place, value: Expr, context: Con
   whole = Versions { forward, backward, known }
   proof assignment_is_undone(@done, whole, context, place, value, parts.0, parts.1, parts.2)
   whole
+}
+
+// Returns the place's old value, if the update is a step that wraps around or a xorshift step, and
+// loses nothing. Nothing else lets a range change which variables undoing uses.
+fn before_step(place: Place, value: Expr, range: Interval?) -> Expr? {
+  if range is some(values) and modular.old_value(place, value, values) is some(before) {
+    return before
+  }
+
+  xorshift.old_value(place, value, range)
+}
+
+// The locals that an update mustn't recall from. Relying on a discarded one would mean restoring
+// it, which may cost far more than a word. But if it's relied on without the ranges, it costs no
+// more with them.
+fn Translator.off_limits(self, at: Size, context: Context) -> Variables {
+  before = @without_ranges.get(at) else return Set.of(context.discarded)
+  Set.of(context.discarded.filter(local => not before.reads(local)))
 }
 
 // Returns a statement that records what the place holds, and an operand that gets that back.

@@ -417,6 +417,19 @@ test "a step that wraps around doesn't make another update cost anything" {
   expect versions("y = {long} r = (r + 1) % m x = 0", rings).0.count("push") == 1
 }
 
+test "nor does a step that a range frees, by no longer needing a local" {
+  step = each("r = (r + 1) % m", "r ^= r >> 2")
+  above = "{rings} proc q(i) \{ if r == i \{ {step} } }"
+  (forward, backward) = versions(`var t = n / 2 t /= 2 q(t) if x == t { x = 1 }`, above)
+  expect forward.count("push ") == 1 and forward.ends_with("push t")
+  expect backward.starts_with(`var t = pop() if pop_bit() { x = t }`)
+}
+
+test "a local that only such a step would have needed isn't recorded" {
+  above = rings + ` proc q(i) { if r == i { r = (r + 1) % m } }`
+  expect versions("var t = n / 2 t /= 2 q(t) t /= 2", above).1 == "q_backward(0)"
+}
+
 table Xorshift | update: Str                   | undo: Str {
   left         | "x ^= x << 32"                | "x ^= x << 32"
   two_rounds   | "x ^= x << 22"                | "x ^= (x ^ (x << 22)) << 22"
