@@ -180,6 +180,70 @@ test "so it counts a local's last value" with scenarios {
   })
 }
 
+test "a copy that's never changed takes the bits of what it copies" with scenarios {
+  source = `
+    var busy[2] in 0..2
+    var level in -3..4
+    var changes
+    proc set(port, k) {
+      var was = busy[port]
+      busy[port] = k & 1
+      if was != busy[port] { changes += 1 }
+      var before = level
+      level = k % 7 - 3
+      changes += level > before
+    }
+    sample s { for k in 0..40 { set(k / 3 % 2, k) } }
+    `
+
+  expected = """
+    sample s
+      calls:    40
+      history:  20 bytes, 0.5 per call (0 words and 160 bits)
+      copying:  1,280 bytes, 32 per call
+    {checked}
+      line  words  bits  statement
+         8      0   120  var before = level
+         5      0    40  var was = busy[port]
+
+    """
+
+  with_tool(() => {
+    expect run_command("measure -", input: source) == CommandResult { stdout: expected }
+  })
+}
+
+test "one that's changed takes a word" with scenarios {
+  source = `
+    var busy in 0..2
+    var total
+    proc p(k) {
+      var t = busy
+      t = t * 1000 + k / 2
+      t /= 3
+      busy = k & 1
+      total += t
+    }
+    sample s { for k in 0..8 { p(k) } }
+    `
+
+  expected = """
+    sample s
+      calls:    8
+      history:  65 bytes, 8.1 per call (8 words and 8 bits)
+      copying:  128 bytes, 16 per call
+    {checked}
+      line  words  bits  statement
+         4      8     0  var t = busy
+         7      0     8  busy = k & 1
+
+    """
+
+  with_tool(() => {
+    expect run_command("measure -", input: source) == CommandResult { stdout: expected }
+  })
+}
+
 test "steps that wrap around record nothing, unless they lose something" with scenarios {
   source = `
     const n = 10
