@@ -3,6 +3,7 @@
 // conditions that tie them to the state, and steps that a range makes free.
 import random
 import ./machine { Machine }
+import ./model
 import ./parser
 import ./translator
 
@@ -105,4 +106,43 @@ test "one more range makes no statement cost more, whichever others there are" (
 test "nor does it in 1,000 fixed programs" {
   set_time_limit(120s)
   for seed in 0..1000 { check_each_range(seed) }
+}
+
+test "a copy that's never changed costs just what it would with its source's range" (seed: Int) {
+  var rng = random.new(seed)
+  var bare = dense_program(edit rng)
+  var ranged = copy bare
+  for source in state {
+    bare = bare.replace("var was = {source}", "var was = {source}{blank(range)}")
+    ranged = ranged.replace("var was = {source}", "var was = {source}{range}")
+  }
+
+  expect costs(bare) == costs(ranged)
+}
+
+// Each of these holds on to what # was, while that's overwritten.
+table Holder | text: Str                                   | is_narrow: Bool {
+  unread     | "var was = # # = low"                       | true
+  added      | "var was = (#) total += was # = low"        | true
+  in_branch  | `var was = # if total { # = low }`          | true
+  copied     | "var was = # var again = was total += again # = low" | true
+  worked_out | "var was = # + 0 # = low"                   | false
+  changed    | "var was = # total += was was += 1 # = low" | false
+  swapped    | "var was = # swap was, total # = low"       | false
+  bound      | `for i in #..low { # = low }`               | false
+}
+
+test "such a copy takes its source's bits, and any other local takes a word" (one: Int, two: Int) {
+  if one == two { return }
+  (low, high) = (min(one, two), max(one, two))
+  holder = each(Holder.all)
+  above = """
+    const low = {low} const high = {high} var total
+    var x = high - 1 in low..high var a = [high - 1, high - 1] in low..high
+    sample s \{ var t = low in low..high swap t, a[0]
+    """
+
+  source = "{above} {holder.text.replace("#", each("x", "a[1]", "t"))} }"
+  bits = if holder.is_narrow { model.bits_for(low, high) } else { 64 }
+  expect (costs(source).get(above.size + 1) else 0) == bits
 }

@@ -358,6 +358,22 @@ test "a variable that can have only one value isn't recorded" {
     == ("var t = x / 2 in 5..6 x -= t", "var t = 5 in 5..6 x += t")
 }
 
+test "a copy of such a variable is recorded in that variable's range" {
+  expect versions("var t = b[n] b[n] = 0", "var b[4] in -3..4")
+    == ("var t = b[n] b[n] = 0 push t in -3..4", "var t = pop(-3..4) b[n] = t")
+  expect versions("var t = r r = n", "var r = 5 in 5..6") == ("var t = r r = n", "var t = 5 r = t")
+}
+
+test "but not if it has a range of its own, or is an argument or an index" {
+  above = `var r in 0..2 var b[4] in 0..4`
+  expect versions("var t = r in 0..9 r = n", above).1 == "var t = pop(0..9) in 0..9 r = t"
+  expect versions("var t = r in 5..9 r = n", above).1 == "var t = pop(5..9) in 5..9 r = t"
+  expect versions("var t = x x = n", above).1 == "var t = pop() x = t"
+  expect versions("add(r)", above + ` proc add(i) { r -= i }`).1 == "add_backward(pop())"
+  expect versions("swap r, b[r]", above).1 == "var index = pop() swap r, b[index]"
+  expect versions("b[b[0]] += 1", above).1 == "var index = pop() b[index] -= 1"
+}
+
 test "a range costs nothing where nothing was recorded" {
   update = each("r += n", "r *= 3", "swap r, x", `if r == 0 { r = 1 }`, "var t = r in 0..9 t /= 2")
   expect not versions(update, "var r in 0..9").0.contains("push ")
