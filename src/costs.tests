@@ -71,7 +71,7 @@ fn dense_program(edit rng: random.Rng) -> Text {
 // The bits that each statement records in the last sample, by its offset.
 fn costs(source: Str) -> Map<Size, Int> {
   program = parser.parse(source)
-  forwards = translator.translate(program.bodies, program.ranges()).forwards
+  forwards = translator.translate(program).forwards
   var machine = Machine(program, max_turns: 100)
   machine.run(forwards, forwards[forwards.size - 1])
   var bits = Map<Size, Int>()

@@ -52,10 +52,9 @@ fn Runs.report_each<E>(self, program: Program, report: fn(Size, Int) -> Text fai
 fn output_of(command: Command, source: Str) -> Text {
   program = parser.parse(source, if command is :run(_, _) { :running } else { :translating })
   match command {
-    :translate(_) =>
-      printer.listing(program, translator.translate(program.bodies, program.ranges()))
+    :translate(_) => printer.listing(program, translator.translate(program))
     :measure(_, runs) => {
-      translated = translator.translate(program.bodies, program.ranges())
+      translated = translator.translate(program)
       runs.report_each(
         program,
         (sample, turns) => measure.report(source, program, translated, sample, turns),

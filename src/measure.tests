@@ -115,7 +115,7 @@ fn expected_table(source: Str, words: [Word], bits: [Word]) -> Text {
 // Returns none if the sample stops at a fault. It's the procedure `s` here, so that it's printed.
 fn expected_report(source: Str, state_words: Int) -> Text? {
   program = parser.parse(source.replace("sample s \{", "proc s() \{"))
-  listing = printer.listing(program, translator.translate(program.bodies, program.ranges()))
+  listing = printer.listing(program, translator.translate(program))
   instrumented = parser.parse(counting(listing, source.lines().size), :running)
   var machine = Machine(instrumented, max_turns)
   machine.run(instrumented.bodies, instrumented.bodies[instrumented.bodies.size - 1]) catch _ {
@@ -155,7 +155,7 @@ fn check_report(seed: Int, has_ranges: Bool) -> Text? {
   source = marked(text, edit rng)
 
   program = parser.parse(source)
-  translated = translator.translate(program.bodies, program.ranges())
+  translated = translator.translate(program)
   reported: Text? = report(
     source,
     program,

@@ -25,7 +25,7 @@ fn check_step(a: Positive, c: Int, m: Positive, start: Int, edit rng: random.Rng
   ending = if m.is_power_of_two() and rng.chance(0.5) { "& ({m} - 1)" } else { "% {m}" }
   update = "{x} = ({sum_text(x, a, c, edit rng)}) {ending}"
   program = parser.parse("var x = {state} in 0..{m} proc p() \{ {update} }")
-  translated = translator.translate(program.bodies, program.ranges())
+  translated = translator.translate(program)
 
   var machine = Machine(program, 0)
   machine.run([], translated.forwards[0])

@@ -158,7 +158,7 @@ test "a translation nests no deeper than its original, so the limits let it run"
   ranges = each(Map(), generator.ranges(declarations, sample, 8, seed))
   source = model.with_ranges(model.program_source(declarations), ranges)
   program = parse(source)
-  listing = printer.listing(program, translator.translate(program.bodies, program.ranges()))
+  listing = printer.listing(program, translator.translate(program))
   originals = depths(source, :translating)
   for index, depth in depths(listing, :running) { expect depth <= originals[index / 2] }
 }

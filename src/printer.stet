@@ -42,7 +42,7 @@ fn Printer.new(program: Program) -> Printer {
     rest = match variable.kind {
       :global(initial) => if initial == 0 { "" } else { " = {initial}" }
       :array(size, initial) => if initial.is_empty() { "[{size}]" } else { " = {initial}" }
-      :local | :parameter | :counter | :bound => continue
+      :local | :parameter | :counter | :bound | :index => continue
     }
 
     printer.line("var {printer.declare(id)}{rest}{range_suffix(variable.range)}")

@@ -2,12 +2,11 @@
 // printed is parsed again and run.
 import ./generator { MadeUp }
 import ./history { Entry }
-import ./intervals { Ranges }
 import ./machine { Machine, Usage }
 import ./model { Model, Span, Spans, Step }
 import ./parser
 import ./printer
-import ./syntax { Program }
+import ./syntax { Program, Variable }
 import ./translator
 
 const max_turns = 8
@@ -57,7 +56,7 @@ fn check_program(made_up: MadeUp, ranges: Spans) -> List<List<Int>>? {
 
   source = source_of(made_up, ranges)
   program = parser.parse(source)
-  translated = translator.translate(program.bodies, program.ranges())
+  translated = translator.translate(program)
   listing = printer.listing(program, translated)
   expect not listing.contains("--")
   original = outcome(program, program.bodies)
@@ -137,9 +136,9 @@ test "every version stops at a fault if a range leaves out a value that's stored
   }
 }
 
-// The bits that each statement records, if the translator is given these ranges.
-fn costs(program: Program, ranges: Ranges) -> Map<Size, Int> {
-  forwards = translator.translate(program.bodies, ranges).forwards
+// The bits that each statement records.
+fn costs(program: Program) -> Map<Size, Int> {
+  forwards = translator.translate(program).forwards
   var machine = Machine(program, max_turns)
   machine.run(forwards, forwards[forwards.size - 1]) catch _ {}  // Both stop at the same statement.
   Map.of(
@@ -151,8 +150,9 @@ fn costs(program: Program, ranges: Ranges) -> Map<Size, Int> {
 test "declaring ranges makes no statement cost more" (seed: Int) {
   made_up = generator.program(seed)
   program = parser.parse(source_of(made_up, ranges_for(made_up, seed)))
-  without = costs(program, List.filled(program.variables.size, none))
-  for at, bits in costs(program, program.ranges()) { expect bits <= (without.get(at) else 0) }
+  variables = program.variables.map(variable => Variable { ..variable, range: none })
+  without = costs(Program { ..program, variables })
+  for at, bits in costs(program) { expect bits <= (without.get(at) else 0) }
 }
 
 test "the made-up ranges reach each kind of saving" {
@@ -160,7 +160,7 @@ test "the made-up ranges reach each kind of saving" {
   for seed in 0..300 {
     made_up = generator.program(seed)
     program = parser.parse(source_of(made_up, ranges_for(made_up, seed)))
-    listing = printer.listing(program, translator.translate(program.bodies, program.ranges()))
+    listing = printer.listing(program, translator.translate(program))
     for procedure in listing.split_text("\nproc ") {
       if procedure.cut('(').0.ends_with("_backward") { backwards.add(procedure) }
     }
@@ -182,7 +182,7 @@ test "the made-up programs reach the printer's harder cases" {
   var listings = ""
   for seed in 0..300 {
     program = parser.parse(model.program_source(generator.program(seed).declarations))
-    listings.add(printer.listing(program, translator.translate(program.bodies, program.ranges())))
+    listings.add(printer.listing(program, translator.translate(program)))
   }
 
   expect listings.contains(

@@ -59,6 +59,7 @@ pub type Kind =
   | parameter
   | counter
   | bound  // A hidden local that holds one end of a `for` loop's range.
+  | index  // A hidden local that holds the index of an item that's being changed.
 
 // An array's range is for each of its items.
 pub data Variable { name: Text, kind: Kind, range: Interval? = none }
@@ -84,7 +85,7 @@ pub spec fn Variable.starts_in_range(self) -> Bool {
     :global(initial) => low <= initial < high
     :array(_, initial) if initial.size == 0 => low <= 0 < high
     :array(_, initial) => every item in initial { low <= item < high }
-    :local | :parameter | :counter | :bound => true
+    :local | :parameter | :counter | :bound | :index => true
   }
 }
 
@@ -94,7 +95,7 @@ pub fn Kind.first_outside(self, range: Interval) -> Word? {
     :global(initial) => if range.has(initial) { none } else { initial }
     :array(_, initial) if initial.is_empty() => if range.has(0) { none } else { 0 }
     :array(_, initial) => initial.first_where(item => not range.has(item))
-    :local | :parameter | :counter | :bound => none
+    :local | :parameter | :counter | :bound | :index => none
   }
 }
 

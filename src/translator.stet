@@ -18,7 +18,9 @@ import ./semantics {
   State, after_operand, assigned, for_outcome, fits, index_of, keeps_to, operand_value, outcome,
   outcome_with, pushed, swapped, value_of, while_outcome, with_items, written,
 }
-import ./syntax { Action, Expr, Operand, Place, Range, Remark, Statement, VariableId, While }
+import ./syntax {
+  Action, Expr, Operand, Place, Program, Range, Remark, Statement, VariableId, While,
+}
 import ./well_formed { are_translatable, is_translatable, may_write, stays_put }
 import ./xorshift
 
@@ -110,28 +112,30 @@ spec fn Translator.mirrors(self, original: Statement, forward: Statement) -> Boo
     and records_sparingly(@done.ranges, @changes.bodies, original, forward)
 }
 
-pub fn translate(bodies: [Statement], take ranges: Ranges) -> Translated {
-  proved require are_translatable(bodies)
-  claim fails == any body in bodies { uses_history(body) }
-  claim if succeeds { result.ranges == old ranges }
-  claim if succeeds { result.computes_the_same_as(bodies) }
+pub fn translate(program: Program) -> Translated {
+  proved require are_translatable(program.bodies)
+  claim fails == any body in program.bodies { uses_history(body) }
+  claim if succeeds { result.ranges == program.ranges() }
+  claim if succeeds { result.computes_the_same_as(program.bodies) }
   claim if succeeds { result.records_its_choices() }
-  claim if succeeds { result.records_sparingly_for(bodies) }
+  claim if succeeds { result.records_sparingly_for(program.bodies) }
   claim if succeeds { result.records_in_range() }
   claim if succeeds { result.undoes_itself() }
+
+  ranges = program.ranges()
 
   // A step that a range frees may no longer need a local, which then stays discarded. An update
   // that would have recalled from that local still has to, or the range would cost it a push.
   var without_ranges: Recalled = Map()
-  if frees_a_step(ranges, bodies) {
-    for backward in Translator(bodies, List.filled(ranges.size, none), Map()).done.backwards {
+  if frees_a_step(ranges, program.bodies) {
+    for backward in Translator(program, List.filled(ranges.size, none), Map()).done.backwards {
       backward.for_each_update((update, _, before) => {
         if update.remark is some(:recalled) { without_ranges[update.at] = before }
       })
     }
   }
 
-  translator = Translator(bodies, ranges, without_ranges)
+  translator = Translator(program, ranges, without_ranges)
   take translator.done
 }
 
@@ -149,21 +153,21 @@ fn frees_a_step(ranges: Ranges, bodies: [Statement]) -> Bool {
   is_found
 }
 
-// Translates all the bodies.
+// Translates all the procedures, as if the variables had these ranges.
 fn Translator.new(
-  bodies: [Statement],
+  program: Program,
   take ranges: Ranges,
   take without_ranges: Recalled,
 ) -> Translator {
-  proved require are_translatable(bodies)
-  claim fails == any body in bodies { uses_history(body) }
+  proved require are_translatable(program.bodies)
+  claim fails == any body in program.bodies { uses_history(body) }
   claim if succeeds {
-    result.done.ranges == old ranges and result.changes.bodies == bodies
+    result.done.ranges == old ranges and result.changes.bodies == program.bodies
   }
 
   var translator = Translator { done: Translated { ranges }, without_ranges }
-  for index, body in bodies {
-    invariant translator.changes.bodies == bodies[..index]
+  for index, body in program.bodies {
+    invariant translator.changes.bodies == program.bodies[..index]
 
     translator.add(body)
   }

@@ -48,7 +48,7 @@ fn check_step(shift: Shift, start: Word, edit rng: random.Rng, range: Interval? 
   update = step_text(x, shift, edit rng)
   suffix = if range is some(Interval { low, high }) { " in {low}..{high}" } else { "" }
   program = parser.parse("const k = {shift.count} var x = {state}{suffix} proc p() \{ {update} }")
-  translated = translator.translate(program.bodies, program.ranges())
+  translated = translator.translate(program)
 
   var machine = Machine(program, 0)
   machine.run([], translated.forwards[0])
@@ -121,7 +121,7 @@ test "`run` accepts the undoing of a step on an item, however long its index is"
     item = "a[n{" << 0 >> 0".repeat(shifts)}]"
     program = parser.parse("var a = [5, 7] proc p(n) \{ {item} ^= ({item} << {count}) & {mask} }")
 
-    listing = printer.listing(program, translator.translate(program.bodies, program.ranges()))
+    listing = printer.listing(program, translator.translate(program))
     expect not listing.contains("push")
     both_ways = parser.parse(listing + `sample s { p_forward(1) p_backward(1) }`, :running)
     var machine = Machine(both_ways, 0)

@@ -296,7 +296,7 @@ fn Parser.pinned(
 }
 
 fn Parser.with_local_index(edit self, place: Place, edit bindings: List<Binding>) -> Place {
-  variable = @add_variable("index", :local)
+  variable = @add_variable("index", :index)
   bindings.push(Binding { variable, value: :computed(place.index) })
   Place { variable: place.variable, index: :read(syntax.scalar(variable)) }
 }
