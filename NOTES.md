@@ -21,11 +21,11 @@ Rules 1 to 3 hold from any state that's within the declared ranges.
 8. A variable with a range never holds a value outside it, going forward or backward.
 9. Declaring a range that a sample keeps to never changes the sample's results.
 10. A recorded value of a variable with a range takes the fewest bits that tell the range's values
-    apart.
+    apart. So does an unchanged copy of it that has no range of its own, as README.md describes it.
 11. A step that wraps around, as README.md describes it, costs me no history.
 12. A xorshift step that README.md calls free costs me no history.
 13. A file's line ends make no difference to what any command prints.
-14. Declaring a range makes no statement cost more, apart from what README.md gives as an exception.
+14. Declaring a range makes no statement cost more, apart from the exceptions that README.md gives.
 
 ## Other rules
 - Where the translator can't tell that a value can be worked out again, it records the value.
@@ -47,8 +47,8 @@ Rules 1 to 3 hold from any state that's within the declared ranges.
   file that pushes or pops.
 - A local that starts outside its range, even by starting as 0, is a fault when it's reached, and not a
   mistake in the file. No range includes the largest integer, since HIGH is left out.
-- A range belongs to its variable, and not to copies of it. So an argument, a loop's bound or an index
-  that has to be recorded takes a word, whatever it was worked out from.
+- A copy counts as changed if any update or swap names it as a target, even one that never runs. In a
+  translation, only its push and its pop name the range that it's recorded in.
 - A narrow entry has only a width, and no range. So `pop(10..14)` after `push 1 in 0..4` gives 11, and
   `push_bit` has the same width as `0..2`. A word isn't the same width as any narrow entry, even one of
   64 bits. It's a fault to push a value that's outside the push's own range.

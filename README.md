@@ -89,6 +89,11 @@ range, and the entry holds how far the value is above LOW:
 
 It's a fault to pop a different width from the one on top.
 
+A copy, such as `var was = busy[port]`, is recorded in the range of what it copies, on the line that
+declares it. That's for a local that has no range of its own, starts as just a variable or an item that has
+one, and is never changed. Any other local without a range takes a word, and so does an argument, a loop's
+bound or an index.
+
 A step that wraps around, `x = (a * x + c) % m`, records nothing if:
 - a, c and m are constants, with a and m from 1 to 2^31, and c from 0 to 2^31;
 - a and m share no factor above 1;
@@ -98,10 +103,12 @@ x may be an item or a local, and may stand on either side of the `*` and the `+`
 absent, and c may be several constants, as in `(x + n - 1) % n`. Where m is a power of two, `& (m - 1)`
 counts as `% m`.
 
-Declaring a range makes no statement cost more, whichever other ranges there are. There's one exception.
-If a xorshift step is on an item whose index has over 36 parts, the array's range can decide whether that
-index is put in a local. That changes what's known of the array's items, so other statements may record
-more.
+Declaring a range makes no statement cost more, whichever other ranges there are, with two exceptions:
+- A copy that's given a range of its own is recorded in that one, even if it's wider. With `busy in 0..2`,
+  `var was = busy` takes one bit, and `var was = busy in 0..256` takes eight.
+- If a xorshift step is on an item whose index has over 36 parts, the array's range can decide whether
+  that index is put in a local. That changes what's known of the array's items, so other statements may
+  record more.
 
 ## Xorshift steps
 
@@ -218,9 +225,11 @@ These are proved too.
   to 2^31, are free just when a and m share no factor. That a step which is found is undone is proved.
 - **That a xorshift step on a variable without a range is recorded only if it loses something.** This is
   tried for every count, with many masks. The same is tried on small ranges, for steps without a mask.
-- **That declaring a range makes no statement cost more,** apart from what [Ranges](#ranges) gives as an
-  exception. This is tried on made-up programs, and one range at a time on others that are dense in copies,
-  conditions and steps that a range frees.
+- **That declaring a range makes no statement cost more,** apart from a copy's own range and a very long
+  index, as [Ranges](#ranges) says. This is tried on made-up programs, and one range at a time on others
+  that are dense in copies, conditions and steps that a range frees.
+- **That a copy takes the bits of what it copies.** This is tried with generated ranges, on copies of a
+  variable, an item and a local. That such a record never fails, and is undone, is proved.
 - **The other savings in the table above.** Odd factors, other items of the same array and indexes
   that read their own array are tried on generated updates. A local that undoing won't use is tried in
   generated nests of loops. The rest, such as a value that's recalled from a copy, have fixed examples.

@@ -52,10 +52,10 @@ type Parser {
 }
   claim all_respect_kinds(@program.variables, @program.bodies)
   claim every variable in @program.variables { variable.starts_in_range() }
-  // A bound is hidden, so no statement can name it.
+  // A bound or an index is hidden, so no statement can name it.
   claim every _, meaning in @names {
     if meaning is :variable(id) {
-      id < @program.variables.size and @program.variables[id].kind is not :bound
+      id < @program.variables.size and @program.variables[id].kind is not :bound | :index
     }
   }
   claim every method { extends(@program.variables, old @program.variables) }
@@ -239,7 +239,7 @@ fn Parser.add_variable(edit self, name: Str, kind: Kind, range: Interval? = none
 
 // Adds a variable, and puts it in scope.
 fn Parser.declare(edit self, name: Str, kind: Kind, range: Interval? = none) -> VariableId {
-  proved require kind is not :bound, Variable { name, kind, range }.starts_in_range()
+  proved require kind is not :bound | :index, Variable { name, kind, range }.starts_in_range()
 
   variable = @add_variable(name, kind, range)
   @names[name] = :variable(variable)

@@ -4,6 +4,7 @@ import ./arithmetic { Word }
 import ./effects { Variables, changes_only, names_none_of }
 import ./history { Entry }
 import ./intervals { Interval, Ranges }
+import ./machine { Memory }
 import ./semantics {
   State, after_operand, for_outcome, keeps_to, names, operand_value, outcome, outcome_with,
   value_of, while_outcome,

@@ -11,7 +11,7 @@ import ./inverse { is_independent }
 import ./machine { Memory }
 import ./modular
 import ./rules {
-  computes_the_same, is_marked, is_sequence, is_undone, pushes, records, records_choices,
+  computes_the_same, is_marked, is_sequence, is_undone, pushes, range_of, records, records_choices,
   records_narrowly, records_sparingly, uses_history,
 }
 import ./semantics {
@@ -68,6 +68,7 @@ data Turn {
 // What's known about the procedures that have been translated so far.
 type Translator {
   done: Translated,
+  declared: Variables,  // The author's own locals, and not arguments, bounds or indexes.
   without_ranges: Recalled,
   changes: Changes = Changes.new(),  // What each original can change.
   needs: Uses = Uses.new(),          // What each backward version uses.
@@ -165,7 +166,12 @@ fn Translator.new(
     result.done.ranges == old ranges and result.changes.bodies == program.bodies
   }
 
-  var translator = Translator { done: Translated { ranges }, without_ranges }
+  var declared: Variables = Set()
+  for id, variable in program.variables {
+    if variable.kind is :local { declared.add(id) }
+  }
+
+  var translator = Translator { done: Translated { ranges }, declared, without_ranges }
   for index, body in program.bodies {
     invariant translator.changes.bodies == program.bodies[..index]
 
@@ -289,14 +295,15 @@ fn Translator.assignment(self, at: Size, place: Place, value: Expr, context: Con
     none => equations.after_assignment(context.known, place, value)
   }
 
-  (record, recorded) = @recording(at, place, :overwritten)
+  range = @done.ranges[place.variable]
+  (record, recorded) = recording(at, place, range, :overwritten)
   spec parts = (original, record, recorded)
 
   (forward, backward) = if context.discarded.has(place.variable) {
     (original, made(at, :nothing))
   } else if inverted is some(before) {
     (original, made(at, :assign(place, :computed(before))))
-  } else if before_step(place, value, @done.ranges[place.variable]) is some(before) {
+  } else if before_step(place, value, range) is some(before) {
     (original, made(at, :assign(place, :computed(before))))
   } else if equations.recall(context.known, place, @off_limits(at, context)) is some(before) {
     (original, made(at, :assign(place, :computed(before)), :recalled))
@@ -327,15 +334,20 @@ fn Translator.off_limits(self, at: Size, context: Context) -> Variables {
   Set.of(context.discarded.filter(local => not before.reads(local)))
 }
 
-// Returns a statement that records what the place holds, and an operand that gets that back.
-fn Translator.recording(self, at: Size, place: Place, remark: Remark) -> (Statement, Operand) {
-  claim records(@done.ranges, result.0, place, result.1)
-  claim records_narrowly(@done.ranges, result.0) and result.0.at == at
+// Returns a statement that records what the place holds, which is within the range, and an operand
+// that gets that back.
+fn recording(at: Size, place: Place, range: Interval?, remark: Remark) -> (Statement, Operand) {
+  claim records(range, result.0, place, result.1) and result.0.at == at
+  claim every ranges: Ranges {
+    if range_of(ranges, place) is none or range_of(ranges, place) == range {
+      records_narrowly(ranges, result.0)
+    }
+  }
 
-  packing: Packing = match @done.ranges[place.variable] {
+  packing: Packing = match range {
     none => :word
-    some(range) if range.bits() > 0 => :narrow(range)
-    some(range) => return (made(at, :nothing), :computed(syntax.number(range.low)))
+    some(values) if values.bits() > 0 => :narrow(values)
+    some(values) => return (made(at, :nothing), :computed(syntax.number(values.low)))
   }
 
   (made(at, :push(packing, :read(place)), remark), :popped(packing))
@@ -628,7 +640,14 @@ fn Translator.local(
     return whole
   }
 
-  (record, recorded) = @recording(at, place, :needed_later)
+  // A copy that's never changed is still within the range of what it copied.
+  range: Interval? = if is_fixed and @declared.has(variable) and initial is :read(source) {
+    @done.ranges[variable] else @done.ranges[source.variable]
+  } else {
+    @done.ranges[variable]
+  }
+
+  (record, recorded) = recording(at, place, range, :needed_later)
   spec pair = (record, recorded)
   whole = Versions {
     forward: made(at, :local(variable, :computed(initial), then(inner.forward, record))),
@@ -636,6 +655,13 @@ fn Translator.local(
     known,
   }
 
-  proof recorded_local_is_undone(@done, whole, context, parts, itself, pair.0, pair.1)
+  proof {
+    local_ends_within(@done, parts, changed, range)
+    recorded_local_is_undone(@done, whole, context, parts, itself, range, pair.0, pair.1)
+    recorded_local_computes_the_same(
+      @done, @changes.bodies, original, whole.forward, parts, range, pair.0, pair.1,
+    )
+  }
+
   whole
 }

@@ -132,82 +132,47 @@ pub proof fn sequence_runs_both(
     }
 }
 
-// Whether `record` pushes the place in a way that suits its range, and `recorded` pops it in the
+// Whether `record` pushes the place in a way that suits the range, and `recorded` pops it in the
 // same way. If the range has only one value, they can be nothing and that value.
-pub spec fn records(ranges: Ranges, record: Statement, place: Place, recorded: Operand) -> Bool {
+pub spec fn records(range: Interval?, record: Statement, place: Place, recorded: Operand) -> Bool {
   match (record.action, recorded) {
     (:push(packing, :read(found)), :popped(unpacking)) => found == place
       and packing == unpacking
       and match packing {
         :word => true
         :bit => false
-        :narrow(range) => place.variable < ranges.size and ranges[place.variable] == range
+        :narrow(values) => range == values
       }
-    (:nothing, :computed(:number(value, _))) => place.variable < ranges.size
-      and ranges[place.variable] is some(range)
-      and range.low == value
-      and range.high == value + 1
+    (:nothing, :computed(:number(value, _))) =>
+      range is some(values) and values.low == value and values.high == value + 1
     else => false
   }
 }
 
-// Recording changes only the history. From within the ranges it can't fail, and the operand takes
+pub spec fn holds_within(memory: Memory, place: Place, range: Interval?) -> Bool {
+  value_of(:read(place), memory) is some(value)
+    and if range is some(values) { values.has(value) } else { true }
+}
+
+// Recording changes only the history. From within the range it can't fail, and the operand takes
 // the value off the history again, whatever has become of the variables.
 pub proof fn record_is_kept(
-  ranges: Ranges,
+  range: Interval?,
   procedures: [Statement],
   record: Statement,
   place: Place,
   recorded: Operand,
   state: State,
 ) {
-  require records(ranges, record, place, recorded)
+  require records(range, record, place, recorded)
   claim if outcome(procedures, record, state) is some(next) { differ_only_in_history(next, state) }
-  claim if keeps_to(state, ranges) and semantics.index_of(place, state.memory) is some(index) {
+  claim if holds_within(state.memory, place, range) {
     outcome(procedures, record, state) is some(next) and every later: State {
       if later.history == next.history {
-        operand_value(recorded, later) == state.memory[place.variable][index]
+        operand_value(recorded, later) == value_of(:read(place), state.memory)
           and after_operand(recorded, later) == State { ..later, history: state.history }
       }
     }
-  }
-}
-
-// Recording a local at the end of its scope changes no result.
-pub proof fn recorded_scope(
-  ranges: Ranges,
-  originals: [Statement],
-  scope: Statement,
-  forwards: [Statement],
-  forward: Statement,
-  record: Statement,
-  recorded: Operand,
-  both: Statement,
-  variable: VariableId,
-  value: Word,
-  plain: State,
-  recording: State,
-) {
-  require computes_the_same(ranges, originals, scope, forwards, forward)
-  require is_sequence(both, forward, record),
-    records(ranges, record, syntax.scalar(variable), recorded)
-  require differ_only_in_history(plain, recording)
-
-  about computes_the_same(ranges, originals, scope, forwards, forward),
-    is_sequence(both, forward, record),
-    records(ranges, record, syntax.scalar(variable), recorded),
-    outcome_with(originals, variable, value, scope, plain),
-    outcome_with(forwards, variable, value, both, recording)
-  claim end_alike(
-    keeps_to(plain, ranges),
-    outcome_with(originals, variable, value, scope, plain),
-    outcome_with(forwards, variable, value, both, recording),
-  )
-
-  scopes_end_alike(ranges, originals, scope, forwards, forward, variable, value, plain, recording)
-  start = State { ..recording, memory: semantics.with_items(recording.memory, variable, [value]) }
-  if outcome(forwards, forward, start) is some(end) {
-    record_is_kept(ranges, forwards, record, syntax.scalar(variable), recorded, end)
   }
 }
 

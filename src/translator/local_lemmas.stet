@@ -185,17 +185,85 @@ proof fn recomputed_local_is_undone(
   }
 }
 
+// The local is within the range at the end of its scope.
+spec fn Translated.ends_within(self, scope: Scope, range: Interval?) -> Bool {
+  every state: State {
+    if keeps_to(state, @ranges) and @end_of(scope, state) is some(end) {
+      rules.holds_within(end.memory, syntax.scalar(scope.variable), range)
+    }
+  }
+}
+
+// The range is the local's own, or else that of what it copies, if it's never changed.
+proof fn local_ends_within(done: Translated, scope: Scope, changed: Variables, range: Interval?) {
+  require changes_only(done.forwards, scope.inner.forward, changed)
+  require range == range_of(done.ranges, syntax.scalar(scope.variable))
+    or (not changed.has(scope.variable)
+      and scope.initial is :read(source)
+      and range == range_of(done.ranges, source))
+  claim done.ends_within(scope, range)
+}
+
+// Recording a local at the end of its scope changes no result.
+proof fn recorded_local_computes_the_same(
+  done: Translated,
+  originals: [Statement],
+  original: Statement,
+  forward: Statement,
+  scope: Scope,
+  range: Interval?,
+  record: Statement,
+  recorded: Operand,
+) {
+  require done.ends_within(scope, range),
+    records(range, record, syntax.scalar(scope.variable), recorded)
+  require original.action is :local(variable, :computed(initial), inner)
+    and variable == scope.variable
+    and initial == scope.initial
+    and computes_the_same(done.ranges, originals, inner, done.forwards, scope.inner.forward)
+  require forward.action is :local(variable, :computed(initial), both)
+    and variable == scope.variable
+    and initial == scope.initial
+    and is_sequence(both, scope.inner.forward, record)
+  claim computes_the_same(done.ranges, originals, original, done.forwards, forward)
+
+  prove every plain: State {
+    every start: State {
+      if rules.differ_only_in_history(plain, start) {
+        rules.end_alike(
+          keeps_to(plain, done.ranges),
+          outcome(originals, original, plain),
+          outcome(done.forwards, forward, start),
+        )
+      }
+    }
+  } by {
+    if done.end_of(scope, start) is some(end) {
+      rules.record_is_kept(
+        range,
+        done.forwards,
+        record,
+        syntax.scalar(scope.variable),
+        recorded,
+        end,
+      )
+    }
+  }
+}
+
 proof fn recorded_local_is_undone(
   done: Translated,
   whole: Versions,
   context: Context,
   scope: Scope,
   itself: Variables,
+  range: Interval?,
   record: Statement,
   recorded: Operand,
 ) {
   require done.undoes_scope(scope, context, whole.known, itself),
-    records(done.ranges, record, syntax.scalar(scope.variable), recorded)
+    done.ends_within(scope, range),
+    records(range, record, syntax.scalar(scope.variable), recorded)
   require whole.forward.action is :local(variable, :computed(initial), both)
     and variable == scope.variable
     and initial == scope.initial
@@ -208,7 +276,7 @@ proof fn recorded_local_is_undone(
       scope_is_undone(done, scope, context, whole.known, itself, state)
       after = left(end, scope.variable, state)
       rules.record_is_kept(
-        done.ranges,
+        range,
         done.forwards,
         record,
         syntax.scalar(scope.variable),

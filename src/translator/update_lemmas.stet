@@ -69,7 +69,7 @@ proof fn assignment_is_undone(
   recorded: Operand,
 ) {
   require original.action == :assign(place, :computed(value)),
-    records(done.ranges, record, place, recorded)
+    records(range_of(done.ranges, place), record, place, recorded)
   require is_independent(place.index, place), follows(place, value, context.known, whole.known)
   require match whole.backward.action {
     :nothing => whole.forward == original and context.discarded.has(place.variable)
@@ -86,7 +86,14 @@ proof fn assignment_is_undone(
   claim done.undoes(whole, context)
 
   prove every state: State { done.undoes_from(whole, context, state) } by {
-    rules.record_is_kept(done.ranges, done.forwards, record, place, recorded, state)
+    rules.record_is_kept(
+      range_of(done.ranges, place),
+      done.forwards,
+      record,
+      place,
+      recorded,
+      state,
+    )
     if done.relies_on(context.known, state)
         and outcome(done.forwards, whole.forward, state) is some(after)
         and value_of(value, state.memory) is some(new) {
