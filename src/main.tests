@@ -443,6 +443,37 @@ test "a xorshift step's fault keeps its message" with scenarios {
   })
 }
 
+test "a loop that only calls procedures with nothing to undo records nothing" with scenarios {
+  source = `
+    var total
+    proc check(v) { var ok = v in 0..1000 }
+    proc both(v) { check(v)  check(v + 1) }
+    proc p(k) {
+      var t = k
+      while t > 0 { t /= 2  both(t) }
+      total += k
+    }
+    sample s { for k in 0..10 { p(k) } }
+    `
+
+  report = """
+    sample s
+      calls:    10
+      history:  0 bytes, 0.0 per call (0 words and 0 bits)
+      copying:  80 bytes, 8 per call
+    {checked}
+    """
+
+  with_tool(() => {
+    expect run_command("measure -", input: source) == CommandResult { stdout: report }
+
+    // Going forward, the calls still run.
+    listing = run_command("translate -", input: source).stdout
+    expect run_command("run -", input: listing + `sample s { p_forward(1998) }`)
+      == refusal(1, "-:4:3: 1000 doesn't fit in ok, which goes from 0 to 999, in sample s")
+  })
+}
+
 const bank: [u8] = embed "../examples/bank.rt"
 const heap: [u8] = embed "../examples/heap.rt"
 
