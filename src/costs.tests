@@ -146,3 +146,40 @@ test "such a copy takes its source's bits, and any other local takes a word" (on
   bits = if holder.is_narrow { model.bits_for(low, high) } else { 64 }
   expect (costs(source).get(above.size + 1) else 0) == bits
 }
+
+// These change only their own locals, and make no choice that's recorded. A # stands for a call.
+const idle_bodies: List<Text> = [
+  "",
+  "var ok = v in 0..1000",
+  "var w = v + turn w /= 2 # #",
+  `var w = v while w { w /= 2 # }`,
+  `for i in 0..v { # }`,
+  `if v == owner { # } else { var w = slots[v] }`,
+]
+
+// Where a caller might call one. Each could have had a local, a bound or a count to record.
+const idle_uses: List<Text> = [
+  "#(t)",
+  `if 1 { var w = u while w { w /= 2 #(w) } }`,
+  `for j in 0..t { #(u) }`,
+  `if t < u { #(owner) }`,
+]
+
+test "calling a procedure that has nothing to undo changes no statement's cost" (seed: Int) {
+  var rng = random.new(seed), idle = "proc idle0(v) \{}\n"
+  for level in 1..4 {
+    body = pick(idle_bodies, edit rng).replace("#", "idle{rng.below(level)}(v)")
+    idle.add("proc idle{level}(v) \{ {body} }\n")
+  }
+
+  var calling = "", bare = ""
+  for line in dense_program(edit rng).replace("proc p(", "{idle}proc p(").lines() {
+    is_in_p = calling.contains("var u") and not line.starts_with("sample")
+    use = pick(idle_uses, edit rng).replace("#", "idle{rng.below(4)}")
+    extra: Text = if is_in_p and rng.chance(0.3) { use } else { "" }
+    calling.add("{extra} {line}\n")
+    bare.add("{blank(extra)} {line}\n")
+  }
+
+  expect costs(calling) == costs(bare)
+}
