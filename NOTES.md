@@ -26,6 +26,7 @@ Rules 1 to 3 hold from any state that's within the declared ranges.
 12. A xorshift step that README.md calls free costs me no history.
 13. A file's line ends make no difference to what any command prints.
 14. Declaring a range makes no statement cost more, apart from the exceptions that README.md gives.
+15. Calling a procedure that has nothing to undo costs me no history.
 
 ## Other rules
 - Where the translator can't tell that a value can be worked out again, it records the value.
@@ -68,6 +69,8 @@ Rules 1 to 3 hold from any state that's within the declared ranges.
   are inverted. `a[i] += a[j]` and `a[i + j] = a[j + i] ^ 5` record the old value.
 - In `a[a[0]] += 1`, the update costs nothing, but its index can cost a word. That doesn't break rule
   5, since something really is lost: `[0, 5]` and `[1, 4]` both become `[1, 5]`.
+- A recorded choice is something to undo, so a procedure that only has `var t = v  if t { t = 0 }` still
+  makes a `while` loop that calls it record its turns.
 - A backward call passes 0 for an argument that the backward procedure doesn't use.
 - A printed local gets a number, as in `index_2`, if its name is already in use there.
 - `measure` counts 8 bytes for a word, and 8 bits to a byte. The sample stands for the event loop, so

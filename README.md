@@ -169,6 +169,9 @@ semicolons are optional. A line ends at LF, CR LF or a bare CR.
 | a `while` loop | its body has nothing to undo | the number of turns |
 | a local, an argument, a loop's bound or an index | it can be worked out again, or undoing doesn't use it | its last value |
 
+A call of a procedure that has nothing to undo, directly or through further calls, leaves nothing to undo.
+The forward procedure still makes the call, and the backward one leaves it out.
+
 ## What's proved and what's tested
 
 ### Proved
@@ -230,6 +233,8 @@ These are proved too.
   that are dense in copies, conditions and steps that a range frees.
 - **That a copy takes the bits of what it copies.** This is tried with generated ranges, on copies of a
   variable, an item and a local. That such a record never fails, and is undone, is proved.
+- **That a call with nothing to undo costs nothing.** Made-up programs record the same with and without
+  such calls, alone or in loops and branches.
 - **The other savings in the table above.** Odd factors, other items of the same array and indexes
   that read their own array are tried on generated updates. A local that undoing won't use is tried in
   generated nests of loops. The rest, such as a value that's recalled from a copy, have fixed examples.

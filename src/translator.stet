@@ -210,7 +210,12 @@ fn Translator.statement(
   match original.action {
     :nothing | :call(_) => {
       known = equations.unaffected(context.known, @changes.by(original))
-      Versions { forward: original, backward: original, known }
+      is_idle = original.action is :call(procedure) and @done.backwards[procedure].is_empty()
+      Versions {
+        forward: original,
+        backward: if is_idle { made(at, :nothing) } else { original },
+        known,
+      }
     }
     :sequence(first, second) => @sequence(first, second, context, edit settled)
     :assign(place, value) => @assignment(at, place, plain(value, at), context)
