@@ -183,3 +183,14 @@ END
 check busy_xorshift 7878862450811836117 'for i in 0..3000000 { draw_forward() }' \
   'for i in 0..3000000 { draw_backward() }'
 grep -qF '(0 words and 0 bits)' measured
+
+# The most negations in a row, a copy of a variable that has a range, and many lines that end in CR.
+{
+  echo 'var x var y = 5 var z var busy in 0..2 var spare = 1 proc p() {'
+  echo "z = $(repeat 999 '-')y y = 0"
+  repeat 900 'var was# = busy; z += was#; swap busy, spare; x += 1'
+  repeat 20000 'x += 1  // --'
+  echo '} sample s { p() }'
+} | tr '\n' '\r' > signs
+check signs 20900 'p_forward()' 'p_backward()'
+grep -qF '(1 word and 900 bits)' measured
