@@ -285,7 +285,6 @@ proof fn recorded_local_is_undone(
       )
       if outcome(done.forwards, record, end) is some(next) {
         last = State { ..after, history: next.history }
-        prove outcome(done.forwards, whole.forward, state) == last
         prove operand_value(recorded, last) == end.memory[scope.variable][0]
         prove after_operand(recorded, last) == after
       }
