@@ -1,11 +1,7 @@
 # Notes
 
 ## Open questions
-- **Is it all right that some xorshift steps are still recorded?** The ticket wants them all free, but
-  some lose a bit, and rule 1 outranks it. `>>` keeps the sign, so `x ^= x >> 7` takes both 0 and -1 to
-  0. And `x ^= x << 0` takes everything to 0. Such a step records the old value, as it did before. A
-  right shift is free if its mask isn't negative, or if x has a range such as `0..0x100000000`. Recording
-  just the sign would take one bit, but the ticket wants what's still recorded to stay as it is.
+None.
 
 ## Rules that must always hold
 Rules 1 to 3 hold from any state that's within the declared ranges.
