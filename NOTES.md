@@ -1,28 +1,26 @@
 # Notes
 
-## Open questions
-None.
-
 ## Rules that must always hold
-Rules 1 to 3 hold from any state that's within the declared ranges.
+Rules 1 and 2 hold from any state that's within the declared ranges.
 
-1. Running forward and then backward gives me back every variable exactly.
-2. Running forward and then backward leaves the history as it was, whatever was on it before.
-3. The forward version computes the same results as my original, and stops at a fault just when the
+1. Running forward and then backward gives me back every variable exactly, and leaves the history as it
+   was, whatever was on it before.
+2. The forward version computes the same results as my original, and stops at a fault just when the
    original does.
-4. A branch choice goes unrecorded only when the branch can't change what its condition reads.
-5. Adding, subtracting or xoring something that doesn't depend on the target costs me no history.
-6. The history that's reported for a sample is what the printed procedures really use.
-7. If a file translates, `run` accepts the translation.
-8. A variable with a range never holds a value outside it, going forward or backward.
-9. Declaring a range that a sample keeps to never changes the sample's results.
-10. A recorded value of a variable with a range takes the fewest bits that tell the range's values
-    apart. So does an unchanged copy of it that has no range of its own, as README.md describes it.
-11. A step that wraps around, as README.md describes it, costs me no history.
-12. A xorshift step that README.md calls free costs me no history.
-13. A file's line ends make no difference to what any command prints.
-14. Declaring a range makes no statement cost more, apart from the exceptions that README.md gives.
-15. Calling a procedure that has nothing to undo costs me no history.
+3. A branch choice goes unrecorded only when the branch can't change what its condition reads.
+4. These cost me no history:
+   - adding, subtracting or xoring something that doesn't depend on the target;
+   - a step that wraps around, as README.md describes it;
+   - a xorshift step that README.md calls free;
+   - calling a procedure that has nothing to undo.
+5. The history that's reported for a sample is what the printed procedures really use.
+6. If a file translates, `run` accepts the translation.
+7. A variable with a range never holds a value outside it, going forward or backward.
+8. A recorded value of a variable with a range takes the fewest bits that tell the range's values
+   apart. So does an unchanged copy of it that has no range of its own, as README.md describes it.
+9. Declaring a range that a sample keeps to never changes the sample's results, and makes no statement
+   cost more, apart from the exceptions that README.md gives.
+10. A file's line ends make no difference to what any command prints.
 
 ## Other rules
 - Where the translator can't tell that a value can be worked out again, it records the value.
@@ -31,7 +29,7 @@ Rules 1 to 3 hold from any state that's within the declared ranges.
 - A free update can still cost history elsewhere, if it reads a local, since undoing then needs that
   local back. `var t = x  y += t  while t > 0 { t /= 2 }` records t on every turn. A second local for
   the loop avoids that.
-- An update that gets its old value from a local without ranges does so with them too, to keep rule 14.
+- An update that gets its old value from a local without ranges does so with them too, to keep rule 9.
   That holds even where restoring the local takes more bits than recording the update would.
 - There's no limit on memory.
 - A name can't be declared while another like it is in scope. Procedures and samples share a set of
@@ -64,7 +62,7 @@ Rules 1 to 3 hold from any state that's within the declared ranges.
   constants that are added or subtracted. So `a[n - i] += a[n - 1 - i]` and `a[i + 1] = a[1 + i] ^ 5`
   are inverted. `a[i] += a[j]` and `a[i + j] = a[j + i] ^ 5` record the old value.
 - In `a[a[0]] += 1`, the update costs nothing, but its index can cost a word. That doesn't break rule
-  5, since something really is lost: `[0, 5]` and `[1, 4]` both become `[1, 5]`.
+  4, since something really is lost: `[0, 5]` and `[1, 4]` both become `[1, 5]`.
 - A recorded choice is something to undo, so a procedure that only has `var t = v  if t { t = 0 }` still
   makes a `while` loop that calls it record its turns.
 - A backward call passes 0 for an argument that the backward procedure doesn't use.
