@@ -68,7 +68,7 @@ pub fn Changes.by(self, statement: Statement) -> Variables {
     :sequence(first, second) | :branch(_, first, second) => merged(@by(first), @by(second))
     :assign(place, _) => Set.of([place.variable])
     :swap(first, second) => Set.of([first.variable, second.variable])
-    :for_loop(range, body) => without(@by(body), range.counter)
+    :for_loop(header, body) => without(@by(body), header.counter)
     :while_loop(header, body) => without(@by(body), header.counter)
     :local(variable, _, scope) => without(@by(scope), variable)
     :call(procedure) => @sets[procedure]
@@ -166,8 +166,8 @@ pub fn Uses.by(self, statement: Statement) -> Variables {
     :assign(place, value) => merged(in_place(place), in_operand(value))
     :swap(first, second) => merged(in_place(first), in_place(second))
     :branch(condition, yes, no) => merged(in_operand(condition), merged(@by(yes), @by(no)))
-    :for_loop(range, _) =>
-      merged(merged(in_operand(range.from), in_operand(range.to)), without(inner, range.counter))
+    :for_loop(header, _) =>
+      merged(merged(in_operand(header.from), in_operand(header.to)), without(inner, header.counter))
     :while_loop(header, _) =>
       merged(in_expression(header.condition), without(inner, header.counter))
     :local(variable, initial, _) => merged(in_operand(initial), without(inner, variable))

@@ -3,7 +3,7 @@ import ./arithmetic { Binary, Word }
 import ./history { Entry, Packing, Width }
 import ./intervals { Interval, Ranges }
 import ./semantics { State }
-import ./syntax { Expr, Operand, Place, Program, Range, Statement, VariableId, While }
+import ./syntax { Expr, For, Operand, Place, Program, Statement, VariableId, While }
 
 // The items of each variable.
 pub type Memory = List<List<Word>>
@@ -156,10 +156,10 @@ pub fn Machine.run(edit self, procedures: [Statement], statement: Statement) {
     :branch(condition, yes, no) => {
       if @fetch(condition, at) != 0 { @run(procedures, yes) } else { @run(procedures, no) }
     }
-    :for_loop(range, body) => {
-      from = @fetch(range.from, at)
-      to = @fetch(range.to, at)
-      @run_for(procedures, range, from, to, body, at)
+    :for_loop(header, body) => {
+      from = @fetch(header.from, at)
+      to = @fetch(header.to, at)
+      @run_for(procedures, header, from, to, body, at)
     }
     :while_loop(header, body) => @run_while(procedures, header, body, at)
     :local(variable, initial, scope) => {
@@ -211,7 +211,7 @@ fn Machine.run_with(
 fn Machine.run_for(
   edit self,
   procedures: [Statement],
-  range: Range,
+  header: For,
   start: Word,
   end: Word,
   body: Statement,
@@ -219,10 +219,10 @@ fn Machine.run_for(
 ) {
   spec expected = semantics.for_outcome(
     procedures,
-    range.counter,
+    header.counter,
     start,
     end,
-    range.is_reversed,
+    header.is_reversed,
     body,
     (old self).state(),
   )
@@ -233,19 +233,19 @@ fn Machine.run_for(
   while from < to {
     invariant expected == semantics.for_outcome(
       procedures,
-      range.counter,
+      header.counter,
       from,
       to,
-      range.is_reversed,
+      header.is_reversed,
       body,
       @state(),
     )
 
-    if range.is_reversed {
+    if header.is_reversed {
       to -= 1
-      @run_with(procedures, range.counter, to, body, at)
+      @run_with(procedures, header.counter, to, body, at)
     } else {
-      @run_with(procedures, range.counter, from, body, at)
+      @run_with(procedures, header.counter, from, body, at)
       from += 1
     }
   }

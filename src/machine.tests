@@ -19,7 +19,7 @@ test "one side of a branch runs" {
   expect after("if x != 0 && 1 / x \{ y = 1 } if x == 0 || a[9] \{ y += 2 }")[1] == 2
 }
 
-test "loops run in order, and a range is worked out once" {
+test "loops run in order, and their bounds are worked out once" {
   expect after("for i in 1..4 \{ x = x * 10 + i }")[0] == 123
   expect after("for i in reverse 1..4 \{ x = x * 10 + i }")[0] == 321
   expect after("for i in 4..1 \{ x += 1 }")[0] == 0

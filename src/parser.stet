@@ -6,7 +6,7 @@ import ./indexes
 import ./intervals { Interval }
 import ./semantics { names }
 import ./syntax {
-  Action, Constant, Expr, Heading, Kind, Operand, Place, Program, Range, Statement, Variable,
+  Action, Constant, Expr, For, Heading, Kind, Operand, Place, Program, Statement, Variable,
   VariableId, While,
 }
 import ./well_formed {

@@ -4,7 +4,7 @@ import ./history { Packing }
 import ./intervals { Interval }
 import ./translator { Translated }
 import ./syntax {
-  Expr, Heading, Operand, Place, Program, Range, Remark, Statement, VariableId, While,
+  Expr, For, Heading, Operand, Place, Program, Remark, Statement, VariableId, While,
 }
 
 type Printer {
@@ -137,7 +137,7 @@ fn Printer.statement(edit self, statement: Statement) {
     :assign(place, value) => @line(@assignment(place, value), statement.remark)
     :swap(first, second) => @line("swap {@place(first)}, {@place(second)}")
     :branch(_, _, _) => @branch("", statement)
-    :for_loop(range, body) => @for_loop(range, body, statement.remark)
+    :for_loop(header, body) => @for_loop(header, body, statement.remark)
     :while_loop(header, body) => @while_loop(header, body)
     :local(variable, initial, scope) => @local(variable, initial, scope)
     :call(procedure) => @call(@program.headings[procedure])
@@ -176,11 +176,11 @@ fn Printer.branch(edit self, prefix: Str, statement: Statement) {
   @line("}")
 }
 
-fn Printer.for_loop(edit self, range: Range, body: Statement, remark: Remark?) {
+fn Printer.for_loop(edit self, header: For, body: Statement, remark: Remark?) {
   outer = @taken.size
-  order = if range.is_reversed { "reverse " } else { "" }
-  bounds = "{@operand(range.from)}..{@operand(range.to)}"
-  @line("for {@declare(range.counter)} in {order}{bounds} \{", remark)
+  order = if header.is_reversed { "reverse " } else { "" }
+  bounds = "{@operand(header.from)}..{@operand(header.to)}"
+  @line("for {@declare(header.counter)} in {order}{bounds} \{", remark)
   @block(body)
   @line("}")
   @leave_scope(outer)

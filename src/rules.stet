@@ -232,8 +232,8 @@ pub spec fn uses_history(statement: Statement) -> Bool {
     :sequence(first, second) => uses_history(first) or uses_history(second)
     :assign(_, value) => value is :popped(_)
     :branch(condition, yes, no) => condition is :popped(_) or uses_history(yes) or uses_history(no)
-    :for_loop(range, body) =>
-      range.from is :popped(_) or range.to is :popped(_) or uses_history(body)
+    :for_loop(header, body) =>
+      header.from is :popped(_) or header.to is :popped(_) or uses_history(body)
     :while_loop(header, body) => header.is_counted or uses_history(body)
     :local(_, initial, scope) => initial is :popped(_) or uses_history(scope)
     :push(_, _) => true

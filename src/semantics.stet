@@ -141,12 +141,12 @@ pub spec fn outcome(procedures: [Statement], statement: Statement, state: State)
     } else {
       outcome(procedures, no, after_operand(condition, state))
     }
-    :for_loop(range, body) => {
-      from = try operand_value(range.from, state)
-      next = after_operand(range.from, state)
-      to = try operand_value(range.to, next)
-      start = after_operand(range.to, next)
-      for_outcome(procedures, range.counter, from, to, range.is_reversed, body, start)
+    :for_loop(header, body) => {
+      from = try operand_value(header.from, state)
+      next = after_operand(header.from, state)
+      to = try operand_value(header.to, next)
+      start = after_operand(header.to, next)
+      for_outcome(procedures, header.counter, from, to, header.is_reversed, body, start)
     }
     :while_loop(header, body) => while_outcome(procedures, header, 0, body, state)
     :local(variable, initial, scope) => {

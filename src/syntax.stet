@@ -20,10 +20,11 @@ pub type Expr =
 // Where a statement gets a value. Popping isn't an Expr, so that an Expr never changes anything.
 pub type Operand = computed(Expr) | popped(Packing)
 
-// The counter takes each value in `from..to`, which leaves out `to`.
-pub data Range { counter: VariableId, from: Operand, to: Operand, is_reversed: Bool }
+// A `for` loop's header. The counter takes each value in `from..to`, which leaves out `to`.
+pub data For { counter: VariableId, from: Operand, to: Operand, is_reversed: Bool }
 
-// The counter holds the number of turns that are done. A counted loop pushes it when it ends.
+// A `while` loop's header. The counter holds the number of turns that are done. A counted loop
+// pushes it when it ends.
 pub data While { counter: VariableId, condition: Expr, is_counted: Bool }
 
 pub type Action =
@@ -32,7 +33,7 @@ pub type Action =
   | assign(Place, Operand)
   | swap(Place, Place)
   | branch(condition: Operand, yes: Statement, no: Statement)
-  | for_loop(Range, body: Statement)
+  | for_loop(For, body: Statement)
   | while_loop(While, body: Statement)
   | local(VariableId, initial: Operand, scope: Statement)
   | call(procedure: Size)  // Its arguments are locals around it, one for each parameter.
@@ -58,7 +59,7 @@ pub type Kind =
   | local
   | parameter
   | counter
-  | bound  // A hidden local that holds one end of a `for` loop's range.
+  | bound  // A hidden local that holds one of a `for` loop's bounds.
   | index  // A hidden local that holds the index of an item that's being changed.
 
 // An array's range is for each of its items.

@@ -18,9 +18,7 @@ import ./semantics {
   State, after_operand, assigned, for_outcome, fits, index_of, keeps_to, operand_value, outcome,
   outcome_with, pushed, swapped, value_of, while_outcome, with_items, written,
 }
-import ./syntax {
-  Action, Expr, Operand, Place, Program, Range, Remark, Statement, VariableId, While,
-}
+import ./syntax { Action, Expr, For, Operand, Place, Program, Remark, Statement, VariableId, While }
 import ./well_formed { are_translatable, is_translatable, may_write, stays_put }
 import ./xorshift
 
@@ -221,7 +219,7 @@ fn Translator.statement(
     :assign(place, value) => @assignment(at, place, plain(value, at), context)
     :swap(first, second) => @exchange(at, first, second, context)
     :branch(condition, yes, no) => @branch(at, plain(condition, at), yes, no, context, edit settled)
-    :for_loop(range, body) => @for_loop(at, range, body, context, edit settled)
+    :for_loop(header, body) => @for_loop(at, header, body, context, edit settled)
     :while_loop(header, body) => @while_loop(at, header, body, context, edit settled)
     :local(variable, initial, scope) =>
       @local(at, variable, plain(initial, at), scope, context, edit settled)
@@ -514,22 +512,22 @@ fn Translator.unused_by(self, backward: Statement, locals: [VariableId]) -> List
 fn Translator.for_loop(
   self,
   at: Size,
-  range: Range,
+  header: For,
   body: Statement,
   context: Context,
   edit settled: Settled,
 ) -> Versions {
-  spec original = made(at, :for_loop(range, body))
+  spec original = made(at, :for_loop(header, body))
   proved require is_translatable(@changes.bodies, original)
   claim fails == uses_history(original)
   claim if succeeds { @mirrors(original, result.forward) }
   claim if succeeds { @done.undoes(result, context) }
 
-  if range.from is :popped(_) or range.to is :popped(_) { fail UsesHistory { at } }
+  if header.from is :popped(_) or header.to is :popped(_) { fail UsesHistory { at } }
 
-  turn = @turn(range.counter, body, context, edit settled)
+  turn = @turn(header.counter, body, context, edit settled)
   spec each_turn = turn
-  opposite = Range { ..range, is_reversed: not range.is_reversed }
+  opposite = For { ..header, is_reversed: not header.is_reversed }
   undo: Action = if turn.backward.is_empty() {
     :nothing
   } else {
@@ -537,12 +535,12 @@ fn Translator.for_loop(
   }
 
   whole = Versions {
-    forward: made(at, :for_loop(range, turn.forward)),
+    forward: made(at, :for_loop(header, turn.forward)),
     backward: made(at, undo),
     known: turn.inside.known,
   }
 
-  proof for_loop_is_undone(@done, whole, context, range, each_turn, each_turn.changed)
+  proof for_loop_is_undone(@done, whole, context, header, each_turn, each_turn.changed)
   whole
 }
 
@@ -569,7 +567,7 @@ fn Translator.while_loop(
   spec forward_header = counted
   backward = if counted.is_counted {
     from = Operand.computed(syntax.number(0))
-    countdown = Range { counter: header.counter, from, to: :popped(:word), is_reversed: true }
+    countdown = For { counter: header.counter, from, to: :popped(:word), is_reversed: true }
     made(at, :for_loop(countdown, turn.backward), :looped(header.condition))
   } else {
     made(at, :nothing)

@@ -11,10 +11,10 @@ pub spec fn is_translatable(procedures: [Statement], statement: Statement) -> Bo
       is_translatable(procedures, first) and is_translatable(procedures, second)
     :assign(place, _) => stays_put(place, place)
     :swap(first, second) => stays_put(first, second) and stays_put(second, first)
-    :for_loop(range, body) => is_translatable(procedures, body)
-      and not may_write(procedures, body, range.counter)
-      and is_out_of_reach(procedures, body, range.from)
-      and is_out_of_reach(procedures, body, range.to)
+    :for_loop(header, body) => is_translatable(procedures, body)
+      and not may_write(procedures, body, header.counter)
+      and is_out_of_reach(procedures, body, header.from)
+      and is_out_of_reach(procedures, body, header.to)
     :while_loop(header, body) =>
       is_translatable(procedures, body) and not may_write(procedures, body, header.counter)
     :local(_, _, scope) => is_translatable(procedures, scope)
@@ -65,10 +65,10 @@ pub spec fn respects_kinds(variables: [Variable], statement: Statement) -> Bool 
       and is_writable(variables, second.variable)
       and stays_put(first, second)
       and stays_put(second, first)
-    :for_loop(range, body) => respects_kinds(variables, body)
-      and is_read_only(variables, range.counter)
-      and is_fixed_bound(variables, range.from)
-      and is_fixed_bound(variables, range.to)
+    :for_loop(header, body) => respects_kinds(variables, body)
+      and is_read_only(variables, header.counter)
+      and is_fixed_bound(variables, header.from)
+      and is_fixed_bound(variables, header.to)
     :while_loop(header, body) =>
       respects_kinds(variables, body) and is_read_only(variables, header.counter)
     :local(_, _, scope) => respects_kinds(variables, scope)

@@ -134,10 +134,10 @@ pub spec fn accounts_for(
     :branch(condition, yes, no) => operand_names_only(condition, used)
       and depends_only(procedures, yes, used)
       and depends_only(procedures, no, used)
-    :for_loop(range, body) => operand_names_only(range.from, used)
-      and operand_names_only(range.to, used)
+    :for_loop(header, body) => operand_names_only(header.from, used)
+      and operand_names_only(header.to, used)
       and depends_only(procedures, body, inner)
-      and covers_but(used, inner, range.counter)
+      and covers_but(used, inner, header.counter)
     :while_loop(header, body) => names_only(header.condition, used)
       and depends_only(procedures, body, inner)
       and covers_but(used, inner, header.counter)
@@ -186,12 +186,12 @@ pub proof fn statement_uses(
     matching_operands(operand, used, first, second)
   }
 
-  if statement.action is :for_loop(range, _) {
+  if statement.action is :for_loop(header, _) {
     matching_operands(
-      range.to,
+      header.to,
       used,
-      after_operand(range.from, first),
-      after_operand(range.from, second),
+      after_operand(header.from, first),
+      after_operand(header.from, second),
     )
   }
 }

@@ -151,7 +151,7 @@ fn Parser.for_loop(edit self, at: Size, depth: Int) -> Statement {
   counter = @declare(name.text, :counter)
   body = @block(depth + bindings.size)
   @forget(counter)
-  with_bindings(bindings, at, :for_loop(Range { counter, from, to, is_reversed }, body))
+  with_bindings(bindings, at, :for_loop(For { counter, from, to, is_reversed }, body))
 }
 
 fn Parser.bound(edit self, name: Str, edit bindings: List<Binding>) -> Operand {

@@ -96,11 +96,11 @@ proof fn statement_ignores_ranges(procedures: [Statement], statement: Statement)
       while_loop_ignores_ranges(procedures, header, 0, body, state)
     }
 
-    if statement.action is :for_loop(range, body)
-        and operand_value(range.from, state) is some(from)
-        and operand_value(range.to, after_operand(range.from, state)) is some(to) {
-      start = after_operand(range.to, after_operand(range.from, state))
-      for_loop_ignores_ranges(procedures, range.counter, from, to, range.is_reversed, body, start)
+    if statement.action is :for_loop(header, body)
+        and operand_value(header.from, state) is some(from)
+        and operand_value(header.to, after_operand(header.from, state)) is some(to) {
+      start = after_operand(header.to, after_operand(header.from, state))
+      for_loop_ignores_ranges(procedures, header.counter, from, to, header.is_reversed, body, start)
     }
   }
 }

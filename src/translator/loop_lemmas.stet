@@ -162,35 +162,35 @@ proof fn for_loop_is_undone(
   done: Translated,
   whole: Versions,
   context: Context,
-  range: Range,
+  header: For,
   turn: Turn,
   changed: Variables,
 ) {
-  require done.undoes_turn(range.counter, turn), is_within(turn.inside, context)
-  require whole.forward.action == :for_loop(range, turn.forward), whole.known == turn.inside.known
+  require done.undoes_turn(header.counter, turn), is_within(turn.inside, context)
+  require whole.forward.action == :for_loop(header, turn.forward), whole.known == turn.inside.known
   require changes_only(done.forwards, turn.forward, changed)
-  require range.from is :computed(from) and names_none_of(from, changed)
-  require range.to is :computed(to) and names_none_of(to, changed)
+  require header.from is :computed(from) and names_none_of(from, changed)
+  require header.to is :computed(to) and names_none_of(to, changed)
   require (whole.backward.action is :nothing and turn.backward.action is :nothing)
     or whole.backward.action
-      == :for_loop(Range { ..range, is_reversed: not range.is_reversed }, turn.backward)
+      == :for_loop(For { ..header, is_reversed: not header.is_reversed }, turn.backward)
   claim done.undoes(whole, context)
 
   prove every state: State { done.undoes_from(whole, context, state) } by {
     if done.relies_on(context.known, state)
         and outcome(done.forwards, whole.forward, state) is some(after)
-        and operand_value(range.from, state) is some(from)
-        and operand_value(range.to, state) is some(to) {
-      turns_are_undone(done, range.counter, turn, from, to, range.is_reversed, state)
+        and operand_value(header.from, state) is some(from)
+        and operand_value(header.to, state) is some(to) {
+      turns_are_undone(done, header.counter, turn, from, to, header.is_reversed, state)
       prove agree_outside(after.memory, state.memory, changed)
-      prove operand_value(range.from, after) == from and operand_value(range.to, after) == to
+      prove operand_value(header.from, after) == from and operand_value(header.to, after) == to
       if turn.backward.action is :nothing {
         empty_loop_does_nothing(
           done.backwards,
-          range.counter,
+          header.counter,
           from,
           to,
-          not range.is_reversed,
+          not header.is_reversed,
           turn.backward,
           after,
         )
@@ -249,12 +249,12 @@ proof fn while_loop_is_undone(
   require whole.forward.action == :while_loop(header, turn.forward),
     whole.known == turn.inside.known
   require if header.is_counted {
-    whole.backward.action is :for_loop(range, body)
+    whole.backward.action is :for_loop(countdown, body)
       and body == turn.backward
-      and range.counter == header.counter
-      and range.from is :computed(:number(0, _))
-      and range.to is :popped(:word)
-      and range.is_reversed
+      and countdown.counter == header.counter
+      and countdown.from is :computed(:number(0, _))
+      and countdown.to is :popped(:word)
+      and countdown.is_reversed
   } else {
     whole.backward.action is :nothing and turn.backward.action is :nothing
   }
