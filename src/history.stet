@@ -1,6 +1,6 @@
 // The entries on the history stack, and how values are packed into them.
 import ./arithmetic { Word, truth }
-import ./intervals { Interval }
+import ./ranges { Range }
 
 pub type Width = word | bits(u8)
 
@@ -8,7 +8,7 @@ pub data Entry { width: Width, value: Word }
 
 // How a push stores a value, and a pop reads it. A narrow one stores how far the value is above the
 // start of a range.
-pub type Packing = word | bit | narrow(Interval)
+pub type Packing = word | bit | narrow(Range)
 
 pub fn Packing.width(self) -> Width {
   match self {

@@ -1,7 +1,7 @@
 // Runs statements, on a memory and a history stack.
 import ./arithmetic { Binary, Word }
 import ./history { Entry, Packing, Width }
-import ./intervals { Interval, Ranges }
+import ./ranges { Range, Ranges }
 import ./semantics { State }
 import ./syntax { Expr, For, Operand, Place, Program, Statement, VariableId, While }
 
@@ -11,8 +11,8 @@ pub type Memory = List<List<Word>>
 pub type Problem =
   | no_result(Binary, right: Word)
   | out_of_range(VariableId, index: Word)
-  | does_not_fit(VariableId, value: Word, Interval)
-  | cannot_push(value: Word, Interval)
+  | does_not_fit(VariableId, value: Word, Range)
+  | cannot_push(value: Word, Range)
   | nothing_to_pop(Width)
   | too_many_turns
 

@@ -37,7 +37,7 @@ test "the history is a stack of words and bits" {
   expect after("push 1 x = pop_bit()") fails Fault { problem: :nothing_to_pop(:bits(1)), .. }
 }
 
-test "a narrow pop gives back what a narrow push stored" (range: Interval, seed: Word) {
+test "a narrow pop gives back what a narrow push stored" (range: Range, seed: Word) {
   value = each(range.low, range.high - 1, seed.clamp(range.low, range.high - 1))
   ends = "{range.low}..{range.high}"
   expect after("push 7 push {value} in {ends} x = pop({ends}) y = pop()")[..2] == [value, 7]

@@ -1,8 +1,8 @@
 // Undoes a step that wraps around, `x = (a * x + c) % m`, by arithmetic.
 import ./arithmetic { Binary, Word }
 import ./indexes
-import ./intervals { Interval }
 import ./inverse { is_independent, recovers }
+import ./ranges { Range }
 import ./semantics { State, value_of, written }
 import ./syntax { Expr, Place }
 
@@ -16,7 +16,7 @@ type Positive = Int where 1 <= it <= max_constant
 // Returns an expression that gives the place's old value, once `place = value` has run. There is
 // one if that's a step that wraps around, and that takes no two values in the range to the same
 // one.
-pub fn old_value(place: Place, value: Expr, range: Interval) -> Expr? {
+pub fn old_value(place: Place, value: Expr, range: Range) -> Expr? {
   claim if result is some(before) and is_independent(place.index, place) {
     every state: State {
       if value_of(:read(place), state.memory) is some(x)

@@ -3,7 +3,7 @@ import scan
 import ./arithmetic { Binary, Unary, Word }
 import ./history { Packing }
 import ./indexes
-import ./intervals { Interval }
+import ./ranges { Range }
 import ./semantics { names }
 import ./syntax {
   Action, Constant, Expr, For, Heading, Kind, Operand, Place, Program, Statement, Variable,
@@ -177,11 +177,11 @@ fn Parser.global_kind(edit self) -> Kind {
 }
 
 // Reads `in LOW..HIGH`, if it's there.
-fn Parser.optional_range(edit self, owner: Str) -> Interval? {
+fn Parser.optional_range(edit self, owner: Str) -> Range? {
   if @eat_keyword("in") { @range(owner) } else { none }
 }
 
-fn Parser.range(edit self, owner: Str) -> Interval {
+fn Parser.range(edit self, owner: Str) -> Range {
   at = @next_offset()
   low = @constant()
   @input.expect_token("..")
@@ -190,7 +190,7 @@ fn Parser.range(edit self, owner: Str) -> Interval {
     fail @input.error_at(at, "{owner} has the range {low}..{high}, which is empty")
   }
 
-  Interval { low, high }
+  Range { low, high }
 }
 
 // Reads the comma or the closing bracket after an item. A list may end with a comma.
@@ -230,7 +230,7 @@ fn Parser.meaning(self, name: Name) -> Meaning {
   @names.get(name.text) else fail @input.error_at(name.at, "{name.text} isn't declared")
 }
 
-fn Parser.add_variable(edit self, name: Str, kind: Kind, range: Interval? = none) -> VariableId {
+fn Parser.add_variable(edit self, name: Str, kind: Kind, range: Range? = none) -> VariableId {
   proved require Variable { name, kind, range }.starts_in_range()
 
   @program.variables.push(Variable { name, kind, range })
@@ -238,7 +238,7 @@ fn Parser.add_variable(edit self, name: Str, kind: Kind, range: Interval? = none
 }
 
 // Adds a variable, and puts it in scope.
-fn Parser.declare(edit self, name: Str, kind: Kind, range: Interval? = none) -> VariableId {
+fn Parser.declare(edit self, name: Str, kind: Kind, range: Range? = none) -> VariableId {
   proved require kind is not :bound | :index, Variable { name, kind, range }.starts_in_range()
 
   variable = @add_variable(name, kind, range)

@@ -1,7 +1,7 @@
 // Writes trees back out, as text that the parser accepts.
 import ./arithmetic { Binary }
 import ./history { Packing }
-import ./intervals { Interval }
+import ./ranges { Range }
 import ./translator { Translated }
 import ./syntax {
   Expr, For, Heading, Operand, Place, Program, Remark, Statement, VariableId, While,
@@ -51,8 +51,8 @@ fn Printer.new(program: Program) -> Printer {
   printer
 }
 
-fn range_suffix(range: Interval?) -> Text {
-  if range is some(Interval { low, high }) { " in {low}..{high}" } else { "" }
+fn range_suffix(range: Range?) -> Text {
+  if range is some(Range { low, high }) { " in {low}..{high}" } else { "" }
 }
 
 fn Printer.procedure(edit self, heading: Heading, suffix: Str, body: Statement) {

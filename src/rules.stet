@@ -3,8 +3,8 @@
 import ./arithmetic { Word }
 import ./effects { Variables, changes_only, names_none_of }
 import ./history { Entry }
-import ./intervals { Interval, Ranges }
 import ./machine { Memory }
+import ./ranges { Range, Ranges }
 import ./semantics {
   State, after_operand, for_outcome, keeps_to, names, operand_value, outcome, outcome_with,
   value_of, while_outcome,
@@ -188,7 +188,7 @@ pub spec fn is_reversible(value: Expr, place: Place) -> Bool {
 }
 
 // The value xors the place with a constant shift of itself, perhaps under a constant mask.
-pub spec fn is_free_xorshift(value: Expr, place: Place, range: Interval?) -> Bool {
+pub spec fn is_free_xorshift(value: Expr, place: Place, range: Range?) -> Bool {
   :binary(:bit_xor, :read(found), term) = value else return false
   found == place and match term {
     :binary(:bit_and, left, right) => (value_of(right, []) is some(mask)
@@ -199,15 +199,15 @@ pub spec fn is_free_xorshift(value: Expr, place: Place, range: Interval?) -> Boo
 }
 
 // It's by 1 to 63 bits. If it's to the right, the mask drops the sign or the range settles it.
-pub spec fn is_lossless_shift(term: Expr, place: Place, mask: Word, range: Interval?) -> Bool {
+pub spec fn is_lossless_shift(term: Expr, place: Place, mask: Word, range: Range?) -> Bool {
   :binary(operator, :read(found), count) = term else return false
-  has_one_sign = range is some(Interval { low, high }) and (low >= 0 or high <= 0)
+  has_one_sign = range is some(Range { low, high }) and (low >= 0 or high <= 0)
   found == place
     and value_of(count, []) is some(1..=63)
     and (operator == :shift_left or (operator == :shift_right and (mask >= 0 or has_one_sign)))
 }
 
-pub spec fn range_of(ranges: Ranges, place: Place) -> Interval? {
+pub spec fn range_of(ranges: Ranges, place: Place) -> Range? {
   if place.variable < ranges.size { ranges[place.variable] } else { none }
 }
 

@@ -1,8 +1,8 @@
 // What each statement means, for claims to use. An outcome is none if the run stops at a fault.
 import ./arithmetic { Word }
 import ./history { Entry }
-import ./intervals { Ranges }
 import ./machine { Memory }
+import ./ranges { Ranges }
 import ./syntax { Expr, Operand, Place, Statement, VariableId, While }
 
 pub spec data State { memory: Memory, history: List<Entry>, max_turns: Word, ranges: Ranges }

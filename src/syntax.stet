@@ -1,7 +1,7 @@
 // A program as a tree. The author's procedures and the translated ones have the same form.
 import ./arithmetic { Binary, Unary, Word }
 import ./history { Packing }
-import ./intervals { Interval, Ranges }
+import ./ranges { Range, Ranges }
 import ./semantics { State, names, value_of }
 import ./well_formed { all_respect_kinds, respects_kinds }
 
@@ -63,7 +63,7 @@ pub type Kind =
   | index  // A hidden local that holds the index of an item that's being changed.
 
 // An array's range is for each of its items.
-pub data Variable { name: Text, kind: Kind, range: Interval? = none }
+pub data Variable { name: Text, kind: Kind, range: Range? = none }
 
 pub data Constant { name: Text, value: Word }
 
@@ -81,7 +81,7 @@ pub data Program {
 pub fn Program.ranges(self) -> Ranges { @variables.map(variable => variable.range) }
 
 pub spec fn Variable.starts_in_range(self) -> Bool {
-  Interval { low, high } = @range else return true
+  Range { low, high } = @range else return true
   match @kind {
     :global(initial) => low <= initial < high
     :array(_, initial) if initial.size == 0 => low <= 0 < high
@@ -91,7 +91,7 @@ pub spec fn Variable.starts_in_range(self) -> Bool {
 }
 
 // Returns the first value that the state starts with and that's outside the range, if there is one.
-pub fn Kind.first_outside(self, range: Interval) -> Word? {
+pub fn Kind.first_outside(self, range: Range) -> Word? {
   match self {
     :global(initial) => if range.has(initial) { none } else { initial }
     :array(_, initial) if initial.is_empty() => if range.has(0) { none } else { 0 }

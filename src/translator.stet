@@ -6,10 +6,10 @@ import ./effects {
 }
 import ./equations { Equation, all_hold, outlast }
 import ./history { Entry, Packing }
-import ./intervals { Interval, Ranges }
 import ./inverse { is_independent }
 import ./machine { Memory }
 import ./modular
+import ./ranges { Range, Ranges }
 import ./rules {
   computes_the_same, is_marked, is_sequence, is_undone, pushes, range_of, records, records_choices,
   records_narrowly, records_sparingly, uses_history,
@@ -321,7 +321,7 @@ fn Translator.assignment(self, at: Size, place: Place, value: Expr, context: Con
 
 // Returns the place's old value, if the update is a step that wraps around or a xorshift step, and
 // loses nothing. Nothing else lets a range change which variables undoing uses.
-fn before_step(place: Place, value: Expr, range: Interval?) -> Expr? {
+fn before_step(place: Place, value: Expr, range: Range?) -> Expr? {
   if range is some(values) and modular.old_value(place, value, values) is some(before) {
     return before
   }
@@ -339,7 +339,7 @@ fn Translator.off_limits(self, at: Size, context: Context) -> Variables {
 
 // Returns a statement that records what the place holds, which is within the range, and an operand
 // that gets that back.
-fn recording(at: Size, place: Place, range: Interval?, remark: Remark) -> (Statement, Operand) {
+fn recording(at: Size, place: Place, range: Range?, remark: Remark) -> (Statement, Operand) {
   claim records(range, result.0, place, result.1) and result.0.at == at
   claim every ranges: Ranges {
     if range_of(ranges, place) is none or range_of(ranges, place) == range {
@@ -644,7 +644,7 @@ fn Translator.local(
   }
 
   // A copy that's never changed is still within the range of what it copied.
-  range: Interval? = if is_fixed and @declared.has(variable) and initial is :read(source) {
+  range: Range? = if is_fixed and @declared.has(variable) and initial is :read(source) {
     @done.ranges[variable] else @done.ranges[source.variable]
   } else {
     @done.ranges[variable]

@@ -1,8 +1,8 @@
 // Undoes a xorshift step, such as `x ^= (x << k) & mask`, by arithmetic.
 import ./arithmetic { Word }
 import ./indexes
-import ./intervals { Interval, differ_only_in }
 import ./inverse { is_independent, recovers }
+import ./ranges { Range, differ_only_in }
 import ./rules { is_free_xorshift }
 import ./semantics { State, value_of, written }
 import ./syntax { Expr, Place }
@@ -17,7 +17,7 @@ data Shift { is_left: Bool, count: Count, mask: Word = -1 }
 // Returns an expression that gives the place's old value, once `place = value` has run. There is
 // one if that's a xorshift step that loses no bit, or only bits that all of the range's values
 // share.
-pub fn old_value(place: Place, value: Expr, range: Interval?) -> Expr? {
+pub fn old_value(place: Place, value: Expr, range: Range?) -> Expr? {
   claim if result is some(before) and is_independent(place.index, place) {
     every state: State {
       if value_of(:read(place), state.memory) is some(x)
@@ -66,7 +66,7 @@ pub fn old_value(place: Place, value: Expr, range: Interval?) -> Expr? {
 }
 
 // How many times the expression that `old_value` returns has the place in it, or 0 if there's none.
-pub fn reads_to_undo(place: Place, value: Expr, range: Interval?) -> Size {
+pub fn reads_to_undo(place: Place, value: Expr, range: Range?) -> Size {
   if shift_in(value, place)?.rounds_to_undo(range) is some(rounds) { rounds + 1 } else { 0 }
 }
 
@@ -80,7 +80,7 @@ fn shift_in(value: Expr, place: Place) -> Shift? {
     }
   }
 
-  claim every range: Interval? {
+  claim every range: Range? {
     if is_free_xorshift(value, place, range) { result is some(shift) and shift.is_lossless(range) }
   }
 
@@ -115,7 +115,7 @@ fn Shift.around(self, take operand: Expr) -> Expr {
 
 // Each round shifts the bits that a guess may have wrong, until none are left. Returns none if one
 // never leaves, as the sign doesn't in a right shift. The step xors that bit with itself.
-fn Shift.rounds_to_undo(self, range: Interval?) -> Size? {
+fn Shift.rounds_to_undo(self, range: Range?) -> Size? {
   claim if result is some(rounds) {
     every x: Word {
       if are_within(range, x, x ^ @of(x)) { @guess(x ^ @of(x), rounds) == x }
@@ -149,7 +149,7 @@ fn Shift.rounds_to_undo(self, range: Interval?) -> Size? {
 }
 
 // The bits that the step can change, and so that the first guess may have wrong.
-fn Shift.changeable(self, range: Interval?) -> Word {
+fn Shift.changeable(self, range: Range?) -> Word {
   claim every x: Word {
     if are_within(range, x, x ^ @of(x)) { differ_only_in(x ^ @of(x), x, result) }
   }

@@ -43,10 +43,10 @@ fn step_text(x: Str, shift: Shift, edit rng: random.Rng) -> Text {
 }
 
 // Takes one step from `start`, and undoes it. Returns whether it was free.
-fn check_step(shift: Shift, start: Word, edit rng: random.Rng, range: Interval? = none) -> Bool {
+fn check_step(shift: Shift, start: Word, edit rng: random.Rng, range: Range? = none) -> Bool {
   (state, x) = if rng.chance(0.5) { ("{start}", "x") } else { ("[{start}]", "x[0]") }
   update = step_text(x, shift, edit rng)
-  suffix = if range is some(Interval { low, high }) { " in {low}..{high}" } else { "" }
+  suffix = if range is some(Range { low, high }) { " in {low}..{high}" } else { "" }
   program = parser.parse("const k = {shift.count} var x = {state}{suffix} proc p() \{ {update} }")
   translated = translator.translate(program)
 
@@ -91,14 +91,14 @@ test "a range that holds just the old and new values is enough, unless their sig
   new = stepped(shift, x)
   if max(x, new) == Int.max_value() { return }  // No range includes it.
 
-  is_free = check_step(shift, x, edit rng, Interval { low: min(x, new), high: max(x, new) + 1 })
+  is_free = check_step(shift, x, edit rng, Range { low: min(x, new), high: max(x, new) + 1 })
   if not loses_something(shift) or (shift.count > 0 and (x < 0) == (new < 0)) { expect is_free }
 }
 
 test "every value of a small range comes back, and a step without a mask is free unless two meet" {
   var rng = random.new(1)
   (low, high) = each((0, 16), (0, 11), (3, 29), (8, 16), (-1, 6), (-8, 8), (-13, -2))
-  range = Interval { low, high }
+  range = Range { low, high }
   for count in 0..4 {
     for mask in [-1, -4, -16, 5, 0x3a] {
       for is_left in [true, false] {

@@ -134,7 +134,7 @@ pub proof fn sequence_runs_both(
 
 // Whether `record` pushes the place in a way that suits the range, and `recorded` pops it in the
 // same way. If the range has only one value, they can be nothing and that value.
-pub spec fn records(range: Interval?, record: Statement, place: Place, recorded: Operand) -> Bool {
+pub spec fn records(range: Range?, record: Statement, place: Place, recorded: Operand) -> Bool {
   match (record.action, recorded) {
     (:push(packing, :read(found)), :popped(unpacking)) => found == place
       and packing == unpacking
@@ -149,7 +149,7 @@ pub spec fn records(range: Interval?, record: Statement, place: Place, recorded:
   }
 }
 
-pub spec fn holds_within(memory: Memory, place: Place, range: Interval?) -> Bool {
+pub spec fn holds_within(memory: Memory, place: Place, range: Range?) -> Bool {
   value_of(:read(place), memory) is some(value)
     and if range is some(values) { values.has(value) } else { true }
 }
@@ -157,7 +157,7 @@ pub spec fn holds_within(memory: Memory, place: Place, range: Interval?) -> Bool
 // Recording changes only the history. From within the range it can't fail, and the operand takes
 // the value off the history again, whatever has become of the variables.
 pub proof fn record_is_kept(
-  range: Interval?,
+  range: Range?,
   procedures: [Statement],
   record: Statement,
   place: Place,

@@ -186,7 +186,7 @@ proof fn recomputed_local_is_undone(
 }
 
 // The local is within the range at the end of its scope.
-spec fn Translated.ends_within(self, scope: Scope, range: Interval?) -> Bool {
+spec fn Translated.ends_within(self, scope: Scope, range: Range?) -> Bool {
   every state: State {
     if keeps_to(state, @ranges) and @end_of(scope, state) is some(end) {
       rules.holds_within(end.memory, syntax.scalar(scope.variable), range)
@@ -195,7 +195,7 @@ spec fn Translated.ends_within(self, scope: Scope, range: Interval?) -> Bool {
 }
 
 // The range is the local's own, or else that of what it copies, if it's never changed.
-proof fn local_ends_within(done: Translated, scope: Scope, changed: Variables, range: Interval?) {
+proof fn local_ends_within(done: Translated, scope: Scope, changed: Variables, range: Range?) {
   require changes_only(done.forwards, scope.inner.forward, changed)
   require range == range_of(done.ranges, syntax.scalar(scope.variable))
     or (not changed.has(scope.variable)
@@ -211,7 +211,7 @@ proof fn recorded_local_computes_the_same(
   original: Statement,
   forward: Statement,
   scope: Scope,
-  range: Interval?,
+  range: Range?,
   record: Statement,
   recorded: Operand,
 ) {
@@ -257,7 +257,7 @@ proof fn recorded_local_is_undone(
   context: Context,
   scope: Scope,
   itself: Variables,
-  range: Interval?,
+  range: Range?,
   record: Statement,
   recorded: Operand,
 ) {

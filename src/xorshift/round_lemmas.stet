@@ -1,7 +1,7 @@
 // Why the rounds lead back to the old value.
 part of xorshift
 
-spec fn are_within(range: Interval?, x: Word, new: Word) -> Bool {
+spec fn are_within(range: Range?, x: Word, new: Word) -> Bool {
   if range is some(both) { both.has(x) and both.has(new) } else { true }
 }
 
@@ -10,8 +10,8 @@ spec fn Shift.guess(self, new: Word, rounds: Int) -> Word {
   if rounds <= 0 { new } else { new ^ @of(@guess(new, rounds - 1)) }
 }
 
-spec fn Shift.is_lossless(self, range: Interval?) -> Bool {
-  has_one_sign = range is some(Interval { low, high }) and (low >= 0 or high <= 0)
+spec fn Shift.is_lossless(self, range: Range?) -> Bool {
+  has_one_sign = range is some(Range { low, high }) and (low >= 0 or high <= 0)
   @count > 0 and (@is_left or @mask >= 0 or has_one_sign)
 }
 

@@ -2,15 +2,15 @@
 import ./arithmetic { Word }
 
 // `high` is left out, as in a loop.
-pub data Interval { low: Word, high: Word } where low < high
+pub data Range { low: Word, high: Word } where low < high
 
 // The range of each variable, if it has one.
-pub type Ranges = List<Interval?>
+pub type Ranges = List<Range?>
 
-pub fn Interval.has(self, value: Word) -> Bool { @low <= value < @high }
+pub fn Range.has(self, value: Word) -> Bool { @low <= value < @high }
 
 // The fewest bits that tell the range's values apart.
-pub fn Interval.bits(self) -> u8 {
+pub fn Range.bits(self) -> u8 {
   claim result <= 64 and @high - @low <= 1 << result
   claim result == 0 or @high - @low > 1 << (result - 1)
 
@@ -24,7 +24,7 @@ pub spec fn differ_only_in(first: Word, second: Word, bits: Word) -> Bool {
 }
 
 // The bits in which two of the range's values can differ.
-pub fn Interval.varying_bits(self) -> Word {
+pub fn Range.varying_bits(self) -> Word {
   claim every first: Word {
     every second: Word {
       if @has(first) and @has(second) { differ_only_in(first, second, result) }
@@ -40,7 +40,7 @@ pub fn Interval.varying_bits(self) -> Word {
 }
 
 // Says that the value is outside the range, which belongs to `owner`.
-pub fn Interval.refusal(self, value: Word, owner: Str) -> Text {
+pub fn Range.refusal(self, value: Word, owner: Str) -> Text {
   "{value} doesn't fit in {owner}, which goes from {@low} to {@high - 1}"
 }
 
@@ -56,7 +56,7 @@ test "a range takes the fewest bits that tell its values apart" {
     (Int.min_value(), Int.max_value(), 64),
   )
 
-  expect Interval { low, high }.bits() == bits
+  expect Range { low, high }.bits() == bits
 }
 
 test "a range's values share the bits above the highest in which its ends differ" {
@@ -71,5 +71,5 @@ test "a range's values share the bits above the highest in which its ends differ
     (0, Int.max_value(), Int.max_value()),
   )
 
-  expect Interval { low, high }.varying_bits() == bits
+  expect Range { low, high }.varying_bits() == bits
 }
