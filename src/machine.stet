@@ -10,7 +10,7 @@ pub type Memory = List<List<Word>>
 
 pub type Problem =
   | no_result(Binary, right: Word)
-  | out_of_range(VariableId, index: Word)
+  | no_such_item(VariableId, index: Word)
   | does_not_fit(VariableId, value: Word, Range)
   | cannot_push(value: Word, Range)
   | nothing_to_pop(Width)
@@ -87,7 +87,7 @@ fn locate(place: Place, memory: Memory, at: Size) -> Word {
 
   index = evaluate(place.index, memory, at)
   if not 0 <= index < memory[place.variable].size {
-    fail Fault { at, problem: :out_of_range(place.variable, index) }
+    fail Fault { at, problem: :no_such_item(place.variable, index) }
   }
 
   index

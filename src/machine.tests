@@ -57,8 +57,8 @@ test "a pop has to have the width of the entry on top" {
 
 test "a run stops at a fault" {
   expect after("x = 1 / y") fails Fault { problem: :no_result(:divide, 0), .. }
-  expect after("a[3] = 1") fails Fault { problem: :out_of_range(2, 3), .. }
-  expect after("x = a[-1]") fails Fault { problem: :out_of_range(2, -1), .. }
+  expect after("a[3] = 1") fails Fault { problem: :no_such_item(2, 3), .. }
+  expect after("x = a[-1]") fails Fault { problem: :no_such_item(2, -1), .. }
   expect after("while x < 100 \{ x += 1 }")[0] == 100
   expect after("while x < 101 \{ x += 1 }") fails Fault { problem: :too_many_turns, .. }
 }

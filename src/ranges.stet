@@ -19,7 +19,7 @@ pub fn Range.bits(self) -> u8 {
   u8(64 - greatest_offset.leading_zeros())
 }
 
-pub spec fn differ_only_in(first: Word, second: Word, bits: Word) -> Bool {
+pub spec fn differ_only_in_bits(first: Word, second: Word, bits: Word) -> Bool {
   (first ^ second) & ~bits == 0
 }
 
@@ -27,7 +27,7 @@ pub spec fn differ_only_in(first: Word, second: Word, bits: Word) -> Bool {
 pub fn Range.varying_bits(self) -> Word {
   claim every first: Word {
     every second: Word {
-      if @has(first) and @has(second) { differ_only_in(first, second, result) }
+      if @has(first) and @has(second) { differ_only_in_bits(first, second, result) }
     }
   }
 

@@ -29,7 +29,7 @@ fn describe(fault: Fault, program: Program, machine: Machine) -> Text {
   match fault.problem {
     :no_result(:shift_left | :shift_right, count) => "can't shift by {count} bits"
     :no_result(_, _) => "division by zero"
-    :out_of_range(variable, index) => {
+    :no_such_item(variable, index) => {
       last = machine.memory[variable].size - 1
       "index {index} is outside {program.variables[variable].name}, which goes from 0 to {last}"
     }

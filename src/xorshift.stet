@@ -2,7 +2,7 @@
 import ./arithmetic { Word }
 import ./indexes
 import ./inverse { is_independent, recovers }
-import ./ranges { Range, differ_only_in }
+import ./ranges { Range, differ_only_in_bits }
 import ./rules { is_free_xorshift }
 import ./semantics { State, value_of, written }
 import ./syntax { Expr, Place }
@@ -127,15 +127,17 @@ fn Shift.rounds_to_undo(self, range: Range?) -> Size? {
   var unsure = @changeable(range)
   for round in 0..64 {
     invariant every x: Word {
-      if are_within(range, x, x ^ @of(x)) { differ_only_in(@guess(x ^ @of(x), round), x, unsure) }
+      if are_within(range, x, x ^ @of(x)) {
+        differ_only_in_bits(@guess(x ^ @of(x), round), x, unsure)
+      }
     }
 
     invariant if @is_lossless(range) { round < 64 and @has_cleared(unsure, round + 1) }
 
     if unsure == 0 { return round }
     prove every x: Word {
-      if differ_only_in(@guess(x ^ @of(x), round), x, unsure) {
-        differ_only_in(@guess(x ^ @of(x), round + 1), x, @of(unsure))
+      if differ_only_in_bits(@guess(x ^ @of(x), round), x, unsure) {
+        differ_only_in_bits(@guess(x ^ @of(x), round + 1), x, @of(unsure))
       }
     } by {
       round_shifts_the_error(self, x, @guess(x ^ @of(x), round), unsure)
@@ -151,7 +153,7 @@ fn Shift.rounds_to_undo(self, range: Range?) -> Size? {
 // The bits that the step can change, and so that the first guess may have wrong.
 fn Shift.changeable(self, range: Range?) -> Word {
   claim every x: Word {
-    if are_within(range, x, x ^ @of(x)) { differ_only_in(x ^ @of(x), x, result) }
+    if are_within(range, x, x ^ @of(x)) { differ_only_in_bits(x ^ @of(x), x, result) }
   }
 
   claim if @is_lossless(range) { @has_cleared(result, 1) }
@@ -160,7 +162,7 @@ fn Shift.changeable(self, range: Range?) -> Word {
   varying = values.varying_bits()
   prove every x: Word {
     if are_within(range, x, x ^ @of(x)) {
-      differ_only_in(x ^ @of(x), x, @of(values.low | varying) & varying)
+      differ_only_in_bits(x ^ @of(x), x, @of(values.low | varying) & varying)
     }
   } by {
     if values.has(x) and values.has(x ^ @of(x)) { first_error(self, x, values.low, varying) }

@@ -61,7 +61,7 @@ proof fn scope_is_undone(
       and all_hold(scope.inner.known, end.memory)
       and all_hold(known, after.memory)
       and outcome(done.backwards, scope.inner.backward, end) is some(restored)
-      and differ_only_in(left(restored, variable, state), state, context.discarded)
+      and differ_only_in_locals(left(restored, variable, state), state, context.discarded)
       and outcome_with(
         done.backwards,
         variable,

@@ -19,7 +19,7 @@ spec fn Translated.undoes_turn_from(
   if @relies_on(known, state)
       and outcome_with(@forwards, counter, value, turn.forward, state) is some(after) {
     all_hold(known, after.memory) and every near: State {
-      if differ_only_in(near, after, discarded) {
+      if differ_only_in_locals(near, after, discarded) {
         ends_near(outcome_with(@backwards, counter, value, turn.backward, near), state, discarded)
       }
     }
@@ -64,8 +64,8 @@ proof fn turn_is_undone(
       prove agree_outside(after.memory, state.memory, varying)
       prove done.undoes_from(body, turn.inside, start)
       prove every near: State {
-        if differ_only_in(near, after, turn.inside.discarded) {
-          differ_only_in(entered(near, counter, value), end, turn.inside.discarded)
+        if differ_only_in_locals(near, after, turn.inside.discarded) {
+          differ_only_in_locals(entered(near, counter, value), end, turn.inside.discarded)
         }
       }
     }

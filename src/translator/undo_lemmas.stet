@@ -23,7 +23,7 @@ spec fn is_among(variable: Int, locals: [VariableId]) -> Bool {
   any local in locals { local == variable }
 }
 
-spec fn differ_only_in(first: State, second: State, locals: [VariableId]) -> Bool {
+spec fn differ_only_in_locals(first: State, second: State, locals: [VariableId]) -> Bool {
   first.history == second.history
     and first.max_turns == second.max_turns
     and first.ranges == second.ranges
@@ -34,7 +34,7 @@ spec fn differ_only_in(first: State, second: State, locals: [VariableId]) -> Boo
 }
 
 spec fn ends_near(end: State?, goal: State, locals: [VariableId]) -> Bool {
-  end is some(reached) and differ_only_in(reached, goal, locals)
+  end is some(reached) and differ_only_in_locals(reached, goal, locals)
 }
 
 spec fn is_subset(some_locals: [VariableId], locals: [VariableId]) -> Bool {
@@ -45,7 +45,7 @@ spec fn is_subset(some_locals: [VariableId], locals: [VariableId]) -> Bool {
 spec fn ignores(procedures: [Statement], statement: Statement, locals: [VariableId]) -> Bool {
   every first: State {
     every second: State {
-      if differ_only_in(second, first, locals)
+      if differ_only_in_locals(second, first, locals)
           and outcome(procedures, statement, first) is some(end) {
         ends_near(outcome(procedures, statement, second), end, locals)
       }
@@ -54,9 +54,9 @@ spec fn ignores(procedures: [Statement], statement: Statement, locals: [Variable
 }
 
 proof fn same_state(first: State, second: State, locals: [VariableId]) {
-  require locals.size == 0, differ_only_in(first, second, locals)
+  require locals.size == 0, differ_only_in_locals(first, second, locals)
 
-  about differ_only_in(first, second, locals)
+  about differ_only_in_locals(first, second, locals)
   claim first == second
 }
 

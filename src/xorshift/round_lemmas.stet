@@ -33,16 +33,16 @@ proof fn shift_keeps_subsets(shift: Shift, some_bits: Word, bits: Word) {
 }
 
 proof fn round_shifts_the_error(shift: Shift, x: Word, guess: Word, unsure: Word) {
-  require differ_only_in(guess, x, unsure)
-  claim differ_only_in((x ^ shift.of(x)) ^ shift.of(guess), x, shift.of(unsure))
+  require differ_only_in_bits(guess, x, unsure)
+  claim differ_only_in_bits((x ^ shift.of(x)) ^ shift.of(guess), x, shift.of(unsure))
 
   shift_is_linear(shift, guess, x)
   shift_keeps_subsets(shift, guess ^ x, unsure)
 }
 
 proof fn first_error(shift: Shift, x: Word, low: Word, varying: Word) {
-  require differ_only_in(x, low, varying), differ_only_in(x ^ shift.of(x), x, varying)
-  claim differ_only_in(x ^ shift.of(x), x, shift.of(low | varying) & varying)
+  require differ_only_in_bits(x, low, varying), differ_only_in_bits(x ^ shift.of(x), x, varying)
+  claim differ_only_in_bits(x ^ shift.of(x), x, shift.of(low | varying) & varying)
 
   shift_keeps_subsets(shift, x, low | varying)
 }
