@@ -49,7 +49,7 @@ pub fn Machine.new(program: Program, max_turns: Word) -> Machine {
     :global(initial) => [initial]
     :array(size, initial) => if initial.is_empty() { List.filled(size, 0) } else { initial }
     // Nothing reads this before it's given its first value.
-    :local | :parameter | :counter | :bound | :index => [variable.range?.low else 0]
+    :temporary(_) => [variable.range?.low else 0]
   })
 
   Machine { memory, ranges: program.ranges(), max_turns }

@@ -61,7 +61,7 @@ fn state_bytes(program: Program) -> Int {
   word_bytes * program.variables.sum(variable => match variable.kind {
     :global(_) => 1
     :array(size, _) => size
-    :local | :parameter | :counter | :bound | :index => 0
+    :temporary(_) => 0
   })
 }
 

@@ -55,7 +55,8 @@ type Parser {
   // A bound or an index is hidden, so no statement can name it.
   claim every _, meaning in @names {
     if meaning is :variable(id) {
-      id < @program.variables.size and @program.variables[id].kind is not :bound | :index
+      id < @program.variables.size
+        and @program.variables[id].kind is not :temporary(:bound | :index)
     }
   }
   claim every method { extends(@program.variables, old @program.variables) }
@@ -151,7 +152,7 @@ fn Parser.parameters(edit self) -> List<VariableId> {
   var has_more = not @input.eat_token(")")
   while has_more {
     name = @unused_name()
-    parameters.push(@declare(name.text, :parameter))
+    parameters.push(@declare(name.text, :temporary(:parameter)))
     has_more = @has_another_item(")")
   }
 
@@ -239,7 +240,8 @@ fn Parser.add_variable(edit self, name: Str, kind: Kind, range: Range? = none) -
 
 // Adds a variable, and puts it in scope.
 fn Parser.declare(edit self, name: Str, kind: Kind, range: Range? = none) -> VariableId {
-  proved require kind is not :bound | :index, Variable { name, kind, range }.starts_in_range()
+  proved require kind is not :temporary(:bound | :index),
+    Variable { name, kind, range }.starts_in_range()
 
   variable = @add_variable(name, kind, range)
   @names[name] = :variable(variable)

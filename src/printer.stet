@@ -42,7 +42,7 @@ fn Printer.new(program: Program) -> Printer {
     rest = match variable.kind {
       :global(initial) => if initial == 0 { "" } else { " = {initial}" }
       :array(size, initial) => if initial.is_empty() { "[{size}]" } else { " = {initial}" }
-      :local | :parameter | :counter | :bound | :index => continue
+      :temporary(_) => continue
     }
 
     printer.line("var {printer.declare(id)}{rest}{range_suffix(variable.range)}")
@@ -200,7 +200,7 @@ fn Printer.while_loop(edit self, header: While, body: Statement) {
 fn Printer.local(edit self, variable: VariableId, initial: Operand, scope: Statement) {
   value = @operand(initial)
   is_pushed = scope.action is :sequence(_, Statement { action: :push(_, _), .. })
-  if @program.variables[variable].kind is :parameter | :bound and not is_pushed {
+  if @program.variables[variable].kind is :temporary(:parameter | :bound) and not is_pushed {
     @spellings[variable] = value
   } else {
     range = range_suffix(@program.variables[variable].range)

@@ -20,7 +20,7 @@ fn outcome(program: Program, bodies: [syntax.Statement]) -> (List<List<Int>>, Li
   machine.run(bodies, bodies[bodies.size - 1]) catch _ { return none }
   var globals = List<List<Int>>()
   for id, variable in program.variables {
-    if variable.kind is :global(_) | :array(_, _) {
+    if variable.kind is not :temporary(_) {
       globals.push(machine.memory[id].map(item => Int(item)))
     }
   }

@@ -67,7 +67,7 @@ fn variable_lines(program: Program, memory: Memory) -> Text {
     match variable.kind {
       :global(_) => text.add("  {variable.name} = {memory[id][0]}\n")
       :array(_, _) => text.add("  {variable.name} = {memory[id]}\n")
-      :local | :parameter | :counter | :bound | :index => {}
+      :temporary(_) => {}
     }
   }
 

@@ -56,7 +56,10 @@ pub data Statement { at: Size, action: Action, remark: Remark? = none }
 pub type Kind =
   | global(initial: Word)
   | array(size: Size, initial: List<Word>)  // `initial` is empty if the array starts as zeros.
-  | local
+  | temporary(Role)  // It isn't part of the state, and only lasts for some of a procedure.
+
+pub type Role =
+  | local  // The author declared it, with `var`.
   | parameter
   | counter
   | bound  // A hidden local that holds one of a `for` loop's bounds.
@@ -86,7 +89,7 @@ pub spec fn Variable.starts_in_range(self) -> Bool {
     :global(initial) => low <= initial < high
     :array(_, initial) if initial.size == 0 => low <= 0 < high
     :array(_, initial) => every item in initial { low <= item < high }
-    :local | :parameter | :counter | :bound | :index => true
+    :temporary(_) => true
   }
 }
 
@@ -96,7 +99,7 @@ pub fn Kind.first_outside(self, range: Range) -> Word? {
     :global(initial) => if range.has(initial) { none } else { initial }
     :array(_, initial) if initial.is_empty() => if range.has(0) { none } else { 0 }
     :array(_, initial) => initial.first_where(item => not range.has(item))
-    :local | :parameter | :counter | :bound | :index => none
+    :temporary(_) => none
   }
 }
 

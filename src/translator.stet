@@ -166,7 +166,7 @@ fn Translator.new(
 
   var declared: Variables = Set()
   for id, variable in program.variables {
-    if variable.kind is :local { declared.add(id) }
+    if variable.kind is :temporary(:local) { declared.add(id) }
   }
 
   var translator = Translator { done: Translated { ranges }, declared, without_ranges }

@@ -80,11 +80,13 @@ pub spec fn all_respect_kinds(variables: [Variable], statements: [Statement]) ->
 }
 
 pub spec fn is_writable(variables: [Variable], variable: VariableId) -> Bool {
-  variable < variables.size and variables[variable].kind is :global(_) | :array(_, _) | :local
+  variable < variables.size
+    and variables[variable].kind is :global(_) | :array(_, _) | :temporary(:local)
 }
 
 pub spec fn is_read_only(variables: [Variable], variable: VariableId) -> Bool {
-  variable < variables.size and variables[variable].kind is :parameter | :counter | :bound
+  variable < variables.size
+    and variables[variable].kind is :temporary(:parameter | :counter | :bound)
 }
 
 pub spec fn is_fixed_bound(variables: [Variable], bound: Operand) -> Bool {

@@ -79,7 +79,7 @@ fn Parser.local(edit self) -> Binding {
   name = @unused_name()
   value: Operand = if @input.eat_token("=") { @operand() } else { :computed(syntax.number(0)) }
   range = @optional_range(name.text)
-  Binding { variable: @declare(name.text, :local, range), value }
+  Binding { variable: @declare(name.text, :temporary(:local), range), value }
 }
 
 fn Parser.statement(edit self, at: Size, depth: Int) -> Statement {
@@ -148,7 +148,7 @@ fn Parser.for_loop(edit self, at: Size, depth: Int) -> Statement {
   @input.expect_token("..")
   to = @bound("end", edit bindings)
 
-  counter = @declare(name.text, :counter)
+  counter = @declare(name.text, :temporary(:counter))
   body = @block(depth + bindings.size)
   @forget(counter)
   with_bindings(bindings, at, :for_loop(For { counter, from, to, is_reversed }, body))
@@ -162,7 +162,7 @@ fn Parser.bound(edit self, name: Str, edit bindings: List<Binding>) -> Operand {
   // A `while` loop is undone by one that pops its bound, and that mustn't nest any deeper.
   if value is :computed(:number(_, _)) | :popped(_) { return value }
 
-  variable = @add_variable(name, :bound)
+  variable = @add_variable(name, :temporary(:bound))
   bindings.push(Binding { variable, value })
   :computed(:read(syntax.scalar(variable)))
 }
@@ -171,7 +171,7 @@ fn Parser.while_loop(edit self, at: Size, depth: Int) -> Statement {
   claim if succeeds { respects_kinds(@program.variables, result) }
 
   header = While {
-    counter: @add_variable("turn", :counter),
+    counter: @add_variable("turn", :temporary(:counter)),
     condition: @expression(),
     is_counted: false,
   }
@@ -270,10 +270,9 @@ fn Parser.target(edit self, name: Name) -> Place {
   :variable(variable) = @meaning(name)
     else fail @input.error_at(name.at, "{name.text} is a constant, which can't be changed")
 
-  kind = @program.variables[variable].kind
-  if kind is :parameter | :counter {
-    role = if kind is :parameter { "a parameter" } else { "a loop's counter" }
-    fail @input.error_at(name.at, "{name.text} is {role}, which can't be changed")
+  if @program.variables[variable].kind is :temporary(role) and role is :parameter | :counter {
+    what = if role is :parameter { "a parameter" } else { "a loop's counter" }
+    fail @input.error_at(name.at, "{name.text} is {what}, which can't be changed")
   }
 
   @expression_parts = 0
@@ -296,7 +295,7 @@ fn Parser.pinned(
 }
 
 fn Parser.with_local_index(edit self, place: Place, edit bindings: List<Binding>) -> Place {
-  variable = @add_variable("index", :index)
+  variable = @add_variable("index", :temporary(:index))
   bindings.push(Binding { variable, value: :computed(place.index) })
   Place { variable: place.variable, index: :read(syntax.scalar(variable)) }
 }
