@@ -19,6 +19,7 @@ part parser/expressions, parser/statements
 // Every later pass recurses over the tree, so these keep all of them within the stack.
 const max_nesting = 1000
 const max_nesting_through_calls = 10_000
+const max_expression_parts = 1000
 
 const name_bytes = ascii_set_where(c => c is 'a'..='z' | 'A'..='Z' | '0'..='9' | '_')
 
@@ -32,8 +33,8 @@ const keywords: List<Text> = [
 // two of the original's, with brackets around each operation, which makes about four times the
 // parts.
 pub table Purpose | max_parts: Int {
-  translating     | max_nesting
-  running         | 5 * max_nesting
+  translating     | max_expression_parts
+  running         | 5 * max_expression_parts
 }
 
 type Meaning = constant(Word) | variable(VariableId)
@@ -47,8 +48,7 @@ type Parser {
   program: Program = Program {},
   names: Map<Text, Meaning> = Map(),    // Only those that are in scope.
   procedures: Map<Text, Size> = Map(),  // Only those that have been read to their end.
-  expression_parts: Size = 0,
-  depths: List<Int> = [],  // How deep each procedure goes, with those that it calls.
+  depths: List<Int> = [],               // How deep each procedure goes, with those that it calls.
 }
   claim all_respect_kinds(@program.variables, @program.bodies)
   claim every variable in @program.variables { variable.starts_in_range() }

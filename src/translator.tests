@@ -490,6 +490,12 @@ test "a long index goes in a local only where undoing would repeat it too often"
   expect versions("a[a[0]] ^= a[a[0]] << 32").1 == "var index = pop() a[index] ^= a[index] << 32"
 }
 
+test "an index may have 36 parts before it goes in a local, and its brackets count" {
+  longest = each("n{" + y".repeat(35)}", "n{" + (y)".repeat(17)} + y")
+  expect versions("a[{longest}] ^= a[{longest}] << 1").0.starts_with("a[")
+  expect versions("a[{longest} + y] ^= a[{longest} + y] << 1").0.starts_with("var index = ")
+}
+
 test "an update that only looks like a xorshift step is recorded" {
   update = each(
     "x ^= x << n",

@@ -1,8 +1,10 @@
 part of parser
 
+// An expression's parts are its numbers, names, prefixes and pairs of round brackets, with those of
+// its indexes. The functions that read one count them in `parts`.
 fn Parser.expression(edit self) -> Expr {
-  @expression_parts = 0
-  @operations(0)
+  var parts: Size = 0
+  @operations(0, edit parts)
 }
 
 fn Parser.constant(edit self) -> Word {
@@ -11,8 +13,8 @@ fn Parser.constant(edit self) -> Word {
 }
 
 // Reads operands, joined by operators whose precedence is more than `above`.
-fn Parser.operations(edit self, above: Int) -> Expr {
-  var left = @term(), has_compared = false
+fn Parser.operations(edit self, above: Int, edit parts: Size) -> Expr {
+  var left = @term(edit parts), has_compared = false
   while @next_operator() is some(operator) and operator.precedence > above {
     if operator.is_comparison() {
       if has_compared {
@@ -23,7 +25,7 @@ fn Parser.operations(edit self, above: Int) -> Expr {
     }
 
     @input.expect_token(operator.symbol)
-    left = :binary(operator, left, @operations(operator.precedence))
+    left = :binary(operator, left, @operations(operator.precedence, edit parts))
   }
 
   left
@@ -34,10 +36,10 @@ fn Parser.next_operator(edit self) -> Binary? {
   Binary.all.first_where(operator => @input.rest.starts_with(operator.symbol))
 }
 
-fn Parser.term(edit self) -> Expr {
+fn Parser.term(edit self, edit parts: Size) -> Expr {
   at = @next_offset()
-  @expression_parts += 1
-  if @expression_parts > @purpose.max_parts {
+  parts += 1
+  if parts > @purpose.max_parts {
     fail @input.error("an expression can't have more than {@purpose.max_parts} parts")
   }
 
@@ -45,11 +47,11 @@ fn Parser.term(edit self) -> Expr {
   if @input.rest.trim_prefix("-").get(0) is some('0'..='9') { return @number() }
 
   for operator in Unary.all {
-    if @input.eat(operator.symbol) { return :unary(operator, @term()) }
+    if @input.eat(operator.symbol) { return :unary(operator, @term(edit parts)) }
   }
 
   if @input.eat("(") {
-    inner = @operations(0)
+    inner = @operations(0, edit parts)
     @input.expect_token(")")
     return inner
   }
@@ -57,7 +59,7 @@ fn Parser.term(edit self) -> Expr {
   name = @name("a value")
   match @meaning(name) {
     :constant(value) => :number(value, name.text)
-    :variable(variable) => :read(@place_in(variable, at))
+    :variable(variable) => :read(@place_in(variable, at, edit parts))
   }
 }
 
@@ -77,7 +79,7 @@ fn Parser.number(edit self) -> Expr {
 }
 
 // Reads the index, if the variable whose name was just read is an array.
-fn Parser.place_in(edit self, variable: VariableId, at: Size) -> Place {
+fn Parser.place_in(edit self, variable: VariableId, at: Size, edit parts: Size) -> Place {
   has_index = @input.eat_token("[")
   Variable { name, kind, .. } = @program.variables[variable]
   if kind is not :array(_, _) {
@@ -89,7 +91,7 @@ fn Parser.place_in(edit self, variable: VariableId, at: Size) -> Place {
     fail @input.error_at(at, "{name} is an array, so it needs an index")
   }
 
-  index = @operations(0)
+  index = @operations(0, edit parts)
   @input.expect_token("]")
   Place { variable, index }
 }

@@ -210,8 +210,7 @@ fn Parser.assignment(edit self, name: Name) -> Statement {
   claim if succeeds { respects_kinds(@program.variables, result) }
 
   var bindings = List<Binding>()
-  target = @target(name)
-  index_parts = @expression_parts
+  Target { place: target, index_parts } = @target(name)
   var value = @new_value(target)
   place = if @is_too_long_to_undo(target, index_parts, value) {
     @with_local_index(target, edit bindings)
@@ -252,9 +251,9 @@ fn Parser.new_value(edit self, target: Place) -> Operand {
 fn Parser.swap(edit self, at: Size) -> Statement {
   claim if succeeds { respects_kinds(@program.variables, result) }
 
-  first = @target(@name())
+  first = @target(@name()).place
   @input.expect_token(",")
-  second = @target(@name())
+  second = @target(@name()).place
 
   var bindings = List<Binding>()
   changed = [first.variable, second.variable]
@@ -263,9 +262,11 @@ fn Parser.swap(edit self, at: Size) -> Statement {
   with_bindings(bindings, at, action)
 }
 
-// Reads a place that's about to be changed.
-fn Parser.target(edit self, name: Name) -> Place {
-  claim if succeeds { is_writable(@program.variables, result.variable) }
+// A place that's about to be changed, and how many parts its index was written with.
+type Target { place: Place, index_parts: Size }
+
+fn Parser.target(edit self, name: Name) -> Target {
+  claim if succeeds { is_writable(@program.variables, result.place.variable) }
 
   :variable(variable) = @meaning(name)
     else fail @input.error_at(name.at, "{name.text} is a constant, which can't be changed")
@@ -275,8 +276,9 @@ fn Parser.target(edit self, name: Name) -> Place {
     fail @input.error_at(name.at, "{name.text} is {what}, which can't be changed")
   }
 
-  @expression_parts = 0
-  @place_in(variable, name.at)
+  var index_parts: Size = 0
+  place = @place_in(variable, name.at, edit index_parts)
+  Target { place, index_parts }
 }
 
 // In `a[a[0]] = 5`, the index may name another item afterward, so it's moved into a local.
