@@ -3,6 +3,7 @@ import scan
 import ./arithmetic { Binary, Unary, Word }
 import ./history { Packing }
 import ./indexes
+import ./printer
 import ./ranges { Range }
 import ./semantics { names }
 import ./syntax {
@@ -30,8 +31,8 @@ const keywords: List<Text> = [
 
 // A file that's only run may be a translation, which outgrows its original in two ways. It can gain
 // any number of locals in one block, so there they don't nest. And one of its expressions can join
-// two of the original's, with brackets around each operation, which makes about four times the
-// parts.
+// two of the original's, and then gain brackets as `printer.parts_with_brackets` says, which makes
+// about four times the parts.
 pub table Purpose | max_parts: Int {
   translating     | max_expression_parts
   running         | 5 * max_expression_parts

@@ -234,6 +234,11 @@ fn Printer.place(self, place: Place) -> Text {
   if is_array { "{name}[{@expression(place.index)}]" } else { name }
 }
 
+// The most parts that an expression can have once it's printed, if it has this many without its
+// brackets. Only an operation on two operands gets brackets, and at most one pair. The parser's
+// limits rely on that, so that `run` accepts every translation.
+pub fn parts_with_brackets(parts: Int) -> Int { 2 * parts }
+
 fn Printer.expression(self, expression: Expr) -> Text {
   match expression {
     :number(_, spelling) => spelling
@@ -241,7 +246,7 @@ fn Printer.expression(self, expression: Expr) -> Text {
     :unary(operator, operand) => {
       text = @grouped(operand, operand is :binary(_, _, _))
 
-      // The parser refuses `--`. Brackets would count toward an expression's parts.
+      // The parser refuses `--`. Brackets here would be more than `parts_with_brackets` allows for.
       gap = if operator == :negate and text.starts_with("-") { " " } else { "" }
       "{operator.symbol}{gap}{text}"
     }

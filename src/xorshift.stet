@@ -35,7 +35,7 @@ pub fn old_value(place: Place, value: Expr, range: Range?) -> Expr? {
 
   // The old value is the new one xored with a shift of the old. So start with the new value as a
   // guess, and put each guess into that formula for a better one. It's all one expression, since a
-  // guess may be outside the variable's range.
+  // guess may be outside the variable's range. `parts_to_undo` has to match its shape.
   var guess = Expr.read(place)
   for round in 0..rounds {
     invariant every state: State {
@@ -65,9 +65,14 @@ pub fn old_value(place: Place, value: Expr, range: Range?) -> Expr? {
   guess
 }
 
-// How many times the expression that `old_value` returns has the place in it, or 0 if there's none.
-pub fn reads_to_undo(place: Place, value: Expr, range: Range?) -> Size {
-  if shift_in(value, place)?.rounds_to_undo(range) is some(rounds) { rounds + 1 } else { 0 }
+// The most parts that `old_value`'s expression has, apart from brackets, or 0 if there's none. The
+// parser relies on this to keep that expression short enough for `run`.
+pub fn parts_to_undo(place: Place, value: Expr, range: Range?, index_parts: Size) -> Int {
+  rounds = shift_in(value, place)?.rounds_to_undo(range) else return 0
+
+  // The first guess has the place, and each round has it again with a count and a mask. That's at
+  // most a name, an index and two numbers for each.
+  (rounds + 1) * (1 + index_parts + 2)
 }
 
 // Finds the shift in `x ^ (x << k)` or a form like it, where x is the place.

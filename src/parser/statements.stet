@@ -230,10 +230,9 @@ fn Parser.assignment(edit self, name: Name) -> Statement {
 // Undoing a xorshift step repeats its target up to 64 times, and `run` has to accept that.
 fn Parser.is_too_long_to_undo(self, target: Place, index_parts: Size, value: Operand) -> Bool {
   :computed(expression) = value else return false
-  reads = xorshift.reads_to_undo(target, expression, @program.variables[target.variable].range)
-
-  // Each part of the index may gain brackets. Each read has a count, a mask and three brackets too.
-  reads * (2 * index_parts + 6) > Purpose.running.max_parts
+  range = @program.variables[target.variable].range
+  parts = xorshift.parts_to_undo(target, expression, range, index_parts)
+  printer.parts_with_brackets(parts) > Purpose.running.max_parts
 }
 
 // Reads what follows an update's target.
