@@ -39,7 +39,7 @@ pub type Action =
   | call(procedure: Size)  // Its arguments are locals around it, one for each parameter.
   | push(Packing, Expr)
 
-// Why the translator wrote a statement. It's printed as a comment.
+// Why the translator wrote a statement. It's printed as a comment, and decides nothing.
 pub type Remark =
   | overwritten
   | needed_later
@@ -134,6 +134,21 @@ pub fn Statement.for_each_update(self, visit: fn(Statement, Place, Expr)) {
     :for_loop(_, inner) | :while_loop(_, inner) | :local(_, _, inner) =>
       inner.for_each_update(visit)
     :nothing | :assign(_, :popped(_)) | :swap(_, _) | :call(_) | :push(_, _) => {}
+  }
+}
+
+pub fn Expr.for_each_read(self, visit: fn(VariableId)) {
+  match self {
+    :number(_, _) => {}
+    :read(place) => {
+      visit(place.variable)
+      place.index.for_each_read(visit)
+    }
+    :unary(_, operand) => operand.for_each_read(visit)
+    :binary(_, left, right) => {
+      left.for_each_read(visit)
+      right.for_each_read(visit)
+    }
   }
 }
 

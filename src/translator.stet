@@ -22,6 +22,7 @@ import ./syntax { Action, Expr, For, Operand, Place, Program, Remark, Statement,
 import ./well_formed { are_translatable, is_translatable, may_write, stays_put }
 import ./xorshift
 
+part translator/precedents
 part translator/undo_lemmas
 part translator/update_lemmas
 part translator/loop_lemmas
@@ -49,9 +50,6 @@ data Context {
 // outer loop's next try starts from these, or the tries of nested loops would multiply.
 type Settled = Map<VariableId, Variables>
 
-// The expression from which each update, known by its offset, recalls its target's old value.
-type Recalled = Map<Size, Expr>
-
 // `known` holds after the statement.
 data Versions { forward: Statement, backward: Statement, known: List<Equation> }
 
@@ -67,7 +65,7 @@ data Turn {
 type Translator {
   done: Translated,
   declared: Variables,  // The author's own locals, and not arguments, bounds or indexes.
-  without_ranges: Recalled,
+  precedents: Precedents,
   changes: Changes = Changes.new(),  // What each original can change.
   needs: Uses = Uses.new(),          // What each backward version uses.
 }
@@ -121,42 +119,16 @@ pub fn translate(program: Program) -> Translated {
   claim if succeeds { result.records_in_range() }
   claim if succeeds { result.undoes_itself() }
 
-  ranges = program.ranges()
-
-  // A step that a range frees may no longer need a local, which then stays discarded. An update
-  // that would have recalled from that local still has to, or the range would cost it a push.
-  var without_ranges: Recalled = Map()
-  if frees_a_step(ranges, program.bodies) {
-    for backward in Translator(program, List.filled(ranges.size, none), Map()).done.backwards {
-      backward.for_each_update((update, _, before) => {
-        if update.remark is some(:recalled) { without_ranges[update.at] = before }
-      })
-    }
-  }
-
-  translator = Translator(program, ranges, without_ranges)
+  precedents = find_precedents(program)
+  translator = translate_with(program, program.ranges(), precedents)
   take translator.done
 }
 
-fn frees_a_step(ranges: Ranges, bodies: [Statement]) -> Bool {
-  var is_found = false
-  for body in bodies {
-    body.for_each_update((_, place, value) => {
-      is_found = is_found
-        or (ranges[place.variable] is some(range)
-          and before_step(place, value, range) is not none
-          and before_step(place, value, none) is none)
-    })
-  }
-
-  is_found
-}
-
 // Translates all the procedures, as if the variables had these ranges.
-fn Translator.new(
+fn translate_with(
   program: Program,
   take ranges: Ranges,
-  take without_ranges: Recalled,
+  take precedents: Precedents,
 ) -> Translator {
   proved require are_translatable(program.bodies)
   claim fails == any body in program.bodies { uses_history(body) }
@@ -169,7 +141,7 @@ fn Translator.new(
     if variable.kind is :temporary(:local) { declared.add(id) }
   }
 
-  var translator = Translator { done: Translated { ranges }, declared, without_ranges }
+  var translator = Translator { done: Translated { ranges }, declared, precedents }
   for index, body in program.bodies {
     invariant translator.changes.bodies == program.bodies[..index]
 
@@ -306,7 +278,7 @@ fn Translator.assignment(self, at: Size, place: Place, value: Expr, context: Con
     (original, made(at, :nothing))
   } else if inverted is some(before) {
     (original, made(at, :assign(place, :computed(before))))
-  } else if before_step(place, value, range) is some(before) {
+  } else if old_value_of_step(place, value, range) is some(before) {
     (original, made(at, :assign(place, :computed(before))))
   } else if equations.recall(context.known, place, @off_limits(at, context)) is some(before) {
     (original, made(at, :assign(place, :computed(before)), :recalled))
@@ -320,21 +292,13 @@ fn Translator.assignment(self, at: Size, place: Place, value: Expr, context: Con
 }
 
 // Returns the place's old value, if the update is a step that wraps around or a xorshift step, and
-// loses nothing. Nothing else lets a range change which variables undoing uses.
-fn before_step(place: Place, value: Expr, range: Range?) -> Expr? {
+// loses nothing.
+fn old_value_of_step(place: Place, value: Expr, range: Range?) -> Expr? {
   if range is some(values) and modular.old_value(place, value, values) is some(before) {
     return before
   }
 
   xorshift.old_value(place, value, range)
-}
-
-// The locals that an update mustn't recall from. Relying on a discarded one would mean restoring
-// it, which may cost far more than a word. But if it's relied on without the ranges, it costs no
-// more with them.
-fn Translator.off_limits(self, at: Size, context: Context) -> Variables {
-  before = @without_ranges.get(at) else return Set.of(context.discarded)
-  Set.of(context.discarded.filter(local => not before.reads(local)))
 }
 
 // Returns a statement that records what the place holds, which is within the range, and an operand
