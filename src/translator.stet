@@ -18,10 +18,13 @@ import ./semantics {
   State, after_operand, assigned, for_outcome, fits, index_of, keeps_to, operand_value, outcome,
   outcome_with, pushed, swapped, value_of, while_outcome, with_items, written,
 }
-import ./syntax { Action, Expr, For, Operand, Place, Program, Remark, Statement, VariableId, While }
+import ./syntax {
+  Action, Expr, For, Operand, Place, Program, Remark, Statement, Variable, VariableId, While,
+}
 import ./well_formed { are_translatable, is_translatable, may_write, stays_put }
 import ./xorshift
 
+part translator/locals
 part translator/precedents
 part translator/undo_lemmas
 part translator/update_lemmas
@@ -64,7 +67,7 @@ data Turn {
 // What's known about the procedures that have been translated so far.
 type Translator {
   done: Translated,
-  declared: Variables,  // The author's own locals, and not arguments, bounds or indexes.
+  variables: [Variable],  // Only for their kinds. The ranges to go by are those in `done`.
   precedents: Precedents,
   changes: Changes = Changes.new(),  // What each original can change.
   needs: Uses = Uses.new(),          // What each backward version uses.
@@ -136,12 +139,12 @@ fn translate_with(
     result.done.ranges == old ranges and result.changes.bodies == program.bodies
   }
 
-  var declared: Variables = Set()
-  for id, variable in program.variables {
-    if variable.kind is :temporary(:local) { declared.add(id) }
+  var translator = Translator {
+    done: Translated { ranges },
+    variables: program.variables,
+    precedents,
   }
 
-  var translator = Translator { done: Translated { ranges }, declared, precedents }
   for index, body in program.bodies {
     invariant translator.changes.bodies == program.bodies[..index]
 
@@ -544,91 +547,5 @@ fn Translator.while_loop(
   }
 
   proof while_loop_is_undone(@done, whole, context, forward_header, each_turn)
-  whole
-}
-
-// Undoing a local's scope starts from the value that the local ended with.
-fn Translator.local(
-  self,
-  at: Size,
-  variable: VariableId,
-  initial: Expr,
-  scope: Statement,
-  context: Context,
-  edit settled: Settled,
-) -> Versions {
-  spec original = made(at, :local(variable, :computed(initial), scope))
-  proved require is_translatable(@changes.bodies, original)
-  claim fails == uses_history(original)
-  claim if succeeds { @mirrors(original, result.forward) }
-  claim if succeeds { @done.undoes(result, context) }
-
-  changed = @changes.by(scope)
-  is_fixed = not changed.has(variable)
-  inside = Context {
-    known: equations.after_declaration(context.known, variable, initial),
-    discarded: if is_fixed { context.discarded } else { context.discarded + [variable] },
-  }
-
-  inner = @statement(scope, inside, edit settled)
-  spec parts = Scope { variable, initial, inner, inside }
-  itself = Set.of([variable])
-  known = equations.unaffected(inner.known, itself)
-
-  used = @needs.by(inner.backward)
-  if not used.has(variable) {
-    forward = made(at, :local(variable, :computed(initial), inner.forward))
-    whole = Versions { forward, backward: inner.backward, known }
-    proof unused_local_is_undone(@done, whole, context, parts, itself, used)
-    return whole
-  }
-
-  place = syntax.scalar(variable)
-  last_value: Expr? = if is_fixed and not reads_any(initial, changed) {
-    proof initial_value_lasts(@done, parts, context, changed)
-    copy initial
-  } else {
-    recalled = equations.recall(inner.known, place, itself)
-    proof if recalled is some(value) {
-      recalled_value_is_last(@done, parts, context, known, itself, value)
-    }
-
-    recalled
-  }
-
-  if last_value is some(value) {
-    whole = Versions {
-      forward: made(at, :local(variable, :computed(initial), inner.forward)),
-      backward: made(at, :local(variable, :computed(copy value), inner.backward)),
-      known,
-    }
-
-    proof recomputed_local_is_undone(@done, whole, context, parts, itself, value)
-    return whole
-  }
-
-  // A copy that's never changed is still within the range of what it copied.
-  range: Range? = if is_fixed and @declared.has(variable) and initial is :read(source) {
-    @done.ranges[variable] else @done.ranges[source.variable]
-  } else {
-    @done.ranges[variable]
-  }
-
-  (record, recorded) = recording(at, place, range, :needed_later)
-  spec pair = (record, recorded)
-  whole = Versions {
-    forward: made(at, :local(variable, :computed(initial), then(inner.forward, record))),
-    backward: made(at, :local(variable, recorded, inner.backward)),
-    known,
-  }
-
-  proof {
-    local_ends_within(@done, parts, changed, range)
-    recorded_local_is_undone(@done, whole, context, parts, itself, range, pair.0, pair.1)
-    recorded_local_computes_the_same(
-      @done, @changes.bodies, original, whole.forward, parts, range, pair.0, pair.1,
-    )
-  }
-
   whole
 }
