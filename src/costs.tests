@@ -2,10 +2,8 @@
 // dense in what decides that, which the generator's seldom are: locals that change, the copies and
 // conditions that tie them to the state, and steps that a range makes free.
 import random
-import ./machine { Machine }
+import ./harness { parsed, run_forward }
 import ./model
-import ./parser
-import ./translator
 
 // In these, # stands for a local and $ for a variable or an item of the state. Each of them keeps
 // every variable within 0..4, apart from `total`.
@@ -68,19 +66,7 @@ fn dense_program(edit rng: random.Rng) -> Text {
     """
 }
 
-// The bits that each statement records in the last sample, by its offset.
-fn costs(source: Str) -> Map<Size, Int> {
-  program = parser.parse(source)
-  forwards = translator.translate(program).forwards
-  var machine = Machine(program, max_turns: 100)
-  machine.run(forwards, forwards[forwards.size - 1])
-  var bits = Map<Size, Int>()
-  for at, usage in machine.usage {
-    if usage.has_history() { bits[at] = 64 * usage.words + usage.bits }
-  }
-
-  bits
-}
+fn costs(source: Str) -> Map<Size, Int> { run_forward(parsed(source)).finished().costs() }
 
 // Spaces keep each statement at its offset.
 fn blank(text: Str) -> Text { " ".repeat(text.size) }

@@ -1,11 +1,9 @@
-import ./parser
+import ./harness
 
 // Runs the statements, and returns the items of x, y and a, in that order.
-fn after(statements: Str, procedures: Str = "") -> List<Word> {
-  program = parser.parse("var x var y var a = [2, 0, 1] {procedures} sample s \{ {statements} }")
-  var machine = Machine(program, 100)
-  machine.run(program.bodies, program.bodies[program.bodies.size - 1])
-  machine.memory[0] + machine.memory[1] + machine.memory[2]
+fn after(statements: Str, procedures: Str = "") -> List<Int> {
+  text = "var x var y var a = [2, 0, 1] {procedures} sample s \{ {statements} }"
+  harness.run_original(harness.parsed(text), turns: 100).finished().state.flat_map(items => items)
 }
 
 test "assignments and swaps" {

@@ -3,12 +3,9 @@
 // traced to its line by the text alone, and is replaced by a statement that counts it.
 import random
 import ./generator { MadeUp }
+import ./harness { max_turns }
 import ./model
-import ./parser
-import ./printer
 import ./translator
-
-const max_turns = 8
 
 // Lays the text out afresh, often with several statements on a line. Each statement gets an unused
 // local, `line_N_…`, that says which line it's on. That goes before it, or inside it if it's an
@@ -87,7 +84,7 @@ fn counted(count: Int, noun: Str) -> Text {
   "{count.with_commas()} {noun}{if count == 1 { "" } else { "s" }}"
 }
 
-fn expected_table(source: Str, words: [Word], bits: [Word]) -> Text {
+fn expected_table(source: Str, words: [Int], bits: [Int]) -> Text {
   var lines = List.filled_by(words.size - 1, index => index + 1)
   lines.retain(line => words[line] + bits[line] > 0)
   if lines.is_empty() { return "" }
@@ -114,16 +111,11 @@ fn expected_table(source: Str, words: [Word], bits: [Word]) -> Text {
 
 // Returns none if the sample stops at a fault. It's the procedure `s` here, so that it's printed.
 fn expected_report(source: Str, state_words: Int) -> Text? {
-  program = parser.parse(source.replace("sample s \{", "proc s() \{"))
-  listing = printer.listing(program, translator.translate(program))
-  instrumented = parser.parse(counting(listing, source.lines().size), :running)
-  var machine = Machine(instrumented, max_turns)
-  machine.run(instrumented.bodies, instrumented.bodies[instrumented.bodies.size - 1]) catch _ {
-    return none
-  }
+  listing = harness.listing_of(source.replace("sample s \{", "proc s() \{"))
+  (state, history) = try harness.run_text(counting(listing, source.lines().size)).outcome()
+  expect history.is_empty()
 
-  expect machine.history.is_empty()
-  (words, bits, calls) = (machine.memory[0], machine.memory[1], machine.memory[2][0])
+  (words, bits, calls) = (state[0], state[1], state[2][0])
   (all_words, all_bits) = (words[1..].sum(), bits[1..].sum())
   size = 8 * all_words + (all_bits + 7) / 8
   var text = """
@@ -154,7 +146,7 @@ fn check_report(seed: Int, has_ranges: Bool) -> Text? {
 
   source = marked(text, edit rng)
 
-  program = parser.parse(source)
+  program = harness.parsed(source)
   translated = translator.translate(program)
   reported: Text? = report(
     source,

@@ -1,7 +1,5 @@
 import random
-import ./machine { Machine }
-import ./parser
-import ./translator
+import ./harness
 
 // Writes `a * x + c` in one of the ways that README.md allows.
 fn sum_text(x: Str, a: Int, c: Int, edit rng: random.Rng) -> Text {
@@ -24,15 +22,9 @@ fn check_step(a: Positive, c: Int, m: Positive, start: Int, edit rng: random.Rng
   (state, x) = if rng.chance(0.5) { ("{start}", "x") } else { ("[{start}]", "x[0]") }
   ending = if m.is_power_of_two() and rng.chance(0.5) { "& ({m} - 1)" } else { "% {m}" }
   update = "{x} = ({sum_text(x, a, c, edit rng)}) {ending}"
-  program = parser.parse("var x = {state} in 0..{m} proc p() \{ {update} }")
-  translated = translator.translate(program)
-
-  var machine = Machine(program, 0)
-  machine.run([], translated.forwards[0])
-  expect machine.memory[0][0] == (a * start + c) % m
-  expect machine.history.is_empty() == (a.gcd(m) == 1)
-  machine.run([], translated.backwards[0])
-  expect machine.memory[0][0] == start and machine.history.is_empty()
+  text = "var x = {state} in 0..{m} proc p() \{ {update} }"
+  is_free = harness.check_there_and_back(text, start, end: (a * start + c) % m)
+  expect is_free == (a.gcd(m) == 1)
 }
 
 test "a step is free just when a and m share no factor, however it's written" (

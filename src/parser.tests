@@ -1,8 +1,7 @@
 import random
 import ./generator { MadeUp }
+import ./harness
 import ./model
-import ./printer
-import ./translator
 
 fn value_of(expression: Str) -> Word { parse("const c = {expression}").constants[0].value }
 
@@ -155,10 +154,9 @@ fn depths(source: Str, purpose: Purpose) -> List<Int> {
 
 test "a translation nests no deeper than its original, so the limits let it run" (seed: Int) {
   MadeUp { declarations, sample, .. } = generator.program(seed)
-  ranges = each(Map(), generator.ranges(declarations, sample, 8, seed))
+  ranges = each(Map(), generator.ranges(declarations, sample, harness.max_turns, seed))
   source = model.with_ranges(model.program_source(declarations), ranges)
-  program = parse(source)
-  listing = printer.listing(program, translator.translate(program))
+  listing = harness.listing_of(source)
   originals = depths(source, :translating)
   for index, depth in depths(listing, :running) { expect depth <= originals[index / 2] }
 }

@@ -1,8 +1,8 @@
+import ./harness { parsed }
 import ./model { Term }
-import ./parser
 
 fn reprinted(source: Str) -> Text {
-  program = parser.parse(source)
+  program = parsed(source)
   var printer = Printer(program)
   for index, heading in program.headings { printer.procedure(heading, "", program.bodies[index]) }
   take printer.text
@@ -57,7 +57,7 @@ test "a local is renamed if its name is in use where it's printed" {
 fn assigning(term: Term) -> Text { "var x var y var z proc p() \{ x = {term.source()} }" }
 
 fn assigned_value(source: Str) -> Operand {
-  :assign(_, value) = parser.parse(source).bodies[0].action else panic("it's one assignment")
+  :assign(_, value) = parsed(source).bodies[0].action else panic("it's one assignment")
   value
 }
 

@@ -1,45 +1,13 @@
 // Tries the whole path on made-up programs: the text is parsed, translated and printed, and what's
 // printed is parsed again and run.
 import ./generator { MadeUp }
+import ./harness { listing_of, max_turns, parsed, run_forward, run_original, run_text }
 import ./history { Entry }
-import ./machine { Machine, Usage }
 import ./model { Model, Span, Spans, Step }
-import ./parser
-import ./printer
 import ./syntax { Program, Variable }
-import ./translator
-
-const max_turns = 8
 
 // What some earlier steps left on the history.
 const earlier: List<Entry> = [Entry { width: :word, value: 7 }, Entry { width: :bits(1), value: 1 }]
-
-// Runs the program's last sample. Returns the globals and the history, or none after a fault.
-fn outcome(program: Program, bodies: [syntax.Statement]) -> (List<List<Int>>, List<Entry>)? {
-  var machine = Machine { ..Machine(program, max_turns), history: earlier }
-  machine.run(bodies, bodies[bodies.size - 1]) catch _ { return none }
-  var globals = List<List<Int>>()
-  for id, variable in program.variables {
-    if variable.kind is not :temporary(_) {
-      globals.push(machine.memory[id].map(item => Int(item)))
-    }
-  }
-
-  (globals, machine.history)
-}
-
-fn outcome_of_text(source: Str) -> (List<List<Int>>, List<Entry>)? {
-  program = parser.parse(source, :running)
-  outcome(program, program.bodies)
-}
-
-// What `measure` adds up for the program's last sample.
-fn total_usage(program: Program, bodies: [syntax.Statement]) -> Usage {
-  var machine = Machine(program, max_turns), total = Usage {}
-  machine.run(bodies, bodies[bodies.size - 1])
-  for _, usage in machine.usage { total.add(usage) }
-  total
-}
 
 // A sample that makes the call once for each suffix, which goes on the procedure's name.
 fn sample(call: Step, suffixes: [Text]) -> Text {
@@ -55,14 +23,15 @@ fn check_program(made_up: MadeUp, ranges: Spans) -> List<List<Int>>? {
   plain.run([call]) catch _ { has_finished = false }
 
   source = source_of(made_up, ranges)
-  program = parser.parse(source)
-  translated = translator.translate(program)
-  listing = printer.listing(program, translated)
+  program = parsed(source)
+  listing = listing_of(source)
   expect not listing.contains("--")
-  original = outcome(program, program.bodies)
-  forward = outcome_of_text(listing + sample(call, ["_forward"]))
-  expect original == outcome_of_text(source)
-  expect forward == outcome(program, translated.forwards)
+
+  original = run_original(program, earlier).outcome()
+  unprinted = run_forward(program, earlier)
+  forward = run_text(listing + sample(call, ["_forward"]), earlier).outcome()
+  expect original == run_text(source, earlier).outcome()
+  expect forward == unprinted.outcome()
   if not has_finished {
     expect original is none and forward is none
     return none
@@ -73,13 +42,14 @@ fn check_program(made_up: MadeUp, ranges: Spans) -> List<List<Int>>? {
   (values, history) = forward else panic("the forward version stopped at a fault")
   expect values == expected
 
-  usage = total_usage(program, translated.forwards)
+  usage = unprinted.total_usage()
   recorded = history[earlier.size..]
   expect usage.words == recorded.count(entry => entry.width == :word)
   expect usage.bits
     == recorded.sum(entry => if entry.width is :bits(count) { Int(count) } else { 0 })
 
-  expect outcome_of_text(listing + sample(call, ["_forward", "_backward"])) == (start, earlier)
+  both_ways = run_text(listing + sample(call, ["_forward", "_backward"]), earlier)
+  expect both_ways.outcome() == (start, earlier)
   expected
 }
 
@@ -136,31 +106,21 @@ test "every version stops at a fault if a range leaves out a value that's stored
   }
 }
 
-// The bits that each statement records.
-fn costs(program: Program) -> Map<Size, Int> {
-  forwards = translator.translate(program).forwards
-  var machine = Machine(program, max_turns)
-  machine.run(forwards, forwards[forwards.size - 1]) catch _ {}  // Both stop at the same statement.
-  Map.of(
-    machine.usage.entry_list(),
-    entry => (entry.key, 64 * entry.value.words + entry.value.bits),
-  )
-}
-
 test "declaring ranges makes no statement cost more" (seed: Int) {
   made_up = generator.program(seed)
-  program = parser.parse(source_of(made_up, ranges_for(made_up, seed)))
+  program = parsed(source_of(made_up, ranges_for(made_up, seed)))
   variables = program.variables.map(variable => Variable { ..variable, range: none })
-  without = costs(Program { ..program, variables })
-  for at, bits in costs(program) { expect bits <= (without.get(at) else 0) }
+
+  // If there's a fault, both stop at the same statement.
+  without = run_forward(Program { ..program, variables }).costs()
+  for at, bits in run_forward(program).costs() { expect bits <= (without.get(at) else 0) }
 }
 
 test "the made-up ranges reach each kind of saving" {
   var backwards = ""
   for seed in 0..300 {
     made_up = generator.program(seed)
-    program = parser.parse(source_of(made_up, ranges_for(made_up, seed)))
-    listing = printer.listing(program, translator.translate(program))
+    listing = listing_of(source_of(made_up, ranges_for(made_up, seed)))
     for procedure in listing.split_text("\nproc ") {
       if procedure.cut('(').0.ends_with("_backward") { backwards.add(procedure) }
     }
@@ -181,8 +141,7 @@ test "the made-up ranges reach each kind of saving" {
 test "the made-up programs reach the printer's harder cases" {
   var listings = ""
   for seed in 0..300 {
-    program = parser.parse(model.program_source(generator.program(seed).declarations))
-    listings.add(printer.listing(program, translator.translate(program)))
+    listings.add(listing_of(model.program_source(generator.program(seed).declarations)))
   }
 
   expect listings.contains(

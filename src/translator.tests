@@ -1,11 +1,9 @@
 import random
-import ./parser
-import ./printer
+import ./harness
 
 // Translates a procedure that has this body, and returns both versions' bodies, each on one line.
 fn versions(body: Str, above: Str = "") -> (Text, Text) {
-  program = parser.parse("var x var y var z var a[4] {above} proc p(n) \{ {body} }")
-  listing = printer.listing(program, translate(program))
+  listing = harness.listing_of("var x var y var z var a[4] {above} proc p(n) \{ {body} }")
   (_, some(rest)) = listing.cut_text("proc p_forward(n) \{") else panic("it's always printed")
   (forward, some(backward)) = rest.cut_text("proc p_backward(n) \{") else panic("so is this")
   (on_one_line(forward), on_one_line(backward))

@@ -1,8 +1,5 @@
 import random
-import ./machine { Machine }
-import ./parser
-import ./printer
-import ./translator
+import ./harness
 
 // The step, one bit at a time. A right shift brings in copies of the sign.
 fn stepped(shift: Shift, x: Word) -> Word {
@@ -47,16 +44,8 @@ fn check_step(shift: Shift, start: Word, edit rng: random.Rng, range: Range? = n
   (state, x) = if rng.chance(0.5) { ("{start}", "x") } else { ("[{start}]", "x[0]") }
   update = step_text(x, shift, edit rng)
   suffix = if range is some(Range { low, high }) { " in {low}..{high}" } else { "" }
-  program = parser.parse("const k = {shift.count} var x = {state}{suffix} proc p() \{ {update} }")
-  translated = translator.translate(program)
-
-  var machine = Machine(program, 0)
-  machine.run([], translated.forwards[0])
-  expect machine.memory[0][0] == stepped(shift, start)
-  is_free = machine.history.is_empty()
-  machine.run([], translated.backwards[0])
-  expect machine.memory[0][0] == start and machine.history.is_empty()
-  is_free
+  text = "const k = {shift.count} var x = {state}{suffix} proc p() \{ {update} }"
+  harness.check_there_and_back(text, start, end: stepped(shift, start))
 }
 
 test "a step is free just when it loses nothing, however it's written" (
@@ -119,13 +108,11 @@ test "`run` accepts the undoing of a step on an item, however long its index is"
   for shifts in List.filled_by(40, i => i) + [200, 240] {
     // Each shift gains brackets when it's printed.
     item = "a[n{" << 0 >> 0".repeat(shifts)}]"
-    program = parser.parse("var a = [5, 7] proc p(n) \{ {item} ^= ({item} << {count}) & {mask} }")
-
-    listing = printer.listing(program, translator.translate(program))
+    update = "{item} ^= ({item} << {count}) & {mask}"
+    listing = harness.listing_of("var a = [5, 7] proc p(n) \{ {update} }")
     expect not listing.contains("push")
-    both_ways = parser.parse(listing + `sample s { p_forward(1) p_backward(1) }`, :running)
-    var machine = Machine(both_ways, 0)
-    machine.run(both_ways.bodies, both_ways.bodies[2])
-    expect machine.memory[0] == [5, 7]
+
+    both_ways = harness.run_text(listing + `sample s { p_forward(1) p_backward(1) }`)
+    expect both_ways.finished().state == [[5, 7]]
   }
 }
