@@ -1,5 +1,6 @@
 // Makes up programs. There are few variables and small numbers, so that statements interfere.
 import random
+import ./harness { max_turns }
 import ./model { Declaration, Model, Procedure, Span, Spans, Step, Term }
 
 const array_size = 4
@@ -29,9 +30,11 @@ type Generator {
 }
 
 pub data MadeUp {
+  seed: Int,
   declarations: List<Declaration>,
   call: Step,          // It calls the last procedure, and has only numbers for arguments.
   sample: List<Step>,  // Statements of any kind, to go below the declarations.
+  ranges: Spans = Map(),
 }
 
 pub fn program(seed: Int) -> MadeUp {
@@ -47,16 +50,26 @@ pub fn program(seed: Int) -> MadeUp {
   }
 
   call = Step.invoke(last.name, arguments)
-  MadeUp { declarations, call, sample: [call] + generator.block(2) }
+  MadeUp { seed, declarations, call, sample: [call] + generator.block(2) }
 }
 
-// Makes up ranges for most of the variables. The steps keep to them, and often reach their ends.
-pub fn ranges(declarations: [Declaration], steps: [Step], max_turns: Int, seed: Int) -> Spans {
-  var model = Model(declarations, max_turns), rng = random.new(seed), made: Spans = Map()
-  model.run(steps) catch _ {}  // It keeps to them until it stops, too.
-  for name, held in model.held {
+// The program's text, which ends with the sample `s`.
+pub fn MadeUp.source(self) -> Text {
+  text = "{model.program_source(@declarations)}sample s {model.block_source(@sample)}"
+  model.with_ranges(text, @ranges)
+}
+
+// The same program, with just the call for a sample.
+pub fn MadeUp.only_calling(self) -> MadeUp { MadeUp { ..self, sample: [@call] } }
+
+// The same program, with ranges for most of its variables. The sample keeps to them, and often
+// reaches their ends.
+pub fn MadeUp.with_ranges(self) -> MadeUp {
+  var plain = Model(@declarations, max_turns), rng = random.new(@seed), ranges: Spans = Map()
+  plain.run(@sample) catch _ {}  // It keeps to them until it stops, too.
+  for name, held in plain.held {
     if held.greatest == Int.max_value() or rng.chance(0.15) { continue }
-    made[name] = if rng.chance(0.8) {
+    ranges[name] = if rng.chance(0.8) {
       held
     } else {
       Span {
@@ -66,7 +79,7 @@ pub fn ranges(declarations: [Declaration], steps: [Step], max_turns: Int, seed: 
     }
   }
 
-  made
+  MadeUp { ..self, ranges }
 }
 
 fn integer(edit rng: random.Rng) -> Int {

@@ -1,8 +1,7 @@
 // These tests run the real main on a simulated machine.
 import random
 import server/scenarios { CommandResult, run_command, start_command, write_file }
-import ./generator { MadeUp }
-import ./model
+import ./generator
 
 const counter = `
   var total
@@ -606,9 +605,8 @@ test "a bare CR ends a line, and so a comment" with scenarios {
 
 // A made-up program with comments and blank lines. It may be cut off, or have a stray word.
 fn made_up_lines(seed: Int, edit rng: random.Rng) -> List<Text> {
-  MadeUp { declarations, sample, .. } = generator.program(seed)
   var lines = List<Text>()
-  for line in "{model.program_source(declarations)}sample s {model.block_source(sample)}".lines() {
+  for line in generator.program(seed).source().lines() {
     if rng.chance(0.2) {
       lines.push(if rng.chance(0.5) { "" } else { "// above" })
     }

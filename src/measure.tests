@@ -2,7 +2,7 @@
 // report doesn't use the machine's counts or the trees' offsets. Each push in the printed text is
 // traced to its line by the text alone, and is replaced by a statement that counts it.
 import random
-import ./generator { MadeUp }
+import ./generator
 import ./harness { max_turns }
 import ./model
 import ./translator
@@ -137,14 +137,9 @@ fn expected_report(source: Str, state_words: Int) -> Text? {
 
 // Returns the report, or none if the sample stops at a fault.
 fn check_report(seed: Int, has_ranges: Bool) -> Text? {
-  MadeUp { declarations, sample, .. } = generator.program(seed)
+  made_up = generator.program(seed)
   var rng = random.new(seed)
-  var text = "{model.program_source(declarations)}sample s {model.block_source(sample)}"
-  if has_ranges {
-    text = model.with_ranges(text, generator.ranges(declarations, sample, max_turns, seed))
-  }
-
-  source = marked(text, edit rng)
+  source = marked((if has_ranges { made_up.with_ranges() } else { made_up }).source(), edit rng)
 
   program = harness.parsed(source)
   translated = translator.translate(program)
@@ -158,7 +153,7 @@ fn check_report(seed: Int, has_ranges: Bool) -> Text? {
     none
   }
 
-  state = model.Model(declarations, max_turns).variables(declarations)
+  state = model.Model(made_up.declarations, max_turns).variables(made_up.declarations)
   expect reported == expected_report(source, state.sum(items => items.size))
   reported
 }

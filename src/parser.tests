@@ -1,7 +1,6 @@
 import random
-import ./generator { MadeUp }
+import ./generator
 import ./harness
-import ./model
 
 fn value_of(expression: Str) -> Word { parse("const c = {expression}").constants[0].value }
 
@@ -101,7 +100,7 @@ test "a mistake in a procedure is reported where it is" {
 
 test "two minus signs are refused wherever they're put, unless that's in a comment" (seed: Int) {
   var rng = random.new(seed)
-  code = model.program_source(generator.program(seed).declarations)
+  code = generator.program(seed).source()
   lines = code.lines().map(line => if rng.chance(0.3) { "{line} // a -- note" } else { "{line}" })
   for _ in 0..10 {
     row = rng.below(lines.size)
@@ -153,9 +152,8 @@ fn depths(source: Str, purpose: Purpose) -> List<Int> {
 }
 
 test "a translation nests no deeper than its original, so the limits let it run" (seed: Int) {
-  MadeUp { declarations, sample, .. } = generator.program(seed)
-  ranges = each(Map(), generator.ranges(declarations, sample, harness.max_turns, seed))
-  source = model.with_ranges(model.program_source(declarations), ranges)
+  made_up = generator.program(seed)
+  source = each(made_up, made_up.with_ranges()).source()
   listing = harness.listing_of(source)
   originals = depths(source, :translating)
   for index, depth in depths(listing, :running) { expect depth <= originals[index / 2] }

@@ -3,7 +3,7 @@
 import ./generator { MadeUp }
 import ./harness { listing_of, max_turns, parsed, run_forward, run_original, run_text }
 import ./history { Entry }
-import ./model { Model, Span, Spans, Step }
+import ./model { Model, Span, Step }
 import ./syntax { Program, Variable }
 
 // What some earlier steps left on the history.
@@ -15,14 +15,15 @@ fn sample(call: Step, suffixes: [Text]) -> Text {
   "sample s {model.block_source(suffixes.map(suffix => Step.invoke(name + suffix, arguments)))}"
 }
 
-// Returns the globals that the program ends with, or none if it stops at a fault.
-fn check_program(made_up: MadeUp, ranges: Spans) -> List<List<Int>>? {
-  MadeUp { declarations, call, .. } = made_up
+// The program's sample is just its call. Returns the state that it ends with, or none if it stops
+// at a fault.
+fn check_program(made_up: MadeUp) -> List<List<Int>>? {
+  MadeUp { declarations, call, ranges, .. } = made_up
   var plain = Model(declarations, max_turns, ranges), has_finished = true
   start = plain.variables(declarations)
   plain.run([call]) catch _ { has_finished = false }
 
-  source = source_of(made_up, ranges)
+  source = made_up.source()
   program = parsed(source)
   listing = listing_of(source)
   expect not listing.contains("--")
@@ -53,20 +54,12 @@ fn check_program(made_up: MadeUp, ranges: Spans) -> List<List<Int>>? {
   expected
 }
 
-fn source_of(made_up: MadeUp, ranges: Spans) -> Text {
-  model.with_ranges(model.program_source(made_up.declarations), ranges) + sample(made_up.call, [""])
-}
-
-fn ranges_for(made_up: MadeUp, seed: Int) -> Spans {
-  generator.ranges(made_up.declarations, [made_up.call], max_turns, seed)
-}
-
 // Tries the program without ranges, and with some that it keeps to. Returns whether it ran to its
 // end.
 fn check_seed(seed: Int) -> Bool {
-  made_up = generator.program(seed)
-  results = check_program(made_up, Map())
-  expect check_program(made_up, ranges_for(made_up, seed)) == results
+  made_up = generator.program(seed).only_calling()
+  results = check_program(made_up)
+  expect check_program(made_up.with_ranges()) == results
   results is not none
 }
 
@@ -85,7 +78,7 @@ test "so do 2,000 fixed programs, and most of them run to the end" {
 }
 
 test "every version stops at a fault if a range leaves out a value that's stored" (seed: Int) {
-  made_up = generator.program(seed)
+  made_up = generator.program(seed).only_calling()
   var plain = Model(made_up.declarations, max_turns)
   at_start = copy plain.held
   plain.run([made_up.call]) catch _ { return }
@@ -101,14 +94,13 @@ test "every version stops at a fault if a range leaves out a value that's stored
         continue
       }
 
-      expect check_program(made_up, Map.of_pairs([(name, span)])) is none
+      expect check_program(MadeUp { ..made_up, ranges: Map.of_pairs([(name, span)]) }) is none
     }
   }
 }
 
 test "declaring ranges makes no statement cost more" (seed: Int) {
-  made_up = generator.program(seed)
-  program = parsed(source_of(made_up, ranges_for(made_up, seed)))
+  program = parsed(generator.program(seed).only_calling().with_ranges().source())
   variables = program.variables.map(variable => Variable { ..variable, range: none })
 
   // If there's a fault, both stop at the same statement.
@@ -119,8 +111,7 @@ test "declaring ranges makes no statement cost more" (seed: Int) {
 test "the made-up ranges reach each kind of saving" {
   var backwards = ""
   for seed in 0..300 {
-    made_up = generator.program(seed)
-    listing = listing_of(source_of(made_up, ranges_for(made_up, seed)))
+    listing = listing_of(generator.program(seed).only_calling().with_ranges().source())
     for procedure in listing.split_text("\nproc ") {
       if procedure.cut('(').0.ends_with("_backward") { backwards.add(procedure) }
     }
@@ -140,9 +131,7 @@ test "the made-up ranges reach each kind of saving" {
 
 test "the made-up programs reach the printer's harder cases" {
   var listings = ""
-  for seed in 0..300 {
-    listings.add(listing_of(model.program_source(generator.program(seed).declarations)))
-  }
+  for seed in 0..300 { listings.add(listing_of(generator.program(seed).source())) }
 
   expect listings.contains(
     each(
