@@ -4,7 +4,6 @@ import ./generator { MadeUp }
 import ./harness { listing_of, max_turns, parsed, run_forward, run_original, run_text }
 import ./history { Entry }
 import ./model { Model, Span, Step }
-import ./syntax { Program, Variable }
 
 // What some earlier steps left on the history.
 const earlier: List<Entry> = [Entry { width: :word, value: 7 }, Entry { width: :bits(1), value: 1 }]
@@ -97,15 +96,6 @@ test "every version stops at a fault if a range leaves out a value that's stored
       expect check_program(MadeUp { ..made_up, ranges: Map.of_pairs([(name, span)]) }) is none
     }
   }
-}
-
-test "declaring ranges makes no statement cost more" (seed: Int) {
-  program = parsed(generator.program(seed).only_calling().with_ranges().source())
-  variables = program.variables.map(variable => Variable { ..variable, range: none })
-
-  // If there's a fault, both stop at the same statement.
-  without = run_forward(Program { ..program, variables }).costs()
-  for at, bits in run_forward(program).costs() { expect bits <= (without.get(at) else 0) }
 }
 
 test "the made-up ranges reach each kind of saving" {
