@@ -4,13 +4,16 @@ import ./history { Entry }
 import ./machine { Fault, Machine, Usage }
 import ./parser { Purpose }
 import ./printer
+import ./sources { Source }
 import ./syntax { Program, Statement }
 import ./translator
 
 // The most turns that a made-up program's `while` loop may take.
 pub const max_turns = 8
 
-pub fn parsed(text: Str, purpose: Purpose = :translating) -> Program { parser.parse(text, purpose) }
+pub fn parsed(text: Str, purpose: Purpose = :translating) -> Program {
+  parser.parse(Source(text), purpose)
+}
 
 // What `translate` prints for the text.
 pub fn listing_of(text: Str) -> Text {

@@ -7,6 +7,7 @@ import ./measure
 import ./parser
 import ./printer
 import ./samples
+import ./sources { Source }
 import ./syntax { Program }
 import ./translator
 
@@ -49,7 +50,7 @@ fn Runs.report_each<E>(self, program: Program, report: fn(Size, Int) -> Text fai
   reports.join("\n")
 }
 
-fn output_of(command: Command, source: Str) -> Text {
+fn output_of(command: Command, source: Source) -> Text {
   program = parser.parse(source, if command is :run(_, _) { :running } else { :translating })
   match command {
     :translate(_) => printer.listing(program, translator.translate(program))
@@ -70,8 +71,8 @@ fn report_error(exit_code: u8, message: Str) -> u8 {
   io.report(exit_code, "retrace: {system.unquoted_line(message)}")
 }
 
-fn report_mistake(file: Str, source: Str, at: Size, message: Str) -> u8 {
-  position = scan.position(source, at)
+fn report_mistake(file: Str, source: Source, at: Size, message: Str) -> u8 {
+  position = scan.position(source.text, at)
   report_error(1, "{file}:{position.line}:{position.column}: {message}")
 }
 
@@ -81,9 +82,7 @@ fn main() -> u8 {
   name = file.text()
   bytes = io.reader_or_stdin(file.path()).read_all() catch e { return report_error(2, "{e}") }
   text = bytes.utf8() else return report_error(1, "{name} isn't UTF-8 text")
-
-  // From here on, only LF ends a line: for comments, for positions and for the lines in a report.
-  source = text.trim_prefix("\u{feff}").replace("\r\n", "\n").replace("\r", "\n")
+  source = Source(text)
 
   output = output_of(options.command, source) catch failure {
     return match failure {

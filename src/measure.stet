@@ -4,6 +4,7 @@ import unicode
 import ./arithmetic { Word }
 import ./machine { Machine, Usage }
 import ./samples
+import ./sources { Source }
 import ./syntax { Program }
 import ./translator { Translated }
 
@@ -14,14 +15,14 @@ const word_bytes = 8
 data Measurement { procedures: Usage, sample: Usage, by_line: Map<Int, Usage> }
 
 pub fn report(
-  source: Str,
+  source: Source,
   program: Program,
   translated: Translated,
   sample: Size,
   max_turns: Word,
 ) -> Text {
   heading = program.headings[sample]
-  lines = scan.LineIndex.new(source)
+  lines = scan.LineIndex.new(source.text)
   var measured = Measurement { procedures: Usage {}, sample: Usage {}, by_line: Map() }
   for at, usage in round_trip(program, translated, sample, max_turns) {
     if heading.at <= at < heading.end {
@@ -90,10 +91,10 @@ fn Measurement.summary(self, state_bytes: Int) -> Text {
 }
 
 // Lists the costliest lines first.
-fn Measurement.line_table(self, source: Str) -> Text {
+fn Measurement.line_table(self, source: Source) -> Text {
   if @by_line.is_empty() { return "" }
 
-  source_lines = source.lines()
+  source_lines = source.text.lines()
   var rows: List<List<Text>> = [["line", "words", "bits", "statement"]]
   for entry in @by_line.entry_list().sorted_by(entry => (-bytes(entry.value), entry.key)) {
     usage = entry.value

@@ -144,7 +144,7 @@ fn check_report(seed: Int, has_ranges: Bool) -> Text? {
   program = harness.parsed(source)
   translated = translator.translate(program)
   reported: Text? = report(
-    source,
+    Source(source),
     program,
     translated,
     program.bodies.size - 1,

@@ -6,6 +6,7 @@ import ./indexes
 import ./printer
 import ./ranges { Range }
 import ./semantics { names }
+import ./sources { Source }
 import ./syntax {
   Action, Constant, Expr, For, Heading, Kind, Operand, Place, Program, Statement, Variable,
   VariableId, While,
@@ -62,13 +63,13 @@ type Parser {
   }
   claim every method { extends(@program.variables, old @program.variables) }
 
-pub fn parse(source: Str, purpose: Purpose = :translating) -> Program {
+pub fn parse(source: Source, purpose: Purpose = :translating) -> Program {
   claim if succeeds { are_translatable(result.bodies) }
   claim if succeeds {
     every variable in result.variables { variable.starts_in_range() }
   }
 
-  input = scan.new(source, scan.Comments { line: "//" })
+  input = scan.new(source.text, scan.Comments { line: "//" })
   refuse_decrements(input)
 
   var parser = Parser { input, purpose }

@@ -1,11 +1,11 @@
 import random
 import ./generator
-import ./harness
+import ./harness { parsed }
 
-fn value_of(expression: Str) -> Word { parse("const c = {expression}").constants[0].value }
+fn value_of(expression: Str) -> Word { parsed("const c = {expression}").constants[0].value }
 
 fn problem(source: Str, purpose: Purpose = :translating) -> Text {
-  _ = parse(source, purpose) catch e { return "{e.line}:{e.column}: {e.message}" }
+  _ = parsed(source, purpose) catch e { return "{e.line}:{e.column}: {e.message}" }
   "none"
 }
 
@@ -24,13 +24,13 @@ test "every 64-bit number can be written" (value: Word) {
 expect value_of("1_000") == 1000 and value_of("-0x10") == -16
 
 test "a constant skips the right side of && and || as a procedure does" {
-  expect parse("const n = 0 const c = n != 0 && 10 / n > 2").constants[1].value == 0
+  expect parsed("const n = 0 const c = n != 0 && 10 / n > 2").constants[1].value == 0
   expect value_of("7 || 1 << 64") == 1
   expect problem("const c = 1 && 1 / 0") == "1:11: expected a constant that has a value"
 }
 
 test "globals are numbers or arrays" {
-  program = parse("const n = 2 // size\nvar a; var b = n + 1 var c[n] var d = [4, 5,]")
+  program = parsed("const n = 2 // size\nvar a; var b = n + 1 var c[n] var d = [4, 5,]")
   expect program.variables.map(variable => variable.kind)
     == [Kind.global(0), :global(3), :array(2, []), :array(2, [4, 5])]
 }
@@ -41,7 +41,7 @@ test "any variable may end with a range, whose ends are constants" {
     proc p() { var t = d + 1 in 1..n + 1 var inner in 0..1 inner = 0 }
     `
 
-  ranges = parse(source, each(Purpose.all)).variables.map(variable => variable.range)
+  ranges = parsed(source, each(Purpose.all)).variables.map(variable => variable.range)
   expect ranges.map(range => range.map(ends => (ends.low, ends.high)))
     == [(0, 4), (-4, 8), (1, 2), none, (1, 5), (0, 1)]
   expect problem("var a var b in 0..a") == "1:19: expected a constant that has a value"
@@ -59,6 +59,11 @@ test "state can't start outside its range" {
     == "1:5: the starting value 0 doesn't fit in a, which goes from 1 to 3"
   expect problem("var a = [1, 3, 4] in 1..4").contains("4 doesn't fit in a")
   expect problem("var a = [1, 3] in 1..4 proc p() \{ var t in 1..4 }") == "none"
+}
+
+test "a comment and a line end at LF, CR LF or a bare CR" {
+  end = each("\n", "\r\n", "\r")
+  expect problem("// a note{end}var a{end}var a") == "3:5: a is already declared"
 }
 
 test "a mistake in a declaration is reported where it is" {
@@ -127,9 +132,9 @@ test "a local lasts from its declaration to the end of its block" {
 }
 
 test "an index that its own statement could change is worked out first" {
-  expect parse("var a[2] var i proc p() \{ a[i] = 1 }").bodies[0].action is :assign(_, _)
-  expect parse("var a[2] proc p() \{ a[a[0]] = 1 }").bodies[0].action is :local(_, _, _)
-  expect parse("var a[2] var i proc p() \{ swap a[i], i }").bodies[0].action is :local(_, _, _)
+  expect parsed("var a[2] var i proc p() \{ a[i] = 1 }").bodies[0].action is :assign(_, _)
+  expect parsed("var a[2] proc p() \{ a[a[0]] = 1 }").bodies[0].action is :local(_, _, _)
+  expect parsed("var a[2] var i proc p() \{ swap a[i], i }").bodies[0].action is :local(_, _, _)
 }
 
 test "blocks that are too deep are refused" {
