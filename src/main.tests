@@ -71,6 +71,35 @@ test "a translation can be run, however many locals it has gained" with scenario
 
 const checked = "  checked:  forward matches the original, and backward restores everything\n"
 
+// A row of a report's table: a line's number, its words, its bits and its statement.
+type Row = (Int, Int, Int, Str)
+
+// What `measure` prints for the sample `s`, if no number is wider than its column's heading.
+fn report(calls: Int, history: Str, copying: Str, rows: [Row] = []) -> CommandResult {
+  var text = """
+    sample s
+      calls:    {calls}
+      history:  {history}
+      copying:  {copying}
+    {checked}
+    """
+
+  if not rows.is_empty() { text.add("\n  line  words  bits  statement\n") }
+  for (line, words, bits, statement) in rows {
+    text.add(
+      "{"{line}".pad_start(6)}{"{words}".pad_start(7)}{"{bits}".pad_start(6)}  {statement}\n"
+    )
+  }
+
+  CommandResult { stdout: text }
+}
+
+fn measured(source: Str) -> CommandResult {
+  var outcome = CommandResult {}
+  with_tool(() => { outcome = run_command("measure -", input: source) })
+  outcome
+}
+
 test "measure reports the history, and the lines that it came from" with scenarios {
   source = `
     var x var unused[99]
@@ -101,10 +130,9 @@ test "measure reports the history, and the lines that it came from" with scenari
 }
 
 test "measure copes with a sample that does nothing, and stops at a fault" with scenarios {
-  zeros = "  history:  0 bytes (0 words and 0 bits)\n  copying:  0 bytes, 0 per call\n"
   with_tool(() => {
     expect run_command("measure -", input: `sample s {}`)
-      == CommandResult { stdout: "sample s\n  calls:    0\n{zeros}{checked}" }
+      == report(calls: 0, history: "0 bytes (0 words and 0 bits)", copying: "0 bytes, 0 per call")
     expect run_command("measure -", input: `var x sample s { x /= 0 }`)
       == refusal(1, "-:1:18: division by zero, in sample s")
   })
@@ -129,24 +157,19 @@ test "measure counts the value of a variable that has a range in bits" with scen
     sample s { for k in 0..10 { step(k, 5) } }
     `
 
-  expected = """
-    sample s
-      calls:    10
-      history:  177 bytes, 17.7 per call (10 words and 770 bits)
-      copying:  720 bytes, 72 per call
-    {checked}
-      line  words  bits  statement
-        12      0   640  any = k - 5
-        13     10     0  clock = k
-        11      0    90  level = k * 25
-         9      0    30  drift = k % 7 - 3
-         8      0    10  busy[k % 4] = k & 1
-
-    """
-
-  with_tool(() => {
-    expect run_command("measure -", input: source) == CommandResult { stdout: expected }
-  })
+  expect measured(source)
+    == report(
+      calls: 10,
+      history: "177 bytes, 17.7 per call (10 words and 770 bits)",
+      copying: "720 bytes, 72 per call",
+      rows: [
+        (12, 0, 640, "any = k - 5"),
+        (13, 10, 0, "clock = k"),
+        (11, 0, 90, "level = k * 25"),
+        (9, 0, 30, "drift = k % 7 - 3"),
+        (8, 0, 10, "busy[k % 4] = k & 1"),
+      ],
+    )
 }
 
 test "so it counts a local's last value" with scenarios {
@@ -162,21 +185,16 @@ test "so it counts a local's last value" with scenarios {
     sample s { for k in 0..24 { assign(3) } }
     `
 
-  expected = """
-    sample s
-      calls:    24
-      history:  15 bytes, 0.6 per call (0 words and 120 bits)
-      copying:  768 bytes, 32 per call
-    {checked}
-      line  words  bits  statement
-         5      0    72  if load[t] < load[best] \{ best = t }
-         3      0    48  var best = 0 in 0..4
-
-    """
-
-  with_tool(() => {
-    expect run_command("measure -", input: source) == CommandResult { stdout: expected }
-  })
+  expect measured(source)
+    == report(
+      calls: 24,
+      history: "15 bytes, 0.6 per call (0 words and 120 bits)",
+      copying: "768 bytes, 32 per call",
+      rows: [
+        (5, 0, 72, `if load[t] < load[best] { best = t }`),
+        (3, 0, 48, "var best = 0 in 0..4"),
+      ],
+    )
 }
 
 test "a copy that's never changed takes the bits of what it copies" with scenarios {
@@ -195,21 +213,13 @@ test "a copy that's never changed takes the bits of what it copies" with scenari
     sample s { for k in 0..40 { set(k / 3 % 2, k) } }
     `
 
-  expected = """
-    sample s
-      calls:    40
-      history:  20 bytes, 0.5 per call (0 words and 160 bits)
-      copying:  1,280 bytes, 32 per call
-    {checked}
-      line  words  bits  statement
-         8      0   120  var before = level
-         5      0    40  var was = busy[port]
-
-    """
-
-  with_tool(() => {
-    expect run_command("measure -", input: source) == CommandResult { stdout: expected }
-  })
+  expect measured(source)
+    == report(
+      calls: 40,
+      history: "20 bytes, 0.5 per call (0 words and 160 bits)",
+      copying: "1,280 bytes, 32 per call",
+      rows: [(8, 0, 120, "var before = level"), (5, 0, 40, "var was = busy[port]")],
+    )
 }
 
 test "one that's changed takes a word" with scenarios {
@@ -226,21 +236,13 @@ test "one that's changed takes a word" with scenarios {
     sample s { for k in 0..8 { p(k) } }
     `
 
-  expected = """
-    sample s
-      calls:    8
-      history:  65 bytes, 8.1 per call (8 words and 8 bits)
-      copying:  128 bytes, 16 per call
-    {checked}
-      line  words  bits  statement
-         4      8     0  var t = busy
-         7      0     8  busy = k & 1
-
-    """
-
-  with_tool(() => {
-    expect run_command("measure -", input: source) == CommandResult { stdout: expected }
-  })
+  expect measured(source)
+    == report(
+      calls: 8,
+      history: "65 bytes, 8.1 per call (8 words and 8 bits)",
+      copying: "128 bytes, 16 per call",
+      rows: [(4, 8, 0, "var t = busy"), (7, 0, 8, "busy = k & 1")],
+    )
 }
 
 test "steps that wrap around record nothing, unless they lose something" with scenarios {
@@ -263,17 +265,12 @@ test "steps that wrap around record nothing, unless they lose something" with sc
     sample s { for k in 0..25 { step(k % 2) } }
     `
 
-  report = """
-    sample s
-      calls:    25
-      history:  25 bytes, 1.0 per call (0 words and 200 bits)
-      copying:  1,400 bytes, 56 per call
-    {checked}
-      line  words  bits  statement
-        13      0   100  twice = twice * 2 % n
-        14      0   100  wide = (wide + 1) % n
-
-    """
+  expected = report(
+    calls: 25,
+    history: "25 bytes, 1.0 per call (0 words and 200 bits)",
+    copying: "1,400 bytes, 56 per call",
+    rows: [(13, 0, 100, "twice = twice * 2 % n"), (14, 0, 100, "wide = (wide + 1) % n")],
+  )
 
   results = """
     sample s
@@ -287,7 +284,7 @@ test "steps that wrap around record nothing, unless they lose something" with sc
     """
 
   with_tool(() => {
-    expect run_command("measure -", input: source) == CommandResult { stdout: report }
+    expect run_command("measure -", input: source) == expected
     expect run_command("run -", input: source) == CommandResult { stdout: results }
   })
 }
@@ -303,21 +300,19 @@ test "a range on one variable doesn't make another cost a word" with scenarios {
     sample s { for k in 0..100 { leave(k % 4 + 1) } }
     `
 
-  report = """
-    sample s
-      calls:    100
-      history:  25 bytes, 0.3 per call (0 words and 200 bits)
-      copying:  1,600 bytes, 16 per call
-    {checked}
-      line  words  bits  statement
-         2      0   100  proc pass(port) \{ if turn == port \{ turn = (turn + 1) % 4 } }
-         5      0   100  if owner == port \{ owner = id % 4 }
-
-    """
+  expected = report(
+    calls: 100,
+    history: "25 bytes, 0.3 per call (0 words and 200 bits)",
+    copying: "1,600 bytes, 16 per call",
+    rows: [
+      (2, 0, 100, `proc pass(port) { if turn == port { turn = (turn + 1) % 4 } }`),
+      (5, 0, 100, `if owner == port { owner = id % 4 }`),
+    ],
+  )
 
   with_tool(() => {
     for input in [source.replace(" in 0..4", ""), source] {
-      expect run_command("measure -", input) == CommandResult { stdout: report }
+      expect run_command("measure -", input) == expected
     }
   })
 }
@@ -333,16 +328,14 @@ test "a xorshift generator costs no history, and gives the numbers that it did" 
     sample s { for k in 0..100 { draw() } }
     `
 
-  report = """
-    sample s
-      calls:    100
-      history:  0 bytes, 0.0 per call (0 words and 0 bits)
-      copying:  800 bytes, 8 per call
-    {checked}
-    """
+  expected = report(
+    calls: 100,
+    history: "0 bytes, 0.0 per call (0 words and 0 bits)",
+    copying: "800 bytes, 8 per call",
+  )
 
   with_tool(() => {
-    expect run_command("measure -", input: source) == CommandResult { stdout: report }
+    expect run_command("measure -", input: source) == expected
     expect run_command("run -", input: source)
       == CommandResult { stdout: "sample s\n  rng = -7793523505660668176\n" }
   })
@@ -360,17 +353,11 @@ test "so does a 32-bit one, in an array that has a range" with scenarios {
     sample s { for k in 0..60 { draw(k % 3) } }
     `
 
-  report = """
-    sample s
-      calls:    60
-      history:  0 bytes, 0.0 per call (0 words and 0 bits)
-      copying:  1,440 bytes, 24 per call
-    {checked}
-    """
-
-  with_tool(() => {
-    expect run_command("measure -", input: source) == CommandResult { stdout: report }
-  })
+  expect measured(source) == report(
+    calls: 60,
+    history: "0 bytes, 0.0 per call (0 words and 0 bits)",
+    copying: "1,440 bytes, 24 per call",
+  )
 }
 
 test "a xorshift step is free when it's written out, and with any count" with scenarios {
@@ -386,17 +373,11 @@ test "a xorshift step is free when it's written out, and with any count" with sc
     sample s { for k in 0..50 { temper() } }
     `
 
-  report = """
-    sample s
-      calls:    50
-      history:  0 bytes, 0.0 per call (0 words and 0 bits)
-      copying:  400 bytes, 8 per call
-    {checked}
-    """
-
-  with_tool(() => {
-    expect run_command("measure -", input: source) == CommandResult { stdout: report }
-  })
+  expect measured(source) == report(
+    calls: 50,
+    history: "0 bytes, 0.0 per call (0 words and 0 bits)",
+    copying: "400 bytes, 8 per call",
+  )
 }
 
 test "a shift by a parameter isn't a xorshift step" with scenarios {
@@ -412,21 +393,13 @@ test "a shift by a parameter isn't a xorshift step" with scenarios {
     sample s { for k in 1..11 { stir(k) } }
     `
 
-  report = """
-    sample s
-      calls:    10
-      history:  160 bytes, 16.0 per call (20 words and 0 bits)
-      copying:  160 bytes, 16 per call
-    {checked}
-      line  words  bits  statement
-         5     10     0  x ^= x << k
-         6     10     0  y |= y << 3
-
-    """
-
-  with_tool(() => {
-    expect run_command("measure -", input: source) == CommandResult { stdout: report }
-  })
+  expect measured(source)
+    == report(
+      calls: 10,
+      history: "160 bytes, 16.0 per call (20 words and 0 bits)",
+      copying: "160 bytes, 16 per call",
+      rows: [(5, 10, 0, "x ^= x << k"), (6, 10, 0, "y |= y << 3")],
+    )
 }
 
 test "a xorshift step's fault keeps its message" with scenarios {
@@ -455,16 +428,14 @@ test "a loop that only calls procedures with nothing to undo records nothing" wi
     sample s { for k in 0..10 { p(k) } }
     `
 
-  report = """
-    sample s
-      calls:    10
-      history:  0 bytes, 0.0 per call (0 words and 0 bits)
-      copying:  80 bytes, 8 per call
-    {checked}
-    """
+  expected = report(
+    calls: 10,
+    history: "0 bytes, 0.0 per call (0 words and 0 bits)",
+    copying: "80 bytes, 8 per call",
+  )
 
   with_tool(() => {
-    expect run_command("measure -", input: source) == CommandResult { stdout: report }
+    expect run_command("measure -", input: source) == expected
 
     // Going forward, the calls still run.
     listing = run_command("translate -", input: source).stdout
@@ -583,19 +554,15 @@ test "a bare CR ends a line, and so a comment" with scenarios {
   source = "// a counter\rvar x\r\nvar last\rproc p(k) \{\n  x += 1  // one\r  last = k\r"
     + "  x += 2\r}\r\rsample s \{ p(1) p(2) }\r"
 
-  report = """
-    sample s
-      calls:    2
-      history:  16 bytes, 8.0 per call (2 words and 0 bits)
-      copying:  32 bytes, 16 per call
-    {checked}
-      line  words  bits  statement
-         6      2     0  last = k
-
-    """
+  expected = report(
+    calls: 2,
+    history: "16 bytes, 8.0 per call (2 words and 0 bits)",
+    copying: "32 bytes, 16 per call",
+    rows: [(6, 2, 0, "last = k")],
+  )
 
   with_tool(() => {
-    expect run_command("measure -", input: source) == CommandResult { stdout: report }
+    expect run_command("measure -", input: source) == expected
     expect run_command("translate -", input: "// state\rvar x\r")
       == CommandResult { stdout: "var x\n" }
     expect run_command("run -", input: "var x\r\r\n\n\r  // --\r --x")
