@@ -1,4 +1,5 @@
-// These tests run the real main on a simulated machine.
+// These tests run the real main on a simulated machine. src/savings.tests does so too, with worked
+// examples of what each kind of statement records.
 import random
 import server/scenarios { CommandResult, run_command, start_command, write_file }
 import ./generator
@@ -16,13 +17,64 @@ const counter = `
   sample three { for i in 1..4 { add(i) } }
   `
 
-fn with_tool(scene: fn()) {
+pub fn with_tool(scene: fn()) {
   scenarios.run(main, autostart: false, files: [("in", counter)], scene)
 }
 
-fn refusal(exit_code: u8, message: Str) -> CommandResult {
+pub fn refusal(exit_code: u8, message: Str) -> CommandResult {
   CommandResult { exit_code, stderr: "retrace: {message}\n" }
 }
+
+const checked = "  checked:  forward matches the original, and backward restores everything\n"
+
+// A row of a report's table: a line's number, its words, its bits and its statement.
+pub type Row = (Int, Int, Int, Str)
+
+// What `measure` prints for the sample `s`, if no number is wider than its column's heading.
+pub fn report(calls: Int, history: Str, copying: Str, rows: [Row] = []) -> CommandResult {
+  var text = """
+    sample s
+      calls:    {calls}
+      history:  {history}
+      copying:  {copying}
+    {checked}
+    """
+
+  if not rows.is_empty() { text.add("\n  line  words  bits  statement\n") }
+  for (line, words, bits, statement) in rows {
+    text.add(
+      "{"{line}".pad_start(6)}{"{words}".pad_start(7)}{"{bits}".pad_start(6)}  {statement}\n"
+    )
+  }
+
+  CommandResult { stdout: text }
+}
+
+// The command line
+
+test "a missing file or sample, or a file that isn't a program, is refused" with scenarios {
+  with_tool(() => {
+    expect run_command("run x") == refusal(2, "\"x\": no such file or folder")
+    expect run_command("run in --sample add") == refusal(2, "in has no sample named add")
+    expect run_command("run -", input: "var x") == refusal(1, "- has no sample to run")
+    expect run_command("run -", input: "\nx = 1")
+      == refusal(1, "-:2:1: expected const, var, proc or sample")
+  })
+}
+
+test "--help prints the usage" with scenarios {
+  with_tool(() => { expect run_command("--help").stdout.contains("usage") })
+}
+
+test "a reader that goes away ends the tool with 141" with scenarios {
+  with_tool(() => {
+    process = start_command("run in")
+    process.close_output()
+    expect process.wait_for_exit(1m) == 141
+  })
+}
+
+// What each command prints
 
 test "run prints the variables after each sample, which all start afresh" with scenarios {
   one = "sample one\n  total = 5\n  last = [0, 5]\n"
@@ -69,37 +121,6 @@ test "a translation can be run, however many locals it has gained" with scenario
   })
 }
 
-const checked = "  checked:  forward matches the original, and backward restores everything\n"
-
-// A row of a report's table: a line's number, its words, its bits and its statement.
-type Row = (Int, Int, Int, Str)
-
-// What `measure` prints for the sample `s`, if no number is wider than its column's heading.
-fn report(calls: Int, history: Str, copying: Str, rows: [Row] = []) -> CommandResult {
-  var text = """
-    sample s
-      calls:    {calls}
-      history:  {history}
-      copying:  {copying}
-    {checked}
-    """
-
-  if not rows.is_empty() { text.add("\n  line  words  bits  statement\n") }
-  for (line, words, bits, statement) in rows {
-    text.add(
-      "{"{line}".pad_start(6)}{"{words}".pad_start(7)}{"{bits}".pad_start(6)}  {statement}\n"
-    )
-  }
-
-  CommandResult { stdout: text }
-}
-
-fn measured(source: Str) -> CommandResult {
-  var outcome = CommandResult {}
-  with_tool(() => { outcome = run_command("measure -", input: source) })
-  outcome
-}
-
 test "measure reports the history, and the lines that it came from" with scenarios {
   source = `
     var x var unused[99]
@@ -138,316 +159,10 @@ test "measure copes with a sample that does nothing, and stops at a fault" with 
   })
 }
 
-test "measure counts the value of a variable that has a range in bits" with scenarios {
-  source = `
-    var busy[4] in 0..2
-    var drift in -3..4
-    var mode = 5 in 5..6
-    var level in 0..257
-    var any in 0x8000000000000000..0x7fffffffffffffff
-    var clock
-    proc step(k, m) {
-      busy[k % 4] = k & 1
-      drift = k % 7 - 3
-      mode = m
-      level = k * 25
-      any = k - 5
-      clock = k
-    }
-    sample s { for k in 0..10 { step(k, 5) } }
-    `
-
-  expect measured(source)
-    == report(
-      calls: 10,
-      history: "177 bytes, 17.7 per call (10 words and 770 bits)",
-      copying: "720 bytes, 72 per call",
-      rows: [
-        (12, 0, 640, "any = k - 5"),
-        (13, 10, 0, "clock = k"),
-        (11, 0, 90, "level = k * 25"),
-        (9, 0, 30, "drift = k % 7 - 3"),
-        (8, 0, 10, "busy[k % 4] = k & 1"),
-      ],
-    )
-}
-
-test "so it counts a local's last value" with scenarios {
-  source = `
-    var load = [5, 2, 7, 1] in 0..100
-    proc assign(work) {
-      var best = 0 in 0..4
-      for t in 1..4 {
-        if load[t] < load[best] { best = t }
-      }
-      load[best] += work
-    }
-    sample s { for k in 0..24 { assign(3) } }
-    `
-
-  expect measured(source)
-    == report(
-      calls: 24,
-      history: "15 bytes, 0.6 per call (0 words and 120 bits)",
-      copying: "768 bytes, 32 per call",
-      rows: [
-        (5, 0, 72, `if load[t] < load[best] { best = t }`),
-        (3, 0, 48, "var best = 0 in 0..4"),
-      ],
-    )
-}
-
-test "a copy that's never changed takes the bits of what it copies" with scenarios {
-  source = `
-    var busy[2] in 0..2
-    var level in -3..4
-    var changes
-    proc set(port, k) {
-      var was = busy[port]
-      busy[port] = k & 1
-      if was != busy[port] { changes += 1 }
-      var before = level
-      level = k % 7 - 3
-      changes += level > before
-    }
-    sample s { for k in 0..40 { set(k / 3 % 2, k) } }
-    `
-
-  expect measured(source)
-    == report(
-      calls: 40,
-      history: "20 bytes, 0.5 per call (0 words and 160 bits)",
-      copying: "1,280 bytes, 32 per call",
-      rows: [(8, 0, 120, "var before = level"), (5, 0, 40, "var was = busy[port]")],
-    )
-}
-
-test "one that's changed takes a word" with scenarios {
-  source = `
-    var busy in 0..2
-    var total
-    proc p(k) {
-      var t = busy
-      t = t * 1000 + k / 2
-      t /= 3
-      busy = k & 1
-      total += t
-    }
-    sample s { for k in 0..8 { p(k) } }
-    `
-
-  expect measured(source)
-    == report(
-      calls: 8,
-      history: "65 bytes, 8.1 per call (8 words and 8 bits)",
-      copying: "128 bytes, 16 per call",
-      rows: [(4, 8, 0, "var t = busy"), (7, 0, 8, "busy = k & 1")],
-    )
-}
-
-test "steps that wrap around record nothing, unless they lose something" with scenarios {
-  source = `
-    const n = 10
-    var head[2] in 0..n
-    var back in 0..n
-    var seed = 1 in 1..2147483647
-    var noise in 0..256
-    var twice = 1 in 0..n
-    var wide in 0..16
-    proc step(port) {
-      head[port] = (head[port] + 1) % n
-      back = (back + n - 1) % n
-      seed = seed * 48271 % 2147483647
-      noise = (5 * noise + 3) & 255
-      twice = twice * 2 % n
-      wide = (wide + 1) % n
-    }
-    sample s { for k in 0..25 { step(k % 2) } }
-    `
-
-  expected = report(
-    calls: 25,
-    history: "25 bytes, 1.0 per call (0 words and 200 bits)",
-    copying: "1,400 bytes, 56 per call",
-    rows: [(13, 0, 100, "twice = twice * 2 % n"), (14, 0, 100, "wide = (wide + 1) % n")],
-  )
-
-  results = """
-    sample s
-      head = [3, 2]
-      back = 5
-      seed = 1936030137
-      noise = 27
-      twice = 2
-      wide = 5
-
-    """
-
-  with_tool(() => {
-    expect run_command("measure -", input: source) == expected
-    expect run_command("run -", input: source) == CommandResult { stdout: results }
-  })
-}
-
-test "a range on one variable doesn't make another cost a word" with scenarios {
-  source = `
-    var turn in 0..4  var owner
-    proc pass(port) { if turn == port { turn = (turn + 1) % 4 } }
-    proc leave(id) {
-      var port = id  port -= 1  pass(port)
-      if owner == port { owner = id % 4 }
-    }
-    sample s { for k in 0..100 { leave(k % 4 + 1) } }
-    `
-
-  expected = report(
-    calls: 100,
-    history: "25 bytes, 0.3 per call (0 words and 200 bits)",
-    copying: "1,600 bytes, 16 per call",
-    rows: [
-      (2, 0, 100, `proc pass(port) { if turn == port { turn = (turn + 1) % 4 } }`),
-      (5, 0, 100, `if owner == port { owner = id % 4 }`),
-    ],
-  )
-
-  with_tool(() => {
-    for input in [source.replace(" in 0..4", ""), source] {
-      expect run_command("measure -", input) == expected
-    }
-  })
-}
-
-test "a xorshift generator costs no history, and gives the numbers that it did" with scenarios {
-  source = `
-    var rng = 88172645463325252
-    proc draw() {
-      rng ^= rng << 13
-      rng ^= (rng >> 7) & 0x01ffffffffffffff
-      rng ^= rng << 17
-    }
-    sample s { for k in 0..100 { draw() } }
-    `
-
-  expected = report(
-    calls: 100,
-    history: "0 bytes, 0.0 per call (0 words and 0 bits)",
-    copying: "800 bytes, 8 per call",
-  )
-
-  with_tool(() => {
-    expect run_command("measure -", input: source) == expected
-    expect run_command("run -", input: source)
-      == CommandResult { stdout: "sample s\n  rng = -7793523505660668176\n" }
-  })
-}
-
-test "so does a 32-bit one, in an array that has a range" with scenarios {
-  source = `
-    const low = 0xffffffff
-    var rng = [2463534242, 1, 99] in 1..0x100000000
-    proc draw(lane) {
-      rng[lane] ^= (rng[lane] << 13) & low
-      rng[lane] ^= rng[lane] >> 17
-      rng[lane] ^= low & (rng[lane] << 5)
-    }
-    sample s { for k in 0..60 { draw(k % 3) } }
-    `
-
-  expect measured(source) == report(
-    calls: 60,
-    history: "0 bytes, 0.0 per call (0 words and 0 bits)",
-    copying: "1,440 bytes, 24 per call",
-  )
-}
-
-test "a xorshift step is free when it's written out, and with any count" with scenarios {
-  source = `
-    const s7 = 7
-    var y = -123456789
-    proc temper() {
-      y = y ^ ((y << s7) & 0x9d2c5680)
-      y = y ^ ((y >> 1) & 0x5555555555555555)
-      y = y ^ (y << 1)
-      y ^= y << 63
-    }
-    sample s { for k in 0..50 { temper() } }
-    `
-
-  expect measured(source) == report(
-    calls: 50,
-    history: "0 bytes, 0.0 per call (0 words and 0 bits)",
-    copying: "400 bytes, 8 per call",
-  )
-}
-
-test "a shift by a parameter isn't a xorshift step" with scenarios {
-  source = `
-    var x = 12345
-    var y = 6789
-    proc stir(k) {
-      x ^= x << 21
-      x ^= x << k
-      y |= y << 3
-      y ^= x << 5
-    }
-    sample s { for k in 1..11 { stir(k) } }
-    `
-
-  expect measured(source)
-    == report(
-      calls: 10,
-      history: "160 bytes, 16.0 per call (20 words and 0 bits)",
-      copying: "160 bytes, 16 per call",
-      rows: [(5, 10, 0, "x ^= x << k"), (6, 10, 0, "y |= y << 3")],
-    )
-}
-
-test "a xorshift step's fault keeps its message" with scenarios {
-  command = each("run -", "measure -")
-  overflow = "var x = 200 in 0..256\nproc draw() \{\n  x ^= x << 3\n}\nsample s \{ draw() }\n"
-  with_tool(() => {
-    expect run_command(command, input: overflow)
-      == refusal(1, "-:3:3: 1672 doesn't fit in x, which goes from 0 to 255, in sample s")
-    expect run_command(command, input: `var x sample s { x ^= x << 64 }`)
-      == refusal(1, "-:1:18: can't shift by 64 bits, in sample s")
-    expect run_command(command, input: `var a[2] sample s { a[2] ^= a[2] << 1 }`)
-      == refusal(1, "-:1:21: index 2 is outside a, which goes from 0 to 1, in sample s")
-  })
-}
-
-test "a loop that only calls procedures with nothing to undo records nothing" with scenarios {
-  source = `
-    var total
-    proc check(v) { var ok = v in 0..1000 }
-    proc both(v) { check(v)  check(v + 1) }
-    proc p(k) {
-      var t = k
-      while t > 0 { t /= 2  both(t) }
-      total += k
-    }
-    sample s { for k in 0..10 { p(k) } }
-    `
-
-  expected = report(
-    calls: 10,
-    history: "0 bytes, 0.0 per call (0 words and 0 bits)",
-    copying: "80 bytes, 8 per call",
-  )
-
-  with_tool(() => {
-    expect run_command("measure -", input: source) == expected
-
-    // Going forward, the calls still run.
-    listing = run_command("translate -", input: source).stdout
-    expect run_command("run -", input: listing + `sample s { p_forward(1998) }`)
-      == refusal(1, "-:4:3: 1000 doesn't fit in ok, which goes from 0 to 999, in sample s")
-  })
-}
-
 const bank: [u8] = embed "../examples/bank.rt"
 const heap: [u8] = embed "../examples/heap.rt"
 
-test "the examples roll back" with scenarios {
+test "the bank and the heap in examples/ roll back, with the right totals" with scenarios {
   with_tool(() => {
     write_file("bank", bank)
     write_file("heap", heap)
@@ -459,6 +174,55 @@ test "the examples roll back" with scenarios {
       .contains("seed = (seed - 1442695040888963407) * -4568919932995229531")
   })
 }
+
+// Mistakes in the file
+
+test "state that starts outside its range is a mistake in the file" with scenarios {
+  source = "var seed in 1..2147483647\nproc next() \{ seed = seed * 48271 % 2147483647 }\n"
+  message = "-:1:5: the starting value 0 doesn't fit in seed, which goes from 1 to 2147483646"
+  with_tool(() => {
+    expect run_command("translate -", input: source) == refusal(1, message)
+  })
+}
+
+const no_decrement = "there's no -- operator. Write -= 1 to subtract one, or - - to negate twice"
+
+test "two minus signs in a row are a mistake in the file" with scenarios {
+  command = each("run -", "measure -", "translate -")
+  statement = "var x = 5\nvar y\nproc p() \{\n  y = 3\n  --x\n}\nsample s \{ p() }\n"
+  index = "var top = 1\nvar q[8]\nvar y\nproc take() \{ y = q[--top] }\n"
+  with_tool(() => {
+    expect run_command(command, input: statement) == refusal(1, "-:5:3: {no_decrement}")
+    expect run_command(command, input: index) == refusal(1, "-:4:21: {no_decrement}")
+  })
+}
+
+test "minus signs are fine apart or in a comment, and a translation keeps them apart"
+    with scenarios {
+  source = `
+    // -- signs --
+    var x = 5
+    var y
+    var z
+    proc p() {
+      y = - -x  // not --x
+      z = 3 - -y
+      x = -(-z) - - -1
+    }
+    sample s { p() }
+    `
+
+  results = CommandResult { stdout: "sample s\n  x = 7\n  y = 5\n  z = 8\n" }
+  with_tool(() => {
+    expect run_command("run -", input: source) == results
+    listing = run_command("translate -", input: source).stdout
+    expect listing.contains("x = - -z - - -1\n")
+    expect run_command("run -", input: listing + `sample s { p_forward() }`).stdout
+      .starts_with(results.stdout)
+  })
+}
+
+// Faults in a sample
 
 test "a fault names its line and its sample" with scenarios {
   with_tool(() => {
@@ -506,49 +270,20 @@ test "a value that's outside its variable's range is a fault at that statement" 
   })
 }
 
-test "state that starts outside its range is a mistake in the file" with scenarios {
-  source = "var seed in 1..2147483647\nproc next() \{ seed = seed * 48271 % 2147483647 }\n"
-  message = "-:1:5: the starting value 0 doesn't fit in seed, which goes from 1 to 2147483646"
+test "a fault in a xorshift step is reported at that step" with scenarios {
+  command = each("run -", "measure -")
+  overflow = "var x = 200 in 0..256\nproc draw() \{\n  x ^= x << 3\n}\nsample s \{ draw() }\n"
   with_tool(() => {
-    expect run_command("translate -", input: source) == refusal(1, message)
+    expect run_command(command, input: overflow)
+      == refusal(1, "-:3:3: 1672 doesn't fit in x, which goes from 0 to 255, in sample s")
+    expect run_command(command, input: `var x sample s { x ^= x << 64 }`)
+      == refusal(1, "-:1:18: can't shift by 64 bits, in sample s")
+    expect run_command(command, input: `var a[2] sample s { a[2] ^= a[2] << 1 }`)
+      == refusal(1, "-:1:21: index 2 is outside a, which goes from 0 to 1, in sample s")
   })
 }
 
-const no_decrement = "there's no -- operator. Write -= 1 to subtract one, or - - to negate twice"
-
-test "two minus signs in a row are a mistake in the file" with scenarios {
-  command = each("run -", "measure -", "translate -")
-  statement = "var x = 5\nvar y\nproc p() \{\n  y = 3\n  --x\n}\nsample s \{ p() }\n"
-  index = "var top = 1\nvar q[8]\nvar y\nproc take() \{ y = q[--top] }\n"
-  with_tool(() => {
-    expect run_command(command, input: statement) == refusal(1, "-:5:3: {no_decrement}")
-    expect run_command(command, input: index) == refusal(1, "-:4:21: {no_decrement}")
-  })
-}
-
-test "they're fine apart or in a comment, and a translation keeps them apart" with scenarios {
-  source = `
-    // -- signs --
-    var x = 5
-    var y
-    var z
-    proc p() {
-      y = - -x  // not --x
-      z = 3 - -y
-      x = -(-z) - - -1
-    }
-    sample s { p() }
-    `
-
-  results = CommandResult { stdout: "sample s\n  x = 7\n  y = 5\n  z = 8\n" }
-  with_tool(() => {
-    expect run_command("run -", input: source) == results
-    listing = run_command("translate -", input: source).stdout
-    expect listing.contains("x = - -z - - -1\n")
-    expect run_command("run -", input: listing + `sample s { p_forward() }`).stdout
-      .starts_with(results.stdout)
-  })
-}
+// Line ends
 
 test "a bare CR ends a line, and so a comment" with scenarios {
   source = "// a counter\rvar x\r\nvar last\rproc p(k) \{\n  x += 1  // one\r  last = k\r"
@@ -604,24 +339,5 @@ test "a file's line ends make no difference to what any command prints" (seed: I
         expect run_command(command, input: source) == expected
       }
     }
-  })
-}
-
-test "input that can't be used" with scenarios {
-  with_tool(() => {
-    expect run_command("run x") == refusal(2, "\"x\": no such file or folder")
-    expect run_command("run in --sample add") == refusal(2, "in has no sample named add")
-    expect run_command("run -", input: "var x") == refusal(1, "- has no sample to run")
-    expect run_command("run -", input: "\nx = 1")
-      == refusal(1, "-:2:1: expected const, var, proc or sample")
-    expect run_command("--help").stdout.contains("usage")
-  })
-}
-
-test "a reader that goes away ends the tool with 141" with scenarios {
-  with_tool(() => {
-    process = start_command("run in")
-    process.close_output()
-    expect process.wait_for_exit(1m) == 141
   })
 }
