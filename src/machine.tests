@@ -6,7 +6,7 @@ fn after(statements: Str, procedures: Str = "") -> List<Int> {
   harness.run_original(harness.parsed(text), turns: 100).finished().state.flat_map(items => items)
 }
 
-test "assignments and swaps" {
+test "assignments and swaps store the right values" {
   expect after("x = 5 y = x * 2 x -= y a[1] ^= 7") == [-5, 10, 2, 7, 1]
   expect after("x = 3 swap x, a[2] swap a[0], a[0]") == [1, 0, 2, 0, 3]
   expect after("swap a[a[0]], a[0]") == [0, 0, 1, 0, 2]

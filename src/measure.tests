@@ -162,7 +162,7 @@ test "the report is what the printed procedures push, line by line" (seed: Int) 
   _ = check_report(seed, has_ranges: each(false, true))
 }
 
-test "so it is for 1,000 fixed programs, and many of those have every part of a report" {
+test "the report is right for 1,000 fixed programs, many of which have every part of one" {
   set_time_limit(120s)
   has_ranges = each(false, true)
   var complete = 0

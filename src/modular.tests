@@ -27,7 +27,7 @@ fn check_step(a: Positive, c: Int, m: Positive, start: Int, edit rng: random.Rng
   expect is_free == (a.gcd(m) == 1)
 }
 
-test "a step is free just when a and m share no factor, however it's written" (
+test "a step that wraps around is free just when a and m share no factor, however it's written" (
   a: Positive,
   c: Positive?,
   m: Positive,
@@ -37,7 +37,7 @@ test "a step is free just when a and m share no factor, however it's written" (
   check_step(a, c else 0, m, each(0, m - 1, rng.below(m)), edit rng)
 }
 
-test "so it is for every small step, and for the largest" {
+test "the smallest and largest steps that wrap around are free just when a and m share no factor" {
   var rng = random.new(1)
   constants = [1, 2, 3, 4, 5, 6, 8, 9, max_constant - 1, max_constant]
   for a in constants {

@@ -66,7 +66,7 @@ test "the printed procedures match the model, and undo themselves" (seed: Int) {
   _ = check_seed(seed)
 }
 
-test "so do 2,000 fixed programs, and most of them run to the end" {
+test "2,000 fixed programs match the model and undo themselves, and most run to the end" {
   set_time_limit(120s)
   var finished = 0
   for seed in 0..2000 {

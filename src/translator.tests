@@ -77,7 +77,7 @@ table Setting   | before: Str                                | after: Str {
   beside_others | "swap y, z y ^= x "                        | " z -= a[n]"
 }
 
-test "any chain of such steps records nothing, wherever it is" (
+test "any chain of operations that arithmetic can undo records nothing, wherever it is" (
   steps: List<Undoable>,
   last: (Joining, Other),
   is_item: Bool,
@@ -264,7 +264,7 @@ test "steps that only work out a local aren't undone" {
   expect versions(steps) == ("{steps} push t", "var t = pop() y -= t")
 }
 
-test "nor are they inside four loops" {
+test "steps that only work out a local aren't undone inside four loops" {
   loops = `for i in 0..n { for j in 0..n { for k in 0..n { for l in 0..n { t = t / 2 + a[l] } } } }`
   expect versions("var t = 0 {loops} y += t").1 == "var t = pop() y -= t"
 }
@@ -295,7 +295,7 @@ test "a local that undoing no loop needs is recorded once, however the loops nes
   check_recorded_once(loops.first_items(50))
 }
 
-test "so it is in 50 loops of one kind, where tries that multiplied would never end" {
+test "a local in 50 nested loops is recorded once, and the tries at each loop don't multiply" {
   check_recorded_once(List.filled(50, each(Loop.all)))
 }
 
@@ -356,13 +356,13 @@ test "a variable that can have only one value isn't recorded" {
     == ("var t = x / 2 in 5..6 x -= t", "var t = 5 in 5..6 x += t")
 }
 
-test "a copy of such a variable is recorded in that variable's range" {
+test "an unchanged copy is recorded in the range of what it copies" {
   expect versions("var t = b[n] b[n] = 0", "var b[4] in -3..4")
     == ("var t = b[n] b[n] = 0 push t in -3..4", "var t = pop(-3..4) b[n] = t")
   expect versions("var t = r r = n", "var r = 5 in 5..6") == ("var t = r r = n", "var t = 5 r = t")
 }
 
-test "but not if it has a range of its own, or is an argument or an index" {
+test "a local with a range of its own, an argument and an index don't take their source's range" {
   above = `var r in 0..2 var b[4] in 0..4`
   expect versions("var t = r in 0..9 r = n", above).1 == "var t = pop(0..9) in 0..9 r = t"
   expect versions("var t = r in 5..9 r = n", above).1 == "var t = pop(5..9) in 5..9 r = t"
@@ -393,7 +393,7 @@ test "a step that wraps around is undone by arithmetic" {
   expect versions(case.update, rings) == (case.update, case.undo)
 }
 
-test "so it is for a local, and where a copy would have to be recorded in its stead" {
+test "a step that wraps around is undone by arithmetic on a local, and in preference to a copy" {
   expect versions("var t = n in 0..4 x += t t = (t + 1) & 3 y += t").1
     == "var t = pop(0..4) in 0..4 y -= t t = (t + 3) & 3 x -= t"
   expect versions("var t = r r = (r + 1) % m", rings).1 == "r = (r + 9) % m"
@@ -401,7 +401,7 @@ test "so it is for a local, and where a copy would have to be recorded in its st
     == "var index = pop() b[index] = (b[index] + 9) % m"
 }
 
-test "a step that may lose something, or overflow, is recorded" {
+test "a step that wraps around is recorded if it may lose something, or overflow" {
   update = each(
     "x = (x + 1) % m",
     "r = r * 2 % m",
@@ -431,7 +431,7 @@ test "a step that wraps around doesn't make another update cost anything" {
   expect versions("y = {long} r = (r + 1) % m x = 0", rings).0.count("push") == 1
 }
 
-test "nor does a step that a range frees, by no longer needing a local" {
+test "an update still recalls from a local that a step freed by a range no longer needs" {
   step = each("r = (r + 1) % m", "r ^= r >> 2")
   above = "{rings} proc q(i) \{ if r == i \{ {step} } }"
   (forward, backward) = versions(`var t = n / 2 t /= 2 q(t) if x == t { x = 1 }`, above)
@@ -439,7 +439,7 @@ test "nor does a step that a range frees, by no longer needing a local" {
   expect backward.starts_with(`var t = pop() if pop_bit() { x = t }`)
 }
 
-test "a local that only such a step would have needed isn't recorded" {
+test "a local isn't recorded if only a step that a range frees would have needed it" {
   above = rings + ` proc q(i) { if r == i { r = (r + 1) % m } }`
   expect versions("var t = n / 2 t /= 2 q(t) t /= 2", above).1 == "q_backward(0)"
 }
@@ -459,7 +459,7 @@ test "a xorshift step is undone by arithmetic" {
   expect versions(case.update) == (case.update, case.undo)
 }
 
-test "so it is for a local, and it needs no copy that would have to be recorded" {
+test "a xorshift step is undone by arithmetic on a local, and in preference to a copy" {
   expect versions("var t = n x += t t ^= t << 32 y += t")
     == ("var t = n x += t t ^= t << 32 y += t push t", "var t = pop() y -= t t ^= t << 32 x -= t")
   expect versions("var t = x x ^= x << 32") == ("var t = x x ^= x << 32", "x ^= x << 32")

@@ -48,7 +48,7 @@ fn check_step(shift: Shift, start: Word, edit rng: random.Rng, range: Range? = n
   harness.check_there_and_back(text, start, end: stepped(shift, start))
 }
 
-test "a step is free just when it loses nothing, however it's written" (
+test "a xorshift step is free just when it loses nothing, however it's written" (
   shift: Shift,
   start: Word,
   seed: Int,
@@ -57,7 +57,7 @@ test "a step is free just when it loses nothing, however it's written" (
   expect check_step(shift, start, edit rng) == not loses_something(shift)
 }
 
-test "so it is for every count, with masks and values that have many bits" {
+test "a xorshift step is free just when it loses nothing, for every count and with wide masks" {
   var rng = random.new(1)
   is_left = each(true, false)
   for count in 0..64 {
@@ -70,7 +70,7 @@ test "so it is for every count, with masks and values that have many bits" {
   }
 }
 
-test "a range that holds just the old and new values is enough, unless their signs differ" (
+test "a range of just the old and new values frees a xorshift step, unless their signs differ" (
   shift: Shift,
   start: Word,
   seed: Int,
