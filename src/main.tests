@@ -17,6 +17,17 @@ const counter = `
   sample three { for i in 1..4 { add(i) } }
   `
 
+const highest = `
+  var x
+  var hits
+  proc p(k) {
+    if x < k { x = k }
+    hits += 1
+  }
+  sample low { p(0) }
+  sample high { x = 2  for i in 0..5 { p(i) } }
+  `
+
 pub fn with_tool(scene: fn()) {
   scenarios.run(main, autostart: false, files: [("in", counter)], scene)
 }
@@ -62,6 +73,28 @@ test "a missing file or sample, or a file that isn't a program, is refused" with
   })
 }
 
+test "--sample can't name a procedure" with scenarios {
+  with_tool(() => {
+    expect run_command("run - --sample p", input: highest) == refusal(2, "- has no sample named p")
+  })
+}
+
+test "--max-turns lets a loop take that many turns, and only the fault is printed" with scenarios {
+  source = `
+    var x
+    proc p(n) {
+      while x < n { x += 1 }
+    }
+    sample fits { p(9) }
+    sample over { p(10) }
+    `
+
+  with_tool(() => {
+    expect run_command("measure - --max-turns 9", input: source)
+      == refusal(1, "-:3:3: the loop took more than 9 turns, in sample over")
+  })
+}
+
 test "--help prints the usage" with scenarios {
   with_tool(() => { expect run_command("--help").stdout.contains("usage") })
 }
@@ -87,6 +120,24 @@ test "run prints the variables after each sample, which all start afresh" with s
   })
 }
 
+test "run takes pushes and pops of each width, and skips the samples that aren't named"
+    with scenarios {
+  source = `
+    var x
+    var a[2]
+    sample broken { x /= 0 }
+    sample stack {
+      push 7  push 8  push 1 in 0..4  push_bit 9
+      x = pop_bit()  a[0] = pop(10..14)  a[1] = pop()
+    }
+    `
+
+  expected = "sample stack\n  x = 1\n  a = [11, 8]\n  1 entry left on the history\n"
+  with_tool(() => {
+    expect run_command("run - --sample stack", input: source) == CommandResult { stdout: expected }
+  })
+}
+
 test "translate prints both versions of each procedure" with scenarios {
   expected = `
     var total
@@ -109,6 +160,78 @@ test "translate prints both versions of each procedure" with scenarios {
     expect run_command("translate in") == CommandResult { stdout: expected }
     expect run_command("translate -", input: expected)
       == refusal(1, "-:6:3: can't translate a push or a pop")
+  })
+}
+
+test "translate prints calls, loops, ranges and an index that's moved into a local" with scenarios {
+  source = `
+    const m = 10
+    var head in 0..m
+    var level in -3..4
+    var x = 40
+    var a[4]
+    proc check(v) { var ok = v in 0..1000 }
+    proc step(k) {
+      check(k)
+      head = (head + 1) % m
+      level = k
+      while x > 9 { x /= 2 }
+      for i in 0..k { a[i] += x }
+      a[a[0]] ^= 1
+    }
+    `
+
+  expected = `
+    const m = 10
+    var head in 0..10
+    var level in -3..4
+    var x = 40
+    var a[4]
+
+    proc check_forward(v) {
+      var ok = v in 0..1000
+    }
+
+    proc check_backward(v) {
+    }
+
+    proc step_forward(k) {
+      check_forward(k)
+      head = (head + 1) % m
+      push level in -3..4  // about to be overwritten
+      level = k
+      var turns = 0
+      while x > 9 {
+        push x  // about to be overwritten
+        x /= 2
+        turns += 1
+      }
+      push turns
+      for i in 0..k {
+        a[i] += x
+      }
+      var index = a[0]
+      a[index] ^= 1
+      push index  // can't be worked out again
+    }
+
+    proc step_backward(k) {
+      var index = pop()
+      a[index] ^= 1
+      for i in reverse 0..k {
+        a[i] -= x
+      }
+      for turn in reverse 0..pop() {  // was: while x > 9
+        x = pop()
+      }
+      level = pop(-3..4)
+      head = (head + 9) % m
+    }
+    `
+    + "\n"
+
+  with_tool(() => {
+    expect run_command("translate -", input: source) == CommandResult { stdout: expected }
   })
 }
 
@@ -150,6 +273,34 @@ test "measure reports the history, and the lines that it came from" with scenari
   })
 }
 
+test "measure reports on each sample in turn" with scenarios {
+  expected = `
+    sample low
+      calls:    1
+      history:  1 byte, 1.0 per call (0 words and 1 bit)
+      copying:  16 bytes, 16 per call
+      checked:  forward matches the original, and backward restores everything
+
+      line  words  bits  statement
+         4      0     1  if x < k { x = k }
+
+    sample high
+      calls:    5
+      history:  17 bytes, 3.4 per call (2 words and 5 bits)
+      copying:  80 bytes, 16 per call
+      left out: 1 word and 0 bits, to undo the sample's own statements
+      checked:  forward matches the original, and backward restores everything
+
+      line  words  bits  statement
+         4      2     5  if x < k { x = k }
+    `
+    + "\n"
+
+  with_tool(() => {
+    expect run_command("measure -", input: highest) == CommandResult { stdout: expected }
+  })
+}
+
 test "measure copes with a sample that does nothing, and stops at a fault" with scenarios {
   with_tool(() => {
     expect run_command("measure -", input: `sample s {}`)
@@ -159,8 +310,59 @@ test "measure copes with a sample that does nothing, and stops at a fault" with 
   })
 }
 
+// The examples
+
+const queue: [u8] = embed "../examples/queue.rt"
 const bank: [u8] = embed "../examples/bank.rt"
 const heap: [u8] = embed "../examples/heap.rt"
+
+test "the queue in examples/ gives what README.md shows" with scenarios {
+  translation = `
+    var clock
+    var waiting
+    var queue[64]
+
+    proc arrive_forward(gap, job) {
+      clock += gap
+      if waiting < 64 {  // the branch can change waiting, so the choice is recorded
+        push queue[waiting]  // about to be overwritten
+        queue[waiting] = job
+        waiting += 1
+        push_bit 1
+      } else {
+        push_bit 0
+      }
+    }
+
+    proc arrive_backward(gap, job) {
+      if pop_bit() {  // was: if waiting < 64
+        waiting -= 1
+        queue[waiting] = pop()
+      }
+      clock -= gap
+    }
+    `
+    + "\n"
+
+  measurement = `
+    sample rush
+      calls:    100
+      history:  525 bytes, 5.3 per call (64 words and 100 bits)
+      copying:  52,800 bytes, 528 per call
+      checked:  forward matches the original, and backward restores everything
+
+      line  words  bits  statement
+         8     64     0  queue[waiting] = job
+         7      0   100  if waiting < 64 {
+    `
+    + "\n"
+
+  with_tool(() => {
+    write_file("queue", queue)
+    expect run_command("translate queue") == CommandResult { stdout: translation }
+    expect run_command("measure queue") == CommandResult { stdout: measurement }
+  })
+}
 
 test "the bank and the heap in examples/ roll back, with the right totals" with scenarios {
   with_tool(() => {
@@ -182,6 +384,13 @@ test "state that starts outside its range is a mistake in the file" with scenari
   message = "-:1:5: the starting value 0 doesn't fit in seed, which goes from 1 to 2147483646"
   with_tool(() => {
     expect run_command("translate -", input: source) == refusal(1, message)
+  })
+}
+
+test "a pop is a mistake in a file that's to be translated" with scenarios {
+  with_tool(() => {
+    expect run_command("translate -", input: "var x\nproc p() \{\n  x += 1\n  x = pop()\n}\n")
+      == refusal(1, "-:4:3: can't translate a push or a pop")
   })
 }
 

@@ -310,3 +310,32 @@ test "a loop that only calls procedures with nothing to undo records nothing" wi
       == refusal(1, "-:4:3: 1000 doesn't fit in ok, which goes from 0 to 999, in sample s")
   })
 }
+
+// Where the savings stop
+
+test "a changed local, a loop's condition and a xorshift step give no old value" with scenarios {
+  source = `
+    var owner var busy var x var y
+    proc p(id) {
+      var port = id  port -= 1
+      if owner == port { owner = -1 }
+      while busy == 0 { busy = 1 }
+      var t = x  t += 1  x = t
+      var u = id  u ^= u << 13  y += u
+    }
+    sample s { p(1) }
+    `
+
+  expect measured(source)
+    == report(
+      calls: 1,
+      history: "41 bytes, 41.0 per call (5 words and 1 bit)",
+      copying: "32 bytes, 32 per call",
+      rows: [
+        (5, 2, 0, `while busy == 0 { busy = 1 }`),
+        (4, 1, 1, `if owner == port { owner = -1 }`),
+        (6, 1, 0, "var t = x  t += 1  x = t"),
+        (7, 1, 0, "var u = id  u ^= u << 13  y += u"),
+      ],
+    )
+}
