@@ -23,15 +23,11 @@ Rules 1 and 2 hold from any state that's within the declared ranges.
 10. A file's line ends make no difference to what any command prints.
 
 ## Other rules
-- Where the translator can't tell that a value can be worked out again, it records the value.
-- In a search such as `if a[i] < a[best] { best = i }`, each choice is recorded, though undoing doesn't
-  need it.
 - A free update can still cost history elsewhere, if it reads a local, since undoing then needs that
   local back. `var t = x  y += t  while t > 0 { t /= 2 }` records t on every turn. A second local for
   the loop avoids that.
 - An update that gets its old value from a local without ranges does so with them too, to keep rule 9.
   That holds even where restoring the local takes more bits than recording the update would.
-- There's no limit on memory.
 - A name can't be declared while another like it is in scope. Procedures and samples share a set of
   names of their own. A loop's counter can't be changed.
 - Numbers may have `_` between digits. A hex number gives all 64 bits, so `0xffffffffffffffff` is -1.
@@ -47,17 +43,8 @@ Rules 1 and 2 hold from any state that's within the declared ranges.
 - A narrow entry has only a width, and no range. So `pop(10..14)` after `push 1 in 0..4` gives 11, and
   `push_bit` has the same width as `0..2`. A word isn't the same width as any narrow entry, even one of
   64 bits. It's a fault to push a value that's outside the push's own range.
-- A step that wraps around has to have the form that README.md gives. `(x + 1) * 3 % m` and
-  `255 & (x + 1)` record the old value. A copy of x from before such a step isn't worked out from x.
-- A xorshift step has to have a form that README.md gives, so `x = (x << k) ^ x` and
-  `x ^= (x << k) & m & n` record the old value. So does a shift by less than 0 or more than 63 bits, which
-  is always a fault. A copy of x from before a step isn't worked out from x, so in
-  `var t = rng  t ^= t << 13  rng = t` the last update records a word.
 - Whether a range saves a xorshift step is judged by the bits that all its values share. So
   `x ^= (x >> 1) & -16` is recorded for x in `-8..8`, though every negative x would stop at a fault there.
-- Undoing a xorshift step repeats its target up to 64 times. If a long index could make that too much
-  for `run`, both versions put the index in a local first. That takes an index of over 36 parts. The local
-  costs nothing, but what was known of the array's other items is forgotten.
 - Two indexes are known to give the same item, or different ones, if they're written alike but for
   constants that are added or subtracted. So `a[n - i] += a[n - 1 - i]` and `a[i + 1] = a[1 + i] ^ 5`
   are inverted. `a[i] += a[j]` and `a[i + j] = a[j + i] ^ 5` record the old value.
