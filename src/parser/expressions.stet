@@ -32,8 +32,10 @@ fn Parser.operations(edit self, above: Int, edit parts: Size) -> Expr {
 }
 
 fn Parser.next_operator(edit self) -> Binary? {
-  _ = @input.skip_to_token()
-  Binary.all.first_where(operator => @input.rest.starts_with(operator.symbol))
+  first = try @input.skip_to_token()
+  Binary.all.first_where(
+    operator => operator.symbol[0] == first and @input.rest.starts_with(operator.symbol)
+  )
 }
 
 fn Parser.term(edit self, edit parts: Size) -> Expr {
