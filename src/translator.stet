@@ -145,11 +145,7 @@ fn translate_with(
     precedents,
   }
 
-  for index, body in program.bodies {
-    invariant translator.changes.bodies == program.bodies[..index]
-
-    translator.add(body)
-  }
+  for body in program.bodies { translator.add(body) }
 
   translator
 }

@@ -38,6 +38,7 @@ proof fn step_is_undone(
   claim 0 <= factor * x <= 1 << 62 and 0 <= (new + opposite) * multiplier <= Int.max_value()
   claim (new + opposite) * multiplier % modulus == x
 
+  // A lap is one whole modulus. The step drops some, and each constant and its inverse make some.
   laps = (factor * x + offset) / modulus
   offset_laps = offset / modulus + if offset % modulus == 0 { 0 } else { 1 }
   unit_laps = (factor * multiplier - 1) / modulus

@@ -92,12 +92,6 @@ proof fn unused_local_is_not_missed(done: Translated, scope: Scope, used: Variab
   require depends_only(done.backwards, scope.inner.backward, used),
     changes_only(done.backwards, scope.inner.backward, used)
   claim done.undoes_without_local(scope)
-
-  prove every state: State {
-    if done.end_of(scope, state) is some(end) {
-      match_on(end, left(end, scope.variable, state), used)
-    }
-  }
 }
 
 // Once the scope has ended, the expression gives the value that the local ended with.
@@ -255,10 +249,7 @@ proof fn local_is_undone(
         if outcome(done.forwards, record, end) is some(next) {
           last = State { ..after, history: next.history }
           prove operand_value(recorded, last) == end.memory[scope.variable][0]
-          prove after_operand(recorded, last) == after
         }
-      } else {
-        prove outcome(done.forwards, whole.forward, state) == after
       }
     }
   }
